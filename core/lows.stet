@@ -1,0 +1,74 @@
+// The lowest few values of a group. When the lowest is deleted, a runner-up takes its place, so the
+// group's rows only have to be read again once all of these are gone.
+
+// The lowest value and seven runner-ups.
+pub const max_capacity = 8
+
+pub type Capacity = Int where 1 <= it <= max_capacity
+
+// Equal values share an entry. Survey answers are full of ties, and a thousand zeros would
+// otherwise crowd out every runner-up.
+pub data Entry { value: Int, count: Int }
+
+// The first `size` entries are the group's values up to `cutoff`, lowest first. Nothing is known
+// about the values above it.
+pub type Lows {
+  pub readonly cutoff: Int = Int.max_value(),
+  pub readonly size: Int = 0,
+  pub readonly entries: [Entry; max_capacity] = [Entry { value: 0, count: 0 }; max_capacity],
+} where 0 <= size <= max_capacity
+
+pub fn Lows.new() -> Lows { Lows {} }
+
+// Returns none if the group is empty, or if all the values that were kept have been removed.
+pub fn Lows.lowest(self) -> Int? {
+  if @size > 0 { @entries[0].value } else { none }
+}
+
+// Whether a rescan could find more runner-ups.
+pub fn Lows.is_short(self, capacity: Capacity) -> Bool {
+  @size < capacity and @cutoff < Int.max_value()
+}
+
+pub fn Lows.add(edit self, value: Int, capacity: Capacity) {
+  if value > @cutoff { return }
+  at = @position_of(value)
+  if at < @size and @entries[at].value == value {
+    @entries[at].count += 1
+    return
+  }
+
+  if @size >= capacity {
+    // There's no room, so the highest value is forgotten, which may be the new one.
+    if at == @size {
+      @cutoff = value - 1
+      return
+    }
+
+    @size -= 1
+    @cutoff = @entries[@size].value - 1
+  }
+
+  for i in reverse at..@size { @entries[i + 1] = @entries[i] }
+  @entries[at] = Entry { value, count: 1 }
+  @size += 1
+}
+
+// Removes one occurrence of a value, which the group has to have.
+pub fn Lows.remove(edit self, value: Int) {
+  if value > @cutoff { return }
+  at = @position_of(value)
+  if at == @size or @entries[at].value != value { panic("the group doesn't have this value") }
+  @entries[at].count -= 1
+  if @entries[at].count > 0 { return }
+
+  for i in at + 1..@size { @entries[i - 1] = @entries[i] }
+  @size -= 1
+}
+
+// Where the value's entry is, or where it would go.
+fn Lows.position_of(self, value: Int) -> Int {
+  var at = 0
+  while at < @size and @entries[at].value < value { at += 1 }
+  at
+}
