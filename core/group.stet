@@ -1,0 +1,44 @@
+// One group's running figures: how many rows it has, and their total, lowest and highest value.
+
+import ./lows { Capacity, Lows }
+
+pub type Group {
+  pub readonly row_count: Size = 0,
+  // An i128 holds the sum of any number of Ints that fits in a Size.
+  pub readonly total: i128 = 0,
+  lows: Lows = Lows.new(),
+  // The highest values are kept as the lowest of their mirror images.
+  highs: Lows = Lows.new(),
+}
+
+pub fn Group.new() -> Group { Group {} }
+
+// These two return none if the group is empty or has run out of runner-ups.
+pub fn Group.low(self) -> Int? { @lows.lowest() }
+pub fn Group.high(self) -> Int? { mirror(try @highs.lowest()) }
+
+// Whether the low or the high can only be found from the group's rows.
+pub fn Group.needs_rescan(self) -> Bool { @row_count > 0 and (@low() is none or @high() is none) }
+
+// Whether a rescan could find more runner-ups.
+pub fn Group.is_short(self, capacity: Capacity) -> Bool {
+  @lows.is_short(capacity) or @highs.is_short(capacity)
+}
+
+pub fn Group.add(edit self, value: Int, capacity: Capacity) {
+  @row_count += 1
+  @total += value
+  @lows.add(value, capacity)
+  @highs.add(mirror(value), capacity)
+}
+
+// Removes a row's value, which the group has to have.
+pub fn Group.remove(edit self, value: Int) {
+  @row_count -= 1
+  @total -= value
+  @lows.remove(value)
+  @highs.remove(mirror(value))
+}
+
+// Reverses the order of the Ints. Unlike negation, it can't overflow.
+fn mirror(value: Int) -> Int { -1 - value }
