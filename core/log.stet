@@ -1,0 +1,93 @@
+// The log of commits. Each commit's entry starts on a new sector, so writing one never puts an
+// earlier one at risk.
+//
+// A sector holds a checksum (4 bytes), the commit's number (8), how many of the entry's bytes are
+// left counting its own (8), and then as many of those as fit.
+
+import crc
+import ../storage { Damaged, Storage, sector_size }
+
+const commit_at = 4
+const bytes_left_at = 12
+const header_size = 20
+const payload_size = sector_size - header_size
+
+// The point just after a commit: its number, and the sector where the next one's entry starts.
+pub data Position { commit: Size = 0, sector: Size = 0 }
+
+// Adds the next commit's entry, and returns the new end of the log.
+pub fn append(end: Position, entry: [u8]) -> Position {
+  commit = end.commit + 1
+  count = sectors_for(entry.size)
+  var bytes = List.filled(count * sector_size, u8(0))
+  for i in 0..count {
+    edit sector = bytes[i * sector_size..(i + 1) * sector_size]
+    rest = entry[i * payload_size..]
+    payload = rest.first_items(payload_size)
+    sector.store_le64(commit_at, u64(commit))
+    sector.store_le64(bytes_left_at, u64(rest.size))
+    sector[header_size..header_size + payload.size].copy_from(payload)
+    sector.store_le32(0, checksum(sector))
+  }
+
+  Storage.write(:log, end.sector, bytes)
+  Storage.sync()
+  Position { commit, sector: end.sector + count }
+}
+
+// Visits the entries after `start`, up to and including `last_commit`, which all have to be there.
+pub fn replay(start: Position, last_commit: Size, visit: fn([u8])) -> Position {
+  var position = start, entry = List<u8>()
+  while position.commit < last_commit {
+    position = read_entry(position, edit entry) else fail damaged_at(position)
+    visit(entry)
+  }
+
+  position
+}
+
+// Visits every whole entry after `start`, clears away what a crash left of the next one, and
+// returns the end of the log. The log is known to have reached `known_commit`.
+pub fn recover(start: Position, known_commit: Size, visit: fn([u8])) -> Position {
+  var end = replay(start, known_commit, visit), entry = List<u8>()
+  while read_entry(end, edit entry) is some(next) {
+    visit(entry)
+    end = next
+  }
+
+  // A commit only starts once the one before it is synced. So if a later one has left a trace, this
+  // entry was whole once, and dropping it would lose a commit that had returned.
+  tail_end = max(Storage.end(:log), end.sector)
+  var sector = [u8(0); sector_size]
+  for number in end.sector..tail_end {
+    Storage.read(:log, number, edit sector)
+    if is_intact(sector) and sector.load_le64(commit_at) > end.commit + 1 { fail damaged_at(end) }
+  }
+
+  // The next commit reuses this number, and its sectors mustn't get mixed up with these. The sync
+  // also covers an entry that was read above but never synced, if only the program had died.
+  Storage.discard(:log, end.sector, tail_end - end.sector)
+  Storage.sync()
+  end
+}
+
+// Reads the entry that follows a position, and returns the position after it. Returns none if any
+// of it is missing.
+fn read_entry(position: Position, edit entry: List<u8>) -> Position? {
+  commit = position.commit + 1
+  var number = position.sector, sector = [u8(0); sector_size]
+  entry.clear()
+  loop {
+    Storage.read(:log, number, edit sector)
+    if not is_intact(sector) or sector.load_le64(commit_at) != commit { return none }
+    bytes_left = try Size.of(sector.load_le64(bytes_left_at))
+    entry.extend(sector[header_size..].first_items(bytes_left))
+    number += 1
+    if bytes_left <= payload_size { return Position { commit, sector: number } }
+  }
+}
+
+fn sectors_for(entry_size: Size) -> Size { max(1, entry_size.ceil_div(payload_size)) }
+fn checksum(sector: [u8]) -> u32 { crc.crc32c(0, sector[commit_at..]) }
+fn is_intact(sector: [u8]) -> Bool { sector.load_le32(0) == checksum(sector) }
+fn damaged_at(position: Position) -> Damaged { Damaged { area: :log, sector: position.sector } }

@@ -1,0 +1,70 @@
+import ../simulated_disk { SimulatedDisk }
+import ../storage { DiskFailure }
+
+with Storage = SimulatedDisk.new()
+
+fn entry_of(size: Size, seed: Int) -> List<u8> { List.filled_by(size, i => u8((i + seed) % 251)) }
+
+fn recovered(known_commit: Size = 0) -> (Position, List<List<u8>>) {
+  var entries = List<List<u8>>()
+  end = recover(Position {}, known_commit, entry => entries.push(copy entry))
+  (end, entries)
+}
+
+test "entries of every size around a sector's edge survive a crash" {
+  entries = [0, 1, payload_size - 1, payload_size, payload_size + 1, 2 * payload_size, 5000].map(
+    size => entry_of(size, size)
+  )
+  var end = Position {}
+  for entry in entries { end = append(end, entry) }
+  Storage.crash(each(0..8))
+  expect recovered() == (end, entries)
+}
+
+test "a replay starts and stops where it's told to" {
+  first = append(Position {}, "one")
+  second = append(first, "two")
+  _ = append(second, "three")
+  var seen = List<u8>()
+  expect replay(first, 2, entry => seen.extend(entry)) == second and seen == "two".bytes
+}
+
+test "two torn attempts at one commit never add up to an entry" {
+  seed = each(0..150)
+  start = append(Position {}, "safe")
+  attempts = [entry_of(700, 1), entry_of(700, 2)]
+  for i, attempt in attempts {
+    Storage.fail_after(1)  // The write goes through, and the sync doesn't.
+    expect append(start, attempt) fails DiskFailure {}
+    Storage.crash(2 * seed + i)
+    (end, entries) = recovered()
+    if end != start {
+      expect entries == [copy "safe".bytes, attempt]
+      return
+    }
+
+    expect entries == [copy "safe".bytes]
+  }
+}
+
+test "an unsynced entry that recovery has seen can't be lost later" {
+  Storage.fail_after(1)
+  expect append(Position {}, "seen") fails DiskFailure {}
+  Storage.reconnect()
+  before = recovered()
+  Storage.crash(each(0..8))
+  expect before.0.commit == 1 and recovered() == before
+}
+
+test "decay isn't mistaken for the end of the log" {
+  first = append(Position {}, entry_of(700, 0))
+  _ = append(first, "later")
+  expect Storage.flip_bit(:log, each(0, 1), each(0, 40, 100, 4095))
+  expect recovered() fails Damaged { area: :log, sector: 0 }
+}
+
+test "decay in the last entry is reported if that's known to have been whole" {
+  _ = append(Position {}, "last")
+  expect Storage.flip_bit(:log, 0, 200)
+  expect recovered(1) fails Damaged { area: :log, sector: 0 }
+}
