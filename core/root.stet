@@ -1,0 +1,81 @@
+// The root is the one record that's overwritten in place, and everything else is found from it. It
+// has two copies, which are written one after the other, so that a crash can only tear one.
+
+import crc
+import ../storage { Damaged, Storage, sector_size }
+
+// The copies are a page apart, in the sectors before `reserved_sectors`.
+const first_copy = 0
+const second_copy = 8
+pub const reserved_sectors = 16
+
+// A copy holds a checksum (4 bytes), this name of the format, and the contents.
+const format_name = "summary1"
+const contents_at = 12
+
+pub const contents_size = sector_size - contents_at
+
+pub type Root = [u8; contents_size]
+type Sector = [u8; sector_size]
+
+// Replaces the root. Everything that was written earlier is synced first, since it may refer to
+// that.
+pub fn write(root: Root) {
+  var sector: Sector = [0; sector_size]
+  sector[4..contents_at].copy_from(format_name)
+  sector[contents_at..].copy_from(root)
+  sector.store_le32(0, checksum(sector))
+
+  Storage.sync()
+  write_copy(first_copy, sector)
+  write_copy(second_copy, sector)
+}
+
+// Returns the latest root, or none if there has never been one. If the copies differ it mends one,
+// since the next write relies on the second while it replaces the first.
+pub fn recover() -> Root? {
+  // If only the program died, a copy may be readable but not yet safe.
+  Storage.sync()
+  first = read_copy(first_copy)
+  second = read_copy(second_copy)
+  if root_in(first) is some(root) {
+    if second != first { write_copy(second_copy, first) }
+    return root
+  }
+
+  if root_in(second) is some(root) {
+    write_copy(first_copy, second)
+    return root
+  }
+
+  if second.all(byte => byte == 0) and Storage.end(:log) == 0 { return none }
+  fail Damaged { area: :pages, sector: first_copy }
+}
+
+// Whether this is still the disk's root.
+pub fn is_current(root: Root) -> Bool {
+  (root_in(read_copy(first_copy)) else root_in(read_copy(second_copy))) == root
+}
+
+fn root_in(sector: Sector) -> Root? {
+  if sector.load_le32(0) != checksum(sector) or not sector[4..].starts_with(format_name) {
+    return none
+  }
+
+  var root: Root = [0; contents_size]
+  root.copy_from(sector[contents_at..])
+  root
+}
+
+fn read_copy(number: Size) -> Sector {
+  var sector: Sector = [0; sector_size]
+  Storage.read(:pages, number, edit sector)
+  sector
+}
+
+fn write_copy(number: Size, sector: Sector) {
+  Storage.write(:pages, number, sector)
+  Storage.sync()
+}
+
+fn checksum(sector: Sector) -> u32 { crc.crc32c(0, sector[4..]) }

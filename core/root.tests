@@ -1,0 +1,48 @@
+import ../simulated_disk { SimulatedDisk }
+
+with Storage = SimulatedDisk.new()
+
+fn root_of(byte: u8) -> Root { [byte; contents_size] }
+
+test "a blank disk has no root, and nor may one whose first write was cut short" {
+  expect recover() is none
+  Storage.fail_after(each(0..5))
+  write(root_of(1)) catch _ {}
+  Storage.crash(each(0..20))
+  found = recover()
+  expect found is none or found == root_of(1)
+}
+
+test "however often writes and recoveries are cut short, the root is the old one or the new one" {
+  seed = each(0..40)
+  write(root_of(0))
+  var latest = root_of(0)
+  for attempt in 1..=50 {
+    Storage.fail_after((attempt + seed) % 6)
+    write(root_of(u8(attempt))) catch _ {}
+    if attempt % 4 != 0 { Storage.crash(seed * 1000 + attempt) }
+    Storage.fail_after(attempt % 5)
+    _ = recover() catch _ { none }
+    Storage.crash(seed * 1000 + 500 + attempt)
+
+    found = recover() else panic("the root is gone")
+    expect found == latest or found == root_of(u8(attempt))
+    latest = found
+  }
+}
+
+test "either copy can decay, and is mended" {
+  write(root_of(1))
+  write(root_of(2))
+  for sector in [first_copy, second_copy, first_copy] {
+    expect Storage.flip_bit(:pages, sector, 300 + sector)
+    expect is_current(root_of(2)) and not is_current(root_of(1))
+    expect recover() == root_of(2)
+  }
+}
+
+test "a disk with both copies damaged isn't taken for a blank one" {
+  write(root_of(1))
+  expect Storage.flip_bit(:pages, first_copy, 300) and Storage.flip_bit(:pages, second_copy, 300)
+  expect recover() fails Damaged { .. }
+}
