@@ -1,3 +1,163 @@
 // Keeps grouped totals, lows and highs current from a log of row changes.
 
 pub module
+
+import ./core/catalog { Catalog, Checkpoint }
+import ./core/entry
+import ./core/log { Position }
+import ./core/pager { Pager }
+import ./core/refusal { check_columns }
+import ./core/rows { Rows }
+import ./storage { Damaged, DiskFailure, Storage, sector_size }
+
+// A call fails with a Refusal, and then changes nothing, or with one of storage's two failures.
+// After one of those, the store refuses every call until it's opened again.
+pub type Refusal = refusal.Refusal
+
+// `put` has a row's id and its cells, one for each column. It replaces any row that has that id.
+pub type Change = put(Int, List<Int>) | delete(Int)
+
+// The rows are saved once the log has grown by as much as they take up, or by this if it's more.
+const min_bytes_between_checkpoints = 1 << 20
+
+pub unique type Store {
+  catalog: Catalog,
+  pager: Pager,
+  rows: Rows,
+  log_end: Position,
+  // This is set while a call is changing things, so it stays set if the disk fails partway.
+  is_unsettled: Bool = false,
+}
+
+// Opens the store on the disk, recovering from any crash, or creates one if the disk is blank.
+pub fn Store.open(columns: [Str]) -> Store fails Refusal | Damaged | DiskFailure uses Storage {
+  names: List<Text> = columns.map(name => copy name)
+  check_columns(names, rows.max_width)
+
+  var (pages, saved) = Pager.open()
+  var store = match saved {
+    some(encoded) => Store.recover(pages, Catalog.decode(encoded), names)
+    none => Store.create(pages, names)
+  }
+
+  // A new root also shuts out any Store that was opened on this disk earlier.
+  store.publish()
+  store
+}
+
+// The number of the latest commit. Commits count from 1, so a new store is at 0.
+pub fn Store.last_commit(self) -> Size fails Refusal {
+  @check_settled()
+  @log_end.commit
+}
+
+// A row's cells as of the latest commit.
+pub fn Store.row(self, id: Int) -> [Int]? fails Refusal {
+  @check_settled()
+  @rows.get(id)
+}
+
+// Makes the changes in order, as one commit, and returns its number once it's safe from a crash. If
+// the disk fails, the commit may still have happened, which `last_commit` shows after reopening.
+pub fn Store.commit(edit self, changes: [Change]) -> Size fails Refusal | DiskFailure uses Storage {
+  @check_settled()
+  check_changes(@rows, changes)
+  if @is_checkpoint_due() { @checkpoint() }
+
+  @begin_change()
+  var logged = List<u8>()
+  for change in changes {
+    match change {
+      :put(id, cells) => {
+        entry.add_change(edit logged, id, @rows.get(id), cells)
+        @rows.put(id, cells)
+      }
+      :delete(id) => {
+        entry.add_change(edit logged, id, @rows.get(id), none)
+        @rows.delete(id)
+      }
+    }
+  }
+
+  @log_end = log.append(@log_end, logged)
+  @end_change()
+  @log_end.commit
+}
+
+// Saves the rows, so that `open` has less of the log to replay. `commit` does this when it's due.
+pub fn Store.checkpoint(edit self) fails Refusal | DiskFailure uses Storage {
+  @begin_change()
+  @catalog.rows = Checkpoint { position: @log_end, records: @rows.save(edit @pager) }
+  @publish()
+  @end_change()
+}
+
+fn Store.create(take pages: Pager, take columns: List<Text>) -> Store {
+  var empty = Rows.new(columns.size)
+  saved = Checkpoint { position: Position {}, records: empty.save(edit pages) }
+  fresh = Catalog { columns, last_commit: 0, log_start: 0, rows: saved }
+  Store { catalog: fresh, pager: pages, rows: empty, log_end: Position {} }
+}
+
+fn Store.recover(take pages: Pager, take saved: Catalog, columns: [Text]) -> Store {
+  if saved.columns != columns { fail Refusal.other_columns(saved.columns) }
+
+  var current = Rows.load(edit pages, saved.rows.records, columns.size)
+  log_end = log.recover(saved.rows.position, saved.last_commit, logged => {
+    entry.each_change(logged, columns.size, (id, _, after) => {
+      if after is some(cells) { current.put(id, cells) } else { current.delete(id) }
+    })
+  })
+
+  Store { catalog: saved, pager: pages, rows: current, log_end }
+}
+
+// Saves the catalog, and then discards the part of the log that nothing in it needs.
+fn Store.publish(edit self) {
+  @catalog.last_commit = @log_end.commit
+  @pager.publish(@catalog.encode())
+
+  // If a crash undoes this, the saved catalog still has the old start, so it's done again.
+  needed_from = @catalog.rows.position.sector
+  Storage.discard(:log, @catalog.log_start, needed_from - @catalog.log_start)
+  @catalog.log_start = needed_from
+}
+
+fn Store.is_checkpoint_due(self) -> Bool {
+  logged_bytes = (@log_end.sector - @catalog.rows.position.sector) * sector_size
+  logged_bytes >= max(@rows.saved_bytes(), min_bytes_between_checkpoints)
+}
+
+fn Store.check_settled(self) {
+  if @is_unsettled { fail Refusal.must_reopen }
+}
+
+fn Store.begin_change(edit self) {
+  @check_settled()
+  @is_unsettled = true
+  if not @pager.is_current() { fail Refusal.must_reopen }
+}
+
+fn Store.end_change(edit self) { @is_unsettled = false }
+
+fn check_changes(current: Rows, changes: [Change]) {
+  // Whether each row that's to be deleted is there, after the changes that have been checked so
+  // far.
+  var exists = Map<Int, Bool>()
+  for change in changes {
+    if change is :delete(id) { exists[id] = current.get(id) is not none }
+  }
+
+  for change in changes {
+    match change {
+      :put(id, cells) => {
+        if cells.size != current.width { fail Refusal.wrong_cell_count(id) }
+        if exists.has(id) { exists[id] = true }
+      }
+      :delete(id) => {
+        if not exists[id] { fail Refusal.no_such_row(id) }
+        exists[id] = false
+      }
+    }
+  }
+}

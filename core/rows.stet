@@ -1,8 +1,11 @@
 // The rows as of the latest commit. They're packed end to end, so that a rescan reads them in
 // order.
 
-import ./pager { Pager }
+import ./pager { Pager, page_size }
 import ./record_pages { RecordPages, SavedRecords, load_word, store_word, word_size }
+
+// A row and its id have to fit in a page.
+pub const max_width = page_size / word_size - 1
 
 // A row's position among the ids is also its position in `cells` and among the saved records, each
 // of which is an id and then the row's cells.

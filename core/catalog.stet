@@ -1,0 +1,24 @@
+// The catalog says where everything on the disk is, and which commit each part has reached.
+
+import bytes { Bytes }
+import ./log { Position }
+import ./record_pages { SavedRecords }
+
+pub data Catalog {
+  columns: List<Text>,
+  // The log is known to reach this commit, and to have been discarded up to this sector.
+  last_commit: Size,
+  log_start: Size,
+  rows: Checkpoint,
+}
+
+// Some saved records, and the point in the log that they're up to.
+pub data Checkpoint { position: Position, records: SavedRecords }
+
+Catalog is Bytes
+
+pub fn Catalog.encode(self) -> List<u8> { bytes.encode(self) }
+
+pub fn Catalog.decode(saved: [u8]) -> Catalog {
+  bytes.try_decode<Catalog>(saved) else panic("a catalog that passes its checksum came from encode")
+}

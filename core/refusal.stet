@@ -1,0 +1,30 @@
+// The reasons that a store refuses a call. A call that's refused changes nothing.
+
+pub type Refusal =
+  | too_many_columns(Size)
+  | repeated_column(Text)
+  | other_columns(List<Text>)
+  | wrong_cell_count(Int)
+  | no_such_row(Int)
+  | must_reopen
+
+pub Refusal is Shown {
+  fn text(self) -> Text {
+    match self {
+      :too_many_columns(limit) => "a page has room for only {limit} columns"
+      :repeated_column(name) => "the column {name} is named twice"
+      :other_columns(names) => "the store on this disk has the columns {names.join(", ")}"
+      :wrong_cell_count(id) => "row {id} doesn't have one cell for each column"
+      :no_such_row(id) => "there's no row {id} to delete"
+      :must_reopen => "the store has to be opened again, since its disk failed or was reopened"
+    }
+  }
+}
+
+// Refuses a list of columns that's too long or has a name twice.
+pub fn check_columns(names: [Text], limit: Size) {
+  if names.size > limit { fail Refusal.too_many_columns(limit) }
+  for i, name in names {
+    if names[..i].has(name) { fail Refusal.repeated_column(name) }
+  }
+}

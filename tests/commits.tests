@@ -1,0 +1,68 @@
+import summaries { Change, Store }
+import summaries/simulated_disk { SimulatedDisk }
+import summaries/storage { DiskFailure, Storage }
+
+with Storage = SimulatedDisk.new()
+
+fn open() -> Store { Store.open(["region", "income"]) }
+fn cells_of(store: Store, id: Int) -> List<Int>? { store.row(id).map(cells => copy cells) }
+
+test "commits survive a crash, whether or not the rows were saved" {
+  var store = open()
+  expect store.commit([:put(1, [9, 100]), :put(2, [9, 200])]) == 1
+  if each(false, true) { store.checkpoint() }
+  expect store.commit([:delete(1), :put(2, [13, 250])]) == 2
+  Storage.crash(each(0..8))
+
+  store = open()
+  expect store.last_commit() == 2 and store.row(1) is none and cells_of(store, 2) == [13, 250]
+}
+
+test "a commit's changes apply in order" {
+  var store = open()
+  _ = store.commit([:put(1, [9, 1]), :delete(1), :put(1, [9, 2]), :put(1, [9, 3])])
+  expect cells_of(store, 1) == [9, 3] and cells_of(open(), 1) == [9, 3]
+}
+
+test "a commit with one bad change is refused whole" {
+  var store = open()
+  _ = store.commit([:put(1, [9, 100])])
+  expect store.commit([:delete(1), :put(2, [9])]) fails :wrong_cell_count(2)
+  expect store.commit([:put(1, [9, 0]), :delete(3)]) fails :no_such_row(3)
+  expect store.commit([:delete(1), :delete(1)]) fails :no_such_row(1)
+  expect store.last_commit() == 1 and cells_of(store, 1) == [9, 100]
+  expect store.commit([]) == 2
+}
+
+test "the columns have to be distinct, fit in a page and match the disk's" {
+  names = List.filled_by(512, i => "q{i}")
+  expect Store.open(names.map(name => name[..])) fails :too_many_columns(511)
+  expect Store.open(["age", "age"]) fails :repeated_column("age")
+  var store = open()
+  expect Store.open(["income", "region"]) fails :other_columns(["region", "income"])
+  expect store.commit([]) == 1
+}
+
+test "after the disk fails, nothing is read or written until the store is reopened" {
+  var store = open()
+  Storage.fail_after(1)
+  expect store.commit([:put(1, [9, 100])]) fails DiskFailure {}
+  Storage.reconnect()
+  expect store.row(1) fails :must_reopen
+  expect store.commit([]) fails :must_reopen
+  expect open().row(1) is none
+}
+
+test "of two stores on one disk, only the one opened later can write" {
+  var earlier = open(), later = open()
+  expect earlier.commit([:put(1, [9, 100])]) fails :must_reopen
+  expect later.commit([:put(1, [9, 200])]) == 1
+  expect cells_of(open(), 1) == [9, 200]
+}
+
+test "revising all day doesn't fill the disk" {
+  var store = open()
+  for revision in 0..5000 { _ = store.commit([:put(revision % 10, [9, revision])]) }
+  expect Storage.sectors_used(:log) <= 2048 and Storage.sectors_used(:pages) < 100
+  expect cells_of(open(), 9) == [9, 4999]
+}
