@@ -1,6 +1,7 @@
 // One group's running figures: how many rows it has, and their total, lowest and highest value.
 
 import ./lows { Capacity, Lows }
+import ./record_pages { load_word, store_word, word_size }
 
 pub type Group {
   pub readonly row_count: Size = 0,
@@ -38,6 +39,28 @@ pub fn Group.remove(edit self, value: Int) {
   @total -= value
   @lows.remove(value)
   @highs.remove(mirror(value))
+}
+
+// A record holds the row count, the total's high and low words, the lows and the highs.
+const lows_at = 3 * word_size
+const highs_at = lows_at + lows.record_size
+pub const record_size = highs_at + lows.record_size
+
+pub fn Group.store(self, edit record: [u8]) {
+  store_word(edit record, 0, @row_count)
+  store_word(edit record, 1, Int(@total >> 64))
+  record.store_le64(2 * word_size, u64.wrap(@total))
+  @lows.store(edit record[lows_at..highs_at])
+  @highs.store(edit record[highs_at..])
+}
+
+pub fn Group.load(record: [u8]) -> Group {
+  Group {
+    row_count: Size(load_word(record, 0)),
+    total: i128(load_word(record, 1)) * (1 << 64) + record.load_le64(2 * word_size),
+    lows: Lows.load(record[lows_at..highs_at]),
+    highs: Lows.load(record[highs_at..]),
+  }
 }
 
 // Reverses the order of the Ints. Unlike negation, it can't overflow.

@@ -36,3 +36,11 @@ test "an empty group needs no rescan" {
   group.remove(2)
   expect not group.needs_rescan()
 }
+
+test "a group reads back from its record" (values: List<Int>, capacity: Capacity) {
+  huge = each(0, Int.min_value(), Int.max_value())
+  group = group_of(values + [huge, huge, huge], capacity)
+  var record = [u8(0); record_size]
+  group.store(edit record)
+  expect Group.load(record) == group
+}

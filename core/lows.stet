@@ -1,6 +1,8 @@
 // The lowest few values of a group. When the lowest is deleted, a runner-up takes its place, so the
 // group's rows only have to be read again once all of these are gone.
 
+import ./record_pages { load_word, store_word, word_size }
+
 // The lowest value and seven runner-ups.
 pub const max_capacity = 8
 
@@ -64,6 +66,30 @@ pub fn Lows.remove(edit self, value: Int) {
 
   for i in at + 1..@size { @entries[i - 1] = @entries[i] }
   @size -= 1
+}
+
+// A record holds the cutoff, the size, and each entry's value and count.
+pub const record_size = (2 + 2 * max_capacity) * word_size
+
+pub fn Lows.store(self, edit record: [u8]) {
+  store_word(edit record, 0, @cutoff)
+  store_word(edit record, 1, @size)
+  for i, entry in @entries {
+    store_word(edit record, 2 + 2 * i, entry.value)
+    store_word(edit record, 3 + 2 * i, entry.count)
+  }
+}
+
+pub fn Lows.load(record: [u8]) -> Lows {
+  var lows = Lows { cutoff: load_word(record, 0), size: load_word(record, 1) }
+  for i in 0..max_capacity {
+    lows.entries[i] = Entry {
+      value: load_word(record, 2 + 2 * i),
+      count: load_word(record, 3 + 2 * i),
+    }
+  }
+
+  lows
 }
 
 // Where the value's entry is, or where it would go.
