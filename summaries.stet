@@ -3,27 +3,44 @@
 pub module
 
 import ./core/catalog { Catalog, Checkpoint }
+import ./core/definition { layout_of }
 import ./core/entry
+import ./core/groups
 import ./core/log { Position }
 import ./core/pager { Pager }
 import ./core/refusal { check_columns }
 import ./core/rows { Rows }
+import ./core/summary { Summary }
 import ./storage { Damaged, DiskFailure, Storage, sector_size }
 
 // A call fails with a Refusal, and then changes nothing, or with one of storage's two failures.
 // After one of those, the store refuses every call until it's opened again.
 pub type Refusal = refusal.Refusal
 
+pub type Definition = definition.Definition
+pub type RunnerUps = definition.RunnerUps
+pub type Figures = groups.Figures
+
 // `put` has a row's id and its cells, one for each column. It replaces any row that has that id.
 pub type Change = put(Int, List<Int>) | delete(Int)
+
+// What a summary held at a commit. The groups are in order of key.
+pub data Reading { commit: Size, groups: List<Figures> }
+
+// The same for one group, which has no figures if it had no rows.
+pub data GroupReading { commit: Size, figures: Figures? }
 
 // The rows are saved once the log has grown by as much as they take up, or by this if it's more.
 const min_bytes_between_checkpoints = 1 << 20
 
 pub unique type Store {
-  catalog: Catalog,
+  columns: List<Text>,
   pager: Pager,
   rows: Rows,
+  saved_rows: Checkpoint,
+  summaries: Map<Text, Summary> = Map(),
+  // The log has been discarded up to this sector.
+  log_start: Size = 0,
   log_end: Position,
   // This is set while a call is changing things, so it stays set if the disk fails partway.
   is_unsettled: Bool = false,
@@ -87,20 +104,69 @@ pub fn Store.commit(edit self, changes: [Change]) -> Size fails Refusal | DiskFa
 // Saves the rows, so that `open` has less of the log to replay. `commit` does this when it's due.
 pub fn Store.checkpoint(edit self) fails Refusal | DiskFailure uses Storage {
   @begin_change()
-  @catalog.rows = Checkpoint { position: @log_end, records: @rows.save(edit @pager) }
+  @saved_rows = Checkpoint { position: @log_end, records: @rows.save(edit @pager) }
   @publish()
   @end_change()
 }
 
+// Adds a summary, as of the latest commit. If it's there already with the same definition, it's
+// left as it is, so a program can define its summaries each time that it starts.
+pub fn Store.define(edit self, name: Str, wanted: Definition) fails Refusal | DiskFailure
+    uses Storage {
+  @check_settled()
+  layout = layout_of(wanted, @columns)
+  if @summaries.get(name) is some(existing) {
+    if existing.saved.definition != wanted { fail Refusal.defined_differently(name) }
+    return
+  }
+
+  @begin_change()
+  @summaries.put(name, Summary.build(edit @pager, wanted, layout, @rows, @log_end))
+  @publish()
+  @end_change()
+}
+
+// Removes a summary, and frees its pages and the part of the log that only it needed.
+pub fn Store.remove_summary(edit self, name: Str) fails Refusal | DiskFailure uses Storage {
+  @check_summary(name)
+  @begin_change()
+  if @summaries.swap_remove(name) is some(removed) { removed.retire(edit @pager) }
+  @publish()
+  @end_change()
+}
+
+// Returns all of a summary's groups, and the commit that they reflect.
+pub fn Store.read(self, name: Str) -> Reading fails Refusal {
+  @check_summary(name)
+  found = @summaries[name]
+  Reading { commit: found.position().commit, groups: found.groups.all() }
+}
+
+// Returns one group. Its key has a cell for each column that the summary is grouped by.
+pub fn Store.read_group(self, name: Str, key: [Int]) -> GroupReading fails Refusal {
+  @check_summary(name)
+  found = @summaries[name]
+  key_size = found.saved.definition.group_by.size
+  if key.size != key_size { fail Refusal.wrong_key_size(key_size) }
+  GroupReading { commit: found.position().commit, figures: found.groups.get(key) }
+}
+
 fn Store.create(take pages: Pager, take columns: List<Text>) -> Store {
   var empty = Rows.new(columns.size)
-  saved = Checkpoint { position: Position {}, records: empty.save(edit pages) }
-  fresh = Catalog { columns, last_commit: 0, log_start: 0, rows: saved }
-  Store { catalog: fresh, pager: pages, rows: empty, log_end: Position {} }
+  saved_rows = Checkpoint { position: Position {}, records: empty.save(edit pages) }
+  Store { columns, pager: pages, rows: empty, saved_rows, log_end: Position {} }
 }
 
 fn Store.recover(take pages: Pager, take saved: Catalog, columns: [Text]) -> Store {
   if saved.columns != columns { fail Refusal.other_columns(saved.columns) }
+
+  var summaries = Map<Text, Summary>()
+  for name, each_saved in saved.summaries {
+    summaries.put(
+      name,
+      Summary.load(edit pages, each_saved, layout_of(each_saved.definition, columns)),
+    )
+  }
 
   var current = Rows.load(edit pages, saved.rows.records, columns.size)
   log_end = log.recover(saved.rows.position, saved.last_commit, logged => {
@@ -109,27 +175,48 @@ fn Store.recover(take pages: Pager, take saved: Catalog, columns: [Text]) -> Sto
     })
   })
 
-  Store { catalog: saved, pager: pages, rows: current, log_end }
+  Store {
+    columns: saved.columns,
+    pager: pages,
+    rows: current,
+    saved_rows: saved.rows,
+    summaries,
+    log_start: saved.log_start,
+    log_end,
+  }
 }
 
 // Saves the catalog, and then discards the part of the log that nothing in it needs.
 fn Store.publish(edit self) {
-  @catalog.last_commit = @log_end.commit
-  @pager.publish(@catalog.encode())
+  var saved = Catalog {
+    columns: @columns,
+    last_commit: @log_end.commit,
+    log_start: @log_start,
+    rows: @saved_rows,
+    summaries: Map(),
+  }
+
+  for name, each_summary in @summaries { saved.summaries[name] = each_summary.saved }
+  @pager.publish(saved.encode())
 
   // If a crash undoes this, the saved catalog still has the old start, so it's done again.
-  needed_from = @catalog.rows.position.sector
-  Storage.discard(:log, @catalog.log_start, needed_from - @catalog.log_start)
-  @catalog.log_start = needed_from
+  needed_from = saved.first_needed_sector()
+  Storage.discard(:log, @log_start, needed_from - @log_start)
+  @log_start = needed_from
 }
 
 fn Store.is_checkpoint_due(self) -> Bool {
-  logged_bytes = (@log_end.sector - @catalog.rows.position.sector) * sector_size
+  logged_bytes = (@log_end.sector - @saved_rows.position.sector) * sector_size
   logged_bytes >= max(@rows.saved_bytes(), min_bytes_between_checkpoints)
 }
 
 fn Store.check_settled(self) {
   if @is_unsettled { fail Refusal.must_reopen }
+}
+
+fn Store.check_summary(self, name: Str) {
+  @check_settled()
+  if not @summaries.has(name) { fail Refusal.no_such_summary(name) }
 }
 
 fn Store.begin_change(edit self) {

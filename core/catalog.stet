@@ -1,6 +1,7 @@
 // The catalog says where everything on the disk is, and which commit each part has reached.
 
 import bytes { Bytes }
+import ./definition { Definition }
 import ./log { Position }
 import ./record_pages { SavedRecords }
 
@@ -10,12 +11,22 @@ pub data Catalog {
   last_commit: Size,
   log_start: Size,
   rows: Checkpoint,
+  summaries: Map<Text, SavedSummary>,
 }
+
+pub data SavedSummary { definition: Definition, checkpoint: Checkpoint }
 
 // Some saved records, and the point in the log that they're up to.
 pub data Checkpoint { position: Position, records: SavedRecords }
 
 Catalog is Bytes
+
+// The rows and each summary recover from their own positions, so the log is kept from the earliest.
+pub fn Catalog.first_needed_sector(self) -> Size {
+  var first = @rows.position.sector
+  for _, summary in @summaries { first = min(first, summary.checkpoint.position.sector) }
+  first
+}
 
 pub fn Catalog.encode(self) -> List<u8> { bytes.encode(self) }
 

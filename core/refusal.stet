@@ -6,6 +6,10 @@ pub type Refusal =
   | other_columns(List<Text>)
   | wrong_cell_count(Int)
   | no_such_row(Int)
+  | no_such_column(Text)
+  | no_such_summary(Text)
+  | defined_differently(Text)
+  | wrong_key_size(Size)
   | must_reopen
 
 pub Refusal is Shown {
@@ -16,6 +20,10 @@ pub Refusal is Shown {
       :other_columns(names) => "the store on this disk has the columns {names.join(", ")}"
       :wrong_cell_count(id) => "row {id} doesn't have one cell for each column"
       :no_such_row(id) => "there's no row {id} to delete"
+      :no_such_column(name) => "there's no column named {name}"
+      :no_such_summary(name) => "there's no summary named {name}"
+      :defined_differently(name) => "the summary {name} already has another definition"
+      :wrong_key_size(size) => "this summary's keys have {size.with_noun("cell", "cells")}"
       :must_reopen => "the store has to be opened again, since its disk failed or was reopened"
     }
   }

@@ -1,0 +1,98 @@
+import summaries { Definition, Figures, GroupReading, Reading, Store }
+import summaries/simulated_disk { SimulatedDisk }
+import summaries/storage { Storage }
+
+with Storage = SimulatedDisk.new()
+
+const by_region = Definition { group_by: ["region"], measure: "income" }
+const wellington = Figures { key: [9], row_count: 2, total: 400, low: 100, high: 300 }
+const canterbury = Figures { key: [13], row_count: 1, total: -50, low: -50, high: -50 }
+
+fn open() -> Store { Store.open(["region", "income"]) }
+
+fn with_three_rows() -> Store {
+  var store = open()
+  _ = store.commit([:put(1, [13, -50]), :put(2, [9, 300]), :put(3, [9, 100])])
+  store.define("regions", by_region)
+  store
+}
+
+test "a new summary counts the rows that are there, and survives a crash" {
+  expected = Reading { commit: 1, groups: [wellington, canterbury] }
+  expect with_three_rows().read("regions") == expected
+  Storage.crash(each(0..8))
+  expect open().read("regions") == expected
+}
+
+test "one group can be read by its key" {
+  store = with_three_rows()
+  expect store.read_group("regions", [9]) == GroupReading { commit: 1, figures: wellington }
+  expect store.read_group("regions", [2]) == GroupReading { commit: 1, figures: none }
+  expect store.read_group("regions", [9, 1]) fails :wrong_key_size(1)
+}
+
+test "with nothing to group by, all the rows make one group" {
+  var store = with_three_rows()
+  store.define("nation", Definition { group_by: [], measure: "income" })
+  expect store.read("nation").groups
+    == [Figures { key: [], row_count: 3, total: 350, low: -50, high: 300 }]
+}
+
+test "a name keeps its definition until the summary is removed" {
+  var store = with_three_rows()
+  _ = store.commit([:delete(1)])
+  store.define("regions", by_region)
+  expect store.read("regions").commit == 1
+
+  other = Definition { ..by_region, runner_ups: 1 }
+  expect store.define("regions", other) fails :defined_differently("regions")
+  store.remove_summary("regions")
+  expect store.remove_summary("regions") fails :no_such_summary("regions")
+  store = open()
+  expect store.read("regions") fails :no_such_summary("regions")
+  store.define("regions", other)
+  expect store.read("regions") == Reading { commit: 2, groups: [wellington] }
+}
+
+test "a definition has to name the store's columns" {
+  var store = open()
+  expect store.define("a", Definition { ..by_region, measure: "age" }) fails :no_such_column("age")
+  expect store.define("a", Definition { ..by_region, group_by: ["iwi"] }) fails :no_such_column(
+    "iwi"
+  )
+  expect store.define("a", Definition {
+    ..by_region,
+    group_by: ["region", "region"],
+  }) fails :repeated_column("region")
+
+  store.define("a", by_region)
+}
+
+test "the widest row and the widest key fit in a page" {
+  names = List.filled_by(511, i => "q{i}")
+  columns = names.map(name => name[..])
+  var store = Store.open(columns)
+  _ = store.commit([:put(1, List.filled_by(511, i => i))])
+  expect store.define("a", Definition {
+    group_by: copy names[..474],
+    measure: "q510",
+  }) fails :too_many_columns(473)
+
+  store.define("a", Definition { group_by: copy names[..473], measure: "q510" })
+  store.checkpoint()
+
+  key = List.filled_by(473, i => i)
+  expect Store.open(columns).read("a").groups
+    == [Figures { key, row_count: 1, total: 510, low: 510, high: 510 }]
+}
+
+test "a removed summary's pages are used again" {
+  var store = with_three_rows(), ends = List<Size>()
+  for _ in 0..10 {
+    store.remove_summary("regions")
+    store.define("regions", by_region)
+    ends.push(Storage.end(:pages))
+  }
+
+  expect ends[9] == ends[2]
+}
