@@ -30,6 +30,9 @@ pub data Reading { commit: Size, groups: List<Figures> }
 // The same for one group, which has no figures if it had no rows.
 pub data GroupReading { commit: Size, figures: Figures? }
 
+// `rescans` counts the times since `open` that the summary had to read the rows again.
+pub data SummaryStatus { name: Text, definition: Definition, commit: Size, rescans: Size }
+
 // The rows are saved once the log has grown by as much as they take up, or by this if it's more.
 const min_bytes_between_checkpoints = 1 << 20
 
@@ -126,6 +129,24 @@ pub fn Store.define(edit self, name: Str, wanted: Definition) fails Refusal | Di
   @end_change()
 }
 
+// Brings one summary up to a commit, by default the latest, and saves it there. Returns that
+// commit.
+pub fn Store.catch_up(edit self, name: Str, to: Size? = none) -> Size
+    fails Refusal | Damaged | DiskFailure uses Storage {
+  @check_summary(name)
+  target = to else @log_end.commit
+  reached = @summaries[name].position().commit
+  if target > @log_end.commit { fail Refusal.no_such_commit(target) }
+  if target < reached { fail Refusal.already_past(target) }
+  if target == reached { return target }
+
+  @begin_change()
+  @summaries[name].catch_up(edit @pager, target, @rows, @log_end)
+  @publish()
+  @end_change()
+  target
+}
+
 // Removes a summary, and frees its pages and the part of the log that only it needed.
 pub fn Store.remove_summary(edit self, name: Str) fails Refusal | DiskFailure uses Storage {
   @check_summary(name)
@@ -149,6 +170,19 @@ pub fn Store.read_group(self, name: Str, key: [Int]) -> GroupReading fails Refus
   key_size = found.saved.definition.group_by.size
   if key.size != key_size { fail Refusal.wrong_key_size(key_size) }
   GroupReading { commit: found.position().commit, figures: found.groups.get(key) }
+}
+
+// Lists the summaries in order of name, with how far each has got.
+pub fn Store.status(self) -> List<SummaryStatus> fails Refusal {
+  @check_settled()
+  statuses = @summaries.map((name, found) => SummaryStatus {
+    name,
+    definition: found.saved.definition,
+    commit: found.position().commit,
+    rescans: found.rescans,
+  })
+
+  statuses.sorted_by(status => status.name[..])
 }
 
 fn Store.create(take pages: Pager, take columns: List<Text>) -> Store {

@@ -10,6 +10,8 @@ pub type Refusal =
   | no_such_summary(Text)
   | defined_differently(Text)
   | wrong_key_size(Size)
+  | already_past(Size)
+  | no_such_commit(Size)
   | must_reopen
 
 pub Refusal is Shown {
@@ -24,6 +26,8 @@ pub Refusal is Shown {
       :no_such_summary(name) => "there's no summary named {name}"
       :defined_differently(name) => "the summary {name} already has another definition"
       :wrong_key_size(size) => "this summary's keys have {size.with_noun("cell", "cells")}"
+      :already_past(commit) => "the summary is already past commit {commit}"
+      :no_such_commit(commit) => "there's no commit {commit} yet"
       :must_reopen => "the store has to be opened again, since its disk failed or was reopened"
     }
   }

@@ -2,13 +2,18 @@
 
 import ./catalog { Checkpoint, SavedSummary }
 import ./definition { Definition }
+import ./entry
 import ./groups { Groups, Layout }
 import ./log { Position }
 import ./pager { Pager }
 import ./rows { Rows }
 
 // Between calls, the groups in memory are the ones that `saved` leads to.
-pub type Summary { pub readonly saved: SavedSummary, pub readonly groups: Groups }
+pub type Summary {
+  pub readonly saved: SavedSummary,
+  pub readonly groups: Groups,
+  pub readonly rescans: Size = 0,
+}
 
 // Counts the current rows, which are as of `log_end`.
 pub fn Summary.build(
@@ -31,3 +36,33 @@ pub fn Summary.load(edit pager: Pager, saved: SavedSummary, layout: Layout) -> S
 pub fn Summary.retire(take self, edit pager: Pager) { @groups.retire(edit pager) }
 
 pub fn Summary.position(self) -> Position { @saved.checkpoint.position }
+
+// Folds in the log up to the target commit, and saves the pages that changed. It rescans at most
+// once, however many groups run out on the way.
+pub fn Summary.catch_up(edit self, edit pager: Pager, target: Size, rows: Rows, log_end: Position) {
+  require @position().commit <= target <= log_end.commit
+
+  position = log.replay(@position(), target, logged => {
+    entry.each_change(logged, rows.width, (_, before, after) => @groups.fold(before, after))
+  })
+
+  has_rescanned = @groups.refill((edit refill) => {
+    each_row_at(position, rows, log_end, cells => refill.add(cells))
+  })
+
+  if has_rescanned { @rescans += 1 }
+  @saved.checkpoint = Checkpoint { position, records: @groups.save(edit pager) }
+}
+
+// Visits the rows as they were at an earlier position. A row that has changed since then is taken
+// from the log, where its first change says what it was.
+fn each_row_at(position: Position, rows: Rows, log_end: Position, visit: fn([Int])) {
+  var changed = Set<Int>()
+  _ = log.replay(position, log_end.commit, logged => {
+    entry.each_change(logged, rows.width, (id, before, _) => {
+      if changed.add(id) and before is some(cells) { visit(cells) }
+    })
+  })
+
+  rows.each((id, cells) => if not changed.has(id) { visit(cells) })
+}
