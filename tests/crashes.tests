@@ -1,0 +1,237 @@
+// Runs a store beside the plain version while its disk fails and crashes, and checks everything
+// that can be read after every step.
+
+import random { Rng }
+import summaries { Change, Definition, Store }
+import summaries/simulated_disk { SimulatedDisk }
+import summaries/storage { Damaged, DiskFailure, Storage }
+import ./recount { Model }
+
+const columns: List<Text> = ["region", "industry", "income", "hours"]
+const id_count = 120
+
+// Some of these rescan all the time and some seldom, and "cells" has enough groups for many pages.
+const definitions: List<(Text, Definition)> = [
+  ("nation", Definition { group_by: [], measure: "income" }),
+  ("regions", Definition { group_by: ["region"], measure: "income", runner_ups: 1 }),
+  ("hours", Definition { group_by: ["region"], measure: "hours", runner_ups: 0 }),
+  ("cells", Definition { group_by: ["industry", "region"], measure: "income", runner_ups: 0 }),
+]
+
+type Action = commit(List<Change>) | catch_up(Text, Size) | define(Text) | remove(Text) | checkpoint
+
+// `positions` has the commit that each summary should be at.
+type Trial { disk: SimulatedDisk, store: Store, model: Model, positions: Map<Text, Int> = Map() }
+
+fn open(edit disk: SimulatedDisk) -> Store {
+  with Storage = edit disk { Store.open(columns.map(name => name[..])) }
+}
+
+fn Trial.new() -> Trial {
+  var disk = SimulatedDisk.new()
+  store = open(edit disk)
+  Trial { disk, store, model: Model.new(columns) }
+}
+
+fn definition_of(name: Text) -> Definition { Map.of_pairs(definitions)[name] }
+
+fn random_income(edit rng: Rng) -> Int {
+  if rng.chance(0.03) {
+    [Int.min_value(), Int.max_value()][rng.below(2)]
+  } else {
+    rng.between(-40, 40)
+  }
+}
+
+// The share of deletions varies, so that groups both grow large and empty out.
+fn Trial.random_changes(self, edit rng: Rng) -> List<Change> {
+  delete_rate = rng.float()
+  var ids = Set.of(@model.rows().keys()), changes = List<Change>()
+  for _ in 0..[0, 1, 5, 40, 150][rng.below(5)] {
+    id = rng.below(id_count)
+    if ids.has(id) and rng.chance(delete_rate) {
+      _ = ids.swap_remove(id)
+      changes.push(:delete(id))
+    } else if rng.chance(1.0 - delete_rate) {
+      _ = ids.add(id)
+      changes.push(:put(id, [rng.below(3), rng.below(14), random_income(edit rng), rng.below(4)]))
+    }
+  }
+
+  changes
+}
+
+fn Trial.random_action(self, edit rng: Rng) -> Action {
+  name = definitions[rng.below(definitions.size)].0
+  position = @positions.get(name) else return :define(name)
+  match rng.below(20) {
+    0 => :remove(name)
+    1..=2 => :checkpoint
+    3..=10 => :commit(@random_changes(edit rng))
+    else => :catch_up(name, position + rng.below(@model.last_commit() - position + 1))
+  }
+}
+
+// Returns false if the disk failed, and then the action may or may not have happened.
+fn Trial.attempt(edit self, action: Action) -> Bool {
+  with Storage = edit @disk {
+    act(edit @store, action) catch DiskFailure(_) { return false }
+  }
+
+  @record(action)
+  true
+}
+
+fn act(edit store: Store, action: Action) {
+  match action {
+    :commit(changes) => _ = store.commit(changes)
+    :catch_up(name, target) => _ = store.catch_up(name, target)
+    :define(name) => store.define(name, definition_of(name))
+    :remove(name) => store.remove_summary(name)
+    :checkpoint => store.checkpoint()
+  }
+}
+
+fn Trial.record(edit self, action: Action) {
+  match action {
+    :commit(changes) => @model.commit(changes)
+    :catch_up(name, target) => @positions[name] = target
+    :define(name) => @positions[name] = @model.last_commit()
+    :remove(name) => @positions.swap_remove(name)
+    :checkpoint => {}
+  }
+}
+
+fn Trial.has_same_positions(self) -> Bool {
+  @store.last_commit() == @model.last_commit()
+    and Map.of(@store.status(), status => (status.name, Int(status.commit))) == @positions
+}
+
+// The store has to be just as it was before an action that was cut short, or just as it would be
+// after it.
+fn Trial.reopen(edit self, unfinished: Action?) {
+  @store = open(edit @disk)
+  if unfinished is some(action) and not @has_same_positions() { @record(action) }
+}
+
+fn Trial.check(self) {
+  expect @has_same_positions()
+  for id in 0..id_count {
+    expect @store.row(id).map(cells => copy cells) == @model.rows().get(id)
+  }
+
+  for name, position in @positions {
+    reading = @store.read(name)
+    expect reading.commit == position
+    expect reading.groups == @model.recount(definition_of(name), position)
+  }
+}
+
+fn Trial.run(edit self, edit rng: Rng, steps: Size) {
+  for _ in 0..steps { expect @attempt(@random_action(edit rng)) }
+}
+
+fn Trial.catch_up_and_check(edit self) {
+  for name in @positions.keys() {
+    has_finished = @attempt(:catch_up(name, @model.last_commit()))
+    expect has_finished
+  }
+
+  @check()
+}
+
+test "every summary equals a recount at its commit, through a long run of crashes" (seed: u32) {
+  set_time_limit(120s)
+  var rng = random.new(seed), trial = Trial.new()
+  for _ in 0..100 {
+    action = trial.random_action(edit rng)
+    if rng.chance(0.3) { trial.disk.fail_after(rng.below(14)) }
+    has_finished = trial.attempt(action)
+    trial.disk.reconnect()
+    if not has_finished or rng.chance(0.1) {
+      // Sometimes only the program dies, and sometimes recovery is cut short as well.
+      loop {
+        if rng.chance(0.7) { trial.disk.crash(rng.below(1 << 30)) } else { trial.disk.reconnect() }
+        if rng.chance(0.5) { break }
+        trial.disk.fail_after(rng.below(35))
+        _ = open(edit trial.disk).last_commit() catch DiskFailure(_) { 0 }
+      }
+
+      trial.reopen(if has_finished { none } else { action })
+    }
+
+    trial.check()
+  }
+
+  trial.catch_up_and_check()
+}
+
+test "a crash at any call of any action leaves it done or not done" {
+  set_time_limit(120s)
+  kind = each(0..5)
+  var rng = random.new(each(1, 2)), start = Trial.new()
+  start.run(edit rng, 25)
+  if not start.positions.has("cells") { expect start.attempt(:define("cells")) }
+  if start.positions.has("nation") { expect start.attempt(:remove("nation")) }
+  for _ in 0..3 {
+    expect start.attempt(:commit(start.random_changes(edit rng)))
+  }
+
+  actions: List<Action> = [
+    :commit(List.filled_by(id_count, id => Change.put(id, [id % 3, id % 14, id, 0]))),
+    :catch_up("cells", start.model.last_commit() - 1),
+    :define("nation"),
+    :remove("cells"),
+    :checkpoint,
+  ]
+
+  var calls = 0, has_finished = false
+  while not has_finished {
+    for seed in 0..6 {
+      var disk = copy start.disk
+      store = open(edit disk)
+      var trial = Trial { disk, store, model: start.model, positions: start.positions }
+      trial.disk.fail_after(calls)
+      has_finished = trial.attempt(actions[kind])
+      trial.disk.crash(calls * 6 + seed)
+      trial.reopen(if has_finished { none } else { actions[kind] })
+      trial.check()
+      trial.catch_up_and_check()
+    }
+
+    calls += 1
+  }
+}
+
+test "a crash while a store is being created leaves a disk that opens" {
+  var disk = SimulatedDisk.new()
+  disk.fail_after(each(0..14))
+  _ = open(edit disk).last_commit() catch DiskFailure(_) { 0 }
+  disk.crash(each(0..10))
+  expect open(edit disk).last_commit() == 0
+}
+
+test "a flipped bit is harmless or is reported, and never gives a wrong figure" {
+  set_time_limit(120s)
+  area = each(storage.Area.all)
+  var rng = random.new(7), start = Trial.new(), reported = 0
+  start.run(edit rng, 30)
+  start.reopen(none)  // Now the last commit is known to be whole, so it can't pass for a torn one.
+
+  end = with Storage = edit start.disk { Storage.end(area) }
+  for sector in 0..end {
+    var disk = copy start.disk
+    if not disk.flip_bit(area, sector, rng.below(4096)) { continue }
+    {
+      store = open(edit disk)
+      var trial = Trial { disk, store, model: start.model, positions: start.positions }
+      trial.check()
+      trial.catch_up_and_check()
+    } catch Damaged(damage) {
+      expect damage.area == area
+      reported += 1
+    }
+  }
+
+  expect reported > 0
+}
