@@ -53,3 +53,14 @@ test "groups that span pages are saved as they come and go" with Storage = Simul
   saved = groups.save(edit pager)
   expect Groups.load(edit pager, saved, groups.layout).all() == groups.all()
 }
+
+test "a top-up is saved, even on a page with no other change" with Storage = SimulatedDisk.new() {
+  rows = List.filled_by(200, i => [i % 40, i, 0])
+  var pager = Pager.open().0, groups = groups_of(rows, 2)
+  for row in rows[..40] { groups.fold(row[..], none) }
+  _ = groups.save(edit pager)
+  groups.fold(rows[40][..], none)
+  expect refill_from(edit groups, rows[41..])
+  saved = groups.save(edit pager)
+  expect Groups.load(edit pager, saved, groups.layout).by_key == groups.by_key
+}

@@ -46,3 +46,16 @@ test "a disk with both copies damaged isn't taken for a blank one" {
   expect Storage.flip_bit(:pages, first_copy, 300) and Storage.flip_bit(:pages, second_copy, 300)
   expect recover() fails Damaged { .. }
 }
+
+test "recovery doesn't put the second copy at risk while the first is unsynced" {
+  calls = each(3, 4)
+  write(root_of(1))
+  for seed in 0..400 {
+    Storage.fail_after(2)
+    write(root_of(u8(2 + seed % 2))) catch _ {}
+    Storage.fail_after(calls)
+    _ = recover() catch _ { none }
+    Storage.crash(seed)
+    expect recover() is not none
+  }
+}

@@ -105,3 +105,21 @@ test "the log is kept for a lagging summary, and let go when it catches up or is
   Storage.crash(each(0..8))
   expect open().last_commit() == 6 and Storage.sectors_used(:log) == 0
 }
+
+test "no page is leaked as rows and groups come and go" {
+  var store = open(), ends = List<Size>()
+  store.define("a", by_region)
+  puts = List.filled_by(400, id => Change.put(id, [id % 40, id]))
+  deletes = List.filled_by(400, id => Change.delete(id))
+  for _ in 0..8 {
+    for changes in [puts, puts, deletes] {
+      _ = store.commit(changes)
+      _ = store.catch_up("a")
+      store.checkpoint()
+    }
+
+    ends.push(Storage.end(:pages))
+  }
+
+  expect ends[7] == ends[1]
+}

@@ -171,8 +171,11 @@ test "a crash at any call of any action leaves it done or not done" {
   kind = each(0..5)
   var rng = random.new(each(1, 2)), start = Trial.new()
   start.run(edit rng, 25)
-  if not start.positions.has("cells") { expect start.attempt(:define("cells")) }
-  if start.positions.has("nation") { expect start.attempt(:remove("nation")) }
+  for name in ["cells", "nation"] {
+    if not start.positions.has(name) { _ = start.attempt(:define(name)) }
+  }
+
+  expect start.attempt(:remove("nation"))
   for _ in 0..3 {
     expect start.attempt(:commit(start.random_changes(edit rng)))
   }
