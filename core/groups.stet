@@ -78,7 +78,7 @@ pub fn Groups.refill<E>(edit self, rescan: fn(edit Refill) fails E) -> Bool fail
   if is_needed {
     // Reading the rows is the main cost, so every group that's short of runner-ups is topped up.
     // Otherwise they'd run out one after another, and each would cost a rescan of its own.
-    var refill = Refill { layout: @layout }
+    var refill = Refill { layout: copy @layout }
     for key, found in @by_key {
       if found.is_short(@layout.capacity) { refill.by_key[key] = Group.new() }
     }

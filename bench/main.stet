@@ -1,0 +1,100 @@
+// Times a day of revisions to a million rows, and checks the summaries against a recount.
+
+import random { Rng }
+import summaries { Change, Definition, Figures, Store }
+import summaries/simulated_disk { SimulatedDisk }
+import summaries/storage { Storage }
+
+const row_count = 1_000_000
+const columns: List<Text> = ["region", "area", "industry", "income", "hours"]
+
+// These have 16, 2,400 and 45,600 groups.
+const tables: List<(Text, Definition)> = [
+  ("regions", Definition { group_by: ["region"], measure: "hours" }),
+  ("areas", Definition { group_by: ["area"], measure: "income" }),
+  ("cells", Definition { group_by: ["area", "industry"], measure: "income" }),
+]
+
+data WrongSummary { name: Text }
+
+fn open() -> Store { Store.open(columns.map(name => name[..])) }
+
+fn random_row(edit rng: Rng) -> List<Int> {
+  area = rng.below(2400)
+  [area % 16, area, rng.below(19), rng.below(20_000_000), rng.below(80)]
+}
+
+fn load(edit store: Store, edit rng: Rng) {
+  for first in 0..row_count by 10_000 {
+    _ = store.commit(List.filled_by(10_000, i => Change.put(first + i, random_row(edit rng))))
+  }
+}
+
+// Catches every summary up after each commit.
+fn revise(edit store: Store, edit rng: Rng, commits: Size, changes_each: Size) {
+  for _ in 0..commits {
+    changes =
+      List.filled_by(changes_each, _ => Change.put(rng.below(row_count), random_row(edit rng)))
+    _ = store.commit(changes)
+    for (name, _) in tables { _ = store.catch_up(name) }
+  }
+}
+
+fn recount(store: Store, definition: Definition) -> List<Figures> {
+  key_columns = definition.group_by.filter_map(name => columns.find(name))
+  measure = columns.find(definition.measure) else panic("the measure is a column")
+  var groups = Map<List<Int>, Figures>()
+  for id in 0..row_count {
+    cells = store.row(id) else panic("no row is deleted")
+    key = key_columns.map(column => cells[column])
+    value = cells[measure]
+    edit group = groups.get_or_insert_by(key, () => Figures {
+      key,
+      row_count: 0,
+      total: 0,
+      low: value,
+      high: value,
+    })
+
+    group.row_count += 1
+    group.total += value
+    group.low = min(group.low, value)
+    group.high = max(group.high, value)
+  }
+
+  groups.values().sorted_by(group => group.key[..])
+}
+
+fn timed<E>(label: Str, work: fn() fails E) fails E {
+  start = Clock.monotonic()
+  work()
+  Console.print("{"{(Clock.monotonic() - start).ms()}".pad_start(6)} ms  {label}")
+}
+
+fn main() {
+  var disk = SimulatedDisk.new(), rng = random.new(1)
+  var store = with Storage = edit disk { open() }
+  with Storage = edit disk {
+    timed("load 1,000,000 rows", () => load(edit store, edit rng))
+    timed("define 3 summaries", () => for (name, wanted) in tables { store.define(name, wanted) })
+    timed("100 commits of 10,000 revisions", () => revise(edit store, edit rng, 100, 10_000))
+    timed("1,000 commits of 100 revisions", () => revise(edit store, edit rng, 1000, 100))
+    timed("10,000 commits of 1 revision", () => revise(edit store, edit rng, 10_000, 1))
+  }
+
+  for status in store.status() {
+    Console.print("{status.name} rescanned {status.rescans} times")
+  }
+
+  disk.crash(1)
+  timed("open after a crash", () => {
+    store = with Storage = edit disk { open() }
+  })
+
+  timed(
+    "one full recount of each summary",
+    () => for (name, definition) in tables {
+      if store.read(name).groups != recount(store, definition) { fail WrongSummary { name } }
+    },
+  )
+}
