@@ -36,6 +36,9 @@ pub data SummaryStatus { name: Text, definition: Definition, commit: Size, resca
 // The rows are saved once the log has grown by as much as they take up, or by this if it's more.
 const min_bytes_between_checkpoints = 1 << 20
 
+// How many changes ahead a commit starts fetching rows, which are seldom in the processor's cache.
+const prefetch_distance = 4
+
 pub unique type Store {
   columns: List<Text>,
   pager: Pager,
@@ -86,7 +89,11 @@ pub fn Store.commit(edit self, changes: [Change]) -> Size fails Refusal | DiskFa
 
   @begin_change()
   var logged = List<u8>()
-  for change in changes {
+  for i, change in changes {
+    if i + 2 * prefetch_distance < changes.size {
+      @rows.prefetch(changes[i + prefetch_distance].id(), changes[i + 2 * prefetch_distance].id())
+    }
+
     match change {
       :put(id, cells) => {
         entry.add_change(edit logged, id, @rows.get(id), cells)
@@ -260,6 +267,12 @@ fn Store.begin_change(edit self) {
 }
 
 fn Store.end_change(edit self) { @is_unsettled = false }
+
+fn Change.id(self) -> Int {
+  match self {
+    :put(id, _) | :delete(id) => id
+  }
+}
 
 fn check_changes(current: Rows, changes: [Change]) {
   // Whether each row that's to be deleted is there, after the changes that have been checked so

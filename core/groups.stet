@@ -1,6 +1,7 @@
 // All the groups of one summary, and the pages that they're saved in.
 
 import ./group { Group }
+import ./keyed_table { KeyedTable }
 import ./lows { Capacity }
 import ./pager { Pager, page_size }
 import ./record_pages { RecordPages, SavedRecords, load_word, store_word, word_size }
@@ -15,11 +16,12 @@ pub data Layout { key_columns: List<Size>, value_column: Size, capacity: Capacit
 // A group's figures. Its key has one cell for each column that the summary is grouped by.
 pub data Figures { key: List<Int>, row_count: Size, total: i128, low: Int, high: Int }
 
-// A group's position in the map is also its position among the saved records, each of which is a
-// group and then its key.
+// A key's index is also its group's index, in `groups` and among the saved records. Each of those
+// is a group and then its key.
 pub type Groups {
   pub readonly layout: Layout,
-  by_key: Map<List<Int>, Group> = Map(),
+  keys: KeyedTable,
+  groups: List<Group> = [],
   pages: RecordPages,
   // Room for the key of the row in hand, so that finding its group allocates nothing.
   key: List<Int> = [],
@@ -28,36 +30,39 @@ pub type Groups {
 }
 
 pub fn Groups.new(layout: Layout) -> Groups {
-  Groups { layout, pages: RecordPages.new(record_size(layout)) }
+  width = layout.key_columns.size
+  Groups { layout, keys: KeyedTable.new(width, width), pages: RecordPages.new(record_size(layout)) }
 }
 
 pub fn Groups.load(edit pager: Pager, saved: SavedRecords, layout: Layout) -> Groups {
-  var by_key = Map<List<Int>, Group>()
-  by_key.reserve(saved.count)
+  width = layout.key_columns.size
+  var keys = KeyedTable.new(width, width, saved.count), groups = List<Group>()
+  groups.reserve(saved.count)
   pages = RecordPages.load(edit pager, saved, record_size(layout), record => {
-    key = List.filled_by(layout.key_columns.size, i => load_word(record[group.record_size..], i))
-    by_key.put(key, Group.load(record))
+    _ = keys.find_or_add(List.filled_by(width, i => load_word(record[group.record_size..], i)))
+    groups.push(Group.load(record))
   })
 
-  Groups { layout, by_key, pages }
+  Groups { layout, keys, groups, pages }
 }
 
 pub fn Groups.save(edit self, edit pager: Pager) -> SavedRecords {
   require not @has_run_out
 
-  @pages.save(edit pager, @by_key.size, (index, edit record) => {
-    @by_key.value_at(index).store(edit record)
-    for i, cell in @by_key.key_at(index) { store_word(edit record[group.record_size..], i, cell) }
+  @pages.save(edit pager, @groups.size, (index, edit record) => {
+    @groups[index].store(edit record)
+    for i, cell in @keys.key_at(index) { store_word(edit record[group.record_size..], i, cell) }
   })
 }
 
 pub fn Groups.retire(take self, edit pager: Pager) { @pages.retire(edit pager) }
 
-pub fn Groups.get(self, key: [Int]) -> Figures? { figures_of(key, try @by_key.get(key)) }
+pub fn Groups.get(self, key: [Int]) -> Figures? { figures_of(key, @groups[try @keys.find(key)]) }
 
 // Every group's figures, in order of key.
 pub fn Groups.all(self) -> List<Figures> {
-  @by_key.map((key, found) => figures_of(key, found)).sorted_by(figures => figures.key[..])
+  figures = List.filled_by(@groups.size, index => figures_of(@keys.key_at(index), @groups[index]))
+  figures.sorted_by(each_group => each_group.key[..])
 }
 
 // Applies a change to one row. Call `refill` after the last change, before reading or saving.
@@ -74,19 +79,19 @@ pub fn Groups.fold(edit self, before: [Int]?, after: [Int]?) {
 // pass every row to `Refill.add`, as the rows were after the last change that was folded.
 pub fn Groups.refill<E>(edit self, rescan: fn(edit Refill) fails E) -> Bool fails E {
   // A group that ran out may have been emptied since, or been given a new low or high.
-  is_needed = @has_run_out and @by_key.any((_, found) => found.needs_rescan())
+  is_needed = @has_run_out and @groups.any(found => found.needs_rescan())
   if is_needed {
     // Reading the rows is the main cost, so every group that's short of runner-ups is topped up.
     // Otherwise they'd run out one after another, and each would cost a rescan of its own.
-    var refill = Refill { layout: copy @layout }
-    for key, found in @by_key {
-      if found.is_short(@layout.capacity) { refill.by_key[key] = Group.new() }
-    }
-
+    short = List
+      .filled_by(@groups.size, index => index)
+      .filter(index => @groups[index].is_short(@layout.capacity))
+    var refill = Refill { recount: Groups.new(@layout) }
+    for index in short { _ = refill.recount.keys.find_or_add(@keys.key_at(index)) }
+    refill.recount.groups.grow_to(short.size, Group.new())
     rescan(edit refill)
-    for key, recounted in refill.by_key {
-      index = @by_key.position(key) else panic("the key came from this map")
-      @by_key.value_at(index) = recounted
+    for i, index in short {
+      @groups[index] = refill.recount.groups[i]
       @pages.mark(index)
     }
   }
@@ -95,32 +100,38 @@ pub fn Groups.refill<E>(edit self, rescan: fn(edit Refill) fails E) -> Bool fail
   is_needed
 }
 
-// The groups that are being recounted.
-pub type Refill { layout: Layout, by_key: Map<List<Int>, Group> = Map(), key: List<Int> = [] }
+// The groups that are being counted again.
+pub type Refill { recount: Groups }
 
+// Counts a row, if it's in one of them.
 pub fn Refill.add(edit self, cells: [Int]) {
-  @layout.copy_key(cells, edit @key)
-  if edit @by_key.get(@key) is some(found) {
-    found.add(cells[@layout.value_column], @layout.capacity)
-  }
+  edit recount = @recount
+  recount.layout.copy_key(cells, edit recount.key)
+  index = recount.keys.find(recount.key) else return
+  recount.groups[index].add(cells[recount.layout.value_column], recount.layout.capacity)
 }
 
 fn Groups.join(edit self, cells: [Int]) {
   @layout.copy_key(cells, edit @key)
-  index = @by_key.position(@key) else @by_key.position_or_insert(@key, Group.new())
-  @by_key.value_at(index).add(cells[@layout.value_column], @layout.capacity)
+  index = @keys.find_or_add(@key)
+  if index == @groups.size { @groups.push(Group.new()) }
+  @groups[index].add(cells[@layout.value_column], @layout.capacity)
   @pages.mark(index)
 }
 
 fn Groups.leave(edit self, cells: [Int]) {
   @layout.copy_key(cells, edit @key)
-  index = @by_key.position(@key) else panic("a row only leaves a group that it has joined")
-  edit found = @by_key.value_at(index)
+  index = @keys.find(@key) else panic("a row only leaves a group that it has joined")
+  edit found = @groups[index]
   found.remove(cells[@layout.value_column])
   if found.needs_rescan() { @has_run_out = true }
 
   // The last group moves into the gap, and so onto the page that's marked.
-  if found.row_count == 0 { @by_key.swap_remove(@key) }
+  if found.row_count == 0 {
+    @keys.swap_remove(index)
+    @groups.swap_remove(index)
+  }
+
   @pages.mark(index)
 }
 

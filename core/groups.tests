@@ -62,5 +62,5 @@ test "a top-up is saved, even on a page with no other change" with Storage = Sim
   groups.fold(rows[40][..], none)
   expect refill_from(edit groups, rows[41..])
   saved = groups.save(edit pager)
-  expect Groups.load(edit pager, saved, groups.layout).by_key == groups.by_key
+  expect Groups.load(edit pager, saved, groups.layout).groups == groups.groups
 }

@@ -16,13 +16,16 @@ pub type KeyedTable {
   words: List<Int> = [],
   // These are probed in order from a key's home. Their number is a power of two, and at least half
   // of them are empty.
-  slots: List<u64> = List.filled(min_slots, u64(0)),
+  slots: List<u64>,
 }
 
-pub fn KeyedTable.new(key_width: Size, width: Size) -> KeyedTable {
+pub fn KeyedTable.new(key_width: Size, width: Size, expected_size: Size = 0) -> KeyedTable {
   require key_width <= width
 
-  KeyedTable { key_width, width }
+  slots = List.filled(max(min_slots, 2 << expected_size.bit_width()), u64(0))
+  var table = KeyedTable { key_width, width, slots }
+  table.words.reserve(expected_size * width)
+  table
 }
 
 pub fn KeyedTable.key_at(self, index: Size) -> [Int] {

@@ -28,7 +28,7 @@ test "the rows agree with a Map, through saves and loads" (steps: List<Step>) {
 
     var visited = Map<Int, List<Int>>()
     rows.each((id, cells) => { visited[id] = copy cells })
-    expect visited == model and rows.count() == model.size
+    expect visited == model and rows.by_id.size == model.size
     for id in -3..=3 {
       expect rows.get(id).map(cells => copy cells) == model.get(id)
     }
