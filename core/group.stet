@@ -26,6 +26,11 @@ pub fn Group.is_short(self, capacity: Capacity) -> Bool {
   @lows.is_short(capacity) or @highs.is_short(capacity)
 }
 
+pub inline fn Group.prefetch(self) {
+  @lows.prefetch()
+  @highs.prefetch()
+}
+
 pub fn Group.add(edit self, value: Int, capacity: Capacity) {
   @row_count += 1
   @total += value

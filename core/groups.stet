@@ -9,6 +9,9 @@ import ./record_pages { RecordPages, SavedRecords, load_word, store_word, word_s
 // A group and its key have to fit in a page.
 pub const max_key_width = (page_size - group.record_size) / word_size
 
+// Updates are applied this many at a time, so that their waits for memory overlap.
+const batch_size = 32
+
 // Which of a row's cells make its group's key, which one is added up, and how many values each
 // group keeps at either end.
 pub data Layout { key_columns: List<Size>, value_column: Size, capacity: Capacity }
@@ -16,16 +19,21 @@ pub data Layout { key_columns: List<Size>, value_column: Size, capacity: Capacit
 // A group's figures. Its key has one cell for each column that the summary is grouped by.
 pub data Figures { key: List<Int>, row_count: Size, total: i128, low: Int, high: Int }
 
+// `rejoin` is like `join`, except that it skips a row whose group isn't there.
+type Move = join | rejoin | leave
+type Update { move: Move, value: Int }
+
 // A key's index is also its group's index, in `groups` and among the saved records. Each of those
 // is a group and then its key.
 pub type Groups {
-  pub readonly layout: Layout,
+  layout: Layout,
   keys: KeyedTable,
   groups: List<Group> = [],
   pages: RecordPages,
-  // Room for the key of the row in hand, so that finding its group allocates nothing.
-  key: List<Int> = [],
-  // Whether any group has run out of runner-ups since the last `refill`.
+  // The updates that haven't been applied yet, and their keys end to end.
+  batch: List<Update> = [],
+  batch_keys: List<Int> = [],
+  // Whether any group has run out of runner-ups since the last `settle`.
   has_run_out: Bool = false,
 }
 
@@ -47,7 +55,7 @@ pub fn Groups.load(edit pager: Pager, saved: SavedRecords, layout: Layout) -> Gr
 }
 
 pub fn Groups.save(edit self, edit pager: Pager) -> SavedRecords {
-  require not @has_run_out
+  require @is_settled()
 
   @pages.save(edit pager, @groups.size, (index, edit record) => {
     @groups[index].store(edit record)
@@ -57,45 +65,41 @@ pub fn Groups.save(edit self, edit pager: Pager) -> SavedRecords {
 
 pub fn Groups.retire(take self, edit pager: Pager) { @pages.retire(edit pager) }
 
-pub fn Groups.get(self, key: [Int]) -> Figures? { figures_of(key, @groups[try @keys.find(key)]) }
+pub fn Groups.get(self, key: [Int]) -> Figures? {
+  require @is_settled()
+
+  figures_of(key, @groups[try @keys.find(key)])
+}
 
 // Every group's figures, in order of key.
 pub fn Groups.all(self) -> List<Figures> {
+  require @is_settled()
+
   figures = List.filled_by(@groups.size, index => figures_of(@keys.key_at(index), @groups[index]))
   figures.sorted_by(each_group => each_group.key[..])
 }
 
-// Applies a change to one row. Call `refill` after the last change, before reading or saving.
+// Takes in a change to one row. Call `settle` after the last change, before reading or saving.
 pub fn Groups.fold(edit self, before: [Int]?, after: [Int]?) {
   if before is some(earlier) and after is some(later) and @layout.sees_alike(earlier, later) {
     return
   }
 
-  if before is some(cells) { @leave(cells) }
-  if after is some(cells) { @join(cells) }
+  if before is some(cells) { @enqueue(:leave, cells) }
+  if after is some(cells) { @enqueue(:join, cells) }
 }
 
-// Rescans if any group is without its low or high, and returns whether it did. `rescan` has to
-// pass every row to `Refill.add`, as the rows were after the last change that was folded.
-pub fn Groups.refill<E>(edit self, rescan: fn(edit Refill) fails E) -> Bool fails E {
+pub fn Groups.is_settled(self) -> Bool { @batch.is_empty() and not @has_run_out }
+
+// Finishes the changes. It rescans if any group is then without its low or high, and returns
+// whether it did. `rescan` has to pass every row to `Refill.add`, as the rows were after the last
+// change.
+pub fn Groups.settle<E>(edit self, rescan: fn(edit Refill) fails E) -> Bool fails E {
+  @apply_batch()
+
   // A group that ran out may have been emptied since, or been given a new low or high.
   is_needed = @has_run_out and @groups.any(found => found.needs_rescan())
-  if is_needed {
-    // Reading the rows is the main cost, so every group that's short of runner-ups is topped up.
-    // Otherwise they'd run out one after another, and each would cost a rescan of its own.
-    short = List
-      .filled_by(@groups.size, index => index)
-      .filter(index => @groups[index].is_short(@layout.capacity))
-    var refill = Refill { recount: Groups.new(@layout) }
-    for index in short { _ = refill.recount.keys.find_or_add(@keys.key_at(index)) }
-    refill.recount.groups.grow_to(short.size, Group.new())
-    rescan(edit refill)
-    for i, index in short {
-      @groups[index] = refill.recount.groups[i]
-      @pages.mark(index)
-    }
-  }
-
+  if is_needed { @refill(rescan) }
   @has_run_out = false
   is_needed
 }
@@ -103,27 +107,75 @@ pub fn Groups.refill<E>(edit self, rescan: fn(edit Refill) fails E) -> Bool fail
 // The groups that are being counted again.
 pub type Refill { recount: Groups }
 
-// Counts a row, if it's in one of them.
-pub fn Refill.add(edit self, cells: [Int]) {
-  edit recount = @recount
-  recount.layout.copy_key(cells, edit recount.key)
-  index = recount.keys.find(recount.key) else return
-  recount.groups[index].add(cells[recount.layout.value_column], recount.layout.capacity)
+pub fn Refill.add(edit self, cells: [Int]) { @recount.enqueue(:rejoin, cells) }
+
+// Reading the rows is the main cost, so every group that's short of runner-ups is topped up.
+// Otherwise they'd run out one after another, and each would cost a rescan of its own.
+fn Groups.refill<E>(edit self, rescan: fn(edit Refill) fails E) fails E {
+  var refill = Refill { recount: Groups.new(@layout) }, short = List<Size>()
+  for index, found in @groups {
+    if not found.is_short(@layout.capacity) { continue }
+    short.push(index)
+    _ = refill.recount.index_or_add(@keys.key_at(index))
+  }
+
+  rescan(edit refill)
+  refill.recount.apply_batch()
+  for i, index in short {
+    @groups[index] = refill.recount.groups[i]
+    @pages.mark(index)
+  }
 }
 
-fn Groups.join(edit self, cells: [Int]) {
-  @layout.copy_key(cells, edit @key)
-  index = @keys.find_or_add(@key)
+inline fn Groups.enqueue(edit self, move: Move, cells: [Int]) {
+  start = @batch_keys.size
+  for column in @layout.key_columns { @batch_keys.push(cells[column]) }
+  @keys.prefetch_slot(@batch_keys[start..])
+  @batch.push(Update { move, value: cells[@layout.value_column] })
+  if @batch.size == batch_size { @apply_batch() }
+}
+
+fn Groups.apply_batch(edit self) {
+  width = @layout.key_columns.size
+  var keys = @batch_keys.take(), batch = @batch.take()
+  for i in 0..batch.size {
+    if @keys.prefetch_record(keys[i * width..(i + 1) * width]) is some(index) {
+      @groups[index].prefetch()
+    }
+  }
+
+  for i, update in batch {
+    key = keys[i * width..(i + 1) * width]
+    match update.move {
+      :join => @join(@index_or_add(key), update.value)
+      :rejoin => if @keys.find(key) is some(index) { @join(index, update.value) }
+      :leave => @leave(
+        @keys.find(key) else panic("a row only leaves a group that it has joined"),
+        update.value,
+      )
+    }
+  }
+
+  // The lists go back empty, so that the next batch can use their memory.
+  keys.clear()
+  batch.clear()
+  (@batch_keys, @batch) = (keys, batch)
+}
+
+inline fn Groups.index_or_add(edit self, key: [Int]) -> Size {
+  index = @keys.find_or_add(key)
   if index == @groups.size { @groups.push(Group.new()) }
-  @groups[index].add(cells[@layout.value_column], @layout.capacity)
+  index
+}
+
+fn Groups.join(edit self, index: Size, value: Int) {
+  @groups[index].add(value, @layout.capacity)
   @pages.mark(index)
 }
 
-fn Groups.leave(edit self, cells: [Int]) {
-  @layout.copy_key(cells, edit @key)
-  index = @keys.find(@key) else panic("a row only leaves a group that it has joined")
+fn Groups.leave(edit self, index: Size, value: Int) {
   edit found = @groups[index]
-  found.remove(cells[@layout.value_column])
+  found.remove(value)
   if found.needs_rescan() { @has_run_out = true }
 
   // The last group moves into the gap, and so onto the page that's marked.
@@ -133,11 +185,6 @@ fn Groups.leave(edit self, cells: [Int]) {
   }
 
   @pages.mark(index)
-}
-
-fn Layout.copy_key(self, cells: [Int], edit key: List<Int>) {
-  key.clear()
-  for column in @key_columns { key.push(cells[column]) }
 }
 
 // Whether two rows only differ in columns that the summary ignores.

@@ -75,12 +75,18 @@ pub fn KeyedTable.swap_remove(edit self, index: Size) {
   @size = last
 }
 
-// These two start fetching what a later lookup will read. The second reads what the first fetched.
+// Starts fetching the slot that a later lookup will read.
 pub inline fn KeyedTable.prefetch_slot(self, key: [Int]) { @slots.prefetch(@home(hash_of(key))) }
 
-pub inline fn KeyedTable.prefetch_record(self, key: [Int]) {
-  slot = @slots[@home(hash_of(key))]
-  if slot != 0 { @words.prefetch(index_in(slot) * @width) }
+// The same for its record, once the slot has had time to arrive. Returns the index that the key
+// probably has, which is only good for fetching more.
+pub inline fn KeyedTable.prefetch_record(self, key: [Int]) -> Size? {
+  hash = hash_of(key)
+  var at = @home(hash)
+  while @slots[at] != 0 and (@slots[at] ^ hash) > index_mask { at = @next(at) }
+  if @slots[at] == 0 { return none }
+  @words.prefetch(index_in(@slots[at]) * @width)
+  index_in(@slots[at])
 }
 
 // Returns the key's slot, or the empty one where it would go.

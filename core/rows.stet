@@ -38,7 +38,7 @@ pub fn Rows.get(self, id: Int) -> [Int]? { @by_id.values_at(try @by_id.find([id]
 // Starts fetching a row that will be needed soon, and one that will be needed later. Each row has
 // to be named as the later one first.
 pub fn Rows.prefetch(self, soon: Int, later: Int) {
-  @by_id.prefetch_record([soon])
+  _ = @by_id.prefetch_record([soon])
   @by_id.prefetch_slot([later])
 }
 

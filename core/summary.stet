@@ -25,6 +25,7 @@ pub fn Summary.build(
 ) -> Summary {
   var groups = Groups.new(layout)
   rows.each((_, cells) => groups.fold(none, cells))
+  _ = groups.settle((edit _) => panic("adding rows uses up no runner-ups"))
   checkpoint = Checkpoint { position: log_end, records: groups.save(edit pager) }
   Summary { saved: SavedSummary { definition, checkpoint }, groups }
 }
@@ -46,7 +47,7 @@ pub fn Summary.catch_up(edit self, edit pager: Pager, target: Size, rows: Rows, 
     entry.each_change(logged, rows.width, (_, before, after) => @groups.fold(before, after))
   })
 
-  has_rescanned = @groups.refill((edit refill) => {
+  has_rescanned = @groups.settle((edit refill) => {
     each_row_at(position, rows, log_end, cells => refill.add(cells))
   })
 
