@@ -24,6 +24,13 @@ pub fn Lows.new() -> Lows { Lows {} }
 
 // Returns none if the group is empty, or if all the values that were kept have been removed.
 pub fn Lows.lowest(self) -> Int? {
+  claim (result is none) == (@size == 0)
+  claim if @is_valid() and result is some(lowest) {
+    lowest <= @cutoff
+      and @count_of(lowest) > 0
+      and every value: Int { value >= lowest or @count_of(value) == 0 }
+  }
+
   if @size > 0 { @entries[0].value } else { none }
 }
 
@@ -38,6 +45,17 @@ pub inline fn Lows.prefetch(self) {
 }
 
 pub fn Lows.add(edit self, value: Int, capacity: Capacity) {
+  claim if (old self).is_valid() { @is_valid() }
+  claim if (old self).is_valid() { @cutoff <= old @cutoff }
+  claim if (old self).is_valid() {
+    every other: Int {
+      other > @cutoff or @count_of(other) == (old self).count_of(other) + Int(other == value)
+    }
+  }
+
+  // A value is only forgotten to make room for a lower one, or because there's no room for it.
+  claim @size >= old @size and (@cutoff == old @cutoff or @size >= capacity)
+
   if value > @cutoff { return }
   at = @position_of(value)
   if at < @size and @entries[at].value == value {
@@ -63,6 +81,16 @@ pub fn Lows.add(edit self, value: Int, capacity: Capacity) {
 
 // Removes one occurrence of a value, which the group has to have.
 pub fn Lows.remove(edit self, value: Int) {
+  claim if (old self).is_valid() { @is_valid() }
+  claim if (old self).is_valid() {
+    every other: Int {
+      other > @cutoff or @count_of(other) == (old self).count_of(other) - Int(other == value)
+    }
+  }
+
+  // It uses up one runner-up at most.
+  claim @cutoff == old @cutoff and @size >= old @size - 1
+
   if value > @cutoff { return }
   at = @position_of(value)
   if at == @size or @entries[at].value != value { panic("the group doesn't have this value") }
@@ -99,7 +127,25 @@ pub fn Lows.load(record: [u8]) -> Lows {
 
 // Where the value's entry is, or where it would go.
 fn Lows.position_of(self, value: Int) -> Int {
+  claim 0 <= result <= @size and every i in 0..result { @entries[i].value < value }
+  claim result == @size or @entries[result].value >= value
+
   var at = 0
   while at < @size and @entries[at].value < value { at += 1 }
   at
+}
+
+// The claims above are written in terms of these.
+
+pub spec fn Lows.is_valid(self) -> Bool {
+  every j in 0..@size {
+    @entries[j].count > 0
+      and @entries[j].value <= @cutoff
+      and every i in 0..j { @entries[i].value < @entries[j].value }
+  }
+}
+
+// How many times a value is kept.
+pub spec fn Lows.count_of(self, value: Int) -> Int {
+  @entries[..@size].sum(entry => if entry.value == value { entry.count } else { 0 })
 }
