@@ -12,7 +12,11 @@ pub type Group {
   highs: Lows = Lows.new(),
 }
 
-pub fn Group.new() -> Group { Group {} }
+pub fn Group.new() -> Group {
+  claim result.describes([])
+
+  Group {}
+}
 
 // These two return none if the group is empty or has run out of runner-ups.
 pub fn Group.low(self) -> Int? { @lows.lowest() }
@@ -32,6 +36,10 @@ pub inline fn Group.prefetch(self) {
 }
 
 pub fn Group.add(edit self, value: Int, capacity: Capacity) {
+  claim every values: List<Int> {
+    if (old self).describes(values) { @describes(values + [value]) }
+  }
+
   @row_count += 1
   @total += value
   @lows.add(value, capacity)
@@ -40,6 +48,12 @@ pub fn Group.add(edit self, value: Int, capacity: Capacity) {
 
 // Removes a row's value, which the group has to have.
 pub fn Group.remove(edit self, value: Int) {
+  claim every values: List<Int> {
+    every at in 0..values.size {
+      if (old self).describes(values) and values[at] == value { @describes(values.without(at)) }
+    }
+  }
+
   @row_count -= 1
   @total -= value
   @lows.remove(value)
@@ -70,3 +84,17 @@ pub fn Group.load(record: [u8]) -> Group {
 
 // Reverses the order of the Ints. Unlike negation, it can't overflow.
 fn mirror(value: Int) -> Int { -1 - value }
+
+// Whether these are the figures of a group whose rows have these values.
+pub spec fn Group.describes(self, values: [Int]) -> Bool {
+  @row_count == values.size
+    and @total == values.sum()
+    and @lows.is_valid()
+    and @highs.is_valid()
+    and (every value: Int {
+      value > @lows.cutoff or @lows.count_of(value) == values.count_of(value)
+    })
+    and (every value: Int {
+      -1 - value > @highs.cutoff or @highs.count_of(-1 - value) == values.count_of(value)
+    })
+}

@@ -55,6 +55,7 @@ pub fn Lows.add(edit self, value: Int, capacity: Capacity) {
 
   // A value is only forgotten to make room for a lower one, or because there's no room for it.
   claim @size >= old @size and (@cutoff == old @cutoff or @size >= capacity)
+  claim value > old @cutoff or @size > 0
 
   if value > @cutoff { return }
   at = @position_of(value)
