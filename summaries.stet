@@ -83,6 +83,8 @@ pub fn Store.row(self, id: Int) -> [Int]? fails Refusal {
 // Makes the changes in order, as one commit, and returns its number once it's safe from a crash. If
 // the disk fails, the commit may still have happened, which `last_commit` shows after reopening.
 pub fn Store.commit(edit self, changes: [Change]) -> Size fails Refusal | DiskFailure uses Storage {
+  claim if succeeds { log.append returned _ }
+
   @check_settled()
   check_changes(@rows, changes)
   if @is_checkpoint_due() { @checkpoint() }
@@ -229,6 +231,12 @@ fn Store.recover(take pages: Pager, take saved: Catalog, columns: [Text]) -> Sto
 
 // Saves the catalog, and then discards the part of the log that nothing in it needs.
 fn Store.publish(edit self) {
+  claim before Storage.discard(_, _, _) { Pager.publish returned _ }
+  claim before Storage.discard(_, first, count) {
+    first + count <= old @saved_rows.position.sector
+      and every _, kept in old @summaries { first + count <= kept.position().sector }
+  }
+
   var saved = Catalog {
     columns: @columns,
     last_commit: @log_end.commit,

@@ -23,6 +23,9 @@ Catalog is Bytes
 
 // The rows and each summary recover from their own positions, so the log is kept from the earliest.
 pub fn Catalog.first_needed_sector(self) -> Size {
+  claim result <= @rows.position.sector
+  claim every _, summary in @summaries { result <= summary.checkpoint.position.sector }
+
   var first = @rows.position.sector
   for _, summary in @summaries { first = min(first, summary.checkpoint.position.sector) }
   first

@@ -17,6 +17,17 @@ pub data Position { commit: Size = 0, sector: Size = 0 }
 
 // Adds the next commit's entry, and returns the new end of the log.
 pub fn append(end: Position, entry: [u8]) -> Position {
+  claim if succeeds {
+    result.commit == end.commit + 1 and result.sector > end.sector
+  }
+
+  claim if succeeds {
+    Storage.write called and after Storage.write(_, _, _) returned _ { Storage.sync returned _ }
+  }
+
+  // It never overwrites an earlier entry.
+  claim before Storage.write(area, first_sector, _) { area == :log and first_sector >= end.sector }
+
   commit = end.commit + 1
   count = sectors_for(entry.size)
   var bytes = List.filled(count * sector_size, u8(0))
