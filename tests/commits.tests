@@ -66,3 +66,9 @@ test "revising all day doesn't fill the disk" {
   expect Storage.sectors_used(:log) <= 2048 and Storage.sectors_used(:pages) < 100
   expect cells_of(open(), 9) == [9, 4999]
 }
+
+test "a failure's text says what was wrong" {
+  expect "{summaries.Refusal.no_such_row(7)}" == "there's no row 7 to delete"
+  expect "{storage.Damaged { area: :log, sector: 3 }}"
+    == "the store is damaged, at sector 3 of its log"
+}

@@ -45,7 +45,7 @@ fn recount(store: Store, definition: Definition) -> List<Figures> {
   measure = columns.find(definition.measure) else panic("the measure is a column")
   var groups = Map<List<Int>, Figures>()
   for id in 0..row_count {
-    cells = store.row(id) else panic("no row is deleted")
+    cells = store.row(id) else continue
     key = key_columns.map(column => cells[column])
     value = cells[measure]
     edit group = groups.get_or_insert_by(key, () => Figures {
@@ -63,6 +63,21 @@ fn recount(store: Store, definition: Definition) -> List<Figures> {
   }
 
   groups.values().sorted_by(group => group.key[..])
+}
+
+// Deletes nine rows in ten, and then the rest. The summaries only catch up afterward, so they have
+// to rescan rows that are no longer there.
+fn withdraw_all(edit store: Store) {
+  most = row_count / 10 * 9
+  thinned = store.commit(List.filled_by(most, id => Change.delete(id)))
+  expected = tables.map(((_, definition)) => recount(store, definition))
+  _ = store.commit(List.filled_by(row_count - most, i => Change.delete(most + i)))
+  for i, (name, _) in tables {
+    _ = store.catch_up(name, thinned)
+    if store.read(name).groups != expected[i] { fail WrongSummary { name } }
+    _ = store.catch_up(name)
+    if not store.read(name).groups.is_empty() { fail WrongSummary { name } }
+  }
 }
 
 fn timed<E>(label: Str, work: fn() fails E) fails E {
@@ -97,4 +112,8 @@ fn main() {
       if store.read(name).groups != recount(store, definition) { fail WrongSummary { name } }
     },
   )
+
+  with Storage = edit disk {
+    timed("delete every row, and catch up late", () => withdraw_all(edit store))
+  }
 }
