@@ -14,3 +14,16 @@
 4. A commit that returned is never lost. One that a crash cut short happened whole or not at all.
 5. Each summary comes back from a crash at its own saved position, and never goes backward.
 6. Deleting a group's lowest or highest value forces no rescan while it has a runner-up.
+
+## Other rules that a user would notice
+- A commit's changes apply in order. One that deletes a missing row, or has the wrong number of
+  cells, is refused whole. An empty commit still gets a number.
+- A summary can't be caught up to a commit that it has passed, or one that doesn't exist yet.
+- A summary's name can't be given another definition until the summary is removed.
+- A store's columns are fixed when it's created, and `open` refuses any others.
+- A row or a group has to fit in a 4 KB page, so there are at most 511 columns, and 473 to group by.
+- Groups are read in order of key. With no `group_by`, there's one group, or none if there are no rows.
+- Opening a store stops any earlier `Store` on that disk from writing.
+- Damage other than a crash's is reported as `Damaged` and isn't repaired, apart from one copy of the
+  root. Damage to the very last commit, if nothing was saved after it, looks like a crash during that
+  commit, so it's dropped.

@@ -1,3 +1,101 @@
 # summaries
-A store that keeps grouped totals, lows and highs current from a log of row changes, with each
-summary recovering from its own saved position.
+A store that keeps grouped totals, lows and highs current from a log of row changes. Each summary
+catches up when you ask, is saved in pages of its own, and comes back from a crash at its own
+position. Every read says which commit it reflects.
+
+Add it to a project with `stet add PATH/TO/THIS/FOLDER stats/summaries`.
+
+```stet
+import stats/summaries { Definition, Store }
+import stats/summaries/simulated_disk { SimulatedDisk }
+import stats/summaries/storage { Storage }
+
+fn main() {
+  var disk = SimulatedDisk.new()
+  with Storage = edit disk {
+    var store = Store.open(["region", "income"])
+    store.define("incomes", Definition { group_by: ["region"], measure: "income" })
+    _ = store.commit([:put(1, [9, 83_000]), :put(2, [9, 51_000])])
+    _ = store.catch_up("incomes")
+    _ = store.commit([:delete(2)])
+  }
+
+  disk.crash(1)
+  with Storage = edit disk {
+    var store = Store.open(["region", "income"])
+    print_incomes(store)  // commit 1: region 9 has 134000, from 51000 to 83000
+    _ = store.catch_up("incomes")
+    print_incomes(store)  // commit 2: region 9 has 83000, from 83000 to 83000
+  }
+}
+
+fn print_incomes(store: Store) {
+  reading = store.read("incomes")
+  for group in reading.groups {
+    figures = "{group.total}, from {group.low} to {group.high}"
+    Console.print("commit {reading.commit}: region {group.key[0]} has {figures}")
+  }
+}
+```
+
+For a longer story, run `stet build demo/main.stet -o tmp/demo && tmp/demo`.
+
+## The calls
+A row is an id and one Int for each column. Totals are i128s, so they can't overflow.
+
+| Call | What it does |
+|-|-|
+| `Store.open(columns)` | Recovers the store on the disk, or creates one. |
+| `commit(changes)` | Puts and deletes rows, all or none, and returns the commit's number. |
+| `define(name, definition)` | Adds a summary as of the latest commit. Repeating it does nothing. |
+| `catch_up(name)`, `catch_up(name, commit)` | Folds the log into one summary, and saves it. |
+| `read(name)`, `read_group(name, key)` | Returns the commit, and each group's row count, total, low and high. |
+| `status()` | Lists the summaries, with their commits and how often they've rescanned. |
+| `remove_summary(name)` | Removes a summary. Until then, the log is kept from where it has got to. |
+| `row(id)`, `last_commit()` | Return a current row, and the latest commit's number. |
+| `checkpoint()` | Saves the rows, so that there's less log to replay. `commit` does this when it's due. |
+
+A call that fails with a `Refusal` changes nothing. After a `DiskFailure` or `Damaged`, open the
+store again. The call that failed then either happened whole or didn't happen.
+
+`SimulatedDisk` can `fail_after` some calls, `crash`, losing or tearing what wasn't synced, and
+`flip_bit`. To use another disk, provide the `Storage` port in storage.stet.
+
+## How it works
+- **The log** has each changed row's old and new cells, so a summary can fold it at any lag.
+- **Runner-ups.** A group keeps its 8 lowest and 8 highest distinct values, with a count for each,
+  unless its definition asks for fewer `runner_ups` than 7. If all of one end's are deleted, that
+  catch-up reads the rows once, as they were at its commit, and tops up every other group too.
+- **Pages** are never overwritten while they're in use. A summary's changed pages and its new
+  position take effect together, when a root record that has two copies is replaced.
+
+The rows and groups are also held in memory. test/million_rows.stet has a million rows and three
+summaries, of 16, 2,400 and 45,600 groups. On one core, with random revisions, it took about:
+
+| Work | Time |
+|-|-|
+| Committing 1 revision, and catching all three up | 0.04 ms |
+| The same with 100 revisions | 1 ms |
+| The same with 10,000 revisions | 30 ms |
+| Recounting all three instead | 600 ms |
+| Opening after a crash | 700 ms |
+
+Its 1.1 million revisions forced 4 rescans, and it peaked at 280 MB, including the simulated disk.
+
+## What's proved
+- Whatever values join and leave a group, its row count and total equal a recount. So do its low and
+  high, unless it asks for a rescan, and counting a group afresh always finds both (proved.stet).
+- Deleting a value uses up at most one runner-up at each end, and a low or high is known for as long
+  as one of that end's values is kept.
+- A commit only returns after a log entry for it has been written and then synced.
+- When old log is discarded, the new positions have been saved first, and nothing from the rows'
+  position or any summary's onward is discarded.
+
+These say nothing about a call that panics.
+
+## What's only tested
+Sending each row to the right group, moving it between groups, dropping an empty group, finding the
+rows to rescan, the formats on disk and recovery are only tested. tests/crashes.tests compares every
+summary with a plain recount through random runs of disk failures, crashes and interrupted
+recoveries, with a crash at each disk call of each kind of change, and with a bit flipped in each
+sector. Checksums are checked whenever the disk is read.
