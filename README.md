@@ -85,9 +85,9 @@ Its 1.1 million revisions forced 4 rescans, and it peaked at 280 MB, including t
 ## What's proved
 - Whatever values join and leave a group, its row count and total equal a recount. So do its low and
   high, unless it asks for a rescan, and counting a group afresh always finds both (proved.stet).
-- Deleting a value uses up at most one runner-up at each end, and a low or high is known for as long
-  as one of that end's values is kept.
-- A commit only returns after a log entry for it has been written and then synced.
+- Deleting a value uses up at most one runner-up at each end of its group, which doesn't ask for a
+  rescan if both ends had one.
+- A commit only returns after it has written to the end of the log, and then synced.
 - When old log is discarded, the new positions have been saved first, and nothing from the rows'
   position or any summary's onward is discarded.
 

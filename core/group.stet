@@ -54,6 +54,10 @@ pub fn Group.remove(edit self, value: Int) {
     }
   }
 
+  // It uses up at most one runner-up at each end, and needs no rescan while both ends have one.
+  claim @lows.size >= old @lows.size - 1 and @highs.size >= old @highs.size - 1
+  claim if old @lows.size > 1 and old @highs.size > 1 { not @needs_rescan() }
+
   @row_count -= 1
   @total -= value
   @lows.remove(value)
