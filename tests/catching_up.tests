@@ -1,4 +1,4 @@
-import summaries { Change, Definition, Figures, Reading, Store }
+import summaries { Change, Definition, Figures, GroupReading, Reading, Store }
 import summaries/simulated_disk { SimulatedDisk }
 import summaries/storage { Storage }
 
@@ -46,6 +46,33 @@ test "a row leaves one group and joins another in the same commit, and takes its
   expect store.read("a").groups == [figures(9, 19, 1900, 10, 190), figures(13, 1, 200, 200, 200)]
   _ = store.catch_up("a", 3)
   expect store.read("a").groups == [figures(2, 1, 205, 205, 205), figures(9, 19, 1900, 10, 190)]
+}
+
+test "a group that's read by its key is as of its summary's commit, whether or not it's there" {
+  var store = with_twenty_rows()
+  _ = store.commit([:put(20, [13, 200])])
+  expect store.read_group("a", [9])
+    == GroupReading { commit: 1, figures: figures(9, 20, 2100, 10, 200) }
+  expect store.read_group("a", [13]) == GroupReading { commit: 1, figures: none }
+
+  _ = store.commit([:delete(20)])
+  _ = store.catch_up("a", 2)
+  expect store.read_group("a", [13])
+    == GroupReading { commit: 2, figures: figures(13, 1, 200, 200, 200) }
+  _ = store.catch_up("a")
+  expect store.read_group("a", [13]) == GroupReading { commit: 3, figures: none }
+}
+
+test "a row changes groups when any one cell of a long key changes" {
+  names = List.filled_by(13, i => "q{i}")
+  var store = Store.open(names.map(name => name[..])), cells = List.filled(13, 5)
+  store.define("a", Definition { group_by: copy names[..12], measure: "q12" })
+  _ = store.commit([:put(1, cells)])
+  cells[each(0..12)] = 6
+  _ = store.commit([:put(1, cells)])
+  _ = store.catch_up("a")
+  expect store.read("a").groups
+    == [Figures { key: copy cells[..12], row_count: 1, total: 5, low: 5, high: 5 }]
 }
 
 test "a group whose total is zero stays until its last row goes" {

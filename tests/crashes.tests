@@ -2,7 +2,7 @@
 // that can be read after every step.
 
 import random { Rng }
-import summaries { Change, Definition, Store }
+import summaries { Change, Definition, GroupReading, Store }
 import summaries/simulated_disk { SimulatedDisk }
 import summaries/storage { Damaged, DiskFailure, Storage }
 import ./recount { Model }
@@ -16,6 +16,7 @@ const definitions: List<(Text, Definition)> = [
   ("regions", Definition { group_by: ["region"], measure: "income", runner_ups: 1 }),
   ("hours", Definition { group_by: ["region"], measure: "hours", runner_ups: 0 }),
   ("cells", Definition { group_by: ["industry", "region"], measure: "income", runner_ups: 0 }),
+  ("shifts", Definition { group_by: ["region", "industry", "hours"], measure: "income" }),
 ]
 
 type Action = commit(List<Change>) | catch_up(Text, Size) | define(Text) | remove(Text) | checkpoint
@@ -43,6 +44,16 @@ fn random_income(edit rng: Rng) -> Int {
   }
 }
 
+// A revision often changes just one cell, which may be the only thing that a summary notices.
+fn random_row(edit rng: Rng, current: List<Int>?) -> List<Int> {
+  fresh: List<Int> = [rng.below(3), rng.below(14), random_income(edit rng), rng.below(4)]
+  var revised = copy current else return fresh
+  if rng.chance(0.5) { return fresh }
+  column = rng.below(columns.size)
+  revised[column] = fresh[column]
+  revised
+}
+
 // The share of deletions varies, so that groups both grow large and empty out.
 fn Trial.random_changes(self, edit rng: Rng) -> List<Change> {
   delete_rate = rng.float()
@@ -54,7 +65,7 @@ fn Trial.random_changes(self, edit rng: Rng) -> List<Change> {
       changes.push(:delete(id))
     } else if rng.chance(1.0 - delete_rate) {
       _ = ids.add(id)
-      changes.push(:put(id, [rng.below(3), rng.below(14), random_income(edit rng), rng.below(4)]))
+      changes.push(:put(id, random_row(edit rng, @model.rows().get(id))))
     }
   }
 
@@ -124,6 +135,9 @@ fn Trial.check(self) {
     reading = @store.read(name)
     expect reading.commit == position
     expect reading.groups == @model.recount(definition_of(name), position)
+    for figures in reading.groups {
+      expect @store.read_group(name, figures.key) == GroupReading { commit: position, figures }
+    }
   }
 }
 
