@@ -85,12 +85,34 @@ fn Trial.random_action(self, edit rng: Rng) -> Action {
 
 // Returns false if the disk failed, and then the action may or may not have happened.
 fn Trial.attempt(edit self, action: Action) -> Bool {
+  var has_finished = true
   with Storage = edit @disk {
-    act(edit @store, action) catch DiskFailure(_) { return false }
+    act(edit @store, action) catch DiskFailure(_) { has_finished = false }
   }
 
-  @record(action)
-  true
+  if has_finished { @record(action) } else { @check_refuses_everything() }
+  has_finished
+}
+
+// What the store has in memory may be ahead of the disk, and a crash would take that back. So it
+// mustn't show any of it or build on it, even once the disk works again.
+fn Trial.check_refuses_everything(edit self) {
+  expect @store.last_commit() fails :must_reopen
+  expect @store.row(0) fails :must_reopen
+  expect @store.status() fails :must_reopen
+
+  @disk.reconnect()
+  with Storage = edit @disk {
+    expect @store.commit([]) fails :must_reopen
+    expect @store.checkpoint() fails :must_reopen
+    for (name, definition) in definitions {
+      expect @store.read(name) fails :must_reopen
+      expect @store.read_group(name, definition.group_by.map(_ => 0)) fails :must_reopen
+      expect @store.define(name, definition) fails :must_reopen
+      expect @store.catch_up(name) fails :must_reopen
+      expect @store.remove_summary(name) fails :must_reopen
+    }
+  }
 }
 
 fn act(edit store: Store, action: Action) {
