@@ -4,7 +4,7 @@
 import random { Rng }
 import summaries { Change, Definition, GroupReading, Store }
 import summaries/simulated_disk { SimulatedDisk }
-import summaries/storage { Damaged, DiskFailure, Storage }
+import summaries/storage { Damaged, DiskFailure, Storage, sector_size }
 import ./recount { Model }
 
 const columns: List<Text> = ["region", "industry", "income", "hours"]
@@ -176,6 +176,26 @@ fn Trial.catch_up_and_check(edit self) {
   @check()
 }
 
+// Tries an action on copies of the disk, which fail one call later each time and then crash.
+fn Trial.crash_at_each_call(self, action: Action) {
+  var calls = 0, has_finished = false
+  while not has_finished {
+    for seed in 0..6 {
+      var disk = copy @disk
+      store = open(edit disk)
+      var trial = Trial { disk, store, model: @model, positions: @positions }
+      trial.disk.fail_after(calls)
+      has_finished = trial.attempt(action)
+      trial.disk.crash(calls * 6 + seed)
+      trial.reopen(if has_finished { none } else { action })
+      trial.check()
+      trial.catch_up_and_check()
+    }
+
+    calls += 1
+  }
+}
+
 test "every summary equals a recount at its commit, through a long run of crashes" (seed: u32) {
   set_time_limit(120s)
   var rng = random.new(seed), trial = Trial.new()
@@ -224,22 +244,26 @@ test "a crash at any call of any action leaves it done or not done" {
     :checkpoint,
   ]
 
-  var calls = 0, has_finished = false
-  while not has_finished {
-    for seed in 0..6 {
-      var disk = copy start.disk
-      store = open(edit disk)
-      var trial = Trial { disk, store, model: start.model, positions: start.positions }
-      trial.disk.fail_after(calls)
-      has_finished = trial.attempt(actions[kind])
-      trial.disk.crash(calls * 6 + seed)
-      trial.reopen(if has_finished { none } else { actions[kind] })
-      trial.check()
-      trial.catch_up_and_check()
-    }
+  start.crash_at_each_call(actions[kind])
+}
 
-    calls += 1
-  }
+test "a crash at any call of a commit that saves the rows first leaves it done or not done" {
+  set_time_limit(120s)
+  var rng = random.new(3), start = Trial.new()
+  start.run(edit rng, 25)
+  expect start.attempt(:checkpoint)
+
+  // The rows are saved after a megabyte of log, and even an empty commit takes a sector.
+  for _ in 1..(1 << 20) / sector_size { expect start.attempt(:commit([])) }
+  expect start.attempt(:commit([:put(0, [0, 0, 1, 0]), :put(1, [1, 1, 2, 1])]))
+  start.catch_up_and_check()
+
+  action: Action = :commit([:delete(0), :put(1, [2, 2, 3, 2]), :put(2, [0, 3, 4, 3])])
+  start.crash_at_each_call(action)
+
+  // It did save the rows, since only its own entry is left in the log.
+  start.reopen(none)
+  expect start.attempt(action) and start.disk.sectors_used(:log) == 1
 }
 
 test "a crash while a store is being created leaves a disk that opens" {
