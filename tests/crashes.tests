@@ -298,3 +298,21 @@ test "a flipped bit is harmless or is reported, and never gives a wrong figure" 
 
   expect reported > 0
 }
+
+test "damage to the last commit is reported if anything was saved after it" {
+  var rng = random.new(5), trial = Trial.new()
+  for name in ["cells", "nation"] { expect trial.attempt(:define(name)) }
+  changes = List.filled_by(id_count, id => Change.put(id, random_row(edit rng, none)))
+  expect trial.attempt(:commit(changes)) and trial.disk.sectors_used(:log) == 2
+
+  // Dropping the commit now would leave a summary ahead of the rows, or take back what was read.
+  match each(0..4) {
+    0 => expect trial.attempt(:catch_up("cells", 1))
+    1 => expect trial.attempt(:define("regions"))
+    2 => expect trial.attempt(:remove("cells"))
+    else => trial.reopen(none)
+  }
+
+  expect trial.disk.flip_bit(:log, each(0, 1), each(0, 40, 100, 4095))
+  expect open(edit trial.disk) fails Damaged { area: :log, sector: 0 }
+}
