@@ -51,6 +51,21 @@ pub unique type Store {
   // This is set while a call is changing things, so it stays set if the disk fails partway.
   is_unsettled: Bool = false,
 }
+  // Any failure but a refusal leaves the store unsettled, and then no call changes it or the disk.
+  claim every pub method { succeeds or fails Refusal or @is_unsettled }
+  claim every pub method {
+    if old @is_unsettled {
+      fails Refusal
+        and @is_unsettled
+        and Storage.write never called
+        and Storage.discard never called
+    }
+  }
+
+  // A change that succeeds leaves it ready for the next.
+  claim every pub method {
+    if succeeds { not @is_unsettled }
+  }
 
 // Opens the store on the disk, recovering from any crash, or creates one if the disk is blank.
 pub fn Store.open(columns: [Str]) -> Store fails Refusal | Damaged | DiskFailure uses Storage {
@@ -70,12 +85,16 @@ pub fn Store.open(columns: [Str]) -> Store fails Refusal | Damaged | DiskFailure
 
 // The number of the latest commit. Commits count from 1, so a new store is at 0.
 pub fn Store.last_commit(self) -> Size fails Refusal {
+  claim fails == @is_unsettled
+
   @check_settled()
   @log_end.commit
 }
 
 // A row's cells as of the latest commit.
 pub fn Store.row(self, id: Int) -> [Int]? fails Refusal {
+  claim fails == @is_unsettled
+
   @check_settled()
   @rows.get(id)
 }
@@ -83,7 +102,12 @@ pub fn Store.row(self, id: Int) -> [Int]? fails Refusal {
 // Makes the changes in order, as one commit, and returns its number once it's safe from a crash. If
 // the disk fails, the commit may still have happened, which `last_commit` shows after reopening.
 pub fn Store.commit(edit self, changes: [Change]) -> Size fails Refusal | DiskFailure uses Storage {
-  claim if succeeds { log.append returned _ }
+  claim if succeeds { log.append returned _ and result == old @log_end.commit + 1 }
+
+  // A checkpoint only saves the rows as they were before this commit, and at that position.
+  claim before Store.checkpoint(store) {
+    identical(store.rows, old @rows) and store.log_end == old @log_end
+  }
 
   @check_settled()
   check_changes(@rows, changes)
@@ -115,6 +139,10 @@ pub fn Store.commit(edit self, changes: [Change]) -> Size fails Refusal | DiskFa
 
 // Saves the rows, so that `open` has less of the log to replay. `commit` does this when it's due.
 pub fn Store.checkpoint(edit self) fails Refusal | DiskFailure uses Storage {
+  claim if succeeds {
+    @saved_rows.position == @log_end and Store.publish returned _
+  }
+
   @begin_change()
   @saved_rows = Checkpoint { position: @log_end, records: @rows.save(edit @pager) }
   @publish()
@@ -142,6 +170,18 @@ pub fn Store.define(edit self, name: Str, wanted: Definition) fails Refusal | Di
 // commit.
 pub fn Store.catch_up(edit self, name: Str, to: Size? = none) -> Size
     fails Refusal | Damaged | DiskFailure uses Storage {
+  claim if succeeds {
+    result == (to else @log_end.commit) and @summaries[name].position().commit == result
+  }
+
+  // It never goes backward, and a new position is saved before anyone can read it.
+  claim if succeeds {
+    result == (old @summaries)[name].position().commit
+      or (result > (old @summaries)[name].position().commit
+        and last Store.publish(store) returned _
+        and store.summaries[name].position().commit == result)
+  }
+
   @check_summary(name)
   target = to else @log_end.commit
   reached = @summaries[name].position().commit
@@ -167,6 +207,11 @@ pub fn Store.remove_summary(edit self, name: Str) fails Refusal | DiskFailure us
 
 // Returns all of a summary's groups, and the commit that they reflect.
 pub fn Store.read(self, name: Str) -> Reading fails Refusal {
+  claim fails == (@is_unsettled or not @summaries.has(name))
+  claim if succeeds {
+    result.commit == @summaries[name].saved.checkpoint.position.commit
+  }
+
   @check_summary(name)
   found = @summaries[name]
   Reading { commit: found.position().commit, groups: found.groups.all() }
@@ -174,6 +219,14 @@ pub fn Store.read(self, name: Str) -> Reading fails Refusal {
 
 // Returns one group. Its key has a cell for each column that the summary is grouped by.
 pub fn Store.read_group(self, name: Str, key: [Int]) -> GroupReading fails Refusal {
+  claim succeeds
+    == (not @is_unsettled
+      and @summaries.get(name) is some(asked)
+      and key.size == asked.saved.definition.group_by.size)
+  claim if succeeds {
+    result.commit == @summaries[name].saved.checkpoint.position.commit
+  }
+
   @check_summary(name)
   found = @summaries[name]
   key_size = found.saved.definition.group_by.size
@@ -183,6 +236,8 @@ pub fn Store.read_group(self, name: Str, key: [Int]) -> GroupReading fails Refus
 
 // Lists the summaries in order of name, with how far each has got.
 pub fn Store.status(self) -> List<SummaryStatus> fails Refusal {
+  claim fails == @is_unsettled
+
   @check_settled()
   statuses = @summaries.map((name, found) => SummaryStatus {
     name,
@@ -231,6 +286,15 @@ fn Store.recover(take pages: Pager, take saved: Catalog, columns: [Text]) -> Sto
 
 // Saves the catalog, and then discards the part of the log that nothing in it needs.
 fn Store.publish(edit self) {
+  claim if succeeds { Pager.publish returned _ }
+
+  // The catalog has the log's last commit, and the positions of the rows and of every summary.
+  claim before Catalog.encode(saved) {
+    saved.last_commit == old @log_end.commit
+      and saved.rows == old @saved_rows
+      and every name, kept in old @summaries { saved.summaries.get(name) == kept.saved }
+  }
+
   claim before Storage.discard(_, _, _) { Pager.publish returned _ }
   claim before Storage.discard(_, first, count) {
     first + count <= old @saved_rows.position.sector
