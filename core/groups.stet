@@ -3,6 +3,7 @@
 import ./group { Group }
 import ./keyed_table { KeyedTable }
 import ./lows { Capacity }
+import ./members { Member, values_in, without_one }
 import ./pager { Pager, page_size }
 import ./record_pages { RecordPages, SavedRecords, load_word, store_word, word_size }
 
@@ -23,10 +24,13 @@ pub data Figures { key: List<Int>, row_count: Size, total: i128, low: Int, high:
 type Move = join | rejoin | leave
 type Update { move: Move, value: Int }
 
+// The row that an update is about, and all the rows as they were before it.
+spec data Queued { member: Member, earlier: List<Member> }
+
 // A key's index is also its group's index, in `groups` and among the saved records. Each of those
 // is a group and then its key.
 pub type Groups {
-  layout: Layout,
+  pub readonly layout: Layout,
   keys: KeyedTable,
   groups: List<Group> = [],
   pages: RecordPages,
@@ -35,9 +39,19 @@ pub type Groups {
   batch_keys: List<Int> = [],
   // Whether any group has run out of runner-ups since the last `settle`.
   has_run_out: Bool = false,
+  // The rows that have been taken in, those that `groups` has counted, and the batch between them.
+  // A load doesn't restore these, so the proofs don't cover groups that were read from the disk.
+  pub readonly members: ProofOnly<List<Member>> = proof_only([]),
+  counted: ProofOnly<List<Member>> = proof_only([]),
+  queued: ProofOnly<List<Queued>> = proof_only([]),
 }
 
 pub fn Groups.new(layout: Layout) -> Groups {
+  claim result.is_valid()
+    and result.is_settled()
+    and result.members == []
+    and result.layout == layout
+
   width = layout.key_columns.size
   Groups { layout, keys: KeyedTable.new(width, width), pages: RecordPages.new(record_size(layout)) }
 }
@@ -81,6 +95,15 @@ pub fn Groups.all(self) -> List<Figures> {
 
 // Takes in a change to one row. Call `settle` after the last change, before reading or saving.
 pub fn Groups.fold(edit self, before: [Int]?, after: [Int]?) {
+  spec leaving = old @layout.members_of(before)
+  spec joining = old @layout.members_of(after)
+
+  // A row leaves one group and joins the other in this one call, and no other row is touched.
+  claim @layout == old @layout
+  claim if (old self).is_valid() and every member in leaving { (old @members).has(member) } {
+    @is_valid() and is_permutation(@members + leaving, old @members + joining)
+  }
+
   if before is some(earlier) and after is some(later) and @layout.sees_alike(earlier, later) {
     return
   }
@@ -128,14 +151,42 @@ fn Groups.refill<E>(edit self, rescan: fn(edit Refill) fails E) fails E {
 }
 
 inline fn Groups.enqueue(edit self, move: Move, cells: [Int]) {
+  spec member = old @layout.member_of(cells)
+
+  claim @layout == old @layout and @members == moved(old @members, move, member)
+  claim if (old self).is_valid()
+      and move != :rejoin
+      and (move == :join or (old @members).has(member)) {
+    @is_valid()
+  }
+
+  claim if (old self).is_recounting() and move == :rejoin {
+    @is_recounting() and @keys.keys == old @keys.keys
+  }
+
   start = @batch_keys.size
-  for column in @layout.key_columns { @batch_keys.push(cells[column]) }
+  for i, column in @layout.key_columns {
+    invariant @batch_keys == old @batch_keys + member.key[..i]
+
+    @batch_keys.push(cells[column])
+  }
+
   @keys.prefetch_slot(@batch_keys[start..])
   @batch.push(Update { move, value: cells[@layout.value_column] })
+  @queued = proof_only(@queued + [Queued { member, earlier: @members }])
+  @members = proof_only(moved(@members, move, member))
+  prove if (old self).is_queued() and (move != :leave or (old @members).has(member)) {
+    @is_queued()
+  }
+
   if @batch.size == batch_size { @apply_batch() }
 }
 
 fn Groups.apply_batch(edit self) {
+  claim @layout == old @layout and @members == old @members and @batch.is_empty()
+  claim if (old self).is_valid() { @is_valid() }
+  claim if (old self).is_recounting() { @is_recounting() and @keys.keys == old @keys.keys }
+
   width = @layout.key_columns.size
   var keys = @batch_keys.take(), batch = @batch.take()
   for i in 0..batch.size {
@@ -145,10 +196,33 @@ fn Groups.apply_batch(edit self) {
   }
 
   for i, update in batch {
+    invariant @layout == old @layout and @members == old @members and @queued == old @queued
+    invariant if (old self).is_valid() {
+      @counted == @members_before(i)
+        and @has_counted()
+        and @has_every_key()
+        and @has_no_empty_group()
+    }
+
+    invariant if (old self).is_recounting() {
+      @counted == @members_before(i)
+        and @has_counted()
+        and @keys.keys == old @keys.keys
+        and not @has_run_out
+    }
+
     key = keys[i * width..(i + 1) * width]
+    prove if (old self).is_queued() {
+      key == @queued[i].member.key and key.size == width and update.value == @queued[i].member.value
+    }
+
+    prove if (old self).is_queued() {
+      @members_before(i + 1) == moved(@members_before(i), update.move, @queued[i].member)
+    }
+
     match update.move {
       :join => @join(@index_or_add(key), update.value)
-      :rejoin => if @keys.find(key) is some(index) { @join(index, update.value) }
+      :rejoin => @rejoin(key, update.value)
       :leave => @leave(
         @keys.find(key) else panic("a row only leaves a group that it has joined"),
         update.value,
@@ -160,28 +234,140 @@ fn Groups.apply_batch(edit self) {
   keys.clear()
   batch.clear()
   (@batch_keys, @batch) = (keys, batch)
+  @queued = proof_only([])
 }
 
 inline fn Groups.index_or_add(edit self, key: [Int]) -> Size {
+  claim identical(self, Groups { ..old self, keys: @keys, groups: @groups })
+  claim if (old self).has_counted() and (old self).has_every_key() {
+    @has_counted() and @has_every_key() and result < @groups.size and @keys.keys[result] == key
+  }
+
+  claim if (old self).has_counted() {
+    if result < old @groups.size {
+      @groups == old @groups and @keys.keys == old @keys.keys
+    } else {
+      result == old @groups.size
+        and @groups == old @groups + [Group.new()]
+        and @keys.keys == old @keys.keys + [copy key]
+    }
+  }
+
+  proof members.values_need_members(@counted, key)
   index = @keys.find_or_add(key)
   if index == @groups.size { @groups.push(Group.new()) }
   index
 }
 
 fn Groups.join(edit self, index: Size, value: Int) {
+  spec member = Member { key: old @keys.keys.get(index) else [], value }
+
+  claim identical(self, Groups { ..old self, groups: @groups, pages: @pages, counted: @counted })
+  claim @counted == old @counted + [member]
+  claim @groups.size == old @groups.size and every i, found in @groups {
+    found.row_count == (old @groups)[i].row_count + Int(i == index)
+  }
+
+  claim if (old self).has_counted() { @has_counted() }
+
+  prove every key in @keys.keys {
+    values_in(@counted + [member], key)
+      == if key == member.key {
+        values_in(@counted, key) + [value]
+      } else {
+        values_in(@counted, key)
+      }
+  } by {
+    members.values_after_joining(@counted, member, key)
+  }
+
   @groups[index].add(value, @layout.capacity)
+  @counted = proof_only(@counted + [member])
+  prove if (old self).has_counted() {
+    @groups[index].describes(values_in(old @counted, member.key) + [value])
+  }
+
   @pages.mark(index)
 }
 
+inline fn Groups.rejoin(edit self, key: [Int], value: Int) {
+  spec member = Member { key, value }
+
+  claim identical(self, Groups { ..old self, groups: @groups, pages: @pages, counted: @counted })
+  claim if (old self).has_counted() and key.size == @keys.key_width {
+    @has_counted() and @counted == old @counted + [member]
+  }
+
+  if @keys.find(key) is some(index) {
+    @join(index, value)
+  } else {
+    prove every other in @keys.keys {
+      other == key or values_in(@counted + [member], other) == values_in(@counted, other)
+    } by {
+      members.values_after_joining(@counted, member, other)
+    }
+
+    @counted = proof_only(@counted + [member])
+  }
+}
+
 fn Groups.leave(edit self, index: Size, value: Int) {
+  spec member = Member { key: old @keys.keys.get(index) else [], value }
+  spec is_sound = (old self).has_counted()
+    and (old self).has_every_key()
+    and (old self).has_no_empty_group()
+    and (old @counted).has(member)
+
+  claim @layout == old @layout and @members == old @members and @queued == old @queued
+  claim @counted == without_one(old @counted, member)
+  claim if is_sound {
+    @has_counted() and @has_every_key() and @has_no_empty_group()
+  }
+
+  @counted = proof_only(without_one(@counted, member))
+  prove if is_sound {
+    every key in @keys.keys {
+      key == member.key or values_in(@counted, key) == values_in(old @counted, key)
+    }
+  } by {
+    prove every key in @keys.keys {
+      key == member.key or values_in(@counted, key) == values_in(old @counted, key)
+    } by {
+      members.values_after_leaving(old @counted, member, key)
+    }
+  }
+
+  prove if is_sound {
+    is_permutation(values_in(@counted, member.key) + [value], values_in(old @counted, member.key))
+  } by {
+    members.values_after_leaving(old @counted, member, member.key)
+  }
+
+  proof members.values_need_members(@counted, member.key)
+
   edit found = @groups[index]
   found.remove(value)
+  prove if is_sound { found.describes(values_in(@counted, member.key)) }
   if found.needs_rescan() { @has_run_out = true }
 
   // The last group moves into the gap, and so onto the page that's marked.
+  prove if is_sound { @has_every_key() }
   if found.row_count == 0 {
     @keys.swap_remove(index)
     @groups.swap_remove(index)
+    prove if is_sound {
+      every other in @counted { other.key != member.key }
+    }
+
+    prove if is_sound {
+      every i in 0..old @keys.size {
+        i == index or @keys.keys[if i == @keys.size { index } else { i }] == (old @keys.keys)[i]
+      }
+    }
+
+    prove if is_sound {
+      every key in old @keys.keys { key == member.key or @keys.keys.has(key) }
+    }
   }
 
   @pages.mark(index)
@@ -189,6 +375,8 @@ fn Groups.leave(edit self, index: Size, value: Int) {
 
 // Whether two rows only differ in columns that the summary ignores.
 fn Layout.sees_alike(self, a: [Int], b: [Int]) -> Bool {
+  claim result == (@member_of(a) == @member_of(b))
+
   a[@value_column] == b[@value_column] and @key_columns.all(column => a[column] == b[column])
 }
 
@@ -203,3 +391,76 @@ fn figures_of(key: [Int], found: Group) -> Figures {
 }
 
 fn record_size(layout: Layout) -> Int { group.record_size + layout.key_columns.size * word_size }
+
+// The claims above are written in terms of these.
+
+pub spec fn Layout.member_of(self, cells: [Int]) -> Member {
+  Member {
+    key: @key_columns.map(column => cells.get(column) else 0),
+    value: cells.get(@value_column) else 0,
+  }
+}
+
+pub spec fn Layout.members_of(self, row: [Int]?) -> [Member] {
+  if row is some(cells) { [@member_of(cells)] } else { [] }
+}
+
+// Whether the groups will be exactly those of `members`, once the batch is applied.
+pub spec fn Groups.is_valid(self) -> Bool {
+  @has_counted()
+    and @has_every_key()
+    and @has_no_empty_group()
+    and @is_queued()
+    and every update in @batch { update.move != :rejoin }
+}
+
+// The same for a refill, which only has some of the groups, and starts with them empty.
+spec fn Groups.is_recounting(self) -> Bool {
+  @has_counted()
+    and @is_queued()
+    and not @has_run_out
+    and every update in @batch { update.move == :rejoin }
+}
+
+// Whether each group has the figures of the counted rows that have its key.
+spec fn Groups.has_counted(self) -> Bool {
+  @keys.is_valid()
+    and @keys.key_width == @layout.key_columns.size
+    and @keys.size == @groups.size
+    and every index, found in @groups {
+      found.describes(values_in(@counted, @keys.keys[index]))
+        and (found.row_count > 0 or found == Group.new())
+        and (@has_run_out or not found.needs_rescan())
+    }
+}
+
+spec fn Groups.has_every_key(self) -> Bool {
+  every member in @counted { @keys.keys.has(member.key) }
+}
+
+spec fn Groups.has_no_empty_group(self) -> Bool {
+  every found in @groups { found.row_count > 0 }
+}
+
+// Whether the batch leads from `counted` to `members`, and only removes rows that are there.
+spec fn Groups.is_queued(self) -> Bool {
+  width = @layout.key_columns.size
+  @queued.size == @batch.size
+    and @batch_keys.size == @batch.size * width
+    and @counted == @members_before(0)
+    and every i, queued in @queued {
+      (i + 1) * width <= @batch_keys.size
+        and queued.member.key == @batch_keys[i * width..(i + 1) * width]
+        and queued.member.value == @batch[i].value
+        and (@batch[i].move != :leave or queued.earlier.has(queued.member))
+        and @members_before(i + 1) == moved(queued.earlier, @batch[i].move, queued.member)
+    }
+}
+
+spec fn Groups.members_before(self, update: Int) -> [Member] {
+  if @queued.get(update) is some(queued) { queued.earlier } else { @members }
+}
+
+spec fn moved(earlier: [Member], move: Move, member: Member) -> [Member] {
+  if move == :leave { without_one(earlier, member) } else { earlier + [member] }
+}
