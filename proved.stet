@@ -1,7 +1,9 @@
 // This file is only here for its proofs, and the package's users can't import it.
 
 import ./core/group { Group }
+import ./core/groups { Figures, Groups, Layout, is_recount }
 import ./core/lows { Capacity }
+import ./core/members { Member }
 
 // A row joins with a value, or the row at a position leaves.
 pub type Step = join(Int) | leave(Size)
@@ -42,4 +44,90 @@ pub fn recount(values: [Int], capacity: Capacity) -> Group {
   }
 
   group
+}
+
+// A row is added, or the row at a position is revised or deleted.
+pub type RowChange = add(List<Int>) | revise(Size, List<Int>) | delete(Size)
+
+// Makes the same changes to a summary's groups and to a plain list of rows, and settles the groups
+// after each run of changes, as a catch-up does. Returns what a read would show, and the rows.
+pub fn follow_rows(runs: [List<RowChange>], layout: Layout) -> (List<Figures>, List<List<Int>>) {
+  spec expected = members_of(result.1, layout)
+
+  // Each group has the figures of a recount, and so has at least one row.
+  claim every figures in result.0 { is_recount(figures, expected) and figures.row_count > 0 }
+
+  // Each row's group is there, and only once.
+  claim every member in expected {
+    any figures in result.0 { figures.key == member.key }
+  }
+
+  claim every j in 0..result.0.size {
+    every i in 0..j { result.0[i].key < result.0[j].key }
+  }
+
+  var summary = Groups.new(layout), rows = List<List<Int>>()
+  for changes in runs {
+    invariant summary.is_valid() and summary.is_settled() and summary.layout == layout
+    invariant is_permutation(summary.members, members_of(rows, layout))
+
+    for change in changes {
+      invariant summary.is_valid() and summary.layout == layout
+      invariant is_permutation(summary.members, members_of(rows, layout))
+
+      make_change(edit summary, edit rows, change)
+    }
+
+    settle(edit summary, rows)
+  }
+
+  shown = summary.all()
+  prove every figures in shown { is_recount(figures, members_of(rows, layout)) } by {
+    members.values_after_reordering(summary.members, members_of(rows, layout), figures.key)
+  }
+
+  (shown, rows)
+}
+
+fn make_change(edit summary: Groups, edit rows: List<List<Int>>, change: RowChange) {
+  proved require summary.is_valid()
+    and is_permutation(summary.members, members_of(rows, summary.layout))
+  claim summary.is_valid() and summary.layout == old summary.layout
+  claim is_permutation(summary.members, members_of(rows, summary.layout))
+
+  match change {
+    :add(cells) => {
+      summary.fold(none, cells[..])
+      rows.push(cells)
+    }
+    :revise(at, cells) => if at < rows.size {
+      summary.fold(rows[at][..], cells[..])
+      rows[at] = cells
+    }
+    :delete(at) => if at < rows.size {
+      summary.fold(rows[at][..], none)
+      _ = rows.remove(at)
+    }
+  }
+}
+
+fn settle(edit summary: Groups, rows: [List<Int>]) {
+  proved require summary.is_valid()
+    and is_permutation(summary.members, members_of(rows, summary.layout))
+  claim summary.is_valid() and summary.is_settled()
+  claim summary.layout == old summary.layout and summary.members == old summary.members
+
+  spec layout = summary.layout
+  _ = summary.settle((edit refill) => {
+    spec start = refill
+    for at, cells in rows {
+      invariant refill.continues(start) and refill.members() == members_of(rows[..at], layout)
+
+      refill.add(cells)
+    }
+  })
+}
+
+spec fn members_of(rows: [List<Int>], layout: Layout) -> [Member] {
+  rows.map(cells => layout.member_of(cells))
 }

@@ -93,6 +93,7 @@ fn mirror(value: Int) -> Int { -1 - value }
 pub spec fn Group.describes(self, values: [Int]) -> Bool {
   @row_count == values.size
     and @total == values.sum()
+    and (every value in values { Int.min_value() <= value <= Int.max_value() })
     and @lows.is_valid()
     and @highs.is_valid()
     and (every value: Int {
@@ -101,4 +102,23 @@ pub spec fn Group.describes(self, values: [Int]) -> Bool {
     and (every value: Int {
       -1 - value > @highs.cutoff or @highs.count_of(-1 - value) == values.count_of(value)
     })
+}
+
+pub proof fn ends_are_exact(group: Group, values: [Int]) {
+  require group.describes(values)
+  claim if group.low() is some(low) {
+    values.has(low) and every value in values { low <= value }
+  }
+
+  claim if group.high() is some(high) {
+    values.has(high) and every value in values { value <= high }
+  }
+}
+
+// So a rescan, which only tops up the groups that are short, leaves none without its low or high.
+pub proof fn run_out_is_short(group: Group, values: [Int], capacity: Capacity) {
+  require group.describes(values), group.needs_rescan()
+  claim group.is_short(capacity)
+
+  prove values.count_of(values[0]) > 0
 }

@@ -81,16 +81,61 @@ pub fn Groups.retire(take self, edit pager: Pager) { @pages.retire(edit pager) }
 
 pub fn Groups.get(self, key: [Int]) -> Figures? {
   require @is_settled()
+  claim if @is_valid() and key.size == @layout.key_columns.size {
+    if result is some(figures) {
+      figures.key == key and is_recount(figures, @members)
+    } else {
+      every member in @members { member.key != key }
+    }
+  }
 
-  figures_of(key, @groups[try @keys.find(key)])
+  @figures_at(try @keys.find(key))
 }
 
 // Every group's figures, in order of key.
 pub fn Groups.all(self) -> List<Figures> {
   require @is_settled()
+  claim if @is_valid() {
+    every figures in result { is_recount(figures, @members) }
+  }
 
-  figures = List.filled_by(@groups.size, index => figures_of(@keys.key_at(index), @groups[index]))
-  figures.sorted_by(each_group => each_group.key[..])
+  claim if @is_valid() {
+    every member in @members {
+      any figures in result { figures.key == member.key }
+    }
+  }
+
+  claim if @is_valid() {
+    every j in 0..result.size {
+      every i in 0..j { result[i].key < result[j].key }
+    }
+  }
+
+  unsorted = List.filled_by(@groups.size, index => @figures_at(index))
+  prove if @is_valid() {
+    every index, figures in unsorted {
+      figures.key == @keys.keys[index] and is_recount(figures, @members)
+    }
+  }
+
+  prove if @is_valid() {
+    every j in 0..unsorted.size {
+      every i in 0..j { unsorted[i].key != unsorted[j].key }
+    }
+  }
+
+  sorted = unsorted.sorted_by(each_group => each_group.key[..])
+  prove if @is_valid() {
+    every j in 0..sorted.size {
+      every i in 0..j { sorted[i].key != sorted[j].key }
+    }
+  }
+
+  prove every j in 0..sorted.size {
+    every i in 0..j { not (sorted[j].key < sorted[i].key) }
+  }
+
+  sorted
 }
 
 // Takes in a change to one row. Call `settle` after the last change, before reading or saving.
@@ -122,29 +167,77 @@ pub fn Groups.settle<E>(edit self, rescan: fn(edit Refill) fails E) -> Bool fail
 
   // A group that ran out may have been emptied since, or been given a new low or high.
   is_needed = @has_run_out and @groups.any(found => found.needs_rescan())
-  if is_needed { @refill(rescan) }
+  if is_needed {
+    var refill = @start_refill()
+    rescan(edit refill)
+    @finish_refill(refill)
+  }
+
   @has_run_out = false
   is_needed
 }
 
-// The groups that are being counted again.
-pub type Refill { recount: Groups }
+// The groups that are being counted again, and the index that each one has in the summary.
+pub type Refill { recount: Groups, short: List<Size> }
 
-pub fn Refill.add(edit self, cells: [Int]) { @recount.enqueue(:rejoin, cells) }
+pub fn Refill.add(edit self, cells: [Int]) {
+  claim @continues(old self)
+  claim @members() == (old self).members() + [@recount.layout.member_of(cells)]
+
+  @recount.enqueue(:rejoin, cells)
+}
 
 // Reading the rows is the main cost, so every group that's short of runner-ups is topped up.
 // Otherwise they'd run out one after another, and each would cost a rescan of its own.
-fn Groups.refill<E>(edit self, rescan: fn(edit Refill) fails E) fails E {
-  var refill = Refill { recount: Groups.new(@layout) }, short = List<Size>()
+fn Groups.start_refill(self) -> Refill {
+  claim result.members() == []
+  claim if @is_valid() { result.is_for(self) }
+
+  var refill = Refill { recount: Groups.new(@layout), short: [] }
   for index, found in @groups {
+    invariant refill.recount.layout == @layout
+      and refill.members() == []
+      and refill.recount.counted == []
+      and refill.recount.batch.is_empty()
+    invariant if @is_valid() { refill.is_for_first(self, index) }
+
+    prove if @is_valid() and found.needs_rescan() { found.is_short(@layout.capacity) } by {
+      group.run_out_is_short(found, values_in(@counted, @keys.keys[index]), @layout.capacity)
+    }
+
     if not found.is_short(@layout.capacity) { continue }
-    short.push(index)
+    refill.short.push(index)
     _ = refill.recount.index_or_add(@keys.key_at(index))
   }
 
-  rescan(edit refill)
+  refill
+}
+
+fn Groups.finish_refill(edit self, take refill: Refill) {
+  spec is_sound = (old self).is_valid()
+    and (old @batch).is_empty()
+    and (old refill).is_for(old self)
+    and is_permutation((old refill).members(), old @members)
+
+  claim identical(self, Groups { ..old self, groups: @groups, pages: @pages })
+  claim if is_sound {
+    @is_valid() and every found in @groups { not found.needs_rescan() }
+  }
+
   refill.recount.apply_batch()
-  for i, index in short {
+  for i, index in refill.short {
+    invariant @groups.size == old @groups.size
+    invariant if is_sound { @has_counted() and @has_no_empty_group() }
+    invariant if is_sound {
+      every at, found in @groups { not found.needs_rescan() or refill.short[i..].has(at) }
+    }
+
+    prove if is_sound {
+      refill.recount.groups[i].describes(values_in(@counted, @keys.keys[index]))
+    } by {
+      members.values_after_reordering(refill.members(), @counted, @keys.keys[index])
+    }
+
     @groups[index] = refill.recount.groups[i]
     @pages.mark(index)
   }
@@ -380,9 +473,18 @@ fn Layout.sees_alike(self, a: [Int], b: [Int]) -> Bool {
   a[@value_column] == b[@value_column] and @key_columns.all(column => a[column] == b[column])
 }
 
-fn figures_of(key: [Int], found: Group) -> Figures {
+fn Groups.figures_at(self, index: Size) -> Figures {
+  claim if @has_counted() {
+    result.key == @keys.keys[index] and is_recount(result, @counted)
+  }
+
+  found = @groups[index]
+  proof if @has_counted() {
+    group.ends_are_exact(found, values_in(@counted, @keys.keys[index]))
+  }
+
   Figures {
-    key: copy key,
+    key: copy @keys.key_at(index),
     row_count: found.row_count,
     total: found.total,
     low: found.low() else panic("a group is refilled before it's read"),
@@ -463,4 +565,41 @@ spec fn Groups.members_before(self, update: Int) -> [Member] {
 
 spec fn moved(earlier: [Member], move: Move, member: Member) -> [Member] {
   if move == :leave { without_one(earlier, member) } else { earlier + [member] }
+}
+
+// The rows that a rescan has passed so far.
+pub spec fn Refill.members(self) -> [Member] { @recount.members }
+
+// Whether this is still counting the same groups as an earlier one was.
+pub spec fn Refill.continues(self, earlier: Refill) -> Bool {
+  @short == earlier.short
+    and @recount.layout == earlier.recount.layout
+    and if earlier.recount.is_recounting() {
+      @recount.is_recounting() and @recount.keys.keys == earlier.recount.keys.keys
+    }
+}
+
+// Whether this is counting some of those groups again, including all that have run out.
+spec fn Refill.is_for(self, groups: Groups) -> Bool { @is_for_first(groups, groups.groups.size) }
+
+spec fn Refill.is_for_first(self, groups: Groups, count: Int) -> Bool {
+  @recount.layout == groups.layout
+    and @recount.is_recounting()
+    and @short.size == @recount.groups.size
+    and (every i, index in @short {
+      index < count and groups.keys.keys.get(index) == @recount.keys.keys[i]
+    })
+    and every index, found in groups.groups {
+      index >= count or not found.needs_rescan() or @short.has(index)
+    }
+}
+
+// Whether these are the figures of a recount of the rows that have their key.
+pub spec fn is_recount(figures: Figures, rows: [Member]) -> Bool {
+  values = values_in(rows, figures.key)
+  figures.row_count == values.size
+    and figures.total == values.sum()
+    and values.has(figures.low)
+    and values.has(figures.high)
+    and every value in values { figures.low <= value <= figures.high }
 }

@@ -1,7 +1,5 @@
 // How the proofs see a summary's rows. None of this is built.
 
-import ./group { Group }
-
 // A row, reduced to the key of its group and the value that it adds there.
 pub spec data Member { key: List<Int>, value: Int }
 
@@ -49,9 +47,9 @@ pub proof fn values_need_members(members: [Member], key: [Int]) {
   claim (values_in(members, key).size > 0) == any member in members { member.key == key }
 }
 
-pub proof fn order_is_ignored(group: Group, a: [Member], b: [Member], key: [Int]) {
-  require is_permutation(a, b), group.describes(values_in(a, key))
-  claim group.describes(values_in(b, key))
+pub proof fn values_after_reordering(a: [Member], b: [Member], key: [Int]) {
+  require is_permutation(a, b)
+  claim is_permutation(values_in(a, key), values_in(b, key))
 
   permutation_filter(a, b, member => member.key == key)
   permutation_map(
