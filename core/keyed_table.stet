@@ -401,3 +401,8 @@ proof fn wraps(from: Size, to: Size, count: Size) {
   require count.is_power_of_two(), from < count, to < count
   claim ((to - from) & (count - 1)) == if from <= to { to - from } else { to - from + count }
 }
+
+pub spec fn KeyedTable.values_of(self, index: Int) -> [Int] {
+  (start, end) = (index * @width + @key_width, (index + 1) * @width)
+  if 0 <= start <= end <= @words.size { @words[start..end] } else { [] }
+}

@@ -63,3 +63,8 @@ pub fn Rows.delete(edit self, id: Int) {
 }
 
 fn record_size(width: Size) -> Int { (1 + width) * word_size }
+
+// Each row's cells.
+pub spec fn Rows.listed(self) -> [List<Int>] {
+  range_list(0, @by_id.size).map(index => @by_id.values_of(index))
+}

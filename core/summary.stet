@@ -5,6 +5,7 @@ import ./definition { Definition }
 import ./entry
 import ./groups { Groups, Layout }
 import ./log { Position }
+import ./members { Member }
 import ./pager { Pager }
 import ./rows { Rows }
 
@@ -23,8 +24,29 @@ pub fn Summary.build(
   rows: Rows,
   log_end: Position,
 ) -> Summary {
+  claim if succeeds {
+    result.position() == log_end
+      and result.groups.is_valid()
+      and result.groups.is_settled()
+      and is_permutation(result.groups.members, members_in(rows, layout))
+  }
+
   var groups = Groups.new(layout)
-  rows.each((_, cells) => groups.fold(none, cells))
+  spec var done = 0
+  rows.each((_, cells) => {
+    invariant groups.is_valid()
+      and groups.layout == layout
+      and 0 <= done <= members_in(rows, layout).size
+    invariant is_permutation(groups.members, members_in(rows, layout)[..done])
+
+    prove done < rows.listed().size
+    prove cells == rows.listed()[done]
+    prove members_in(rows, layout)[..done + 1]
+      == members_in(rows, layout)[..done] + [layout.member_of(cells)]
+    groups.fold(none, cells)
+    spec done += 1
+  })
+
   _ = groups.settle((edit _) => panic("adding rows uses up no runner-ups"))
   checkpoint = Checkpoint { position: log_end, records: groups.save(edit pager) }
   Summary { saved: SavedSummary { definition, checkpoint }, groups }
@@ -66,4 +88,8 @@ fn each_row_at(position: Position, rows: Rows, log_end: Position, visit: fn([Int
   })
 
   rows.each((id, cells) => if not changed.has(id) { visit(cells) })
+}
+
+spec fn members_in(rows: Rows, layout: Layout) -> [Member] {
+  rows.listed().map(cells => layout.member_of(cells))
 }
