@@ -62,9 +62,25 @@ pub unique type Store {
     }
   }
 
-  // A change that succeeds leaves it ready for the next.
+  // A change that succeeds has synced all that it wrote, and leaves the store ready for the next.
   claim every pub method {
-    if succeeds { not @is_unsettled }
+    if succeeds {
+      not @is_unsettled and after Storage.write(_, _, _) returned _ { Storage.sync returned _ }
+    }
+  }
+
+  // No call takes a summary backward.
+  claim every pub method {
+    every name, earlier in old @summaries {
+      if @summaries.get(name) is some(later) {
+        later.position().commit >= earlier.position().commit
+      }
+    }
+  }
+
+  // It only writes after finding that no other store has been opened on its disk since.
+  claim every pub method {
+    before Storage.write(_, _, _) { Pager.is_current returned true }
   }
 
 // Opens the store on the disk, recovering from any crash, or creates one if the disk is blank.

@@ -21,6 +21,16 @@ type Sector = [u8; sector_size]
 // Replaces the root. Everything that was written earlier is synced first, since it may refer to
 // that.
 pub fn write(root: Root) {
+  // Each copy is only touched once everything before it is safe, including the other copy.
+  claim before Storage.write(_, _, _) {
+    Storage.sync returned _ and after Storage.write(_, _, _) returned _ { Storage.sync returned _ }
+  }
+
+  claim if succeeds {
+    Storage.write(area: :pages, first_sector: first_copy) called
+      and Storage.write(area: :pages, first_sector: second_copy) called
+  }
+
   var sector: Sector = [0; sector_size]
   sector[4..contents_at].copy_from(format_name)
   sector[contents_at..].copy_from(root)
