@@ -68,3 +68,33 @@ test "decay in the last entry is reported if that's known to have been whole" {
   expect Storage.flip_bit(:log, 0, 200)
   expect recovered(1) fails Damaged { area: :log, sector: 0 }
 }
+
+test "decay is reported however far on the next whole sector is" {
+  var end = append(Position {}, entry_of(each(1, 10) * payload_size, 0))
+  expect Storage.flip_bit(:log, 0, 200)
+  for _ in 0..each(0, 1, 5) {
+    next = append(end, "lost too")
+    expect Storage.flip_bit(:log, end.sector, 200)
+    end = next
+  }
+
+  _ = append(end, "later")
+  expect recovered() fails Damaged { area: :log, sector: 0 }
+}
+
+test "recovery leaves nothing of a long torn entry for the next attempt to pick up" {
+  start = append(Position {}, "safe")
+  _ = append(start, entry_of(10 * payload_size, 0))
+  Storage.discard(:log, start.sector + each(0, 5, 9), 1)
+  expect recovered().0 == start
+  Storage.crash(each(0..8))
+  expect Storage.sectors_used(:log) == 1
+}
+
+test "a whole sector of another commit isn't replayed as this one's" {
+  _ = append(append(Position {}, "one"), "two")
+  var sector = [u8(0); sector_size]
+  Storage.read(:log, 0, edit sector)
+  Storage.write(:log, 1, sector)
+  expect recovered(2) fails Damaged { area: :log, sector: 1 }
+}

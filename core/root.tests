@@ -47,6 +47,13 @@ test "a disk with both copies damaged isn't taken for a blank one" {
   expect recover() fails Damaged { .. }
 }
 
+test "nor is one with both copies wiped, if it has a log" {
+  write(root_of(1))
+  Storage.write(:log, 0, [u8(1); sector_size])
+  Storage.discard(:pages, 0, reserved_sectors)
+  expect recover() fails Damaged { area: :pages, sector: 0 }
+}
+
 test "recovery doesn't put the second copy at risk while the first is unsynced" {
   calls = each(3, 4)
   write(root_of(1))

@@ -1,6 +1,6 @@
 import summaries { Change, Definition, Figures, GroupReading, Reading, Store }
 import summaries/simulated_disk { SimulatedDisk }
-import summaries/storage { Storage }
+import summaries/storage { Damaged, Storage }
 
 with Storage = SimulatedDisk.new()
 
@@ -118,6 +118,16 @@ test "a summary can't go back, or ahead of the log" {
   expect store.catch_up("a", 2) fails :no_such_commit(2)
   expect store.catch_up("b") fails :no_such_summary("b")
   expect store.catch_up("a", 1) == 1
+}
+
+test "a catch-up that meets damage partway shows none of what it had folded" {
+  var store = with_twenty_rows()
+  for id in 1..=2 { _ = store.commit([:delete(id)]) }
+  store.checkpoint()
+  expect Storage.flip_bit(:log, 2, 200)
+  expect store.catch_up("a") fails Damaged { area: :log, sector: 2 }
+  expect store.read("a") fails :must_reopen
+  expect open().read("a") == Reading { commit: 1, groups: [figures(9, 20, 2100, 10, 200)] }
 }
 
 test "the log is kept for a lagging summary, and let go when it catches up or is removed" {

@@ -1,4 +1,4 @@
-import summaries { Change, Store }
+import summaries { Change, Definition, Store }
 import summaries/simulated_disk { SimulatedDisk }
 import summaries/storage { DiskFailure, Storage }
 
@@ -28,6 +28,7 @@ test "a commit with one bad change is refused whole" {
   var store = open()
   _ = store.commit([:put(1, [9, 100])])
   expect store.commit([:delete(1), :put(2, [9])]) fails :wrong_cell_count(2)
+  expect store.commit([:delete(1), :put(2, [9, 0, 0])]) fails :wrong_cell_count(2)
   expect store.commit([:put(1, [9, 0]), :delete(3)]) fails :no_such_row(3)
   expect store.commit([:delete(1), :delete(1)]) fails :no_such_row(1)
   expect store.last_commit() == 1 and cells_of(store, 1) == [9, 100]
@@ -58,6 +59,28 @@ test "of two stores on one disk, only the one opened later can write" {
   expect earlier.commit([:put(1, [9, 100])]) fails :must_reopen
   expect later.commit([:put(1, [9, 200])]) == 1
   expect cells_of(open(), 1) == [9, 200]
+}
+
+test "an earlier store can't write in any way, however often the disk has been opened since" {
+  by_region = Definition { group_by: ["region"], measure: "income" }
+  var earlier = open()
+  earlier.define("a", by_region)
+  _ = earlier.commit([:put(1, [9, 100])])
+
+  // The same catalog comes back to the same page, so only the root's count tells these apart.
+  for _ in 0..each(0..4) { earlier = open() }
+  for _ in 0..each(1..=4) { _ = open() }
+
+  written = Storage.sectors_written
+  match each(0..5) {
+    0 => expect earlier.commit([]) fails :must_reopen
+    1 => expect earlier.checkpoint() fails :must_reopen
+    2 => expect earlier.define("b", by_region) fails :must_reopen
+    3 => expect earlier.catch_up("a") fails :must_reopen
+    else => expect earlier.remove_summary("a") fails :must_reopen
+  }
+
+  expect Storage.sectors_written == written
 }
 
 test "revising all day doesn't fill the disk" {
