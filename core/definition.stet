@@ -16,6 +16,13 @@ pub data Definition {
 }
 
 pub fn layout_of(definition: Definition, columns: [Text]) -> Layout {
+  claim if succeeds {
+    result.key_columns.size == definition.group_by.size
+      and (every i, column in result.key_columns { columns.get(column) == definition.group_by[i] })
+      and columns.get(result.value_column) == definition.measure
+      and result.capacity == definition.runner_ups + 1
+  }
+
   check_columns(definition.group_by, max_key_width)
   Layout {
     key_columns: definition.group_by.map(name => position_of(name, columns)),
