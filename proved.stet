@@ -68,12 +68,10 @@ pub fn follow_rows(runs: [List<RowChange>], layout: Layout) -> (List<Figures>, L
 
   var summary = Groups.new(layout), rows = List<List<Int>>()
   for changes in runs {
-    invariant summary.is_valid() and summary.is_settled() and summary.layout == layout
-    invariant is_permutation(summary.members, members_of(rows, layout))
-
     for change in changes {
-      invariant summary.is_valid() and summary.layout == layout
+      // The summary has taken in exactly the list's rows, in some order.
       invariant is_permutation(summary.members, members_of(rows, layout))
+      invariant summary.is_valid() and summary.layout == layout
 
       make_change(edit summary, edit rows, change)
     }

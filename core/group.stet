@@ -119,6 +119,4 @@ pub proof fn ends_are_exact(group: Group, values: [Int]) {
 pub proof fn run_out_is_short(group: Group, values: [Int], capacity: Capacity) {
   require group.describes(values), group.needs_rescan()
   claim group.is_short(capacity)
-
-  prove values.count_of(values[0]) > 0
 }

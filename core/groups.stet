@@ -118,12 +118,6 @@ pub fn Groups.all(self) -> List<Figures> {
     }
   }
 
-  prove if @is_valid() {
-    every j in 0..unsorted.size {
-      every i in 0..j { unsorted[i].key != unsorted[j].key }
-    }
-  }
-
   sorted = unsorted.sorted_by(each_group => each_group.key[..])
   prove if @is_valid() {
     every j in 0..sorted.size {
@@ -143,8 +137,9 @@ pub fn Groups.fold(edit self, before: [Int]?, after: [Int]?) {
   spec leaving = old @layout.members_of(before)
   spec joining = old @layout.members_of(after)
 
-  // A row leaves one group and joins the other in this one call, and no other row is touched.
   claim @layout == old @layout
+
+  // A row leaves one group and joins the other in this one call, and no other row is touched.
   claim if (old self).is_valid() and every member in leaving { (old @members).has(member) } {
     @is_valid() and is_permutation(@members + leaving, old @members + joining)
   }
@@ -195,10 +190,6 @@ fn Groups.start_refill(self) -> Refill {
 
   var refill = Refill { recount: Groups.new(@layout), short: [] }
   for index, found in @groups {
-    invariant refill.recount.layout == @layout
-      and refill.members() == []
-      and refill.recount.counted == []
-      and refill.recount.batch.is_empty()
     invariant if @is_valid() { refill.is_for_first(self, index) }
 
     prove if @is_valid() and found.needs_rescan() { found.is_short(@layout.capacity) } by {
@@ -226,8 +217,6 @@ fn Groups.finish_refill(edit self, take refill: Refill) {
 
   refill.recount.apply_batch()
   for i, index in refill.short {
-    invariant @groups.size == old @groups.size
-    invariant if is_sound { @has_counted() and @has_no_empty_group() }
     invariant if is_sound {
       every at, found in @groups { not found.needs_rescan() or refill.short[i..].has(at) }
     }
@@ -289,7 +278,6 @@ fn Groups.apply_batch(edit self) {
   }
 
   for i, update in batch {
-    invariant @layout == old @layout and @members == old @members and @queued == old @queued
     invariant if (old self).is_valid() {
       @counted == @members_before(i)
         and @has_counted()
@@ -307,10 +295,6 @@ fn Groups.apply_batch(edit self) {
     key = keys[i * width..(i + 1) * width]
     prove if (old self).is_queued() {
       key == @queued[i].member.key and key.size == width and update.value == @queued[i].member.value
-    }
-
-    prove if (old self).is_queued() {
-      @members_before(i + 1) == moved(@members_before(i), update.move, @queued[i].member)
     }
 
     match update.move {
@@ -365,21 +349,14 @@ fn Groups.join(edit self, index: Size, value: Int) {
 
   prove every key in @keys.keys {
     values_in(@counted + [member], key)
-      == if key == member.key {
-        values_in(@counted, key) + [value]
-      } else {
-        values_in(@counted, key)
-      }
+      == values_in(@counted, key) + if key == member.key { [value] } else { [] }
   } by {
+    // Only this group's values change.
     members.values_after_joining(@counted, member, key)
   }
 
   @groups[index].add(value, @layout.capacity)
   @counted = proof_only(@counted + [member])
-  prove if (old self).has_counted() {
-    @groups[index].describes(values_in(old @counted, member.key) + [value])
-  }
-
   @pages.mark(index)
 }
 
@@ -394,12 +371,6 @@ inline fn Groups.rejoin(edit self, key: [Int], value: Int) {
   if @keys.find(key) is some(index) {
     @join(index, value)
   } else {
-    prove every other in @keys.keys {
-      other == key or values_in(@counted + [member], other) == values_in(@counted, other)
-    } by {
-      members.values_after_joining(@counted, member, other)
-    }
-
     @counted = proof_only(@counted + [member])
   }
 }
@@ -418,16 +389,10 @@ fn Groups.leave(edit self, index: Size, value: Int) {
   }
 
   @counted = proof_only(without_one(@counted, member))
-  prove if is_sound {
-    every key in @keys.keys {
-      key == member.key or values_in(@counted, key) == values_in(old @counted, key)
-    }
+  prove every key in @keys.keys {
+    if is_sound and key != member.key { values_in(@counted, key) == values_in(old @counted, key) }
   } by {
-    prove every key in @keys.keys {
-      key == member.key or values_in(@counted, key) == values_in(old @counted, key)
-    } by {
-      members.values_after_leaving(old @counted, member, key)
-    }
+    members.values_after_leaving(old @counted, member, key)
   }
 
   prove if is_sound {
@@ -443,8 +408,9 @@ fn Groups.leave(edit self, index: Size, value: Int) {
   prove if is_sound { found.describes(values_in(@counted, member.key)) }
   if found.needs_rescan() { @has_run_out = true }
 
-  // The last group moves into the gap, and so onto the page that's marked.
   prove if is_sound { @has_every_key() }
+
+  // The last group moves into the gap, and so onto the page that's marked.
   if found.row_count == 0 {
     @keys.swap_remove(index)
     @groups.swap_remove(index)

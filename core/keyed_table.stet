@@ -73,7 +73,6 @@ pub inline fn KeyedTable.find_or_add(edit self, key: [Int]) -> Size {
   @keys = proof_only(@keys + [copy key])
   @places = proof_only(@places + [at])
   prove if (old self).is_valid() { @is_packed() }
-  prove if (old self).is_valid() { @is_valid() }
   if 2 * @size > @slots.size { @rehash(2 * @slots.size) }
   index
 }
@@ -137,6 +136,7 @@ inline fn KeyedTable.probe(self, key: [Int], hash: u64) -> Size {
 
   var at = @home(hash)
   loop {
+    // It has passed no empty slot, and hasn't passed the key's.
     invariant if is_sound { at < @slots.size and @is_reachable(at, hash) }
     invariant if is_sound and hash == hash_of(key) {
       every index in 0..@size {
@@ -224,6 +224,7 @@ fn KeyedTable.vacate(edit self, slot_at: Size) {
     at = @next(at)
   }
 
+  // No probe gets past this empty slot, so none crosses the gap.
   prove if is_sound {
     every index in 0..@size {
       index == removed

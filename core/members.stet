@@ -30,8 +30,6 @@ pub proof fn values_after_leaving(members: [Member], member: Member, key: [Int])
   claim if member.key == key { is_permutation(rest + [member.value], all) } else { rest == all }
 
   if members.find(member) is some(at) {
-    prove members == members[..at] + [member] + members[at + 1..]
-    prove members.without(at) == members[..at] + members[at + 1..]
     values_of_both(members[..at] + [member], members[at + 1..], key)
     values_of_both(members[..at], members[at + 1..], key)
     values_after_joining(members[..at], member, key)
@@ -50,11 +48,4 @@ pub proof fn values_need_members(members: [Member], key: [Int]) {
 pub proof fn values_after_reordering(a: [Member], b: [Member], key: [Int]) {
   require is_permutation(a, b)
   claim is_permutation(values_in(a, key), values_in(b, key))
-
-  permutation_filter(a, b, member => member.key == key)
-  permutation_map(
-    a.filter(member => member.key == key),
-    b.filter(member => member.key == key),
-    member => member.value,
-  )
 }
