@@ -119,6 +119,7 @@ pub fn Store.row(self, id: Int) -> [Int]? fails Refusal {
 // the disk fails, the commit may still have happened, which `last_commit` shows after reopening.
 pub fn Store.commit(edit self, changes: [Change]) -> Size fails Refusal | DiskFailure uses Storage {
   claim if succeeds { log.append returned _ and result == old @log_end.commit + 1 }
+  claim before log.append(end, _) { end == old @log_end }
 
   // A checkpoint only saves the rows as they were before this commit, and at that position.
   claim before Store.checkpoint(store) {
@@ -169,6 +170,12 @@ pub fn Store.checkpoint(edit self) fails Refusal | DiskFailure uses Storage {
 // left as it is, so a program can define its summaries each time that it starts.
 pub fn Store.define(edit self, name: Str, wanted: Definition) fails Refusal | DiskFailure
     uses Storage {
+  claim before Summary.build(_, _, used, counted, position) {
+    used == layout_of(wanted, old @columns)
+      and identical(counted, old @rows)
+      and position == old @log_end
+  }
+
   @check_settled()
   layout = layout_of(wanted, @columns)
   if @summaries.get(name) is some(existing) {
