@@ -23,7 +23,8 @@
 - A store's columns are fixed when it's created, and `open` refuses any others.
 - A row or a group has to fit in a 4 KB page, so there are at most 511 columns, and 473 to group by.
 - Groups are read in order of key. With no `group_by`, there's one group, or none if there are no rows.
-- Opening a store stops any earlier `Store` on that disk from writing.
+- Opening a store stops any earlier `Store` on that disk from writing. Once the earlier one has tried
+  to, it refuses reads too.
 - Damage other than a crash's is reported as `Damaged` and isn't repaired, apart from one copy of the
   root. Damage to the very last commit, if nothing was saved after it, looks like a crash during that
   commit, so it's dropped.

@@ -55,8 +55,8 @@ A row is an id and one Int for each column. Totals are i128s, so they can't over
 | `row(id)`, `last_commit()` | Return a current row, and the latest commit's number. |
 | `checkpoint()` | Saves the rows, so that there's less log to replay. `commit` does this when it's due. |
 
-A call that fails with a `Refusal` changes nothing. After a `DiskFailure` or `Damaged`, open the
-store again. The call that failed then either happened whole or didn't happen.
+A call that fails with a `Refusal` changes nothing. After a `DiskFailure` or `Damaged`, every call is
+refused until you open the store again. The call that failed either happened whole or didn't happen.
 
 `SimulatedDisk` can `fail_after` some calls, `crash`, losing or tearing what wasn't synced, and
 `flip_bit`. To use another disk, provide the `Storage` port in storage.stet.
@@ -83,19 +83,52 @@ summaries, of 16, 2,400 and 45,600 groups. On one core, with random revisions, i
 Its 1.1 million revisions forced 4 rescans, and it peaked at 280 MB, including the simulated disk.
 
 ## What's proved
-- Whatever values join and leave a group, its row count and total equal a recount. So do its low and
-  high, unless it asks for a rescan, and counting a group afresh always finds both (proved.stet).
-- Deleting a value uses up at most one runner-up at each end of its group, which doesn't ask for a
-  rescan if both ends had one.
-- A commit only returns after it has written to the end of the log, and then synced.
+**A summary in memory** (proved.stet and core/groups.stet). Start with no rows, add, revise and
+delete any, and settle the summary whenever you like. Provided that a rescan is given the rows as
+they then are:
+- Each group's row count, total, low and high equal a recount, whether all are read or one by its
+  key.
+- A row whose key changes leaves one group and joins the other, and no other row moves.
+- The groups are exactly those that have rows, each once and in order of key. So a group disappears
+  when its last row does.
+
+That includes the batching, the top-ups of a rescan and the hash table's lookups, growth and
+removal. A new summary counts each record of the rows' table once, by the columns that its
+definition names.
+
+**Runner-ups.** Deleting a value uses up at most one runner-up at each end of its group, and that
+group doesn't ask for a rescan if both ends had one.
+
+**The store's calls** (summaries.stet):
+- `read` and `read_group` name the summary's own commit. `catch_up` reaches the commit that was
+  asked for, and publishes it before returning. No call takes a summary backward.
+- After a `DiskFailure` or `Damaged`, that store refuses every read, and writes and discards
+  nothing.
+- A change that succeeds has synced all that it wrote. A commit gets the next number, and its entry
+  goes at the end of the log.
+- When a commit takes a checkpoint, it does so before it changes any row.
+- The catalog that's encoded has the log's last commit, the rows' position and every summary's.
+- Everything else is synced before either copy of the root is replaced, including the other copy.
 - When old log is discarded, the new positions have been saved first, and nothing from the rows'
   position or any summary's onward is discarded.
+- A change only writes after checking that no other store has been opened on its disk.
 
-These say nothing about a call that panics.
+These say nothing about a call that panics or never ends.
 
-## What's only tested
-Sending each row to the right group, moving it between groups, dropping an empty group, finding the
-rows to rescan, the formats on disk and recovery are only tested. tests/crashes.tests compares every
-summary with a plain recount through random runs of disk failures, crashes and interrupted
-recoveries, with a crash at each disk call of each kind of change, and with a bit flipped in each
-sector. Checksums are checked whenever the disk is read.
+## Where the proofs stop
+They stop at the disk: nothing is proved about what's read back from it. So the first list doesn't
+cover a summary once it has been loaded by `open`, and it doesn't say that a catch-up feeds it the
+right changes. That a summary equals a recount *at the commit that it names*, before or after a
+crash, also rests on these, which are only tested:
+- Storing the rows' cells, and logging and replaying their changes.
+- Finding the rows as they were at a lagging summary's commit, for a rescan.
+- The formats on disk, which pages are saved and freed, and recovery.
+- Telling a torn write from damage, and noticing that another store has been opened.
+- That `read` and `read_group` hand on the groups' figures unchanged, and what `status` lists.
+- That a summary rescans only when one of its groups asks to.
+
+tests/crashes.tests compares every summary with a plain recount through random runs of disk
+failures, crashes and interrupted recoveries. It also crashes at each disk call of each kind of
+change, including a commit that takes a checkpoint, and flips a bit in each sector.
+
+Checksums are checked at run time, whenever the disk is read.
