@@ -28,14 +28,30 @@ test "a key can be empty" {
   expect table.find([]) is none
 }
 
+// How many slots a lookup passes before it finds its key, on average and rounded down.
+fn extra_probes(keys: [List<Int>]) -> Int {
+  var table = KeyedTable.new(keys[0].size, keys[0].size)
+  for key in keys { _ = table.find_or_add(key) }
+  total = keys.sum(key => {
+    hash = hash_of(key)
+    (table.probe(key, hash) - table.home(hash)) & (table.slots.size - 1)
+  })
+
+  total / keys.size
+}
+
+// Every way to answer some questions, when each answer is one of these codes.
+fn all_answers(codes: [Int], questions: Size) -> List<List<Int>> {
+  List.filled_by(codes.size.pow(questions), n => {
+    List.filled_by(questions, question => codes[n / codes.size.pow(question) % codes.size])
+  })
+}
+
 test "evenly spaced keys don't pile up" {
   step = each(1, -1, 10, 1000, 1 << 16, 1 << 32, 1 << 50)
-  var table = KeyedTable.new(1, 1), extra_probes = 0
-  for i in 0..4096 { _ = table.find_or_add([i * step]) }
-  for i in 0..4096 {
-    hash = hash_of([i * step])
-    extra_probes += (table.probe([i * step], hash) - table.home(hash)) & (table.slots.size - 1)
-  }
+  expect extra_probes(List.filled_by(4096, i => [i * step])) == 0
+}
 
-  expect extra_probes < 4096
+test "keys whose cells are all 0 or -1 don't pile up" {
+  expect extra_probes(all_answers([0, -1], 10)) == 0
 }
