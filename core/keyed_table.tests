@@ -55,3 +55,16 @@ test "evenly spaced keys don't pile up" {
 test "keys whose cells are all 0 or -1 don't pile up" {
   expect extra_probes(all_answers([0, -1], 10)) == 0
 }
+
+const common_codes: List<Int> = [0, 1, -1, -2, 9, -9, 99, 1 << 32, Int.min_value(), Int.max_value()]
+
+test "long keys don't pile up, whichever two common codes they use" {
+  second = each(1..common_codes.size)
+  codes = [common_codes[each(0..second)], common_codes[second]]
+  expect extra_probes(all_answers(codes, 11)) == 0
+}
+
+test "nor with any three codes, after any first cell" (first: Int, codes: [Int; 3]) {
+  if Set.of(codes).size < 3 { return }
+  expect extra_probes(all_answers(codes, 7).map(answers => [first] + answers)) == 0
+}
