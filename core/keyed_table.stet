@@ -8,6 +8,7 @@
 const index_mask: u64 = (1 << 40) - 1
 
 const min_slots = 8
+const golden_ratio: u64 = 0x9e37_79b9_7f4a_7c15
 
 pub type KeyedTable {
   pub readonly key_width: Size,
@@ -305,17 +306,15 @@ inline fn hash_of(key: [Int]) -> u64 {
   claim never panics
   claim terminates
 
+  // `mix` leaves 0 and -1 as they are. Without the addition, a run of those would cancel out.
   var hash: u64 = 0
-  for cell in key { hash = mix(hash ^ u64.wrap(cell)) }
+  for cell in key { hash = mix(hash ^ u64.wrap(cell)) +% golden_ratio }
 
   // One round leaves patterns in ids that are evenly spaced.
   mix(hash)
 }
 
-fn mix(bits: u64) -> u64 {
-  multiplier: u64 = 0x9e37_79b9_7f4a_7c15
-  (bits *% multiplier) ^ bits.mul_high(multiplier)
-}
+fn mix(bits: u64) -> u64 { (bits *% golden_ratio) ^ bits.mul_high(golden_ratio) }
 
 // The claims above are written in terms of these.
 
