@@ -1,0 +1,47 @@
+// A disk that an earlier version wrote has to stay readable.
+
+import codec
+import summaries { Figures, Reading, Store }
+import summaries/simulated_disk { SimulatedDisk }
+import summaries/storage { Area, Storage, sector_size }
+
+with Storage = SimulatedDisk.new()
+
+// Each line has an area, a sector's number, and its bytes in hex, without the zeros at the end.
+const summary1: [u8] = embed "samples/summary1.txt"
+
+fn write_sample() {
+  for line in summary1.utf8_lossy().lines() {
+    [area, number, hex] = line.words().list() else panic("a line has three words")
+    var sector = codec.from_hex(hex) else panic("the bytes are in hex")
+    sector.grow_to(sector_size, 0)
+    Storage.write(
+      Area.from_name(area) else panic("no such area"),
+      Size(number.to_int() else panic("no such sector")),
+      sector,
+    )
+  }
+
+  Storage.sync()
+}
+
+fn open() -> Store { Store.open(["region", "income"]) }
+
+// Its summary was saved at commit 1 and its rows at commit 2. Commit 3 takes two sectors of log.
+test "a disk in the first format can be read, added to and caught up" {
+  canterbury = Figures { key: [13], row_count: 1, total: -50, low: -50, high: -50 }
+  write_sample()
+  var store = open()
+  expect store.read("regions") == Reading {
+    commit: 1,
+    groups: [Figures { key: [9], row_count: 2, total: 400, low: 100, high: 300 }, canterbury],
+  }
+
+  expect store.commit([:put(1, [2, 7])]) == 4
+  store = open()
+  expect store.catch_up("regions") == 4
+  expect store.read("regions").groups == [
+    Figures { key: [2], row_count: 51, total: (50 << 50) + 7, low: 7, high: 1 << 50 },
+    canterbury,
+  ]
+}
