@@ -98,3 +98,28 @@ test "a whole sector of another commit isn't replayed as this one's" {
   Storage.write(:log, 1, sector)
   expect recovered(2) fails Damaged { area: :log, sector: 1 }
 }
+
+// The sectors that an entry takes, when it's the first commit.
+fn sectors_of(entry: [u8]) -> List<List<u8>> {
+  end = append(Position {}, entry)
+  var bytes = List.filled(end.sector * sector_size, u8(0))
+  Storage.read(:log, 0, edit bytes)
+  Storage.discard(:log, 0, end.sector)
+  bytes.chunks(sector_size).map(sector => copy sector)
+}
+
+type EntrySize = Int where 0 <= it <= 4 * payload_size
+
+test "however the sectors of two attempts at a commit are mixed, only a whole attempt is replayed" (
+  sizes: [EntrySize; 2],
+  picks: List<u8>,
+) {
+  attempts = [entry_of(sizes[0], 1), entry_of(sizes[1], 2)]
+  sectors = sectors_of(attempts[0]) + sectors_of(attempts[1])
+  for number, pick in picks {
+    Storage.write(:log, number, sectors[Int(pick) % sectors.size])
+  }
+
+  entries = recovered().1
+  expect entries.is_empty() or entries == [attempts[0]] or entries == [attempts[1]]
+}

@@ -4,7 +4,7 @@
 import random { Rng }
 import summaries { Change, Definition, GroupReading, Store }
 import summaries/simulated_disk { SimulatedDisk }
-import summaries/storage { Damaged, DiskFailure, Storage, sector_size }
+import summaries/storage { Area, Damaged, DiskFailure, Storage, sector_size }
 import ./recount { Model }
 
 const columns: List<Text> = ["region", "industry", "income", "hours"]
@@ -196,6 +196,34 @@ fn Trial.crash_at_each_call(self, action: Action) {
   }
 }
 
+// Opens a damaged copy of the disk, and returns whether that was reported. If it wasn't, everything
+// has to read just as it would have.
+fn Trial.reports_damage(self, take disk: SimulatedDisk, area: Area) -> Bool {
+  {
+    store = open(edit disk)
+    var trial = Trial { disk, store, model: @model, positions: @positions }
+    trial.check()
+    trial.catch_up_and_check()
+    false
+  } catch Damaged(damage) {
+    expect damage.area == area
+    true
+  }
+}
+
+fn sectors_of(edit disk: SimulatedDisk, area: Area) -> List<List<u8>> {
+  with Storage = edit disk {
+    var bytes = List.filled(Storage.end(area) * sector_size, u8(0))
+    Storage.read(area, 0, edit bytes)
+    bytes.chunks(sector_size).map(sector => copy sector)
+  }
+}
+
+fn overwritten(take disk: SimulatedDisk, area: Area, sector: Size, bytes: [u8]) -> SimulatedDisk {
+  with Storage = edit disk { Storage.write(area, sector, bytes) }
+  disk
+}
+
 test "every summary equals a recount at its commit, through a long run of crashes" (seed: u32) {
   set_time_limit(120s)
   var rng = random.new(seed), trial = Trial.new()
@@ -276,7 +304,7 @@ test "a crash while a store is being created leaves a disk that opens" {
 
 test "a flipped bit is harmless or is reported, and never gives a wrong figure" {
   set_time_limit(120s)
-  area = each(storage.Area.all)
+  area = each(Area.all)
   var rng = random.new(7), start = Trial.new(), reported = 0
   start.run(edit rng, 30)
   start.reopen(none)  // Now the last commit is known to be whole, so it can't pass for a torn one.
@@ -285,18 +313,25 @@ test "a flipped bit is harmless or is reported, and never gives a wrong figure" 
   for sector in 0..end {
     var disk = copy start.disk
     if not disk.flip_bit(area, sector, rng.below(4096)) { continue }
-    {
-      store = open(edit disk)
-      var trial = Trial { disk, store, model: start.model, positions: start.positions }
-      trial.check()
-      trial.catch_up_and_check()
-    } catch Damaged(damage) {
-      expect damage.area == area
-      reported += 1
-    }
+    if start.reports_damage(disk, area) { reported += 1 }
   }
 
   expect reported > 0
+}
+
+test "a sector that lands on another is harmless or is reported" (seed: u32, area: Area) {
+  set_time_limit(120s)
+  var rng = random.new(seed), start = Trial.new()
+  start.run(edit rng, 20)
+  start.reopen(none)
+
+  // The sectors of one commit or one page are the most alike, so the two are near each other.
+  sectors = sectors_of(edit start.disk, area)
+  for _ in 0..min(sectors.size, 20) {
+    to = rng.below(sectors.size)
+    bytes = sectors.get(to + rng.between(-3, 3)) else continue
+    _ = start.reports_damage(overwritten(start.disk, area, to, bytes), area)
+  }
 }
 
 test "damage to the last commit is reported if anything was saved after it" {
