@@ -2,7 +2,9 @@
 // earlier one at risk.
 //
 // A sector holds a checksum (4 bytes), the commit's number (8), how many of the entry's bytes are
-// left counting its own (8), and then as many of those as fit.
+// left counting its own (8), and then as many of those as fit. The entry's bytes end with a
+// checksum of their own (4), since sectors that are each intact could be the wrong ones, or out of
+// order.
 
 import crc
 import ../storage { Damaged, Storage, sector_size }
@@ -11,6 +13,10 @@ const commit_at = 4
 const bytes_left_at = 12
 const header_size = 20
 const payload_size = sector_size - header_size
+const trailer_size = 4
+
+// This bit is set in the count of bytes left. Entries in the format "summary1" have no trailer.
+const has_trailer: u64 = 1 << 63
 
 // The point just after a commit: its number, and the sector where the next one's entry starts.
 pub data Position { commit: Size = 0, sector: Size = 0 }
@@ -29,14 +35,15 @@ pub fn append(end: Position, entry: [u8]) -> Position {
   claim before Storage.write(area, first_sector, _) { area == :log and first_sector >= end.sector }
 
   commit = end.commit + 1
-  count = sectors_for(entry.size)
+  whole = concat([entry, crc.crc32c(0, entry).le_bytes()])
+  count = whole.size.ceil_div(payload_size)
   var bytes = List.filled(count * sector_size, u8(0))
   for i in 0..count {
     edit sector = bytes[i * sector_size..(i + 1) * sector_size]
-    rest = entry[i * payload_size..]
+    rest = whole[i * payload_size..]
     payload = rest.first_items(payload_size)
     sector.store_le64(commit_at, u64(commit))
-    sector.store_le64(bytes_left_at, u64(rest.size))
+    sector.store_le64(bytes_left_at, u64(rest.size) | has_trailer)
     sector[header_size..header_size + payload.size].copy_from(payload)
     sector.store_le32(0, checksum(sector))
   }
@@ -83,7 +90,7 @@ pub fn recover(start: Position, known_commit: Size, visit: fn([u8])) -> Position
 }
 
 // Reads the entry that follows a position, and returns the position after it. Returns none if any
-// of it is missing.
+// of it is missing or wrong.
 fn read_entry(position: Position, edit entry: List<u8>) -> Position? {
   commit = position.commit + 1
   var number = position.sector, sector = [u8(0); sector_size]
@@ -91,14 +98,23 @@ fn read_entry(position: Position, edit entry: List<u8>) -> Position? {
   loop {
     Storage.read(:log, number, edit sector)
     if not is_intact(sector) or sector.load_le64(commit_at) != commit { return none }
-    bytes_left = try Size.of(sector.load_le64(bytes_left_at))
+    flagged = sector.load_le64(bytes_left_at)
+    bytes_left = Size(flagged & ~has_trailer)
     entry.extend(sector[header_size..].first_items(bytes_left))
     number += 1
-    if bytes_left <= payload_size { return Position { commit, sector: number } }
+    if bytes_left > payload_size { continue }
+    if (flagged & has_trailer) != 0 and not strip_trailer(edit entry) { return none }
+    return Position { commit, sector: number }
   }
 }
 
-fn sectors_for(entry_size: Size) -> Size { max(1, entry_size.ceil_div(payload_size)) }
+// Removes the checksum at the end of an entry, and returns whether it matches the rest.
+fn strip_trailer(edit entry: List<u8>) -> Bool {
+  stored = entry.le32(entry.size - trailer_size) else return false
+  entry.truncate(entry.size - trailer_size)
+  stored == crc.crc32c(0, entry)
+}
+
 fn checksum(sector: [u8]) -> u32 { crc.crc32c(0, sector[commit_at..]) }
 fn is_intact(sector: [u8]) -> Bool { sector.load_le32(0) == checksum(sector) }
 fn damaged_at(position: Position) -> Damaged { Damaged { area: :log, sector: position.sector } }

@@ -12,9 +12,8 @@ fn recovered(known_commit: Size = 0) -> (Position, List<List<u8>>) {
 }
 
 test "entries of every size around a sector's edge survive a crash" {
-  entries = [0, 1, payload_size - 1, payload_size, payload_size + 1, 2 * payload_size, 5000].map(
-    size => entry_of(size, size)
-  )
+  around_edge = List.filled_by(7, i => payload_size + 1 - i)
+  entries = (around_edge + [0, 1, 2 * payload_size, 5000]).map(size => entry_of(size, size))
   var end = Position {}
   for entry in entries { end = append(end, entry) }
   Storage.crash(each(0..8))
@@ -85,7 +84,7 @@ test "decay is reported however far on the next whole sector is" {
 test "recovery leaves nothing of a long torn entry for the next attempt to pick up" {
   start = append(Position {}, "safe")
   _ = append(start, entry_of(10 * payload_size, 0))
-  Storage.discard(:log, start.sector + each(0, 5, 9), 1)
+  Storage.discard(:log, start.sector + each(0, 5, 9, 10), 1)
   expect recovered().0 == start
   Storage.crash(each(0..8))
   expect Storage.sectors_used(:log) == 1

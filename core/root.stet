@@ -9,8 +9,10 @@ const first_copy = 0
 const second_copy = 8
 pub const reserved_sectors = 16
 
-// A copy holds a checksum (4 bytes), this name of the format, and the contents.
-const format_name = "summary1"
+// A copy holds a checksum (4 bytes), the name of the format, and the contents. The earlier format
+// is still read. Its name is replaced, since the code that wrote it would misread today's log.
+const format_name = "summary2"
+const earlier_format_name = "summary1"
 const contents_at = 12
 
 pub const contents_size = sector_size - contents_at
@@ -68,9 +70,8 @@ pub fn is_current(root: Root) -> Bool {
 }
 
 fn root_in(sector: Sector) -> Root? {
-  if sector.load_le32(0) != checksum(sector) or not sector[4..].starts_with(format_name) {
-    return none
-  }
+  is_known = sector[4..].starts_with(format_name) or sector[4..].starts_with(earlier_format_name)
+  if sector.load_le32(0) != checksum(sector) or not is_known { return none }
 
   var root: Root = [0; contents_size]
   root.copy_from(sector[contents_at..])

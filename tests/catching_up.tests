@@ -164,7 +164,7 @@ test "no page is leaked as rows and groups come and go" {
 test "a commit isn't cut short when one of its log sectors lands on another" {
   var store = open()
   store.define("a", by_region)
-  _ = store.commit(List.filled_by(246, i => Change.put(100 + i, [9, 100])))
+  _ = store.commit(List.filled_by(245, i => Change.put(100 + i, [9, 100])))
   _ = open()  // Now the commit is known to be whole, so it can't pass for a torn one.
   expect Storage.sectors_used(:log) == 3
 
