@@ -95,3 +95,15 @@ test "a failure's text says what was wrong" {
   expect "{storage.Damaged { area: :log, sector: 3 }}"
     == "the store is damaged, at sector 3 of its log"
 }
+
+test "no commit is lost when one copy of the root misses a write" {
+  var store = open(), stale = [u8(0); storage.sector_size]
+  root_copy = each(0, 8)
+  Storage.read(:pages, root_copy, edit stale)
+  _ = store.commit([:put(1, [9, 100])])
+  store.checkpoint()
+  Storage.write(:pages, root_copy, stale)
+
+  store = open()
+  expect store.last_commit() == 1 and cells_of(store, 1) == [9, 100]
+}
