@@ -334,6 +334,25 @@ test "a sector that lands on another is harmless or is reported" (seed: u32, are
   }
 }
 
+test "a sector that misses a write is harmless or is reported" (seed: u32, area: Area) {
+  set_time_limit(120s)
+  var rng = random.new(seed), trial = Trial.new()
+  trial.run(edit rng, 15)
+
+  // A commit that's lost with nothing saved after it can't be told from one that never happened.
+  var earlier = sectors_of(edit trial.disk, area)
+  action = trial.random_action(edit rng)
+  expect trial.attempt(action)
+  if action is :commit(_) { trial.reopen(none) }
+
+  later = sectors_of(edit trial.disk, area)
+  earlier.grow_to(later.size, List.filled(sector_size, u8(0)))
+  for sector, bytes in earlier {
+    if bytes == later[sector] { continue }
+    _ = trial.reports_damage(overwritten(trial.disk, area, sector, bytes), area)
+  }
+}
+
 test "damage to the last commit is reported if anything was saved after it" {
   var rng = random.new(5), trial = Trial.new()
   for name in ["cells", "nation"] { expect trial.attempt(:define(name)) }
