@@ -37,8 +37,7 @@ const next_page_at = 8
 const chain_header_size = next_page_at + ref_size
 const chain_payload_size = page_size - chain_header_size
 
-// The root holds a count of the times it was replaced (8 bytes), the number of pages (8), and a
-// reference to the catalog's chain.
+// After its version, the root holds the number of pages (8 bytes) and a reference to the catalog.
 const page_count_at = 8
 const catalog_at = 16
 
@@ -115,7 +114,7 @@ pub fn Pager.write_chain(edit self, bytes: [u8]) -> Chain {
 // Makes this the catalog that `open` returns, and frees the pages that were retired.
 pub fn Pager.publish(edit self, catalog: [u8]) {
   chain = @write_chain(catalog)
-  @root.store_le64(0, @root.load_le64(0) + 1)
+  root.raise_version(edit @root)
   @root.store_le64(page_count_at, u64(@page_count))
   chain.first.store(edit @root, catalog_at)
   root.write(@root)

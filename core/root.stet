@@ -17,8 +17,11 @@ const contents_at = 12
 
 pub const contents_size = sector_size - contents_at
 
+// A root starts with its version (8 bytes), which each replacement has to raise.
 pub type Root = [u8; contents_size]
 type Sector = [u8; sector_size]
+
+pub fn raise_version(edit root: Root) { root.store_le64(0, root.load_le64(0) + 1) }
 
 // Replaces the root. Everything that was written earlier is synced first, since it may refer to
 // that.
@@ -50,29 +53,38 @@ pub fn recover() -> Root? {
   Storage.sync()
   first = read_copy(first_copy)
   second = read_copy(second_copy)
-  if root_in(first) is some(root) {
-    if second != first { write_copy(second_copy, first) }
-    return root
+  latest = latest_of(first, second) else {
+    if second.all(byte => byte == 0) and Storage.end(:log) == 0 { return none }
+    fail Damaged { area: :pages, sector: first_copy }
   }
 
-  if root_in(second) is some(root) {
-    write_copy(first_copy, second)
-    return root
-  }
-
-  if second.all(byte => byte == 0) and Storage.end(:log) == 0 { return none }
-  fail Damaged { area: :pages, sector: first_copy }
+  if first != latest { write_copy(first_copy, latest) }
+  if second != latest { write_copy(second_copy, latest) }
+  root_in(latest)
 }
 
 // Whether this is still the disk's root.
 pub fn is_current(root: Root) -> Bool {
-  (root_in(read_copy(first_copy)) else root_in(read_copy(second_copy))) == root
+  latest_of(read_copy(first_copy), read_copy(second_copy)).map(root_in) == root
 }
 
-fn root_in(sector: Sector) -> Root? {
-  is_known = sector[4..].starts_with(format_name) or sector[4..].starts_with(earlier_format_name)
-  if sector.load_le32(0) != checksum(sector) or not is_known { return none }
+// Either copy can be intact but out of date, if the disk dropped a write to it.
+fn latest_of(first: Sector, second: Sector) -> Sector? {
+  if not is_intact(first) {
+    return if is_intact(second) { second } else { none }
+  }
 
+  if is_intact(second) and version_in(second) > version_in(first) { second } else { first }
+}
+
+fn is_intact(sector: Sector) -> Bool {
+  sector.load_le32(0) == checksum(sector)
+    and (sector[4..].starts_with(format_name) or sector[4..].starts_with(earlier_format_name))
+}
+
+fn version_in(sector: Sector) -> u64 { sector.load_le64(contents_at) }
+
+fn root_in(sector: Sector) -> Root {
   var root: Root = [0; contents_size]
   root.copy_from(sector[contents_at..])
   root
