@@ -107,3 +107,13 @@ test "no commit is lost when one copy of the root misses a write" {
   store = open()
   expect store.last_commit() == 1 and cells_of(store, 1) == [9, 100]
 }
+
+test "a store survives a crash after one copy of its root has decayed while it was open" {
+  var store = open()
+  _ = store.commit([:put(1, [9, 100])])
+  expect Storage.flip_bit(:pages, each(0, 8), 300)
+  Storage.fail_after(each(0..16))
+  store.checkpoint() catch DiskFailure(_) {}
+  Storage.crash(each(0..16))
+  expect cells_of(open(), 1) == [9, 100]
+}
