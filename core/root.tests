@@ -66,3 +66,22 @@ test "recovery doesn't put the second copy at risk while the first is unsynced" 
     expect recover() is not none
   }
 }
+
+test "whatever has become of one copy, a write that's cut short leaves the old root or the new one" {
+  spoiled = each(first_copy, second_copy)
+  write(root_of(1))
+  stale = read_copy(spoiled)
+  write(root_of(2))
+  match each(0..3) {
+    0 => expect Storage.flip_bit(:pages, spoiled, 300)
+    1 => Storage.discard(:pages, spoiled, 1)
+    else => Storage.write(:pages, spoiled, stale)
+  }
+
+  Storage.sync()
+  Storage.fail_after(each(0..=9))
+  write(root_of(3)) catch _ {}
+  Storage.crash(each(0..20))
+  found = recover()
+  expect found == root_of(2) or found == root_of(3)
+}
