@@ -17,7 +17,7 @@ test "a catalog of any size around a page's edge reads back" {
 test "a crash during a publish leaves the old catalog or the new one" {
   var pager = reopened()
   for version in 0..3 { pager.publish(bytes_of(9000, version)) }
-  Storage.fail_after(each(0..=8))
+  Storage.fail_after(each(0..=10))
   returned = {
     pager.publish(bytes_of(9000, 3))
     true

@@ -41,31 +41,34 @@ pub fn write(root: Root) {
   sector[contents_at..].copy_from(root)
   sector.store_le32(0, checksum(sector))
 
-  Storage.sync()
+  // The second copy has to be good while the first is replaced, and may have decayed since `open`.
+  _ = sync_and_mend()
   write_copy(first_copy, sector)
   write_copy(second_copy, sector)
 }
 
-// Returns the latest root, or none if there has never been one. If the copies differ it mends one,
-// since the next write relies on the second while it replaces the first.
+// Returns the latest root, or none if there has never been one.
 pub fn recover() -> Root? {
-  // If only the program died, a copy may be readable but not yet safe.
-  Storage.sync()
-  first = read_copy(first_copy)
-  second = read_copy(second_copy)
-  latest = latest_of(first, second) else {
-    if second.all(byte => byte == 0) and Storage.end(:log) == 0 { return none }
-    fail Damaged { area: :pages, sector: first_copy }
-  }
-
-  if first != latest { write_copy(first_copy, latest) }
-  if second != latest { write_copy(second_copy, latest) }
-  root_in(latest)
+  if sync_and_mend() is some(latest) { return root_in(latest) }
+  if read_copy(second_copy).all(byte => byte == 0) and Storage.end(:log) == 0 { return none }
+  fail Damaged { area: :pages, sector: first_copy }
 }
 
 // Whether this is still the disk's root.
 pub fn is_current(root: Root) -> Bool {
   latest_of(read_copy(first_copy), read_copy(second_copy)).map(root_in) == root
+}
+
+// Makes both copies hold the latest root, and returns it, or none if neither is intact.
+fn sync_and_mend() -> Sector? {
+  // If only the program died, a copy may be readable but not yet safe.
+  Storage.sync()
+  first = read_copy(first_copy)
+  second = read_copy(second_copy)
+  latest = try latest_of(first, second)
+  if first != latest { write_copy(first_copy, latest) }
+  if second != latest { write_copy(second_copy, latest) }
+  latest
 }
 
 // Either copy can be intact but out of date, if the disk dropped a write to it.

@@ -6,7 +6,7 @@ fn root_of(byte: u8) -> Root { [byte; contents_size] }
 
 test "a blank disk has no root, and nor may one whose first write was cut short" {
   expect recover() is none
-  Storage.fail_after(each(0..5))
+  Storage.fail_after(each(0..7))
   write(root_of(1)) catch _ {}
   Storage.crash(each(0..20))
   found = recover()
@@ -18,7 +18,7 @@ test "however often writes and recoveries are cut short, the root is the old one
   write(root_of(0))
   var latest = root_of(0)
   for attempt in 1..=50 {
-    Storage.fail_after((attempt + seed) % 6)
+    Storage.fail_after((attempt + seed) % 8)
     write(root_of(u8(attempt))) catch _ {}
     if attempt % 4 != 0 { Storage.crash(seed * 1000 + attempt) }
     Storage.fail_after(attempt % 5)
@@ -58,7 +58,7 @@ test "recovery doesn't put the second copy at risk while the first is unsynced" 
   calls = each(3, 4)
   write(root_of(1))
   for seed in 0..400 {
-    Storage.fail_after(2)
+    Storage.fail_after(4)
     write(root_of(u8(2 + seed % 2))) catch _ {}
     Storage.fail_after(calls)
     _ = recover() catch _ { none }

@@ -229,7 +229,7 @@ test "every summary equals a recount at its commit, through a long run of crashe
   var rng = random.new(seed), trial = Trial.new()
   for _ in 0..100 {
     action = trial.random_action(edit rng)
-    if rng.chance(0.3) { trial.disk.fail_after(rng.below(14)) }
+    if rng.chance(0.3) { trial.disk.fail_after(rng.below(16)) }
     has_finished = trial.attempt(action)
     trial.disk.reconnect()
     if not has_finished or rng.chance(0.1) {
@@ -237,7 +237,7 @@ test "every summary equals a recount at its commit, through a long run of crashe
       loop {
         if rng.chance(0.7) { trial.disk.crash(rng.below(1 << 30)) } else { trial.disk.reconnect() }
         if rng.chance(0.5) { break }
-        trial.disk.fail_after(rng.below(35))
+        trial.disk.fail_after(rng.below(37))
         _ = open(edit trial.disk).last_commit() catch DiskFailure(_) { 0 }
       }
 
@@ -296,7 +296,7 @@ test "a crash at any call of a commit that saves the rows first leaves it done o
 
 test "a crash while a store is being created leaves a disk that opens" {
   var disk = SimulatedDisk.new()
-  disk.fail_after(each(0..14))
+  disk.fail_after(each(0..17))
   _ = open(edit disk).last_commit() catch DiskFailure(_) { 0 }
   disk.crash(each(0..10))
   expect open(edit disk).last_commit() == 0
