@@ -43,3 +43,21 @@ test "a store can be created on a blank disk that has room set aside" {
     expect store.commit([:put(1, [9, 100])]) == 1 and open().last_commit() == 1
   }
 }
+
+// The first sector of the pages is left out, since a crash during creation can garble that one.
+test "a disk is blank only if it holds nothing" (
+  area: Area,
+  sector: u8,
+  at: u8,
+  spare_sectors: u8,
+) {
+  if area == :pages and sector == 0 { return }
+  var bytes = [u8(0); sector_size]
+  bytes[2 * Int(at)] = 1
+  Storage.write(area, sector, bytes)
+  with Storage = Resized { spare_sectors } { expect open() fails Damaged { .. } }
+
+  expect Storage.sectors_written == 1
+  Storage.discard(area, sector, 1)
+  with Storage = Resized { spare_sectors } { expect open().last_commit() == 0 }
+}
