@@ -41,8 +41,11 @@ const chain_payload_size = page_size - chain_header_size
 const page_count_at = 8
 const catalog_at = 16
 
+// A blank disk is given this root, which has no catalog, before any page is written.
+const empty_root: Root = [0; root.contents_size]
+
 pub unique type Pager {
-  root: Root = [0; root.contents_size],
+  root: Root = empty_root,
   catalog: Chain? = none,
   page_count: Size = first_page,
   free: SortedSet<Size> = SortedSet.new(),
@@ -52,7 +55,12 @@ pub unique type Pager {
 // Returns the catalog too, if one was ever published. Which pages are free isn't saved. They're the
 // ones that haven't been loaded, so load every page that the catalog leads to before writing any.
 pub fn Pager.open() -> (Pager, List<u8>?) {
-  saved = root.recover() else return (Pager {}, none)
+  saved = root.recover() else {
+    root.write(empty_root)
+    empty_root
+  }
+
+  if saved == empty_root { return (Pager {}, none) }
   var pager = Pager { root: saved, page_count: Size(saved.load_le64(page_count_at)) }
   for number in first_page..pager.page_count { _ = pager.free.add(number) }
   (chain, catalog) = pager.load_chain(PageRef.load(saved, catalog_at))

@@ -52,12 +52,13 @@ test "the records that are loaded are the ones that were last saved" (steps: Lis
 test "a save writes just the changed pages and the directory" {
   var pager = Pager.open().0, pages = RecordPages.new(test_record_size)
   words = List.filled(30, 7)
+  start = Storage.sectors_written
   for index in 0..words.size { pages.mark(index) }
   _ = save_words(edit pages, edit pager, words)
-  expect Storage.sectors_written == 11 * sectors_per_page
+  expect Storage.sectors_written - start == 11 * sectors_per_page
   _ = save_words(edit pages, edit pager, words)
-  expect Storage.sectors_written == 11 * sectors_per_page
+  expect Storage.sectors_written - start == 11 * sectors_per_page
   pages.mark(13)
   _ = save_words(edit pages, edit pager, words)
-  expect Storage.sectors_written == 13 * sectors_per_page
+  expect Storage.sectors_written - start == 13 * sectors_per_page
 }

@@ -2,7 +2,7 @@
 // has two copies, which are written one after the other, so that a crash can only tear one.
 
 import crc
-import ../storage { Damaged, Storage, sector_size }
+import ../storage { Area, Damaged, Storage, sector_size }
 
 // The copies are a page apart, in the sectors before `reserved_sectors`.
 const first_copy = 0
@@ -47,10 +47,13 @@ pub fn write(root: Root) {
   write_copy(second_copy, sector)
 }
 
-// Returns the latest root, or none if there has never been one.
+// Returns the latest root, or none if the disk is blank. Nothing else may be written to a disk
+// until it has a root, so that one which has lost its root can't pass for blank.
 pub fn recover() -> Root? {
   if sync_and_mend() is some(latest) { return root_in(latest) }
-  if read_copy(second_copy).all(byte => byte == 0) and Storage.end(:log) == 0 { return none }
+
+  // A crash may have garbled the first copy of the very first root.
+  if is_blank_from(:pages, first_copy + 1) and is_blank_from(:log, 0) { return none }
   fail Damaged { area: :pages, sector: first_copy }
 }
 
@@ -91,6 +94,16 @@ fn root_in(sector: Sector) -> Root {
   var root: Root = [0; contents_size]
   root.copy_from(sector[contents_at..])
   root
+}
+
+fn is_blank_from(area: Area, first_sector: Size) -> Bool {
+  var sector: Sector = [0; sector_size]
+  for number in first_sector..Storage.end(area) {
+    Storage.read(area, number, edit sector)
+    if sector.any(byte => byte != 0) { return false }
+  }
+
+  true
 }
 
 fn read_copy(number: Size) -> Sector {

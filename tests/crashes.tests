@@ -296,9 +296,13 @@ test "a crash at any call of a commit that saves the rows first leaves it done o
 
 test "a crash while a store is being created leaves a disk that opens" {
   var disk = SimulatedDisk.new()
-  disk.fail_after(each(0..17))
-  _ = open(edit disk).last_commit() catch DiskFailure(_) { 0 }
-  disk.crash(each(0..10))
+  seed = each(0..10)
+  for attempt in 0..2 {
+    disk.fail_after(each(0..25))
+    _ = open(edit disk).last_commit() catch DiskFailure(_) { 0 }
+    disk.crash(seed + 10 * attempt)
+  }
+
   expect open(edit disk).last_commit() == 0
 }
 
