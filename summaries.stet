@@ -85,6 +85,10 @@ pub unique type Store {
 
 // Opens the store on the disk, recovering from any crash, or creates one if the disk is blank.
 pub fn Store.open(columns: [Str]) -> Store fails Refusal | Damaged | DiskFailure uses Storage {
+  claim if succeeds {
+    Store.publish returned _ and after Storage.write(_, _, _) returned _ { Storage.sync returned _ }
+  }
+
   names: List<Text> = columns.map(name => copy name)
   check_columns(names, rows.max_width)
 
@@ -118,7 +122,11 @@ pub fn Store.row(self, id: Int) -> [Int]? fails Refusal {
 // Makes the changes in order, as one commit, and returns its number once it's safe from a crash. If
 // the disk fails, the commit may still have happened, which `last_commit` shows after reopening.
 pub fn Store.commit(edit self, changes: [Change]) -> Size fails Refusal | DiskFailure uses Storage {
-  claim if succeeds { log.append returned _ and result == old @log_end.commit + 1 }
+  claim if succeeds { last log.append returned end and @log_end == end }
+  claim if succeeds {
+    result == old @log_end.commit + 1 and result == @log_end.commit
+  }
+
   claim before log.append(end, _) { end == old @log_end }
 
   // A checkpoint only saves the rows as they were before this commit, and at that position.
@@ -176,6 +184,13 @@ pub fn Store.define(edit self, name: Str, wanted: Definition) fails Refusal | Di
       and position == old @log_end
   }
 
+  // A new summary is saved before anyone can read it.
+  claim if succeeds and not (old @summaries).has(name) {
+    @summaries[name].position() == @log_end
+      and last Store.publish(store) returned _
+      and store.summaries.has(name)
+  }
+
   @check_settled()
   layout = layout_of(wanted, @columns)
   if @summaries.get(name) is some(existing) {
@@ -221,9 +236,14 @@ pub fn Store.catch_up(edit self, name: Str, to: Size? = none) -> Size
 
 // Removes a summary, and frees its pages and the part of the log that only it needed.
 pub fn Store.remove_summary(edit self, name: Str) fails Refusal | DiskFailure uses Storage {
+  claim if succeeds {
+    last Store.publish(store) returned _ and not store.summaries.has(name)
+  }
+
   @check_summary(name)
   @begin_change()
-  if @summaries.swap_remove(name) is some(removed) { removed.retire(edit @pager) }
+  removed = @summaries.swap_remove(name) else panic("the summary was just found")
+  removed.retire(edit @pager)
   @publish()
   @end_change()
 }
@@ -310,6 +330,9 @@ fn Store.recover(take pages: Pager, take saved: Catalog, columns: [Text]) -> Sto
 // Saves the catalog, and then discards the part of the log that nothing in it needs.
 fn Store.publish(edit self) {
   claim if succeeds { Pager.publish returned _ }
+  claim before Pager.publish(_, published) {
+    last Catalog.encode returned encoded and published == encoded
+  }
 
   // The catalog has the log's last commit, and the positions of the rows and of every summary.
   claim before Catalog.encode(saved) {
@@ -318,7 +341,7 @@ fn Store.publish(edit self) {
       and every name, kept in old @summaries { saved.summaries.get(name) == kept.saved }
   }
 
-  claim before Storage.discard(_, _, _) { Pager.publish returned _ }
+  claim before Storage.discard(area, _, _) { area == :log and Pager.publish returned _ }
   claim before Storage.discard(_, first, count) {
     first + count <= old @saved_rows.position.sector
       and every _, kept in old @summaries { first + count <= kept.position().sector }

@@ -67,6 +67,13 @@ pub fn replay(start: Position, last_commit: Size, visit: fn([u8])) -> Position {
 // Visits every whole entry after `start`, clears away what a crash left of the next one, and
 // returns the end of the log. The log is known to have reached `known_commit`.
 pub fn recover(start: Position, known_commit: Size, visit: fn([u8])) -> Position {
+  claim if succeeds { result.commit >= known_commit }
+
+  // It only clears what's past the end that it returns.
+  claim if succeeds {
+    every Storage.discard(area, first, _) returned _ { area == :log and first >= result.sector }
+  }
+
   var end = replay(start, known_commit, visit), entry = List<u8>()
   while read_entry(end, edit entry) is some(next) {
     visit(entry)

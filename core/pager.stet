@@ -121,6 +121,15 @@ pub fn Pager.write_chain(edit self, bytes: [u8]) -> Chain {
 
 // Makes this the catalog that `open` returns, and frees the pages that were retired.
 pub fn Pager.publish(edit self, catalog: [u8]) {
+  claim before Pager.write_chain(_, bytes) { bytes == catalog }
+  claim before root.write(written) {
+    last Pager.write_chain returned saved
+      and written.load_le64(catalog_at) == saved.first.number
+      and written.load_le32(catalog_at + 8) == saved.first.checksum
+  }
+
+  claim if succeeds { root.write returned _ }
+
   chain = @write_chain(catalog)
   root.raise_version(edit @root)
   @root.store_le64(page_count_at, u64(@page_count))
