@@ -13,8 +13,9 @@ import ./core/rows { Rows }
 import ./core/summary { Summary }
 import ./storage { Damaged, DiskFailure, Storage, sector_size }
 
-// A call fails with a Refusal, and then changes nothing, or with one of storage's two failures.
-// After one of those, the store refuses every call until it's opened again.
+// A call fails with a Refusal or with one of storage's two failures. After one of those two, or
+// `must_reopen`, the store refuses every call until it's opened again. Other refusals change
+// nothing.
 pub type Refusal = refusal.Refusal
 
 pub type Definition = definition.Definition
@@ -62,6 +63,13 @@ pub unique type Store {
     }
   }
 
+  // Any other refusal changes nothing, in the store or on the disk.
+  claim every pub method {
+    if fails Refusal and not fails Refusal.must_reopen {
+      identical(self, old self) and Storage.write never called and Storage.discard never called
+    }
+  }
+
   // A change that succeeds has synced all that it wrote, and leaves the store ready for the next.
   claim every pub method {
     if succeeds {
@@ -78,9 +86,17 @@ pub unique type Store {
     }
   }
 
-  // It only writes after finding that no other store has been opened on its disk since.
+  // Only a commit changes the rows or the log's end.
+  claim every pub method except [commit] {
+    @log_end == old @log_end and @rows.has_same_cells(old @rows)
+  }
+
+  // It only writes or discards after finding that no other store has been opened on its disk since.
   claim every pub method {
-    before Storage.write(_, _, _) { Pager.is_current returned true }
+    before Storage.write(_, _, _) { last Pager.is_current returned true }
+  }
+  claim every pub method {
+    before Storage.discard(_, _, _) { last Pager.is_current returned true }
   }
 
 // Opens the store on the disk, recovering from any crash, or creates one if the disk is blank.
@@ -128,6 +144,7 @@ pub fn Store.commit(edit self, changes: [Change]) -> Size fails Refusal | DiskFa
   }
 
   claim before log.append(end, _) { end == old @log_end }
+  claim identical(@summaries, old @summaries)
 
   // A checkpoint only saves the rows as they were before this commit, and at that position.
   claim before Store.checkpoint(store) {
@@ -168,6 +185,8 @@ pub fn Store.checkpoint(edit self) fails Refusal | DiskFailure uses Storage {
     @saved_rows.position == @log_end and Store.publish returned _
   }
 
+  claim identical(@summaries, old @summaries)
+
   @begin_change()
   @saved_rows = Checkpoint { position: @log_end, records: @rows.save(edit @pager) }
   @publish()
@@ -183,6 +202,8 @@ pub fn Store.define(edit self, name: Str, wanted: Definition) fails Refusal | Di
       and identical(counted, old @rows)
       and position == old @log_end
   }
+
+  claim @keeps_others(old self, name)
 
   // A new summary is saved before anyone can read it.
   claim if succeeds and not (old @summaries).has(name) {
@@ -212,6 +233,8 @@ pub fn Store.catch_up(edit self, name: Str, to: Size? = none) -> Size
     result == (to else @log_end.commit) and @summaries[name].position().commit == result
   }
 
+  claim @keeps_others(old self, name)
+
   // It never goes backward, and a new position is saved before anyone can read it.
   claim if succeeds {
     result == (old @summaries)[name].position().commit
@@ -239,6 +262,8 @@ pub fn Store.remove_summary(edit self, name: Str) fails Refusal | DiskFailure us
   claim if succeeds {
     last Store.publish(store) returned _ and not store.summaries.has(name)
   }
+
+  claim @keeps_others(old self, name)
 
   @check_summary(name)
   @begin_change()
@@ -411,5 +436,12 @@ fn check_changes(current: Rows, changes: [Change]) {
         exists[id] = false
       }
     }
+  }
+}
+
+// Whether every summary but the named one is just as it was.
+spec fn Store.keeps_others(self, earlier: Store, name: Str) -> Bool {
+  every other: Text {
+    other == name or identical(@summaries.get(other), earlier.summaries.get(other))
   }
 }

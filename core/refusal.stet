@@ -1,4 +1,4 @@
-// The reasons that a store refuses a call. A call that's refused changes nothing.
+// The reasons that a store refuses a call. All but `must_reopen` leave it just as it was.
 
 pub type Refusal =
   | too_many_columns(Size)

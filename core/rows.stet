@@ -68,3 +68,5 @@ fn record_size(width: Size) -> Int { (1 + width) * word_size }
 pub spec fn Rows.listed(self) -> [List<Int>] {
   range_list(0, @by_id.size).map(index => @by_id.values_of(index))
 }
+
+pub spec fn Rows.has_same_cells(self, other: Rows) -> Bool { identical(@by_id, other.by_id) }
