@@ -209,7 +209,7 @@ pub fn Store.define(edit self, name: Str, wanted: Definition) fails Refusal | Di
   claim if succeeds and not (old @summaries).has(name) {
     @summaries[name].position() == @log_end
       and last Store.publish(store) returned _
-      and store.summaries.has(name)
+      and identical(store.summaries, @summaries)
   }
 
   @check_settled()
@@ -363,7 +363,8 @@ fn Store.publish(edit self) {
   claim before Catalog.encode(saved) {
     saved.last_commit == old @log_end.commit
       and saved.rows == old @saved_rows
-      and every name, kept in old @summaries { saved.summaries.get(name) == kept.saved }
+      and (every name, kept in old @summaries { saved.summaries.get(name) == kept.saved })
+      and every name, _ in saved.summaries { (old @summaries).has(name) }
   }
 
   claim before Storage.discard(area, _, _) { area == :log and Pager.publish returned _ }
