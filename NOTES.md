@@ -1,6 +1,16 @@
 # Notes
 
 ## Open questions about the spec
+- **Must the latest commits survive damage, as well as crashes?** If every commit from some point on
+  has a damaged sector, and nothing was saved after them, that can look like one commit that a crash
+  tore. `open` then drops them all without a word, though they had returned, and uses their numbers
+  again. A checkpoint, a catch-up that moves or an `open` ends that risk for the commits before it.
+  Recording each commit in the root would end it at once, but take four syncs a commit and not one.
+- **Should a damaged summary keep the whole store shut?** It does, since `open` loads them all. It
+  could be recounted from the rows instead, but would then jump to the latest commit.
+- **Should a store that has been replaced still be read?** Until it tries to write, it goes on giving
+  its last rows and figures, and a `catch_up` or `define` with nothing to do succeeds. After that it
+  refuses everything. Refusing at once would make every read go to the disk.
 - **What is in a row?** The spec doesn't say. Here a row is an id and one whole number for each
   named column, as in a coded survey file: a region is its code, and money is in cents. There are no
   blanks, so a missing answer needs a status column to group by.
@@ -11,7 +21,7 @@
 2. A row that changes groups leaves one and joins the other together. No read shows it in both or
    in neither.
 3. A group disappears when its last row does.
-4. A commit that returned is never lost. One that a crash cut short happened whole or not at all.
+4. No crash loses a commit that returned. One that a crash cut short happened whole or not at all.
 5. Each summary comes back from a crash at its own saved position, and never goes backward.
 6. Deleting a group's lowest or highest value forces no rescan while it has a runner-up.
 
@@ -23,8 +33,10 @@
 - A store's columns are fixed when it's created, and `open` refuses any others.
 - A row or a group has to fit in a 4 KB page, so there are at most 511 columns, and 473 to group by.
 - Groups are read in order of key. With no `group_by`, there's one group, or none if there are no rows.
-- Opening a store stops any earlier `Store` on that disk from writing. Once the earlier one has tried
-  to, it refuses reads too.
-- Damage other than a crash's is reported as `Damaged` and isn't repaired, apart from one copy of the
-  root. Damage to the very last commit, if nothing was saved after it, looks like a crash during that
-  commit, so it's dropped.
+- Opening a store stops any earlier `Store` on that disk from writing.
+- Damage other than a crash's is reported as `Damaged` when it's read, and isn't repaired. That
+  includes a sector that's intact but misplaced or out of date. The exceptions are the latest commits,
+  as above, and one copy of the root, which is mended by `open` and by each save.
+- `open` only creates a store on a disk that holds nothing, apart from its first sector of pages. Any
+  other disk without a root is `Damaged`.
+- A disk in the format `summary1` still opens, and becomes `summary2`, which older code refuses.

@@ -55,8 +55,12 @@ A row is an id and one Int for each column. Totals are i128s, so they can't over
 | `row(id)`, `last_commit()` | Return a current row, and the latest commit's number. |
 | `checkpoint()` | Saves the rows, so that there's less log to replay. `commit` does this when it's due. |
 
-A call that fails with a `Refusal` changes nothing. After a `DiskFailure` or `Damaged`, every call is
-refused until you open the store again. The call that failed either happened whole or didn't happen.
+After a `DiskFailure`, `Damaged` or the refusal `must_reopen`, every call is refused until you open
+the store again. The call that failed either happened whole or didn't happen. Any other `Refusal`
+changes nothing.
+
+Use a `Store` only with the disk that it was opened on, and make one call at a time on each disk. A
+store can't always tell its disk from a similar one, and would overwrite that one's commits.
 
 `SimulatedDisk` can `fail_after` some calls, `crash`, losing or tearing what wasn't synced, and
 `flip_bit`. To use another disk, provide the `Storage` port in storage.stet.
@@ -66,6 +70,8 @@ refused until you open the store again. The call that failed either happened who
 - **Runner-ups.** A group keeps its 8 lowest and 8 highest distinct values, with a count for each,
   unless its definition asks for fewer `runner_ups` than 7. If all of one end's are deleted, that
   catch-up reads the rows once, as they were at its commit, and tops up every other group too.
+  For that it also reads all the log after that commit, so a summary that's far behind is quicker to
+  catch up in one call than in many.
 - **Pages** are never overwritten while they're in use. A summary's changed pages and its new
   position take effect together, when a root record that has two copies is replaced.
 
@@ -101,17 +107,24 @@ group doesn't ask for a rescan if both ends had one.
 
 **The store's calls** (summaries.stet):
 - `read` and `read_group` name the summary's own commit. `catch_up` reaches the commit that was
-  asked for, and publishes it before returning. No call takes a summary backward.
+  asked for. No call takes a summary backward.
+- A summary is only changed by a call that names it, and the rows only by `commit`.
+- When a summary is added, caught up or removed, a catalog that says so is handed to the pager, and
+  the root is replaced, before the call returns.
+- A store's call that's refused for any reason but `must_reopen` changes nothing, in memory or on
+  the disk. That doesn't cover `open`.
 - After a `DiskFailure` or `Damaged`, that store refuses every read, and writes and discards
   nothing.
 - A change that succeeds has synced all that it wrote. A commit gets the next number, and its entry
-  goes at the end of the log.
+  goes at the end of the log, which then moves past it.
 - When a commit takes a checkpoint, it does so before it changes any row.
 - The catalog that's encoded has the log's last commit, the rows' position and every summary's.
 - Everything else is synced before either copy of the root is replaced, including the other copy.
-- When old log is discarded, the new positions have been saved first, and nothing from the rows'
-  position or any summary's onward is discarded.
-- A change only writes after checking that no other store has been opened on its disk.
+- When old log is discarded, the root has been replaced first, and nothing from the rows' position
+  or any summary's onward is discarded.
+- A recovery of the log that succeeds reaches the commit that it was told of, and has only cleared
+  what's past the end that it found.
+- A change only writes or discards after checking that no other store has been opened on its disk.
 
 These say nothing about a call that panics or never ends.
 
@@ -120,15 +133,19 @@ They stop at the disk: nothing is proved about what's read back from it. So the 
 cover a summary once it has been loaded by `open`, and it doesn't say that a catch-up feeds it the
 right changes. That a summary equals a recount *at the commit that it names*, before or after a
 crash, also rests on these, which are only tested:
+- Which commits and definitions are accepted, and which are refused.
 - Storing the rows' cells, and logging and replaying their changes.
 - Finding the rows as they were at a lagging summary's commit, for a rescan.
 - The formats on disk, which pages are saved and freed, and recovery.
-- Telling a torn write from damage, and noticing that another store has been opened.
+- Telling a torn write or a blank disk from damage, choosing between the root's copies, and noticing
+  that another store has been opened.
 - That `read` and `read_group` hand on the groups' figures unchanged, and what `status` lists.
 - That a summary rescans only when one of its groups asks to.
 
 tests/crashes.tests compares every summary with a plain recount through random runs of disk
 failures, crashes and interrupted recoveries. It also crashes at each disk call of each kind of
-change, including a commit that takes a checkpoint, and flips a bit in each sector.
+change, including a commit that takes a checkpoint. It flips a bit in each sector, copies sectors
+over their neighbors, and undoes single writes. That the hash spreads its keys is only tested too,
+and keys that are chosen to collide would make it slow.
 
 Checksums are checked at run time, whenever the disk is read.

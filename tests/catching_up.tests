@@ -173,3 +173,15 @@ test "a commit isn't cut short when one of its log sectors lands on another" {
   Storage.write(:log, each(0, 1), sector)
   expect open() fails Damaged { area: :log, sector: 0 }
 }
+
+// This is the first open question in NOTES.md. The commits' numbers are then used again.
+test "if every commit since some point is damaged, and nothing was saved since, they're all dropped" {
+  var store = with_twenty_rows()
+  for id in 1..=3 { _ = store.commit([:delete(id)]) }
+  kept = each(1..=3)
+  for sector in kept..4 { expect Storage.flip_bit(:log, sector, 200) }
+
+  store = open()
+  expect store.last_commit() == kept and store.catch_up("a") == kept
+  expect store.read("a").groups[0].low == 10 * kept
+}
