@@ -73,7 +73,7 @@ fn SimulatedDisk.count_call(edit self) {
 pub SimulatedDisk is Storage {
   fn read(edit self, area: Area, first_sector: Size, edit bytes: [u8]) {
     @count_call()
-    for i in 0..sector_count_of(bytes) {
+    for i in 0..bytes.size / sector_size {
       edit part = bytes[i * sector_size..(i + 1) * sector_size]
       match @sectors.get(Address { area, sector: first_sector + i }) {
         some(contents) => part.copy_from(contents)
@@ -84,7 +84,7 @@ pub SimulatedDisk is Storage {
 
   fn write(edit self, area: Area, first_sector: Size, bytes: [u8]) {
     @count_call()
-    count = sector_count_of(bytes)
+    count = bytes.size / sector_size
     var contents: Sector = [0; sector_size]
     for i in 0..count {
       address = Address { area, sector: first_sector + i }
@@ -115,10 +115,4 @@ pub SimulatedDisk is Storage {
     @count_call()
     @ends[Int(area)]
   }
-}
-
-fn sector_count_of(bytes: [u8]) -> Size {
-  require bytes.size % sector_size == 0
-
-  bytes.size / sector_size
 }

@@ -28,7 +28,11 @@ Damaged is Shown {
 // zeros. Until a sync, a crash may undo or garble any sector that has been changed, and no other.
 pub port Storage {
   read(area: Area, first_sector: Size, edit bytes: [u8]) fails DiskFailure
+    require bytes.size % sector_size == 0
+
   write(area: Area, first_sector: Size, bytes: [u8]) fails DiskFailure
+    require bytes.size % sector_size == 0
+
   discard(area: Area, first_sector: Size, sector_count: Size) fails DiskFailure
   sync() fails DiskFailure
 
