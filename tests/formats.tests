@@ -9,9 +9,12 @@ with Storage = SimulatedDisk.new()
 
 // Each line has an area, a sector's number, and its bytes in hex, without the zeros at the end.
 const summary1: [u8] = embed "samples/summary1.txt"
+const summary2: [u8] = embed "samples/summary2.txt"
 
-fn write_sample() {
-  for line in summary1.utf8_lossy().lines() {
+const canterbury = Figures { key: [13], row_count: 1, total: -50, low: -50, high: -50 }
+
+fn write_sample(sample: [u8]) {
+  for line in sample.utf8_lossy().lines() {
     [area, number, hex] = line.words().list() else panic("a line has three words")
     var sector = codec.from_hex(hex) else panic("the bytes are in hex")
     sector.grow_to(sector_size, 0)
@@ -29,8 +32,7 @@ fn open() -> Store { Store.open(["region", "income"]) }
 
 // Its summary was saved at commit 1 and its rows at commit 2. Commit 3 takes two sectors of log.
 test "a disk in the first format can be read, added to and caught up" {
-  canterbury = Figures { key: [13], row_count: 1, total: -50, low: -50, high: -50 }
-  write_sample()
+  write_sample(summary1)
   var store = open()
   expect store.read("regions") == Reading {
     commit: 1,
@@ -42,6 +44,25 @@ test "a disk in the first format can be read, added to and caught up" {
   expect store.catch_up("regions") == 4
   expect store.read("regions").groups == [
     Figures { key: [2], row_count: 51, total: (50 << 50) + 7, low: 7, high: 1 << 50 },
+    canterbury,
+  ]
+}
+
+// Its summary was saved at commit 1 and its rows at commit 3. Only the log has commit 4.
+test "a disk in the second format can be read, added to and caught up" {
+  write_sample(summary2)
+  var store = open()
+  expect store.read("regions") == Reading {
+    commit: 1,
+    groups: [Figures { key: [9], row_count: 2, total: 400, low: 100, high: 300 }, canterbury],
+  }
+
+  expect store.commit([:put(1, [2, 8])]) == 5
+  store = open()
+  expect store.catch_up("regions") == 5
+  expect store.read("regions").groups == [
+    Figures { key: [2], row_count: 2, total: 15, low: 7, high: 8 },
+    Figures { key: [9], row_count: 1, total: 400, low: 400, high: 400 },
     canterbury,
   ]
 }
