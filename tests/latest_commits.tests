@@ -1,0 +1,59 @@
+// A commit that returned is there after `open`, or else the damage is reported.
+
+import summaries/simulated_disk { SimulatedDisk }
+import summaries/storage { Area, Damaged, DiskFailure, Storage, sector_size }
+import ./setup { cells_of, open, sectors_of, with_three_commits, with_two_commits }
+
+with Storage = SimulatedDisk.new()
+
+test "damage to a sector that the latest commit wrote is reported or is harmless" {
+  area = each(Area.all)
+  var store = with_two_commits(), earlier = sectors_of(area)
+  _ = store.commit([:put(3, [4, 70_000])])
+  later = sectors_of(area)
+  earlier.grow_to(later.size, List.filled(sector_size, u8(0)))
+  sector = each(0..later.size)
+  if earlier[sector] == later[sector] { return }
+
+  match each(0..3) {
+    0 => expect Storage.flip_bit(area, sector, 200)
+    1 => Storage.discard(area, sector, 1)
+    else => Storage.write(area, sector, earlier[sector])
+  }
+
+  Storage.sync()
+  Storage.crash(1)
+  if area == :log {
+    expect open() fails Damaged { area: :log, sector: 2 }
+  } else {
+    store = open()
+    expect store.last_commit() == 3 and cells_of(store, 3) == [4, 70_000]
+  }
+}
+
+test "damage to both of the last two commits is reported" {
+  _ = with_three_commits()
+  expect Storage.flip_bit(:log, 1, 200) and Storage.flip_bit(:log, 2, 200)
+  Storage.crash(1)
+  expect open() fails Damaged { area: :log, sector: 1 }
+}
+
+test "damage that a catch-up has met is still reported by the next open" {
+  var store = with_three_commits()
+  expect Storage.flip_bit(:log, 2, 200)
+  expect store.catch_up("incomes") fails Damaged { area: :log, sector: 2 }
+  for _ in 0..2 { expect open() fails Damaged { area: :log, sector: 2 } }
+}
+
+test "a commit that's cut short at any call happens whole or not at all, and isn't damage" {
+  var store = with_three_commits()
+  calls = each(0..=12)
+  Storage.fail_after(calls)
+  has_returned = (store.commit([:put(4, [4, 10])]) == 4) catch DiskFailure(_) { false }
+  expect has_returned or calls < 12
+  Storage.crash(each(0..40))
+
+  store = open()
+  found = (store.last_commit(), cells_of(store, 4))
+  expect found == (4, [4, 10]) or (not has_returned and found == (3, none))
+}

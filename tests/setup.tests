@@ -1,0 +1,33 @@
+// A small survey that several files of tests start from, and ways to damage its disk.
+
+import summaries { Definition, Store }
+import summaries/storage { Area, Storage, sector_size }
+
+pub const incomes = Definition { group_by: ["region"], measure: "income" }
+pub const nation = Definition { group_by: [], measure: "income" }
+
+pub fn open() -> Store { Store.open(["region", "income"]) }
+pub fn cells_of(store: Store, id: Int) -> List<Int>? { store.row(id).map(cells => copy cells) }
+
+// "incomes" is saved at commit 1, and "nation" at 0. Commit n's entry is in log sector n - 1.
+pub fn with_two_commits() -> Store {
+  var store = open()
+  store.define("incomes", incomes)
+  store.define("nation", nation)
+  _ = store.commit([:put(1, [9, 83_000])])
+  _ = store.catch_up("incomes")
+  _ = store.commit([:put(2, [9, 51_000])])
+  store
+}
+
+pub fn with_three_commits() -> Store {
+  var store = with_two_commits()
+  _ = store.commit([:put(3, [4, 70_000])])
+  store
+}
+
+pub fn sectors_of(area: Area) -> List<List<u8>> {
+  var bytes = List.filled(Storage.end(area) * sector_size, u8(0))
+  Storage.read(area, 0, edit bytes)
+  bytes.chunks(sector_size).map(sector => copy sector)
+}
