@@ -165,7 +165,6 @@ test "a commit isn't cut short when one of its log sectors lands on another" {
   var store = open()
   store.define("a", by_region)
   _ = store.commit(List.filled_by(245, i => Change.put(100 + i, [9, 100])))
-  _ = open()  // Now the commit is known to be whole, so it can't pass for a torn one.
   expect Storage.sectors_used(:log) == 3
 
   var sector = [u8(0); storage.sector_size]
@@ -174,14 +173,10 @@ test "a commit isn't cut short when one of its log sectors lands on another" {
   expect open() fails Damaged { area: :log, sector: 0 }
 }
 
-// This is the first open question in NOTES.md. The commits' numbers are then used again.
-test "if every commit since some point is damaged, and nothing was saved since, they're all dropped" {
+test "if every commit since some point is damaged, the first of them is reported" {
   var store = with_twenty_rows()
   for id in 1..=3 { _ = store.commit([:delete(id)]) }
   kept = each(1..=3)
   for sector in kept..4 { expect Storage.flip_bit(:log, sector, 200) }
-
-  store = open()
-  expect store.last_commit() == kept and store.catch_up("a") == kept
-  expect store.read("a").groups[0].low == 10 * kept
+  expect open() fails Damaged { area: :log, sector: kept }
 }

@@ -311,7 +311,6 @@ test "a flipped bit is harmless or is reported, and never gives a wrong figure" 
   area = each(Area.all)
   var rng = random.new(7), start = Trial.new(), reported = 0
   start.run(edit rng, 30)
-  start.reopen(none)  // Now the last commit is known to be whole, so it can't pass for a torn one.
 
   end = with Storage = edit start.disk { Storage.end(area) }
   for sector in 0..end {
@@ -327,7 +326,6 @@ test "a sector that lands on another is harmless or is reported" (seed: u32, are
   set_time_limit(120s)
   var rng = random.new(seed), start = Trial.new()
   start.run(edit rng, 20)
-  start.reopen(none)
 
   // The sectors of one commit or one page are the most alike, so the two are near each other.
   sectors = sectors_of(edit start.disk, area)
@@ -343,11 +341,8 @@ test "a sector that misses a write is harmless or is reported" (seed: u32, area:
   var rng = random.new(seed), trial = Trial.new()
   trial.run(edit rng, 15)
 
-  // A commit that's lost with nothing saved after it can't be told from one that never happened.
   var earlier = sectors_of(edit trial.disk, area)
-  action = trial.random_action(edit rng)
-  expect trial.attempt(action)
-  if action is :commit(_) { trial.reopen(none) }
+  expect trial.attempt(trial.random_action(edit rng))
 
   later = sectors_of(edit trial.disk, area)
   earlier.grow_to(later.size, List.filled(sector_size, u8(0)))
@@ -357,20 +352,53 @@ test "a sector that misses a write is harmless or is reported" (seed: u32, area:
   }
 }
 
-test "damage to the last commit is reported if anything was saved after it" {
+test "damage to the last commit is reported, whatever was saved after it" {
   var rng = random.new(5), trial = Trial.new()
   for name in ["cells", "nation"] { expect trial.attempt(:define(name)) }
   changes = List.filled_by(id_count, id => Change.put(id, random_row(edit rng, none)))
   expect trial.attempt(:commit(changes)) and trial.disk.sectors_used(:log) == 2
 
   // Dropping the commit now would leave a summary ahead of the rows, or take back what was read.
-  match each(0..4) {
+  match each(0..5) {
     0 => expect trial.attempt(:catch_up("cells", 1))
     1 => expect trial.attempt(:define("regions"))
     2 => expect trial.attempt(:remove("cells"))
-    else => trial.reopen(none)
+    3 => trial.reopen(none)
+    else => {}
   }
 
   expect trial.disk.flip_bit(:log, each(0, 1), each(0, 40, 100, 4095))
   expect open(edit trial.disk) fails Damaged { area: :log, sector: 0 }
+}
+
+test "however much of the log's end is spoiled, no commit that returned is dropped" (seed: u32) {
+  set_time_limit(120s)
+  var rng = random.new(seed), trial = Trial.new()
+  trial.run(edit rng, rng.below(15))
+  first = sectors_of(edit trial.disk, :log).size
+  var earlier_pages = List<List<u8>>()
+  for _ in 0..rng.between(1, 3) {
+    earlier_pages = sectors_of(edit trial.disk, :pages)
+    expect trial.attempt(:commit(trial.random_changes(edit rng)))
+  }
+
+  var disk = copy trial.disk
+  end = sectors_of(edit disk, :log).size
+  first_spoiled = rng.between(first, end - 1)
+  for sector in first_spoiled..end {
+    if sector > first_spoiled and rng.chance(0.2) { continue }
+    if rng.chance(0.5) {
+      expect disk.flip_bit(:log, sector, rng.below(4096))
+    } else {
+      disk = overwritten(disk, :log, sector, [0; sector_size])
+    }
+  }
+
+  // Either copy of the root may have missed its last write as well.
+  for root_copy in [0, 8] {
+    stale = overwritten(disk, :pages, root_copy, earlier_pages[root_copy])
+    expect trial.reports_damage(stale, :log)
+  }
+
+  expect trial.reports_damage(disk, :log)
 }
