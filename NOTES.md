@@ -1,11 +1,6 @@
 # Notes
 
 ## Open questions about the spec
-- **Must the latest commits survive damage, as well as crashes?** If every commit from some point on
-  has a damaged sector, and nothing was saved after them, that can look like one commit that a crash
-  tore. `open` then drops them all without a word, though they had returned, and uses their numbers
-  again. A checkpoint, a catch-up that moves or an `open` ends that risk for the commits before it.
-  Recording each commit in the root would end it at once, but take four syncs a commit and not one.
 - **Should a damaged summary keep the whole store shut?** It does, since `open` loads them all. It
   could be recounted from the rows instead, but would then jump to the latest commit.
 - **Should a store that has been replaced still be read?** Until it tries to write, it goes on giving
@@ -21,7 +16,9 @@
 2. A row that changes groups leaves one and joins the other together. No read shows it in both or
    in neither.
 3. A group disappears when its last row does.
-4. No crash loses a commit that returned. One that a crash cut short happened whole or not at all.
+4. A commit that returned is never lost in silence, to a crash or to damage, and its number is never
+   given to another. `open` has it, or fails with `Damaged`. One that a crash cut short happened
+   whole or not at all, and is never reported as damage.
 5. Each summary comes back from a crash at its own saved position, and never goes backward.
 6. Deleting a group's lowest or highest value forces no rescan while it has a runner-up.
 
@@ -35,8 +32,9 @@
 - Groups are read in order of key. With no `group_by`, there's one group, or none if there are no rows.
 - Opening a store stops any earlier `Store` on that disk from writing.
 - Damage other than a crash's is reported as `Damaged` when it's read, and isn't repaired. That
-  includes a sector that's intact but misplaced or out of date. The exceptions are the latest commits,
-  as above, and one copy of the root, which is mended by `open` and by each save.
+  includes a sector that's intact but misplaced or out of date. The exception is one copy of the
+  root, which is mended by `open` and by each change.
 - `open` only creates a store on a disk that holds nothing, apart from its first sector of pages. Any
   other disk without a root is `Damaged`.
-- A disk in the format `summary1` still opens, and becomes `summary2`, which older code refuses.
+- A disk in the format `summary1` or `summary2` still opens, and becomes `summary3`, which older code
+  refuses.

@@ -175,6 +175,7 @@ pub fn Store.commit(edit self, changes: [Change]) -> Size fails Refusal | DiskFa
   }
 
   @log_end = log.append(@log_end, logged)
+  @pager.record(@log_end.commit)
   @end_change()
   @log_end.commit
 }
@@ -335,7 +336,8 @@ fn Store.recover(take pages: Pager, take saved: Catalog, columns: [Text]) -> Sto
   }
 
   var current = Rows.load(edit pages, saved.rows.records, columns.size)
-  log_end = log.recover(saved.rows.position, saved.last_commit, logged => {
+  known_commit = max(saved.last_commit, pages.last_commit())
+  log_end = log.recover(saved.rows.position, known_commit, logged => {
     entry.each_change(logged, columns.size, (id, _, after) => {
       if after is some(cells) { current.put(id, cells) } else { current.delete(id) }
     })

@@ -37,9 +37,11 @@ const next_page_at = 8
 const chain_header_size = next_page_at + ref_size
 const chain_payload_size = page_size - chain_header_size
 
-// After its version, the root holds the number of pages (8 bytes) and a reference to the catalog.
+// After its version, the root holds the number of pages (8 bytes), a reference to the catalog, and
+// the number of the last commit that was recorded (8), which is 0 in the earlier formats.
 const page_count_at = 8
 const catalog_at = 16
+const last_commit_at = catalog_at + ref_size
 
 // A blank disk is given this root, which has no catalog, before any page is written.
 const empty_root: Root = [0; root.contents_size]
@@ -70,6 +72,16 @@ pub fn Pager.open() -> (Pager, List<u8>?) {
 
 // Whether the disk is as this pager left it, and no other has published anything since.
 pub fn Pager.is_current(self) -> Bool { root.is_current(@root) }
+
+pub fn Pager.last_commit(self) -> Size { Size(@root.load_le64(last_commit_at)) }
+
+// Notes in the root that the log has reached a commit. From then on, damage to that commit's entry
+// can't pass for a write that a crash tore.
+pub fn Pager.record(edit self, commit: Size) {
+  root.raise_version(edit @root)
+  @root.store_le64(last_commit_at, u64(commit))
+  root.write(@root)
+}
 
 pub fn Pager.load(edit self, ref: PageRef, edit page: Page) {
   sector = ref.number * sectors_per_page

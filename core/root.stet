@@ -9,10 +9,10 @@ const first_copy = 0
 const second_copy = 8
 pub const reserved_sectors = 16
 
-// A copy holds a checksum (4 bytes), the name of the format, and the contents. The earlier format
-// is still read. Its name is replaced, since the code that wrote it would misread today's log.
-const format_name = "summary2"
-const earlier_format_name = "summary1"
+// A copy holds a checksum (4 bytes), the name of the format, and the contents. The earlier formats
+// are still read. Their names are replaced, since the code that wrote them could drop commits.
+const format_name = "summary3"
+const readable_formats: List<Text> = ["summary1", "summary2", format_name]
 const contents_at = 12
 
 pub const contents_size = sector_size - contents_at
@@ -85,7 +85,7 @@ fn latest_of(first: Sector, second: Sector) -> Sector? {
 
 fn is_intact(sector: Sector) -> Bool {
   sector.load_le32(0) == checksum(sector)
-    and (sector[4..].starts_with(format_name) or sector[4..].starts_with(earlier_format_name))
+    and readable_formats.any(name => sector[4..].starts_with(name))
 }
 
 fn version_in(sector: Sector) -> u64 { sector.load_le64(contents_at) }

@@ -3,7 +3,7 @@
 import codec
 import summaries { Figures, Reading, Store }
 import summaries/simulated_disk { SimulatedDisk }
-import summaries/storage { Area, Storage, sector_size }
+import summaries/storage { Area, Damaged, Storage, sector_size }
 
 with Storage = SimulatedDisk.new()
 
@@ -65,4 +65,11 @@ test "a disk in the second format can be read, added to and caught up" {
     Figures { key: [9], row_count: 1, total: 400, low: 400, high: 400 },
     canterbury,
   ]
+}
+
+test "once an earlier format's disk has been opened, damage to its last commit is reported" {
+  write_sample(each(summary1, summary2))
+  _ = open()
+  expect Storage.flip_bit(:log, 3, 200)
+  expect open() fails Damaged { area: :log, .. }
 }
