@@ -41,10 +41,16 @@ pub fn write(root: Root) {
   sector[contents_at..].copy_from(root)
   sector.store_le32(0, checksum(sector))
 
-  // The second copy has to be good while the first is replaced, and may have decayed since `open`.
-  _ = sync_and_mend()
-  write_copy(first_copy, sector)
-  write_copy(second_copy, sector)
+  // One copy has to be good while the other is replaced, and either may have decayed since `open`.
+  Storage.sync()
+  second = read_copy(second_copy)
+  if latest_of(read_copy(first_copy), second) is some(latest) and second != latest {
+    write_copy(second_copy, sector)
+    write_copy(first_copy, sector)
+  } else {
+    write_copy(first_copy, sector)
+    write_copy(second_copy, sector)
+  }
 }
 
 // Returns the latest root, or none if the disk is blank. Nothing else may be written to a disk

@@ -57,3 +57,14 @@ test "a commit that's cut short at any call happens whole or not at all, and isn
   found = (store.last_commit(), cells_of(store, 4))
   expect found == (4, [4, 10]) or (not has_returned and found == (3, none))
 }
+
+test "a commit takes four syncs, even if it has to mend a copy of the root" {
+  var store = with_three_commits()
+  if each(none, 0, 8) is some(root_copy) { expect Storage.flip_bit(:pages, root_copy, 200) }
+  earlier = Storage.sync.calls.size
+  _ = store.commit([:put(4, [4, 10])])
+  expect Storage.sync.calls.size - earlier == 4
+
+  pages = sectors_of(:pages)
+  expect pages[0] == pages[8]
+}
