@@ -1,0 +1,78 @@
+// `open` recounts a summary whose pages are damaged, at the commit where it was saved.
+
+import summaries { Figures, Reading, Store }
+import summaries/simulated_disk { SimulatedDisk }
+import summaries/storage { Damaged, DiskFailure, Storage }
+import ./setup { open, with_three_commits }
+
+with Storage = SimulatedDisk.new()
+
+// The setup saves the groups and the directory of "incomes" in the pages that start at these
+// sectors.
+const incomes_groups = 40
+const incomes_directory = 56
+
+const incomes_at_1 = Reading {
+  commit: 1,
+  groups: [Figures { key: [9], row_count: 1, total: 83_000, low: 83_000, high: 83_000 }],
+}
+
+const nation_at_3 = Reading {
+  commit: 3,
+  groups: [Figures { key: [], row_count: 3, total: 204_000, low: 51_000, high: 83_000 }],
+}
+
+fn rescans_of(store: Store) -> List<Size> { store.status().map(status => status.rescans) }
+
+test "a summary with a damaged page is recounted where it was saved, and is saved again" {
+  var store = with_three_commits()
+  _ = store.catch_up("nation")
+  expect Storage.flip_bit(:pages, each(incomes_groups, incomes_directory) + each(0..8), 200)
+
+  for rescans in [1, 0] {
+    store = open()
+    expect store.last_commit() == 3 and rescans_of(store) == [rescans, 0]
+    expect store.read("incomes") == incomes_at_1 and store.read("nation") == nation_at_3
+    Storage.crash(1)
+  }
+}
+
+test "a crash at any call of an open that recounts leaves the summary where it was saved" {
+  var store = with_three_commits()
+  _ = store.commit([:put(1, [4, 10]), :delete(2)])
+  store.checkpoint()
+  expect Storage.flip_bit(:pages, each(incomes_groups, incomes_directory), 200)
+
+  calls = each(0..=40)
+  Storage.fail_after(calls)
+  has_opened = (open().last_commit() == 4) catch DiskFailure(_) { false }
+  expect has_opened or calls < 40
+  Storage.crash(each(0..8))
+
+  store = open()
+  expect store.read("incomes") == incomes_at_1 and store.catch_up("incomes") == 4
+  expect store.read("incomes").groups
+    == [Figures { key: [4], row_count: 2, total: 70_010, low: 10, high: 70_000 }]
+}
+
+test "damage to the rows or the catalog still keeps the store shut" {
+  var store = with_three_commits()
+  store.checkpoint()
+
+  // These are the rows, their directory and the catalog.
+  sector = each(32, 48, 72)
+  expect Storage.flip_bit(:pages, sector, 200)
+  expect open() fails Damaged { area: :pages, sector }
+}
+
+test "a recount fails if the log since the summary's commit is damaged, and needs none before it" {
+  var store = with_three_commits()
+  store.checkpoint()
+  sector = each(0..3)
+  expect Storage.flip_bit(:pages, incomes_groups, 200) and Storage.flip_bit(:log, sector, 200)
+  if sector == 0 {
+    expect open().read("incomes") == incomes_at_1
+  } else {
+    expect open() fails Damaged { area: :log, sector }
+  }
+}
