@@ -9,6 +9,8 @@ import ./recount { Model }
 
 const columns: List<Text> = ["region", "industry", "income", "hours"]
 const id_count = 120
+const page_size = 4096
+const sectors_per_page = page_size / sector_size
 
 // Some of these rescan all the time and some seldom, and "cells" has enough groups for many pages.
 const definitions: List<(Text, Definition)> = [
@@ -401,4 +403,52 @@ test "however much of the log's end is spoiled, no commit that returned is dropp
   }
 
   expect trial.reports_damage(disk, :log)
+}
+
+test "only the rows' pages and the catalog's can keep a store shut" (seed: u32) {
+  set_time_limit(120s)
+  var rng = random.new(seed), trial = Trial.new()
+  trial.run(edit rng, 20)
+  expect trial.attempt(:checkpoint)
+  row_pages = trial.model.rows().size.ceil_div(page_size / (8 * (1 + columns.size)))
+  for _ in 0..8 {
+    action = trial.random_action(edit rng)
+    if action is not :checkpoint { expect trial.attempt(action) }
+  }
+
+  // Each page is tried alone. The first two hold the root.
+  var spare = List<Size>(), vital_count = 0, recounted = Set<Text>()
+  for first in 2 * sectors_per_page..sectors_of(edit trial.disk, :pages).size by sectors_per_page {
+    var disk = copy trial.disk
+    expect disk.flip_bit(:pages, first + rng.below(sectors_per_page), rng.below(4096))
+    statuses = open(edit disk).status() catch Damaged(_) {
+      vital_count += 1
+      continue
+    }
+
+    expect statuses.sum(status => status.rescans) <= 1
+    recounted.extend(statuses.filter(status => status.rescans == 1).map(status => status.name))
+    spare.push(first)
+  }
+
+  // The rows also have a directory.
+  expect vital_count == row_pages + 2 and recounted == Set.of(trial.positions.keys())
+
+  // Any of the others can go together, and the recounts can be cut short.
+  for first in spare {
+    if rng.chance(0.5) { expect trial.disk.flip_bit(:pages, first, rng.below(4096)) }
+  }
+
+  for _ in 0..rng.below(4) {
+    trial.disk.fail_after(rng.below(100))
+    _ = open(edit trial.disk).last_commit() catch DiskFailure(_) { 0 }
+    trial.disk.crash(rng.below(1 << 30))
+  }
+
+  trial.reopen(none)
+  trial.check()
+  trial.run(edit rng, 5)
+  trial.reopen(none)
+  expect trial.store.status().all(status => status.rescans == 0)
+  trial.catch_up_and_check()
 }

@@ -1,9 +1,9 @@
 // `open` recounts a summary whose pages are damaged, at the commit where it was saved.
 
-import summaries { Figures, Reading, Store }
+import summaries { Change, Figures, Reading, Store }
 import summaries/simulated_disk { SimulatedDisk }
 import summaries/storage { Damaged, DiskFailure, Storage }
-import ./setup { open, with_three_commits }
+import ./setup { incomes, open, with_three_commits }
 
 with Storage = SimulatedDisk.new()
 
@@ -75,4 +75,27 @@ test "a recount fails if the log since the summary's commit is damaged, and need
   } else {
     expect open() fails Damaged { area: :log, sector }
   }
+}
+
+test "a summary that's recounted again and again takes no more room" {
+  var store = open(), ends = List<Size>()
+  _ = store.commit(List.filled_by(100, id => Change.put(id, [id, id])))
+  store.define("incomes", incomes)
+
+  // Each page is damaged in turn, apart from the root's, the catalog's and the rows'.
+  for _ in 0..4 {
+    var recounts = 0
+    for sector in 16..Storage.end(:pages) by 8 {
+      expect Storage.flip_bit(:pages, sector, 200)
+      recounts += open().status()[0].rescans catch Damaged(_) {
+        expect Storage.flip_bit(:pages, sector, 200)
+        0
+      }
+    }
+
+    expect recounts > 0
+    ends.push(Storage.end(:pages))
+  }
+
+  expect ends[3] == ends[0]
 }
