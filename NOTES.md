@@ -1,8 +1,6 @@
 # Notes
 
 ## Open questions about the spec
-- **Should a damaged summary keep the whole store shut?** It does, since `open` loads them all. It
-  could be recounted from the rows instead, but would then jump to the latest commit.
 - **Should a store that has been replaced still be read?** Until it tries to write, it goes on giving
   its last rows and figures, and a `catch_up` or `define` with nothing to do succeeds. After that it
   refuses everything. Refusing at once would make every read go to the disk.
@@ -21,6 +19,8 @@
    whole or not at all, and is never reported as damage.
 5. Each summary comes back from a crash at its own saved position, and never goes backward.
 6. Deleting a group's lowest or highest value forces no rescan while it has a runner-up.
+7. A summary whose own pages are damaged doesn't keep the store shut. `open` recounts it at the commit
+   where it was saved, and it equals a full recount there, including after a crash during that `open`.
 
 ## Other rules that a user would notice
 - A commit's changes apply in order. One that deletes a missing row, or has the wrong number of
@@ -32,8 +32,8 @@
 - Groups are read in order of key. With no `group_by`, there's one group, or none if there are no rows.
 - Opening a store stops any earlier `Store` on that disk from writing.
 - Damage other than a crash's is reported as `Damaged` when it's read, and isn't repaired. That
-  includes a sector that's intact but misplaced or out of date. The exception is one copy of the
-  root, which is mended by `open` and by each change.
+  includes a sector that's intact but misplaced or out of date. The exceptions are a summary's own
+  pages, as in rule 7, and one copy of the root, which is mended by `open` and by each change.
 - `open` only creates a store on a disk that holds nothing, apart from its first sector of pages. Any
   other disk without a root is `Damaged`.
 - A disk in the format `summary1` or `summary2` still opens, and becomes `summary3`, which older code

@@ -31,7 +31,8 @@ pub data Reading { commit: Size, groups: List<Figures> }
 // The same for one group, which has no figures if it had no rows.
 pub data GroupReading { commit: Size, figures: Figures? }
 
-// `rescans` counts the times since `open` that the summary had to read the rows again.
+// `rescans` counts the times that the summary has had to read the rows again. It starts at 1 if
+// `open` found the summary damaged and recounted it, and otherwise at 0.
 pub data SummaryStatus { name: Text, definition: Definition, commit: Size, rescans: Size }
 
 // The rows are saved once the log has grown by as much as they take up, or by this if it's more.
@@ -99,7 +100,8 @@ pub unique type Store {
     before Storage.discard(_, _, _) { last Pager.is_current returned true }
   }
 
-// Opens the store on the disk, recovering from any crash, or creates one if the disk is blank.
+// Opens the store on the disk, recovering from any crash, or creates one if the disk is blank. A
+// summary whose pages are damaged is recounted at the commit where it was saved.
 pub fn Store.open(columns: [Str]) -> Store fails Refusal | Damaged | DiskFailure uses Storage {
   claim if succeeds {
     Store.publish returned _ and after Storage.write(_, _, _) returned _ { Storage.sync returned _ }
@@ -329,10 +331,9 @@ fn Store.recover(take pages: Pager, take saved: Catalog, columns: [Text]) -> Sto
 
   var summaries = Map<Text, Summary>()
   for name, each_saved in saved.summaries {
-    summaries.put(
-      name,
-      Summary.load(edit pages, each_saved, layout_of(each_saved.definition, columns)),
-    )
+    layout = layout_of(each_saved.definition, columns)
+    loaded = Summary.load(edit pages, each_saved, layout) catch Damaged(_) { continue }
+    summaries.put(name, loaded)
   }
 
   var current = Rows.load(edit pages, saved.rows.records, columns.size)
@@ -342,6 +343,13 @@ fn Store.recover(take pages: Pager, take saved: Catalog, columns: [Text]) -> Sto
       if after is some(cells) { current.put(id, cells) } else { current.delete(id) }
     })
   })
+
+  // The damaged summaries come last, since any page that hasn't been loaded is taken to be free.
+  for name, each_saved in saved.summaries {
+    if summaries.has(name) { continue }
+    layout = layout_of(each_saved.definition, columns)
+    summaries.put(name, Summary.recount(edit pages, each_saved, layout, current, log_end))
+  }
 
   Store {
     columns: saved.columns,

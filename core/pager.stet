@@ -2,7 +2,8 @@
 //
 // A page that the root leads to is never overwritten. Its replacement goes to a free page, and the
 // old one is only freed once `publish` has put a new root in place. So a crash leaves the disk as
-// it was at one `publish` or the next.
+// it was at one `publish` or the next. The exception is a page that a damaged one kept from being
+// loaded, which is of no more use.
 
 import crc
 import sorted { SortedSet }
@@ -101,11 +102,16 @@ pub fn Pager.write(edit self, page: Page) -> PageRef {
 pub fn Pager.retire(edit self, ref: PageRef) { @retired.push(ref.number) }
 pub fn Pager.retire_chain(edit self, chain: Chain) { @retired.extend(chain.pages) }
 
+// If a page is damaged, those before it are given up.
 pub fn Pager.load_chain(edit self, first: PageRef) -> (Chain, List<u8>) {
   var chain = Chain { first, pages: [] }, bytes = List<u8>()
   var ref = first, page: Page = [0; page_size]
   loop {
-    @load(ref, edit page)
+    @load(ref, edit page) catch Damaged(damage) {
+      @retire_chain(chain)
+      fail damage
+    }
+
     chain.pages.push(ref.number)
     bytes_left = Size(page.load_le64(0))
     bytes.extend(page[chain_header_size..].first_items(bytes_left))

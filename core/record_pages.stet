@@ -1,6 +1,7 @@
 // The pages that hold an array of records of one size. Its owner keeps the records in memory and
 // says which have changed, and a save only writes the pages that hold those.
 
+import ../storage { Damaged }
 import ./pager { Chain, Page, PageRef, Pager, page_size, ref_size }
 
 pub type RecordSize = Int where 1 <= it <= page_size
@@ -17,7 +18,7 @@ pub type RecordPages {
 
 pub fn RecordPages.new(record_size: RecordSize) -> RecordPages { RecordPages { record_size } }
 
-// Visits each saved record in order.
+// Visits each saved record in order. If a page is damaged, those before it are given up.
 pub fn RecordPages.load(
   edit pager: Pager,
   saved: SavedRecords,
@@ -29,7 +30,11 @@ pub fn RecordPages.load(
   per_page = loaded.per_page()
   for first in 0..saved.count by per_page {
     ref = PageRef.load(refs, loaded.pages.size * ref_size)
-    pager.load(ref, edit page)
+    pager.load(ref, edit page) catch Damaged(damage) {
+      loaded.retire(edit pager)
+      fail damage
+    }
+
     loaded.pages.push(ref)
     for i in 0..min(per_page, saved.count - first) { visit(page.chunk(i, record_size)) }
   }

@@ -62,3 +62,25 @@ test "a save writes just the changed pages and the directory" {
   _ = save_words(edit pages, edit pager, words)
   expect Storage.sectors_written - start == 13 * sectors_per_page
 }
+
+test "a load that meets damage keeps none of its pages" {
+  // With this many, the directory takes two pages.
+  words = List.filled(3 * 350, 7)
+  var pager = Pager.open().0, pages = RecordPages.new(test_record_size)
+  for index in 0..words.size { pages.mark(index) }
+  saved = save_words(edit pages, edit pager, words)
+  pager.publish("")
+  sector = (2 + each(0, 1, 349, 350, 351)) * sectors_per_page
+  expect Storage.flip_bit(:pages, sector, 200)
+
+  pager = Pager.open().0
+  expect RecordPages.load(edit pager, saved, test_record_size, _ => {}) fails Damaged {
+    area: :pages,
+    sector,
+  }
+
+  pager.publish("")
+  end = Storage.end(:pages)
+  for _ in 0..352 { _ = pager.write([0; page_size]) }
+  expect Storage.end(:pages) == end
+}

@@ -56,6 +56,23 @@ pub fn Summary.load(edit pager: Pager, saved: SavedSummary, layout: Layout) -> S
   Summary { saved, groups: Groups.load(edit pager, saved.checkpoint.records, layout) }
 }
 
+// Takes the place of a summary whose pages are damaged, by counting the rows as they were where it
+// was saved. That's a rescan.
+pub fn Summary.recount(
+  edit pager: Pager,
+  saved: SavedSummary,
+  layout: Layout,
+  rows: Rows,
+  log_end: Position,
+) -> Summary {
+  position = saved.checkpoint.position
+  var groups = Groups.new(layout)
+  each_row_at(position, rows, log_end, cells => groups.fold(none, cells))
+  _ = groups.settle((edit _) => panic("adding rows uses up no runner-ups"))
+  checkpoint = Checkpoint { position, records: groups.save(edit pager) }
+  Summary { saved: SavedSummary { ..saved, checkpoint }, groups, rescans: 1 }
+}
+
 pub fn Summary.retire(take self, edit pager: Pager) { @groups.retire(edit pager) }
 
 pub fn Summary.position(self) -> Position { @saved.checkpoint.position }

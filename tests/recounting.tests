@@ -77,10 +77,11 @@ test "a recount fails if the log since the summary's commit is damaged, and need
   }
 }
 
-test "a summary that's recounted again and again takes no more room" {
+test "a summary that's recounted again and again takes the room of at most two copies" {
   var store = open(), ends = List<Size>()
   _ = store.commit(List.filled_by(100, id => Change.put(id, [id, id])))
-  store.define("incomes", incomes)
+  store.define("incomes", incomes)  // This takes ten pages.
+  room = Storage.end(:pages) + 10 * 8
 
   // Each page is damaged in turn, apart from the root's, the catalog's and the rows'.
   for _ in 0..4 {
@@ -97,5 +98,5 @@ test "a summary that's recounted again and again takes no more room" {
     ends.push(Storage.end(:pages))
   }
 
-  expect ends[3] == ends[0]
+  expect ends[3] == ends[1] and ends[3] <= room
 }
