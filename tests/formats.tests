@@ -11,6 +11,9 @@ with Storage = SimulatedDisk.new()
 const summary1: [u8] = embed "samples/summary1.txt"
 const summary2: [u8] = embed "samples/summary2.txt"
 
+// This is the same but for the income that commit 2 put, which commit 3 replaced.
+const summary2_twin: [u8] = embed "samples/summary2_twin.txt"
+
 const canterbury = Figures { key: [13], row_count: 1, total: -50, low: -50, high: -50 }
 
 fn write_sample(sample: [u8]) {
@@ -72,4 +75,14 @@ test "once an earlier format's disk has been opened, damage to its last commit i
   _ = open()
   expect Storage.flip_bit(:log, 3, 200)
   expect open() fails Damaged { area: :log, .. }
+}
+
+test "two disks in an earlier format are told apart by the log from before their rows were saved" {
+  write_sample(summary2)
+  var store = open()
+  with Storage = SimulatedDisk.new() {
+    write_sample(summary2_twin)
+    _ = open()
+    expect store.catch_up("regions", 2) fails :must_reopen
+  }
 }

@@ -2,7 +2,7 @@
 
 import summaries { Change, Store }
 import summaries/simulated_disk { SimulatedDisk }
-import summaries/storage { Storage }
+import summaries/storage { DiskFailure, Storage }
 import ./setup { cells_of, incomes, nation, open }
 
 type Survey { disk: SimulatedDisk, store: Store }
@@ -17,6 +17,33 @@ fn survey_of(changes: [Change]) -> Survey {
   }
 
   Survey { disk, store }
+}
+
+type Id = Int where 0 <= it <= 2
+type Step = put(Id, u8) | catch_up | checkpoint | reopen
+
+fn Survey.run(edit self, steps: [Step]) {
+  with Storage = edit @disk {
+    for step in steps {
+      match step {
+        :put(id, income) => _ = @store.commit([:put(id, [9, income])])
+        :catch_up => _ = @store.catch_up("incomes")
+        :checkpoint => @store.checkpoint()
+        :reopen => @store = open()
+      }
+    }
+  }
+}
+
+// Commits with a disk that fails after some calls, and opens it again.
+fn Survey.cut_short(edit self, change: Change, calls: Size) {
+  @disk.fail_after(calls)
+  with Storage = edit @disk {
+    _ = @store.commit([change]) catch DiskFailure(_) { 0 }
+  }
+
+  @disk.reconnect()
+  @run([:reopen])
 }
 
 // Tries each kind of call that would write, on a run of its own.
@@ -47,4 +74,55 @@ test "a store doesn't replace a commit on another survey's disk" {
 test "a store doesn't change another survey's disk that has as many commits" {
   var a = survey_of([:put(1, [9, 100])]), b = survey_of([:put(1, [4, 500])])
   expect_refusal(edit a.store, edit b.disk)
+}
+
+test "one different commit is enough, whatever both surveys did before and since" (
+  before: List<Step>,
+  since: List<Step>,
+  is_overwritten: Bool,
+) {
+  set_time_limit(120s)
+  var a = survey_of([]), b = survey_of([])
+  a.run(before + [Step.put(0, 1)])
+  b.run(before + [Step.put(0, 2)])
+
+  // This leaves the same rows and figures on both, and discards the log that differs.
+  var steps = since
+  if is_overwritten { steps.extend([:put(0, 3), :catch_up, :checkpoint]) }
+  steps.push(:put(1, 4))
+  a.run(steps)
+  b.run(steps)
+  expect_refusal(edit a.store, edit b.disk)
+}
+
+test "a commit that was cut short is another disk's own too, if opening that disk would find it" {
+  var a = survey_of([:put(1, [9, 100])]), b = survey_of([:put(1, [9, 100])])
+  b.disk.fail_after(each(0..=12))
+  with Storage = edit b.disk {
+    _ = b.store.commit([:put(2, [4, 600])]) catch DiskFailure(_) { 0 }
+  }
+
+  b.disk.reconnect()
+
+  var spare = copy b.disk
+  found = with Storage = edit spare { open() }
+  if found.last_commit() == 2 { expect_refusal(edit a.store, edit b.disk) }
+}
+
+test "commits that only recovery has recorded tell two disks apart" {
+  var a = survey_of([]), b = survey_of([])
+  calls = each(0..=12)
+  a.cut_short(:put(1, [9, 100]), calls)
+  b.cut_short(:put(1, [4, 500]), calls)
+  if a.store.last_commit() == 1 { expect_refusal(edit a.store, edit b.disk) }
+}
+
+test "a store can go on with an exact copy of its disk, and then refuses the original" {
+  var a = survey_of([:put(1, [9, 100])]), twin = copy a.disk
+  with Storage = edit twin {
+    earlier = Storage.write.calls.size
+    expect a.store.commit([:put(2, [9, 200])]) == 2 and Storage.write.calls.size > earlier
+  }
+
+  expect_refusal(edit a.store, edit a.disk)
 }
