@@ -21,6 +21,8 @@
 6. Deleting a group's lowest or highest value forces no rescan while it has a runner-up.
 7. A summary whose own pages are damaged doesn't keep the store shut. `open` recounts it at the commit
    where it was saved, and it equals a full recount there, including after a crash during that `open`.
+8. A store never changes a disk that holds other commits than its own. A call that would write there
+   is refused with `must_reopen`, and writes and discards nothing.
 
 ## Other rules that a user would notice
 - A commit's changes apply in order. One that deletes a missing row, or has the wrong number of

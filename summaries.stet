@@ -177,7 +177,7 @@ pub fn Store.commit(edit self, changes: [Change]) -> Size fails Refusal | DiskFa
   }
 
   @log_end = log.append(@log_end, logged)
-  @pager.record(@log_end.commit)
+  @pager.record(@pager.history().with_entry(logged, @log_end))
   @end_change()
   @log_end.commit
 }
@@ -337,7 +337,8 @@ fn Store.recover(take pages: Pager, take saved: Catalog, columns: [Text]) -> Sto
   }
 
   var current = Rows.load(edit pages, saved.rows.records, columns.size)
-  known_commit = max(saved.last_commit, pages.last_commit())
+  recorded = pages.history()
+  known_commit = max(saved.last_commit, recorded.end.commit)
   log_end = log.recover(saved.rows.position, known_commit, logged => {
     entry.each_change(logged, columns.size, (id, _, after) => {
       if after is some(cells) { current.put(id, cells) } else { current.delete(id) }
@@ -349,6 +350,11 @@ fn Store.recover(take pages: Pager, take saved: Catalog, columns: [Text]) -> Sto
     if summaries.has(name) { continue }
     layout = layout_of(each_saved.definition, columns)
     summaries.put(name, Summary.recount(edit pages, each_saved, layout, current, log_end))
+  }
+
+  // The root lacks a commit that was cut short after it was logged, and all in an earlier format.
+  if recorded.end != log_end {
+    pages.record(recorded.with_log(saved.first_needed_sector(), log_end))
   }
 
   Store {
@@ -417,7 +423,9 @@ fn Store.check_summary(self, name: Str) {
 fn Store.begin_change(edit self) {
   @check_settled()
   @is_unsettled = true
-  if not @pager.is_current() { fail Refusal.must_reopen }
+
+  // The root stands for all of the disk's commits, apart from one that was cut short.
+  if not @pager.is_current() or log.continues_past(@log_end) { fail Refusal.must_reopen }
 }
 
 fn Store.end_change(edit self) { @is_unsettled = false }

@@ -96,6 +96,12 @@ pub fn recover(start: Position, known_commit: Size, visit: fn([u8])) -> Position
   end
 }
 
+// Whether a whole entry follows this position, which recovery would take as a commit.
+pub fn continues_past(position: Position) -> Bool {
+  var entry = List<u8>()
+  read_entry(position, edit entry) is not none
+}
+
 // Reads the entry that follows a position, and returns the position after it. Returns none if any
 // of it is missing or wrong.
 fn read_entry(position: Position, edit entry: List<u8>) -> Position? {

@@ -8,6 +8,7 @@
 import crc
 import sorted { SortedSet }
 import ../storage { Damaged, Storage, sector_size }
+import ./history { History }
 import ./root { Root }
 
 pub const page_size = 4096
@@ -39,10 +40,10 @@ const chain_header_size = next_page_at + ref_size
 const chain_payload_size = page_size - chain_header_size
 
 // After its version, the root holds the number of pages (8 bytes), a reference to the catalog, and
-// the number of the last commit that was recorded (8), which is 0 in the earlier formats.
+// the log's history.
 const page_count_at = 8
 const catalog_at = 16
-const last_commit_at = catalog_at + ref_size
+const history_at = catalog_at + ref_size
 
 // A blank disk is given this root, which has no catalog, before any page is written.
 const empty_root: Root = [0; root.contents_size]
@@ -71,16 +72,16 @@ pub fn Pager.open() -> (Pager, List<u8>?) {
   (pager, catalog)
 }
 
-// Whether the disk is as this pager left it, and no other has published anything since.
+// Whether the disk is as this pager left it, with the same history, and no other has published
+// since.
 pub fn Pager.is_current(self) -> Bool { root.is_current(@root) }
 
-pub fn Pager.last_commit(self) -> Size { Size(@root.load_le64(last_commit_at)) }
+pub fn Pager.history(self) -> History { History.load(@root, history_at) }
 
-// Notes in the root that the log has reached a commit. From then on, damage to that commit's entry
-// can't pass for a write that a crash tore.
-pub fn Pager.record(edit self, commit: Size) {
+// Replaces the root with one that has this history, and leads to the same pages.
+pub fn Pager.record(edit self, history: History) {
   root.raise_version(edit @root)
-  @root.store_le64(last_commit_at, u64(commit))
+  history.store(edit @root, history_at)
   root.write(@root)
 }
 
