@@ -92,12 +92,16 @@ pub unique type Store {
     @log_end == old @log_end and @rows.has_same_cells(old @rows)
   }
 
-  // It only writes or discards after finding that no other store has been opened on its disk since.
+  // It only writes or discards after finding that the disk has its own root, and no later entry.
   claim every pub method {
-    before Storage.write(_, _, _) { last Pager.is_current returned true }
+    before Storage.write(_, _, _) {
+      last Pager.is_current returned true and last log.continues_past(old @log_end) returned false
+    }
   }
   claim every pub method {
-    before Storage.discard(_, _, _) { last Pager.is_current returned true }
+    before Storage.discard(_, _, _) {
+      last Pager.is_current returned true and last log.continues_past(old @log_end) returned false
+    }
   }
 
 // Opens the store on the disk, recovering from any crash, or creates one if the disk is blank. A
@@ -147,6 +151,16 @@ pub fn Store.commit(edit self, changes: [Change]) -> Size fails Refusal | DiskFa
 
   claim before log.append(end, _) { end == old @log_end }
   claim identical(@summaries, old @summaries)
+
+  // The root has the commit before it returns, but never before its entry is safe in the log.
+  claim if succeeds {
+    last Pager.record(_, history) returned _ and history.end == @log_end
+  }
+
+  claim before Pager.record(recorder, history) {
+    last log.append(_, logged) returned end
+      and history == recorder.history().with_entry(logged, end)
+  }
 
   // A checkpoint only saves the rows as they were before this commit, and at that position.
   claim before Store.checkpoint(store) {
@@ -327,10 +341,28 @@ fn Store.create(take pages: Pager, take columns: List<Text>) -> Store {
 }
 
 fn Store.recover(take pages: Pager, take saved: Catalog, columns: [Text]) -> Store {
+  // It has every commit that the root or the catalog knows of.
+  claim if succeeds {
+    result.log_end.commit >= (old pages).history().end.commit
+      and result.log_end.commit >= (old saved).last_commit
+  }
+
+  // Every summary comes back where it was saved, whether it's loaded or recounted.
+  claim if succeeds {
+    every name, kept in (old saved).summaries {
+      result.summaries.get(name) is some(found) and found.stands_for(kept)
+    }
+  }
+
+  // So a recount can't take a page that's still to be loaded.
+  claim before Pager.load(_, _, _) { Pager.write never called }
+
   if saved.columns != columns { fail Refusal.other_columns(saved.columns) }
 
   var summaries = Map<Text, Summary>()
   for name, each_saved in saved.summaries {
+    invariant all_stand_for(summaries, saved)
+
     layout = layout_of(each_saved.definition, columns)
     loaded = Summary.load(edit pages, each_saved, layout) catch Damaged(_) { continue }
     summaries.put(name, loaded)
@@ -347,6 +379,8 @@ fn Store.recover(take pages: Pager, take saved: Catalog, columns: [Text]) -> Sto
 
   // The damaged summaries come last, since any page that hasn't been loaded is taken to be free.
   for name, each_saved in saved.summaries {
+    invariant all_stand_for(summaries, saved)
+
     if summaries.has(name) { continue }
     layout = layout_of(each_saved.definition, columns)
     summaries.put(name, Summary.recount(edit pages, each_saved, layout, current, log_end))
@@ -462,5 +496,12 @@ fn check_changes(current: Rows, changes: [Change]) {
 spec fn Store.keeps_others(self, earlier: Store, name: Str) -> Bool {
   every other: Text {
     other == name or identical(@summaries.get(other), earlier.summaries.get(other))
+  }
+}
+
+// Whether each of these summaries is one that the catalog has, at the same position.
+spec fn all_stand_for(summaries: Map<Text, Summary>, saved: Catalog) -> Bool {
+  every name, found in summaries {
+    saved.summaries.get(name) is some(kept) and found.stands_for(kept)
   }
 }

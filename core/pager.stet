@@ -80,6 +80,9 @@ pub fn Pager.history(self) -> History { History.load(@root, history_at) }
 
 // Replaces the root with one that has this history, and leads to the same pages.
 pub fn Pager.record(edit self, history: History) {
+  claim before root.write(written) { History.load(written, history_at) == history }
+  claim if succeeds { root.write returned _ }
+
   root.raise_version(edit @root)
   history.store(edit @root, history_at)
   root.write(@root)
@@ -147,6 +150,7 @@ pub fn Pager.publish(edit self, catalog: [u8]) {
       and written.load_le32(catalog_at + 8) == saved.first.checksum
   }
 
+  claim before root.write(written) { written[history_at..] == (old @root)[history_at..] }
   claim if succeeds { root.write returned _ }
 
   chain = @write_chain(catalog)

@@ -53,6 +53,8 @@ pub fn Summary.build(
 }
 
 pub fn Summary.load(edit pager: Pager, saved: SavedSummary, layout: Layout) -> Summary {
+  claim if succeeds { result.saved == saved and result.rescans == 0 }
+
   Summary { saved, groups: Groups.load(edit pager, saved.checkpoint.records, layout) }
 }
 
@@ -65,6 +67,8 @@ pub fn Summary.recount(
   rows: Rows,
   log_end: Position,
 ) -> Summary {
+  claim if succeeds { result.stands_for(saved) and result.rescans == 1 }
+
   position = saved.checkpoint.position
   var groups = Groups.new(layout)
   each_row_at(position, rows, log_end, cells => groups.fold(none, cells))
@@ -105,6 +109,11 @@ fn each_row_at(position: Position, rows: Rows, log_end: Position, visit: fn([Int
   })
 
   rows.each((id, cells) => if not changed.has(id) { visit(cells) })
+}
+
+// Whether this has a saved summary's definition, and is at its position.
+pub spec fn Summary.stands_for(self, saved: SavedSummary) -> Bool {
+  @saved.definition == saved.definition and @position() == saved.checkpoint.position
 }
 
 spec fn members_in(rows: Rows, layout: Layout) -> [Member] {
