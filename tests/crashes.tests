@@ -231,7 +231,7 @@ test "every summary equals a recount at its commit, through a long run of crashe
   var rng = random.new(seed), trial = Trial.new()
   for _ in 0..100 {
     action = trial.random_action(edit rng)
-    if rng.chance(0.3) { trial.disk.fail_after(rng.below(16)) }
+    if rng.chance(0.3) { trial.disk.fail_after(rng.below(17)) }
     has_finished = trial.attempt(action)
     trial.disk.reconnect()
     if not has_finished or rng.chance(0.1) {
@@ -239,7 +239,7 @@ test "every summary equals a recount at its commit, through a long run of crashe
       loop {
         if rng.chance(0.7) { trial.disk.crash(rng.below(1 << 30)) } else { trial.disk.reconnect() }
         if rng.chance(0.5) { break }
-        trial.disk.fail_after(rng.below(37))
+        trial.disk.fail_after(rng.below(44))
         _ = open(edit trial.disk).last_commit() catch DiskFailure(_) { 0 }
       }
 

@@ -3,7 +3,7 @@
 import codec
 import summaries { Figures, Reading, Store }
 import summaries/simulated_disk { SimulatedDisk }
-import summaries/storage { Area, Damaged, Storage, sector_size }
+import summaries/storage { Area, Damaged, DiskFailure, Storage, sector_size }
 
 with Storage = SimulatedDisk.new()
 
@@ -15,6 +15,12 @@ const summary2: [u8] = embed "samples/summary2.txt"
 const summary2_twin: [u8] = embed "samples/summary2_twin.txt"
 
 const canterbury = Figures { key: [13], row_count: 1, total: -50, low: -50, high: -50 }
+
+// Every sample's summary was saved with these figures.
+const first_reading = Reading {
+  commit: 1,
+  groups: [Figures { key: [9], row_count: 2, total: 400, low: 100, high: 300 }, canterbury],
+}
 
 fn write_sample(sample: [u8]) {
   for line in sample.utf8_lossy().lines() {
@@ -37,11 +43,7 @@ fn open() -> Store { Store.open(["region", "income"]) }
 test "a disk in the first format can be read, added to and caught up" {
   write_sample(summary1)
   var store = open()
-  expect store.read("regions") == Reading {
-    commit: 1,
-    groups: [Figures { key: [9], row_count: 2, total: 400, low: 100, high: 300 }, canterbury],
-  }
-
+  expect store.read("regions") == first_reading
   expect store.commit([:put(1, [2, 7])]) == 4
   store = open()
   expect store.catch_up("regions") == 4
@@ -55,11 +57,7 @@ test "a disk in the first format can be read, added to and caught up" {
 test "a disk in the second format can be read, added to and caught up" {
   write_sample(summary2)
   var store = open()
-  expect store.read("regions") == Reading {
-    commit: 1,
-    groups: [Figures { key: [9], row_count: 2, total: 400, low: 100, high: 300 }, canterbury],
-  }
-
+  expect store.read("regions") == first_reading
   expect store.commit([:put(1, [2, 8])]) == 5
   store = open()
   expect store.catch_up("regions") == 5
@@ -85,4 +83,17 @@ test "two disks in an earlier format are told apart by the log from before their
     _ = open()
     expect store.catch_up("regions", 2) fails :must_reopen
   }
+}
+
+test "an earlier format's disk survives a crash at any call of its first open, even with a recount" {
+  write_sample(summary2)
+  if each(false, true) { expect Storage.flip_bit(:pages, 32, 200) }
+  calls = each(0..=50)
+  Storage.fail_after(calls)
+  has_opened = (open().last_commit() == 4) catch DiskFailure(_) { false }
+  expect has_opened or calls < 50
+  Storage.crash(each(0..8))
+
+  store = open()
+  expect store.last_commit() == 4 and store.read("regions") == first_reading
 }
