@@ -3,7 +3,7 @@
 import random { Rng }
 import summaries { Change, Definition, Figures, Store }
 import summaries/simulated_disk { SimulatedDisk }
-import summaries/storage { Storage }
+import summaries/storage { Area, Storage }
 
 const row_count = 1_000_000
 const columns: List<Text> = ["region", "area", "industry", "income", "hours"]
@@ -80,6 +80,37 @@ fn withdraw_all(edit store: Store) {
   }
 }
 
+// Notes where the first write went.
+type Watcher { first_sector: Size? = none }
+
+Watcher is Storage {
+  forward read, discard, sync, end
+
+  fn write(edit self, area: Area, first_sector: Size, bytes: [u8]) {
+    if @first_sector is none { @first_sector = first_sector }
+    Storage.write(area, first_sector, bytes)
+  }
+}
+
+// Damages a page of the largest summary, which has fallen a million revisions behind.
+fn recover_from_decay(edit disk: SimulatedDisk, edit store: Store, edit rng: Rng) {
+  var watcher = Watcher {}
+  with Storage = edit disk {
+    load(edit store, edit rng)
+    with Storage = edit watcher { _ = store.catch_up("cells") }
+    load(edit store, edit rng)
+  }
+
+  expected = store.read("cells")
+  _ = disk.flip_bit(:pages, watcher.first_sector else panic("a catch-up saves a page"), 200)
+  timed("open, and recount a damaged summary", () => {
+    store = with Storage = edit disk { open() }
+  })
+
+  is_recounted = store.status().all(status => status.rescans == Int(status.name == "cells"))
+  if not is_recounted or store.read("cells") != expected { fail WrongSummary { name: "cells" } }
+}
+
 fn timed<E>(label: Str, work: fn() fails E) fails E {
   start = Clock.monotonic()
   work()
@@ -113,6 +144,7 @@ fn main() {
     },
   )
 
+  recover_from_decay(edit disk, edit store, edit rng)
   with Storage = edit disk {
     timed("delete every row, and catch up late", () => withdraw_all(edit store))
   }
