@@ -1,13 +1,7 @@
 # Notes
 
 ## Open questions about the spec
-- **Should a store that has been replaced still be read?** Until it tries to write, it goes on giving
-  its last rows and figures, and a `catch_up` or `define` with nothing to do succeeds. After that it
-  refuses everything. Refusing at once would make every read go to the disk.
-- **What is in a row?** The spec doesn't say. Here a row is an id and one whole number for each
-  named column, as in a coded survey file: a region is its code, and money is in cents. There are no
-  blanks, so a missing answer needs a status column to group by.
-- **When does a summary catch up?** Only when the caller asks. Nothing runs in the background.
+There are none.
 
 ## Rules that must always hold
 1. Every summary equals a full recount at the commit that it names, including after a crash.
@@ -19,12 +13,16 @@
    whole or not at all, and is never reported as damage.
 5. Each summary comes back from a crash at its own saved position, and never goes backward.
 6. Deleting a group's lowest or highest value forces no rescan while it has a runner-up.
-7. A summary whose own pages are damaged doesn't keep the store shut. `open` recounts it at the commit
-   where it was saved, and it equals a full recount there, including after a crash during that `open`.
+7. A summary whose own pages are damaged doesn't keep the store shut. `open` recounts it at the
+   commit where it was saved, and it equals a full recount there, including after a crash during
+   that `open`.
 8. A store never changes a disk that holds other commits than its own. A call that would write there
    is refused with `must_reopen`, and writes and discards nothing.
 
 ## Other rules that a user would notice
+- A row is an id and one whole number for each named column, as in a coded survey file: a region is
+  its code, and money is in cents. There are no blanks, so a missing answer needs a status column.
+- A summary catches up only when the caller asks. Nothing runs in the background.
 - A commit's changes apply in order. One that deletes a missing row, or has the wrong number of
   cells, is refused whole. An empty commit still gets a number.
 - A summary can't be caught up to a commit that it has passed, or one that doesn't exist yet.
@@ -32,11 +30,13 @@
 - A store's columns are fixed when it's created, and `open` refuses any others.
 - A row or a group has to fit in a 4 KB page, so there are at most 511 columns, and 473 to group by.
 - Groups are read in order of key. With no `group_by`, there's one group, or none if there are no rows.
-- Opening a store stops any earlier `Store` on that disk from writing.
+- Opening a store stops any earlier `Store` on that disk from writing. Until that one tries to
+  write, it gives its last rows and figures, and a `catch_up` or `define` with nothing to do
+  succeeds. After that it refuses everything.
 - Damage other than a crash's is reported as `Damaged` when it's read, and isn't repaired. That
   includes a sector that's intact but misplaced or out of date. The exceptions are a summary's own
   pages, as in rule 7, and one copy of the root, which is mended by `open` and by each change.
 - `open` only creates a store on a disk that holds nothing, apart from its first sector of pages. Any
   other disk without a root is `Damaged`.
-- A disk in the format `summary1` or `summary2` still opens, and becomes `summary3`, which older code
-  refuses.
+- A disk in the format `summary1` or `summary2` still opens, and becomes `summary3`, which older
+  code refuses.

@@ -45,7 +45,7 @@ A row is an id and one Int for each column. Totals are i128s, so they can't over
 
 | Call | What it does |
 |-|-|
-| `Store.open(columns)` | Recovers the store on the disk, or creates one. |
+| `Store.open(columns)` | Recovers the store on the disk, or creates one. Recounts any damaged summary. |
 | `commit(changes)` | Puts and deletes rows, all or none, and returns the commit's number. |
 | `define(name, definition)` | Adds a summary as of the latest commit. Repeating it does nothing. |
 | `catch_up(name)`, `catch_up(name, commit)` | Folds the log into one summary, and saves it. |
@@ -59,11 +59,35 @@ After a `DiskFailure`, `Damaged` or the refusal `must_reopen`, every call is ref
 the store again. The call that failed either happened whole or didn't happen. Any other `Refusal`
 changes nothing.
 
-Use a `Store` only with the disk that it was opened on, and make one call at a time on each disk. A
-store can't always tell its disk from a similar one, and would overwrite that one's commits.
+Make one call at a time on each disk. If the disk's commits aren't the ones that a `Store` has, any
+call that would write is refused with `must_reopen`, and leaves the disk alone. An exact copy of its
+own disk can't be told from it, so the store goes on with the copy. Nor can two disks from an
+earlier format, if all that differed between them had been overwritten or discarded before this
+version opened them. The check is a 64-bit digest, which guards against mistakes and not forgery.
+
+A commit takes four syncs: one for its entry in the log, and three to record it in the root. A
+checkpoint takes three, so the occasional commit that starts with one takes seven.
 
 `SimulatedDisk` can `fail_after` some calls, `crash`, losing or tearing what wasn't synced, and
 `flip_bit`. To use another disk, provide the `Storage` port in storage.stet.
+
+## Damage
+- **A commit that returned** is there after `open`, or `open` fails with `Damaged`. That includes
+  the latest commits, whether a sector has a flipped bit, was wiped or missed a write.
+- **A summary whose own pages are damaged** is recounted by `open`, at the commit where it was
+  saved, and is saved again. `status` then shows 1 rescan for it, which is a sign that the disk is
+  decaying.
+- **Damage to the rows, the catalog, both copies of the root, or log that's needed** fails with
+  `Damaged`. A recount needs all the log after its summary's commit.
+
+This damage can't be noticed:
+- The whole disk is put back as it was earlier, or is wiped.
+- The latest commits' entries are damaged or gone, and neither copy of the root records them any
+  more, because both are out of date, or one is and the other is damaged.
+- On a disk in an earlier format, the latest commits were damaged before this version first opened
+  it, and nothing had been saved after them.
+- A whole entry in the log is replaced by another disk's entry with the same number and place.
+- The damage happens to match a 32-bit checksum.
 
 ## How it works
 - **The log** has each changed row's old and new cells, so a summary can fold it at any lag.
@@ -74,6 +98,8 @@ store can't always tell its disk from a similar one, and would overwrite that on
   catch up in one call than in many.
 - **Pages** are never overwritten while they're in use. A summary's changed pages and its new
   position take effect together, when a root record that has two copies is replaced.
+- **The root** also has the last commit's number, so that a damaged entry can't pass for one that a
+  crash tore, and a digest of all the commits, which a store checks before each change.
 
 The rows and groups are also held in memory. test/million_rows.stet has a million rows and three
 summaries, of 16, 2,400 and 45,600 groups. On one core, with random revisions, it took about:
@@ -85,8 +111,9 @@ summaries, of 16, 2,400 and 45,600 groups. On one core, with random revisions, i
 | The same with 10,000 revisions | 30 ms |
 | Recounting all three instead | 600 ms |
 | Opening after a crash | 700 ms |
+| Opening, and recounting the largest a million revisions back | 900 ms |
 
-Its 1.1 million revisions forced 4 rescans, and it peaked at 280 MB, including the simulated disk.
+Its first 1.1 million revisions forced 4 rescans. It peaked at 380 MB, including the simulated disk.
 
 ## What's proved
 **A summary in memory** (proved.stet and core/groups.stet). Start with no rows, add, revise and
@@ -117,6 +144,8 @@ group doesn't ask for a rescan if both ends had one.
   nothing.
 - A change that succeeds has synced all that it wrote. A commit gets the next number, and its entry
   goes at the end of the log, which then moves past it.
+- Before a commit returns, the root is replaced with one that records it, and that only starts once
+  its entry is synced. Saving the catalog doesn't change what the root records.
 - When a commit takes a checkpoint, it does so before it changes any row.
 - The catalog that's encoded has the log's last commit, the rows' position and every summary's.
 - Everything else is synced before either copy of the root is replaced, including the other copy.
@@ -124,7 +153,11 @@ group doesn't ask for a rescan if both ends had one.
   or any summary's onward is discarded.
 - A recovery of the log that succeeds reaches the commit that it was told of, and has only cleared
   what's past the end that it found.
-- A change only writes or discards after checking that no other store has been opened on its disk.
+- A recovery that succeeds has reached the last commit that the root or the catalog records. It has
+  each of the catalog's summaries, with its saved definition and commit, whether it was loaded or
+  recounted. It loads no page after it has written one.
+- A change only writes or discards after two checks have passed: that the disk's root is the store's
+  own, and that no entry follows the store's last commit.
 
 These say nothing about a call that panics or never ends.
 
@@ -135,17 +168,20 @@ right changes. That a summary equals a recount *at the commit that it names*, be
 crash, also rests on these, which are only tested:
 - Which commits and definitions are accepted, and which are refused.
 - Storing the rows' cells, and logging and replaying their changes.
-- Finding the rows as they were at a lagging summary's commit, for a rescan.
+- Finding the rows as they were at a lagging summary's commit, for a rescan or a recount.
+- That `open` recounts just the summaries that are damaged, and gets their figures right.
 - The formats on disk, which pages are saved and freed, and recovery.
-- Telling a torn write or a blank disk from damage, choosing between the root's copies, and noticing
-  that another store has been opened.
+- Telling a torn write or a blank disk from damage, and choosing between the root's copies.
+- That those two checks notice another store, or a disk with other commits.
 - That `read` and `read_group` hand on the groups' figures unchanged, and what `status` lists.
 - That a summary rescans only when one of its groups asks to.
 
 tests/crashes.tests compares every summary with a plain recount through random runs of disk
 failures, crashes and interrupted recoveries. It also crashes at each disk call of each kind of
 change, including a commit that takes a checkpoint. It flips a bit in each sector, copies sectors
-over their neighbors, and undoes single writes. That the hash spreads its keys is only tested too,
-and keys that are chosen to collide would make it slow.
+over their neighbors, and undoes single writes. It spoils the end of the log, and any of the
+summaries' pages together. tests/other_disks.tests tries a store on disks with other commits. That
+the hash spreads its keys is only tested too, and keys that are chosen to collide would make it
+slow.
 
 Checksums are checked at run time, whenever the disk is read.
