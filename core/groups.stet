@@ -392,6 +392,7 @@ fn Groups.leave(edit self, index: Size, value: Int) {
   prove every key in @keys.keys {
     if is_sound and key != member.key { values_in(@counted, key) == values_in(old @counted, key) }
   } by {
+    // Only this group's values change.
     members.values_after_leaving(old @counted, member, key)
   }
 
@@ -400,8 +401,6 @@ fn Groups.leave(edit self, index: Size, value: Int) {
   } by {
     members.values_after_leaving(old @counted, member, member.key)
   }
-
-  proof members.values_need_members(@counted, member.key)
 
   edit found = @groups[index]
   found.remove(value)

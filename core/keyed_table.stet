@@ -185,8 +185,6 @@ fn KeyedTable.vacate(edit self, slot_at: Size) {
   var gap = slot_at, at = @next(slot_at)
   while @slots[at] != 0 {
     invariant @slots.size == old @slots.size and @places.size == old @places.size
-    invariant if is_sound { gap < @slots.size and at < @slots.size and @slots[gap] != 0 }
-    invariant if is_sound { 0 <= index_of(@slots[gap]) < @size }
     invariant if is_sound {
       every other in 0..@slots.size {
         other == gap or (@is_owned(other) and index_of(@slots[other]) != removed)
@@ -209,7 +207,6 @@ fn KeyedTable.vacate(edit self, slot_at: Size) {
     }
 
     home = @home(hash_of(@key_at(index_in(@slots[at]))))
-    prove if is_sound { home == @home_of(@hash_at(index_of(@slots[at]))) }
     prove if is_sound { ((at - home) & mask) == @steps(home, at) } by {
       wraps(home, at, @slots.size)
     }
