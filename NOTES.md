@@ -4,31 +4,44 @@
 There are none.
 
 ## Rules that must always hold
-1. Every summary equals a full recount at the commit that it names, including after a crash.
+1. Every figure of a summary equals a full recount at the commit that it names, including after a
+   crash.
 2. A row that changes groups leaves one and joins the other together. No read shows it in both or
    in neither.
-3. A group disappears when its last row does.
+3. A group disappears when its last row does, or is filtered out. One with rows but no answers
+   stays, with no low and no high.
 4. A commit that returned is never lost in silence, to a crash or to damage, and its number is never
    given to another. `open` has it, or fails with `Damaged`. One that a crash cut short happened
    whole or not at all, and is never reported as damage.
 5. Each summary comes back from a crash at its own saved position, and never goes backward.
-6. Deleting a group's lowest or highest value forces no rescan while it has a runner-up.
+6. Deleting a group's lowest or highest value forces no rescan while it has a runner-up. Only
+   answers use those up. Changes to weights alone, or to rows that are filtered out or unanswered,
+   never force a rescan, and nor does a group's losing its last answer.
 7. A summary whose own pages are damaged doesn't keep the store shut. `open` recounts it at the
    commit where it was saved, and it equals a full recount there, including after a crash during
    that `open`.
 8. A store never changes a disk that holds other commits than its own. A call that would write there
    is refused with `must_reopen`, and writes and discards nothing.
+9. A row that's filtered out reaches no figure, and a missing code never reaches a total, a low or a
+   high.
+10. Weights and weighted totals are exact, whatever the cells hold. They never round, wrap or stop a
+    call.
 
 ## Other rules that a user would notice
 - A row is an id and one whole number for each named column, as in a coded survey file: a region is
-  its code, and money is in cents. There are no blanks, so a missing answer needs a status column.
+  its code, and money is in cents. There are no blanks, so a missing answer is a code too.
 - A summary catches up only when the caller asks. Nothing runs in the background.
 - A commit's changes apply in order. One that deletes a missing row, or has the wrong number of
   cells, is refused whole. An empty commit still gets a number.
 - A summary can't be caught up to a commit that it has passed, or one that doesn't exist yet.
 - A summary's name can't be given another definition until the summary is removed.
+- Definitions are compared as written, so the same conditions, ranges or codes in another order make
+  another definition. One that's invalid is refused for that, even if its name is taken.
+- Ranges may overlap, a code may be listed twice, and several conditions may name one column. An
+  empty filter, or an empty list of codes, is the same as none.
 - A store's columns are fixed when it's created, and `open` refuses any others.
 - A row or a group has to fit in a 4 KB page, so there are at most 511 columns, and 473 to group by.
+  With missing codes or a weight, that's 465 to group by.
 - Groups are read in order of key. With no `group_by`, there's one group, or none if there are no rows.
 - Opening a store stops any earlier `Store` on that disk from writing. Until that one tries to
   write, it gives its last rows and figures, and a `catch_up` or `define` with nothing to do
@@ -38,5 +51,5 @@ There are none.
   pages, as in rule 7, and one copy of the root, which is mended by `open` and by each change.
 - `open` only creates a store on a disk that holds nothing, apart from its first sector of pages. Any
   other disk without a root is `Damaged`.
-- A disk in the format `summary1` or `summary2` still opens, and becomes `summary3`, which older
-  code refuses.
+- A disk in the format `summary1`, `summary2` or `summary3` still opens, and becomes `summary4`,
+  which older code refuses.
