@@ -10,13 +10,14 @@ with Storage = SimulatedDisk.new()
 // Each line has an area, a sector's number, and its bytes in hex, without the zeros at the end.
 const summary1: [u8] = embed "samples/summary1.txt"
 const summary2: [u8] = embed "samples/summary2.txt"
+const summary3: [u8] = embed "samples/summary3.txt"
 
-// This is the same but for the income that commit 2 put, which commit 3 replaced.
+// This is the same as summary2 but for the income that commit 2 put, which commit 3 replaced.
 const summary2_twin: [u8] = embed "samples/summary2_twin.txt"
 
 const canterbury = Figures { key: [13], row_count: 1, total: -50, low: -50, high: -50 }
 
-// Every sample's summary was saved with these figures.
+// In the first two formats, every sample's summary was saved with these figures.
 const first_reading = Reading {
   commit: 1,
   groups: [Figures { key: [9], row_count: 2, total: 400, low: 100, high: 300 }, canterbury],
@@ -66,6 +67,22 @@ test "a disk in the second format can be read, added to and caught up" {
     Figures { key: [9], row_count: 1, total: 400, low: 400, high: 400 },
     canterbury,
   ]
+}
+
+// Its summary was saved at commit 1. Commit 2 put an income of -9.
+test "a disk in the third format can be read, added to and caught up" {
+  write_sample(summary3)
+  var store = open()
+  expect store.read("regions") == Reading {
+    commit: 1,
+    groups: [Figures { key: [9], row_count: 1, total: 83_000, low: 83_000, high: 83_000 }],
+  }
+
+  expect store.status()[0].rescans == 0 and store.commit([:delete(1)]) == 3
+  store = open()
+  expect store.catch_up("regions") == 3
+  expect store.read("regions").groups
+    == [Figures { key: [9], row_count: 1, total: -9, low: -9, high: -9 }]
 }
 
 test "once an earlier format's disk has been opened, damage to its last commit is reported" {
