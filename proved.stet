@@ -3,7 +3,7 @@
 import ./core/group { Group }
 import ./core/groups { Figures, Groups, Layout, is_recount }
 import ./core/lows { Capacity }
-import ./core/members { Member }
+import ./core/members
 
 // A row joins with a value, or the row at a position leaves.
 pub type Step = join(Int) | leave(Size)
@@ -52,7 +52,7 @@ pub type RowChange = add(List<Int>) | revise(Size, List<Int>) | delete(Size)
 // Makes the same changes to a summary's groups and to a plain list of rows, and settles the groups
 // after each run of changes, as a catch-up does. Returns what a read would show, and the rows.
 pub fn follow_rows(runs: [List<RowChange>], layout: Layout) -> (List<Figures>, List<List<Int>>) {
-  spec expected = members_of(result.1, layout)
+  spec expected = layout.members_in(result.1)
 
   // Each group has the figures of a recount, and so has at least one row.
   claim every figures in result.0 { is_recount(figures, expected) and figures.row_count > 0 }
@@ -70,7 +70,7 @@ pub fn follow_rows(runs: [List<RowChange>], layout: Layout) -> (List<Figures>, L
   for changes in runs {
     for change in changes {
       // The summary has taken in exactly the list's rows, in some order.
-      invariant is_permutation(summary.members, members_of(rows, layout))
+      invariant is_permutation(summary.members, layout.members_in(rows))
       invariant summary.is_valid() and summary.layout == layout
 
       make_change(edit summary, edit rows, change)
@@ -80,8 +80,8 @@ pub fn follow_rows(runs: [List<RowChange>], layout: Layout) -> (List<Figures>, L
   }
 
   shown = summary.all()
-  prove every figures in shown { is_recount(figures, members_of(rows, layout)) } by {
-    members.values_after_reordering(summary.members, members_of(rows, layout), figures.key)
+  prove every figures in shown { is_recount(figures, layout.members_in(rows)) } by {
+    members.values_after_reordering(summary.members, layout.members_in(rows), figures.key)
   }
 
   (shown, rows)
@@ -89,9 +89,9 @@ pub fn follow_rows(runs: [List<RowChange>], layout: Layout) -> (List<Figures>, L
 
 fn make_change(edit summary: Groups, edit rows: List<List<Int>>, change: RowChange) {
   proved require summary.is_valid()
-    and is_permutation(summary.members, members_of(rows, summary.layout))
+    and is_permutation(summary.members, summary.layout.members_in(rows))
   claim summary.is_valid() and summary.layout == old summary.layout
-  claim is_permutation(summary.members, members_of(rows, summary.layout))
+  claim is_permutation(summary.members, summary.layout.members_in(rows))
 
   match change {
     :add(cells) => {
@@ -111,7 +111,7 @@ fn make_change(edit summary: Groups, edit rows: List<List<Int>>, change: RowChan
 
 fn settle(edit summary: Groups, rows: [List<Int>]) {
   proved require summary.is_valid()
-    and is_permutation(summary.members, members_of(rows, summary.layout))
+    and is_permutation(summary.members, summary.layout.members_in(rows))
   claim summary.is_valid() and summary.is_settled()
   claim summary.layout == old summary.layout and summary.members == old summary.members
 
@@ -119,13 +119,9 @@ fn settle(edit summary: Groups, rows: [List<Int>]) {
   _ = summary.settle((edit refill) => {
     spec start = refill
     for at, cells in rows {
-      invariant refill.continues(start) and refill.members() == members_of(rows[..at], layout)
+      invariant refill.continues(start) and refill.members() == layout.members_in(rows[..at])
 
       refill.add(cells)
     }
   })
-}
-
-spec fn members_of(rows: [List<Int>], layout: Layout) -> [Member] {
-  rows.map(cells => layout.member_of(cells))
 }

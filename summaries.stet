@@ -5,6 +5,7 @@ pub module
 import ./core/catalog { Catalog, Checkpoint }
 import ./core/definition { layout_of }
 import ./core/entry
+import ./core/filter
 import ./core/groups
 import ./core/log { Position }
 import ./core/pager { Pager }
@@ -19,6 +20,8 @@ import ./storage { Damaged, DiskFailure, Storage, sector_size }
 pub type Refusal = refusal.Refusal
 
 pub type Definition = definition.Definition
+pub type Condition = definition.Condition
+pub type Range = filter.Range
 pub type RunnerUps = definition.RunnerUps
 pub type Figures = groups.Figures
 
@@ -386,7 +389,7 @@ fn Store.recover(take pages: Pager, take saved: Catalog, columns: [Text]) -> Sto
     summaries.put(name, Summary.recount(edit pages, each_saved, layout, current, log_end))
   }
 
-  // The root lacks a commit that was cut short after it was logged, and all in an earlier format.
+  // The root lacks a commit that was cut short after it was logged, and all before `summary3`.
   if recorded.end != log_end {
     pages.record(recorded.with_log(saved.first_needed_sector(), log_end))
   }

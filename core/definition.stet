@@ -1,10 +1,14 @@
 // What a caller asks a summary to keep.
 
+import ./filter { Check, Range }
 import ./groups { Layout, max_key_width }
 import ./lows { max_capacity }
 import ./refusal { Refusal, check_columns }
 
 pub type RunnerUps = Int where 0 <= it < max_capacity
+
+// A row meets a condition if its cell in that column is in any of the ranges.
+pub data Condition { column: Text, ranges: List<Range> }
 
 // The rows that agree in every `group_by` column make a group, and `measure` is the column that's
 // summarized. With nothing to group by, all rows make one group. Behind its lowest value and its
@@ -13,6 +17,8 @@ pub data Definition {
   group_by: List<Text>,
   measure: Text,
   runner_ups: RunnerUps = max_capacity - 1,
+  // Only the rows that meet every condition belong to the summary.
+  filter: List<Condition> = [],
 }
 
 pub fn layout_of(definition: Definition, columns: [Text]) -> Layout {
@@ -23,12 +29,30 @@ pub fn layout_of(definition: Definition, columns: [Text]) -> Layout {
       and result.capacity == definition.runner_ups + 1
   }
 
+  claim if succeeds {
+    result.filter.size == definition.filter.size and every i, check in result.filter {
+      columns.get(check.column) == definition.filter[i].column
+        and check.ranges == definition.filter[i].ranges
+    }
+  }
+
   check_columns(definition.group_by, max_key_width)
   Layout {
     key_columns: definition.group_by.map(name => position_of(name, columns)),
     value_column: position_of(definition.measure, columns),
     capacity: definition.runner_ups + 1,
+    filter: definition.filter.map(condition => check_of(condition, columns)),
   }
+}
+
+fn check_of(condition: Condition, columns: [Text]) -> Check {
+  column = position_of(condition.column, columns)
+  if condition.ranges.is_empty() { fail Refusal.no_ranges(condition.column) }
+  if condition.ranges.any(range => range.from > range.to) {
+    fail Refusal.backward_range(condition.column)
+  }
+
+  Check { column, ranges: condition.ranges }
 }
 
 fn position_of(name: Text, columns: [Text]) -> Size {

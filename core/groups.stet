@@ -1,5 +1,6 @@
 // All the groups of one summary, and the pages that they're saved in.
 
+import ./filter { Check, belongs, passes }
 import ./group { Group }
 import ./keyed_table { KeyedTable }
 import ./lows { Capacity }
@@ -14,8 +15,13 @@ pub const max_key_width = (page_size - group.record_size) / word_size
 const batch_size = 32
 
 // Which of a row's cells make its group's key, which one is added up, and how many values each
-// group keeps at either end.
-pub data Layout { key_columns: List<Size>, value_column: Size, capacity: Capacity }
+// group keeps at either end. The rest is as in a definition, with columns given by position.
+pub data Layout {
+  key_columns: List<Size>,
+  value_column: Size,
+  capacity: Capacity,
+  filter: List<Check> = [],
+}
 
 // A group's figures. Its key has one cell for each column that the summary is grouped by.
 pub data Figures { key: List<Int>, row_count: Size, total: i128, low: Int, high: Int }
@@ -144,12 +150,13 @@ pub fn Groups.fold(edit self, before: [Int]?, after: [Int]?) {
     @is_valid() and is_permutation(@members + leaving, old @members + joining)
   }
 
-  if before is some(earlier) and after is some(later) and @layout.sees_alike(earlier, later) {
-    return
-  }
+  // To the summary, a row that's filtered out is one that isn't there.
+  earlier = if before is some(cells) and passes(cells, @layout.filter) { before } else { none }
+  later = if after is some(cells) and passes(cells, @layout.filter) { after } else { none }
+  if earlier is some(a) and later is some(b) and @layout.sees_alike(a, b) { return }
 
-  if before is some(cells) { @enqueue(:leave, cells) }
-  if after is some(cells) { @enqueue(:join, cells) }
+  if earlier is some(cells) { @enqueue(:leave, cells) }
+  if later is some(cells) { @enqueue(:join, cells) }
 }
 
 pub fn Groups.is_settled(self) -> Bool { @batch.is_empty() and not @has_run_out }
@@ -177,9 +184,9 @@ pub type Refill { recount: Groups, short: List<Size> }
 
 pub fn Refill.add(edit self, cells: [Int]) {
   claim @continues(old self)
-  claim @members() == (old self).members() + [@recount.layout.member_of(cells)]
+  claim @members() == (old self).members() + @recount.layout.members_of(cells)
 
-  @recount.enqueue(:rejoin, cells)
+  if passes(cells, @recount.layout.filter) { @recount.enqueue(:rejoin, cells) }
 }
 
 // Reading the rows is the main cost, so every group that's short of runner-ups is topped up.
@@ -469,7 +476,11 @@ pub spec fn Layout.member_of(self, cells: [Int]) -> Member {
 }
 
 pub spec fn Layout.members_of(self, row: [Int]?) -> [Member] {
-  if row is some(cells) { [@member_of(cells)] } else { [] }
+  if row is some(cells) and belongs(cells, @filter) { [@member_of(cells)] } else { [] }
+}
+
+pub spec fn Layout.members_in(self, rows: [List<Int>]) -> [Member] {
+  rows.filter(cells => belongs(cells, @filter)).map(cells => @member_of(cells))
 }
 
 // Whether the groups will be exactly those of `members`, once the batch is applied.

@@ -7,6 +7,8 @@ pub type Refusal =
   | wrong_cell_count(Int)
   | no_such_row(Int)
   | no_such_column(Text)
+  | no_ranges(Text)
+  | backward_range(Text)
   | no_such_summary(Text)
   | defined_differently(Text)
   | wrong_key_size(Size)
@@ -23,6 +25,8 @@ pub Refusal is Shown {
       :wrong_cell_count(id) => "row {id} doesn't have one cell for each column"
       :no_such_row(id) => "there's no row {id} to delete"
       :no_such_column(name) => "there's no column named {name}"
+      :no_ranges(name) => "the condition on {name} has no ranges"
+      :backward_range(name) => "the condition on {name} has a range that starts above its end"
       :no_such_summary(name) => "there's no summary named {name}"
       :defined_differently(name) => "the summary {name} already has another definition"
       :wrong_key_size(size) => "this summary's keys have {size.with_noun("cell", "cells")}"

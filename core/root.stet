@@ -10,9 +10,10 @@ const second_copy = 8
 pub const reserved_sectors = 16
 
 // A copy holds a checksum (4 bytes), the name of the format, and the contents. The earlier formats
-// are still read. Their names are replaced, since the code that wrote them could drop commits.
-const format_name = "summary3"
-const readable_formats: List<Text> = ["summary1", "summary2", format_name]
+// are still read. Their names are replaced, since the code that wrote them could drop commits, or
+// couldn't read a definition's filter, missing codes or weight.
+const format_name = "summary4"
+const readable_formats: List<Text> = ["summary1", "summary2", "summary3", format_name]
 const contents_at = 12
 
 pub const contents_size = sector_size - contents_at

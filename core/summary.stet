@@ -5,7 +5,6 @@ import ./definition { Definition }
 import ./entry
 import ./groups { Groups, Layout }
 import ./log { Position }
-import ./members { Member }
 import ./pager { Pager }
 import ./rows { Rows }
 
@@ -28,21 +27,19 @@ pub fn Summary.build(
     result.position() == log_end
       and result.groups.is_valid()
       and result.groups.is_settled()
-      and is_permutation(result.groups.members, members_in(rows, layout))
+      and is_permutation(result.groups.members, layout.members_in(rows.listed()))
   }
 
   var groups = Groups.new(layout)
   spec var done = 0
   rows.each((_, cells) => {
-    invariant groups.is_valid()
-      and groups.layout == layout
-      and 0 <= done <= members_in(rows, layout).size
-    invariant is_permutation(groups.members, members_in(rows, layout)[..done])
+    invariant groups.is_valid() and groups.layout == layout and 0 <= done <= rows.listed().size
+    invariant is_permutation(groups.members, layout.members_in(rows.listed()[..done]))
 
     prove done < rows.listed().size
     prove cells == rows.listed()[done]
-    prove members_in(rows, layout)[..done + 1]
-      == members_in(rows, layout)[..done] + [layout.member_of(cells)]
+    prove layout.members_in(rows.listed()[..done + 1])
+      == layout.members_in(rows.listed()[..done]) + layout.members_of(cells)
     groups.fold(none, cells)
     spec done += 1
   })
@@ -114,8 +111,4 @@ fn each_row_at(position: Position, rows: Rows, log_end: Position, visit: fn([Int
 // Whether this has a saved summary's definition, and is at its position.
 pub spec fn Summary.stands_for(self, saved: SavedSummary) -> Bool {
   @saved.definition == saved.definition and @position() == saved.checkpoint.position
-}
-
-spec fn members_in(rows: Rows, layout: Layout) -> [Member] {
-  rows.listed().map(cells => layout.member_of(cells))
 }

@@ -6,11 +6,15 @@ import summaries { Change, Definition, GroupReading, Store }
 import summaries/simulated_disk { SimulatedDisk }
 import summaries/storage { Area, Damaged, DiskFailure, Storage, sector_size }
 import ./recount { Model }
+import ./setup { within }
 
 const columns: List<Text> = ["region", "industry", "income", "hours"]
 const id_count = 120
 const page_size = 4096
 const sectors_per_page = page_size / sector_size
+
+const trades = within("industry", [(9, 12), (1, 4), (4, 5)])
+const in_work = within("hours", [(1, Int.max_value())])
 
 // Some of these rescan all the time and some seldom, and "cells" has enough groups for many pages.
 const definitions: List<(Text, Definition)> = [
@@ -19,6 +23,15 @@ const definitions: List<(Text, Definition)> = [
   ("hours", Definition { group_by: ["region"], measure: "hours", runner_ups: 0 }),
   ("cells", Definition { group_by: ["industry", "region"], measure: "income", runner_ups: 0 }),
   ("shifts", Definition { group_by: ["region", "industry", "hours"], measure: "income" }),
+  (
+    "trades",
+    Definition {
+      group_by: ["industry"],
+      measure: "income",
+      runner_ups: 0,
+      filter: [trades, in_work],
+    },
+  ),
 ]
 
 type Action = commit(List<Change>) | catch_up(Text, Size) | define(Text) | remove(Text) | checkpoint

@@ -4,6 +4,7 @@ import codec
 import summaries { Figures, Reading, Store }
 import summaries/simulated_disk { SimulatedDisk }
 import summaries/storage { Area, Damaged, DiskFailure, Storage, sector_size }
+import ./setup { sectors_of }
 
 with Storage = SimulatedDisk.new()
 
@@ -83,6 +84,13 @@ test "a disk in the third format can be read, added to and caught up" {
   expect store.catch_up("regions") == 3
   expect store.read("regions").groups
     == [Figures { key: [9], row_count: 1, total: -9, low: -9, high: -9 }]
+}
+
+// Older code can't read a definition's new parts, and only opens the formats that it can name.
+test "opening a disk in an earlier format puts the new format's name in both copies of its root" {
+  write_sample(each(summary1, summary2, summary3))
+  _ = open()
+  expect sectors_of(:pages)[each(0, 8)][4..].starts_with("summary4")
 }
 
 test "once an earlier format's disk has been opened, damage to its last commit is reported" {

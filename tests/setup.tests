@@ -1,10 +1,14 @@
 // A small survey that several files of tests start from, and ways to damage its disk.
 
-import summaries { Definition, Store }
+import summaries { Condition, Definition, Range, Store }
 import summaries/storage { Area, Storage, sector_size }
 
 pub const incomes = Definition { group_by: ["region"], measure: "income" }
 pub const nation = Definition { group_by: [], measure: "income" }
+
+pub fn within(column: Str, ranges: [(Int, Int)]) -> Condition {
+  Condition { column, ranges: ranges.map(((from, to)) => Range { from, to }) }
+}
 
 pub fn open() -> Store { Store.open(["region", "income"]) }
 pub fn cells_of(store: Store, id: Int) -> List<Int>? { store.row(id).map(cells => copy cells) }
