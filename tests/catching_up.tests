@@ -1,6 +1,7 @@
 import summaries { Change, Definition, Figures, GroupReading, Reading, Store }
 import summaries/simulated_disk { SimulatedDisk }
 import summaries/storage { Damaged, Storage }
+import ./setup { plain }
 
 with Storage = SimulatedDisk.new()
 
@@ -17,7 +18,7 @@ fn with_twenty_rows(definition: Definition = by_region) -> Store {
 }
 
 fn figures(region: Int, row_count: Size, total: Int, low: Int, high: Int) -> Figures {
-  Figures { key: [region], row_count, total, low, high }
+  plain([region], row_count, total, low, high)
 }
 
 test "summaries lag separately, and each recovers at its own position" {
@@ -71,8 +72,7 @@ test "a row changes groups when any one cell of a long key changes" {
   cells[each(0..12)] = 6
   _ = store.commit([:put(1, cells)])
   _ = store.catch_up("a")
-  expect store.read("a").groups
-    == [Figures { key: copy cells[..12], row_count: 1, total: 5, low: 5, high: 5 }]
+  expect store.read("a").groups == [plain(cells[..12], 1, 5, 5, 5)]
 }
 
 test "a group whose total is zero stays until its last row goes" {

@@ -1,12 +1,13 @@
-import summaries { Definition, Figures, GroupReading, Reading, Store }
+import summaries { Definition, GroupReading, Reading, Store }
 import summaries/simulated_disk { SimulatedDisk }
 import summaries/storage { Storage }
+import ./setup { plain }
 
 with Storage = SimulatedDisk.new()
 
 const by_region = Definition { group_by: ["region"], measure: "income" }
-const wellington = Figures { key: [9], row_count: 2, total: 400, low: 100, high: 300 }
-const canterbury = Figures { key: [13], row_count: 1, total: -50, low: -50, high: -50 }
+const wellington = plain([9], 2, 400, 100, 300)
+const canterbury = plain([13], 1, -50, -50, -50)
 
 fn open() -> Store { Store.open(["region", "income"]) }
 
@@ -34,8 +35,7 @@ test "one group can be read by its key" {
 test "with nothing to group by, all the rows make one group" {
   var store = with_three_rows()
   store.define("nation", Definition { group_by: [], measure: "income" })
-  expect store.read("nation").groups
-    == [Figures { key: [], row_count: 3, total: 350, low: -50, high: 300 }]
+  expect store.read("nation").groups == [plain([], 3, 350, -50, 300)]
 }
 
 test "a name keeps its definition until the summary is removed" {
@@ -82,8 +82,7 @@ test "the widest row and the widest key fit in a page" {
   store.checkpoint()
 
   key = List.filled_by(473, i => i)
-  expect Store.open(columns).read("a").groups
-    == [Figures { key, row_count: 1, total: 510, low: 510, high: 510 }]
+  expect Store.open(columns).read("a").groups == [plain(key, 1, 510, 510, 510)]
 }
 
 test "a removed summary's pages are used again" {

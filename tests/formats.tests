@@ -1,10 +1,10 @@
 // A disk that an earlier version wrote has to stay readable.
 
 import codec
-import summaries { Figures, Reading, Store }
+import summaries { Reading, Store }
 import summaries/simulated_disk { SimulatedDisk }
 import summaries/storage { Area, Damaged, DiskFailure, Storage, sector_size }
-import ./setup { sectors_of }
+import ./setup { plain, sectors_of }
 
 with Storage = SimulatedDisk.new()
 
@@ -16,13 +16,10 @@ const summary3: [u8] = embed "samples/summary3.txt"
 // This is the same as summary2 but for the income that commit 2 put, which commit 3 replaced.
 const summary2_twin: [u8] = embed "samples/summary2_twin.txt"
 
-const canterbury = Figures { key: [13], row_count: 1, total: -50, low: -50, high: -50 }
+const canterbury = plain([13], 1, -50, -50, -50)
 
 // In the first two formats, every sample's summary was saved with these figures.
-const first_reading = Reading {
-  commit: 1,
-  groups: [Figures { key: [9], row_count: 2, total: 400, low: 100, high: 300 }, canterbury],
-}
+const first_reading = Reading { commit: 1, groups: [plain([9], 2, 400, 100, 300), canterbury] }
 
 fn write_sample(sample: [u8]) {
   for line in sample.utf8_lossy().lines() {
@@ -49,10 +46,7 @@ test "a disk in the first format can be read, added to and caught up" {
   expect store.commit([:put(1, [2, 7])]) == 4
   store = open()
   expect store.catch_up("regions") == 4
-  expect store.read("regions").groups == [
-    Figures { key: [2], row_count: 51, total: (50 << 50) + 7, low: 7, high: 1 << 50 },
-    canterbury,
-  ]
+  expect store.read("regions").groups == [plain([2], 51, (50 << 50) + 7, 7, 1 << 50), canterbury]
 }
 
 // Its summary was saved at commit 1 and its rows at commit 3. Only the log has commit 4.
@@ -63,27 +57,21 @@ test "a disk in the second format can be read, added to and caught up" {
   expect store.commit([:put(1, [2, 8])]) == 5
   store = open()
   expect store.catch_up("regions") == 5
-  expect store.read("regions").groups == [
-    Figures { key: [2], row_count: 2, total: 15, low: 7, high: 8 },
-    Figures { key: [9], row_count: 1, total: 400, low: 400, high: 400 },
-    canterbury,
-  ]
+  expect store.read("regions").groups
+    == [plain([2], 2, 15, 7, 8), plain([9], 1, 400, 400, 400), canterbury]
 }
 
 // Its summary was saved at commit 1. Commit 2 put an income of -9.
 test "a disk in the third format can be read, added to and caught up" {
   write_sample(summary3)
   var store = open()
-  expect store.read("regions") == Reading {
-    commit: 1,
-    groups: [Figures { key: [9], row_count: 1, total: 83_000, low: 83_000, high: 83_000 }],
-  }
+  expect store.read("regions")
+    == Reading { commit: 1, groups: [plain([9], 1, 83_000, 83_000, 83_000)] }
 
   expect store.status()[0].rescans == 0 and store.commit([:delete(1)]) == 3
   store = open()
   expect store.catch_up("regions") == 3
-  expect store.read("regions").groups
-    == [Figures { key: [9], row_count: 1, total: -9, low: -9, high: -9 }]
+  expect store.read("regions").groups == [plain([9], 1, -9, -9, -9)]
 }
 
 // Older code can't read a definition's new parts, and only opens the formats that it can name.

@@ -1,9 +1,9 @@
 // `open` recounts a summary whose pages are damaged, at the commit where it was saved.
 
-import summaries { Change, Figures, Reading, Store }
+import summaries { Change, Reading, Store }
 import summaries/simulated_disk { SimulatedDisk }
 import summaries/storage { Damaged, DiskFailure, Storage }
-import ./setup { incomes, open, with_three_commits }
+import ./setup { incomes, open, plain, with_three_commits }
 
 with Storage = SimulatedDisk.new()
 
@@ -12,15 +12,9 @@ with Storage = SimulatedDisk.new()
 const incomes_groups = 40
 const incomes_directory = 56
 
-const incomes_at_1 = Reading {
-  commit: 1,
-  groups: [Figures { key: [9], row_count: 1, total: 83_000, low: 83_000, high: 83_000 }],
-}
+const incomes_at_1 = Reading { commit: 1, groups: [plain([9], 1, 83_000, 83_000, 83_000)] }
 
-const nation_at_3 = Reading {
-  commit: 3,
-  groups: [Figures { key: [], row_count: 3, total: 204_000, low: 51_000, high: 83_000 }],
-}
+const nation_at_3 = Reading { commit: 3, groups: [plain([], 3, 204_000, 51_000, 83_000)] }
 
 fn rescans_of(store: Store) -> List<Size> { store.status().map(status => status.rescans) }
 
@@ -51,8 +45,7 @@ test "a crash at any call of an open that recounts leaves the summary where it w
 
   store = open()
   expect store.read("incomes") == incomes_at_1 and store.catch_up("incomes") == 4
-  expect store.read("incomes").groups
-    == [Figures { key: [4], row_count: 2, total: 70_010, low: 10, high: 70_000 }]
+  expect store.read("incomes").groups == [plain([4], 2, 70_010, 10, 70_000)]
 }
 
 test "damage to the rows or the catalog still keeps the store shut" {

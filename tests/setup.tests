@@ -1,6 +1,6 @@
 // A small survey that several files of tests start from, and ways to damage its disk.
 
-import summaries { Condition, Definition, Range, Store }
+import summaries { Condition, Definition, Figures, Range, Store }
 import summaries/storage { Area, Storage, sector_size }
 
 pub const incomes = Definition { group_by: ["region"], measure: "income" }
@@ -8,6 +8,11 @@ pub const nation = Definition { group_by: [], measure: "income" }
 
 pub fn within(column: Str, ranges: [(Int, Int)]) -> Condition {
   Condition { column, ranges: ranges.map(((from, to)) => Range { from, to }) }
+}
+
+// The figures of a group in a summary that has no missing codes and no weight.
+pub fn plain(key: [Int], row_count: Size, total: Int, low: Int, high: Int) -> Figures {
+  Figures { key, row_count, total, low, high }
 }
 
 pub fn open() -> Store { Store.open(["region", "income"]) }
