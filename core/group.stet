@@ -1,38 +1,14 @@
-// One group's running figures: how many rows it has, and their total, lowest and highest value.
+// One group's running figures.
 
-import ./lows { Capacity, Lows }
-import ./record_pages { load_word, store_word, word_size }
+import ./answers { Answers }
+import ./lows { Capacity }
 
-pub type Group {
-  pub readonly row_count: Size = 0,
-  // An i128 holds the sum of any number of Ints that fits in a Size.
-  pub readonly total: i128 = 0,
-  lows: Lows = Lows.new(),
-  // The highest values are kept as the lowest of their mirror images.
-  highs: Lows = Lows.new(),
-}
+pub type Group { pub readonly row_count: Size = 0, pub readonly answers: Answers = Answers.new() }
 
 pub fn Group.new() -> Group {
   claim result.describes([])
 
   Group {}
-}
-
-// These two return none if the group is empty or has run out of runner-ups.
-pub fn Group.low(self) -> Int? { @lows.lowest() }
-pub fn Group.high(self) -> Int? { mirror(try @highs.lowest()) }
-
-// Whether the low or the high can only be found from the group's rows.
-pub fn Group.needs_rescan(self) -> Bool { @row_count > 0 and (@low() is none or @high() is none) }
-
-// Whether a rescan could find more runner-ups.
-pub fn Group.is_short(self, capacity: Capacity) -> Bool {
-  @lows.is_short(capacity) or @highs.is_short(capacity)
-}
-
-pub inline fn Group.prefetch(self) {
-  @lows.prefetch()
-  @highs.prefetch()
 }
 
 pub fn Group.add(edit self, value: Int, capacity: Capacity) {
@@ -41,12 +17,10 @@ pub fn Group.add(edit self, value: Int, capacity: Capacity) {
   }
 
   @row_count += 1
-  @total += value
-  @lows.add(value, capacity)
-  @highs.add(mirror(value), capacity)
+  @answers.add(value, capacity)
 }
 
-// Removes a row's value, which the group has to have.
+// Removes a row, which the group has to have.
 pub fn Group.remove(edit self, value: Int) {
   claim every values: List<Int> {
     every at in 0..values.size {
@@ -54,69 +28,20 @@ pub fn Group.remove(edit self, value: Int) {
     }
   }
 
-  // It uses up at most one runner-up at each end, and needs no rescan while both ends have one.
-  claim @lows.size >= old @lows.size - 1 and @highs.size >= old @highs.size - 1
-  claim if old @lows.size > 1 and old @highs.size > 1 { not @needs_rescan() }
-
   @row_count -= 1
-  @total -= value
-  @lows.remove(value)
-  @highs.remove(mirror(value))
+  @answers.remove(value)
 }
 
-// A record holds the row count, the total's high and low words, the lows and the highs.
-const lows_at = 3 * word_size
-const highs_at = lows_at + lows.record_size
-pub const record_size = highs_at + lows.record_size
+pub const record_size = answers.record_size
 
-pub fn Group.store(self, edit record: [u8]) {
-  store_word(edit record, 0, @row_count)
-  store_word(edit record, 1, Int(@total >> 64))
-  record.store_le64(2 * word_size, u64.wrap(@total))
-  @lows.store(edit record[lows_at..highs_at])
-  @highs.store(edit record[highs_at..])
-}
+pub fn Group.store(self, edit record: [u8]) { @answers.store(edit record) }
 
 pub fn Group.load(record: [u8]) -> Group {
-  Group {
-    row_count: Size(load_word(record, 0)),
-    total: i128(load_word(record, 1)) * (1 << 64) + record.load_le64(2 * word_size),
-    lows: Lows.load(record[lows_at..highs_at]),
-    highs: Lows.load(record[highs_at..]),
-  }
+  loaded = Answers.load(record)
+  Group { row_count: loaded.count, answers: loaded }
 }
-
-// Reverses the order of the Ints. Unlike negation, it can't overflow.
-fn mirror(value: Int) -> Int { -1 - value }
 
 // Whether these are the figures of a group whose rows have these values.
 pub spec fn Group.describes(self, values: [Int]) -> Bool {
-  @row_count == values.size
-    and @total == values.sum()
-    and (every value in values { Int.min_value() <= value <= Int.max_value() })
-    and @lows.is_valid()
-    and @highs.is_valid()
-    and (every value: Int {
-      value > @lows.cutoff or @lows.count_of(value) == values.count_of(value)
-    })
-    and (every value: Int {
-      -1 - value > @highs.cutoff or @highs.count_of(-1 - value) == values.count_of(value)
-    })
-}
-
-pub proof fn ends_are_exact(group: Group, values: [Int]) {
-  require group.describes(values)
-  claim if group.low() is some(low) {
-    values.has(low) and every value in values { low <= value }
-  }
-
-  claim if group.high() is some(high) {
-    values.has(high) and every value in values { value <= high }
-  }
-}
-
-// So a rescan, which only tops up the groups that are short, leaves none without its low or high.
-pub proof fn run_out_is_short(group: Group, values: [Int], capacity: Capacity) {
-  require group.describes(values), group.needs_rescan()
-  claim group.is_short(capacity)
+  @row_count == values.size and @answers.describes(values)
 }

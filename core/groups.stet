@@ -1,5 +1,6 @@
 // All the groups of one summary, and the pages that they're saved in.
 
+import ./answers
 import ./filter { Check, belongs, passes }
 import ./group { Group }
 import ./keyed_table { KeyedTable }
@@ -168,7 +169,7 @@ pub fn Groups.settle<E>(edit self, rescan: fn(edit Refill) fails E) -> Bool fail
   @apply_batch()
 
   // A group that ran out may have been emptied since, or been given a new low or high.
-  is_needed = @has_run_out and @groups.any(found => found.needs_rescan())
+  is_needed = @has_run_out and @groups.any(found => found.answers.needs_rescan())
   if is_needed {
     var refill = @start_refill()
     rescan(edit refill)
@@ -199,11 +200,17 @@ fn Groups.start_refill(self) -> Refill {
   for index, found in @groups {
     invariant if @is_valid() { refill.is_for_first(self, index) }
 
-    prove if @is_valid() and found.needs_rescan() { found.is_short(@layout.capacity) } by {
-      group.run_out_is_short(found, values_in(@counted, @keys.keys[index]), @layout.capacity)
+    prove if @is_valid() and found.answers.needs_rescan() {
+      found.answers.is_short(@layout.capacity)
+    } by {
+      answers.run_out_is_short(
+        found.answers,
+        values_in(@counted, @keys.keys[index]),
+        @layout.capacity,
+      )
     }
 
-    if not found.is_short(@layout.capacity) { continue }
+    if not found.answers.is_short(@layout.capacity) { continue }
     refill.short.push(index)
     _ = refill.recount.index_or_add(@keys.key_at(index))
   }
@@ -219,13 +226,15 @@ fn Groups.finish_refill(edit self, take refill: Refill) {
 
   claim identical(self, Groups { ..old self, groups: @groups, pages: @pages })
   claim if is_sound {
-    @is_valid() and every found in @groups { not found.needs_rescan() }
+    @is_valid() and every found in @groups { not found.answers.needs_rescan() }
   }
 
   refill.recount.apply_batch()
   for i, index in refill.short {
     invariant if is_sound {
-      every at, found in @groups { not found.needs_rescan() or refill.short[i..].has(at) }
+      every at, found in @groups {
+        not found.answers.needs_rescan() or refill.short[i..].has(at)
+      }
     }
 
     prove if is_sound {
@@ -280,7 +289,7 @@ fn Groups.apply_batch(edit self) {
   var keys = @batch_keys.take(), batch = @batch.take()
   for i in 0..batch.size {
     if @keys.prefetch_record(keys[i * width..(i + 1) * width]) is some(index) {
-      @groups[index].prefetch()
+      @groups[index].answers.prefetch()
     }
   }
 
@@ -412,7 +421,7 @@ fn Groups.leave(edit self, index: Size, value: Int) {
   edit found = @groups[index]
   found.remove(value)
   prove if is_sound { found.describes(values_in(@counted, member.key)) }
-  if found.needs_rescan() { @has_run_out = true }
+  if found.answers.needs_rescan() { @has_run_out = true }
 
   prove if is_sound { @has_every_key() }
 
@@ -452,15 +461,15 @@ fn Groups.figures_at(self, index: Size) -> Figures {
 
   found = @groups[index]
   proof if @has_counted() {
-    group.ends_are_exact(found, values_in(@counted, @keys.keys[index]))
+    answers.ends_are_exact(found.answers, values_in(@counted, @keys.keys[index]))
   }
 
   Figures {
     key: copy @keys.key_at(index),
     row_count: found.row_count,
-    total: found.total,
-    low: found.low() else panic("a group is refilled before it's read"),
-    high: found.high() else panic("a group is refilled before it's read"),
+    total: found.answers.total,
+    low: found.answers.low() else panic("a group is refilled before it's read"),
+    high: found.answers.high() else panic("a group is refilled before it's read"),
   }
 }
 
@@ -508,7 +517,7 @@ spec fn Groups.has_counted(self) -> Bool {
     and every index, found in @groups {
       found.describes(values_in(@counted, @keys.keys[index]))
         and (found.row_count > 0 or found == Group.new())
-        and (@has_run_out or not found.needs_rescan())
+        and (@has_run_out or not found.answers.needs_rescan())
     }
 }
 
@@ -566,7 +575,7 @@ spec fn Refill.is_for_first(self, groups: Groups, count: Int) -> Bool {
       index < count and groups.keys.keys.get(index) == @recount.keys.keys[i]
     })
     and every index, found in groups.groups {
-      index >= count or not found.needs_rescan() or @short.has(index)
+      index >= count or not found.answers.needs_rescan() or @short.has(index)
     }
 }
 
