@@ -1,21 +1,24 @@
 // This file is only here for its proofs, and the package's users can't import it.
 
-import ./core/group { Group }
+import ./core/group { Group, Response, answers_in }
 import ./core/groups { Figures, Groups, Layout, is_recount }
 import ./core/lows { Capacity }
 import ./core/members
 
-// A row joins with a value, or the row at a position leaves.
-pub type Step = join(Int) | leave(Size)
+// A row joins with a response, or the row at a position leaves.
+pub type Step = join(Response) | leave(Size)
 
-// Takes the same steps in a group and in a plain list of its rows' values. Whatever they are, the
-// group's figures are those of a recount.
-pub fn follow(steps: [Step], capacity: Capacity) -> (Group, List<Int>) {
-  claim result.0.row_count == result.1.size and result.0.answers.total == result.1.sum()
-  claim result.0.answers.needs_rescan()
-    or (result.0.answers.low() == result.1.min() and result.0.answers.high() == result.1.max())
+// Takes the same steps in a group and in a plain list of its rows. Whatever they are, the group's
+// figures are those of a recount.
+pub fn follow(steps: [Step], capacity: Capacity) -> (Group, List<Response>) {
+  spec kept = result.0.answers
+  spec given = answers_in(result.1)
 
-  var group = Group.new(), values = List<Int>()
+  claim result.0.row_count == result.1.size and kept.count == given.size
+  claim kept.total == given.sum()
+  claim kept.needs_rescan() or (kept.low() == given.min() and kept.high() == given.max())
+
+  var group = Group.new(), values = List<Response>()
   for step in steps {
     invariant group.describes(values)
 
@@ -32,7 +35,7 @@ pub fn follow(steps: [Step], capacity: Capacity) -> (Group, List<Int>) {
 }
 
 // Only a removal can force a rescan, so a rescan always finds the low and the high.
-pub fn recount(values: [Int], capacity: Capacity) -> Group {
+pub fn recount(values: [Response], capacity: Capacity) -> Group {
   claim result.describes(values) and not result.answers.needs_rescan()
 
   var group = Group.new()

@@ -1,6 +1,7 @@
 // What a caller asks a summary to keep.
 
 import ./filter { Check, Range }
+import ./group { form_for }
 import ./groups { Layout, max_key_width }
 import ./lows { max_capacity }
 import ./refusal { Refusal, check_columns }
@@ -19,6 +20,8 @@ pub data Definition {
   runner_ups: RunnerUps = max_capacity - 1,
   // Only the rows that meet every condition belong to the summary.
   filter: List<Condition> = [],
+  // The values of the measure that mean "not answered".
+  missing: List<Int> = [],
 }
 
 pub fn layout_of(definition: Definition, columns: [Text]) -> Layout {
@@ -27,6 +30,7 @@ pub fn layout_of(definition: Definition, columns: [Text]) -> Layout {
       and (every i, column in result.key_columns { columns.get(column) == definition.group_by[i] })
       and columns.get(result.value_column) == definition.measure
       and result.capacity == definition.runner_ups + 1
+      and result.missing == definition.missing
   }
 
   claim if succeeds {
@@ -36,12 +40,13 @@ pub fn layout_of(definition: Definition, columns: [Text]) -> Layout {
     }
   }
 
-  check_columns(definition.group_by, max_key_width)
+  check_columns(definition.group_by, max_key_width(form_for(definition.missing)))
   Layout {
     key_columns: definition.group_by.map(name => position_of(name, columns)),
     value_column: position_of(definition.measure, columns),
     capacity: definition.runner_ups + 1,
     filter: definition.filter.map(condition => check_of(condition, columns)),
+    missing: definition.missing,
   }
 }
 

@@ -2,7 +2,7 @@
 
 import ./answers
 import ./filter { Check, belongs, passes }
-import ./group { Group }
+import ./group { Form, Group, Response, answers_in }
 import ./keyed_table { KeyedTable }
 import ./lows { Capacity }
 import ./members { Member, values_in, without_one }
@@ -10,7 +10,7 @@ import ./pager { Pager, page_size }
 import ./record_pages { RecordPages, SavedRecords, load_word, store_word, word_size }
 
 // A group and its key have to fit in a page.
-pub const max_key_width = (page_size - group.record_size) / word_size
+pub fn max_key_width(form: Form) -> Size { (page_size - form.record_size) / word_size }
 
 // Updates are applied this many at a time, so that their waits for memory overlap.
 const batch_size = 32
@@ -22,14 +22,23 @@ pub data Layout {
   value_column: Size,
   capacity: Capacity,
   filter: List<Check> = [],
+  missing: List<Int> = [],
 }
 
 // A group's figures. Its key has one cell for each column that the summary is grouped by.
-pub data Figures { key: List<Int>, row_count: Size, total: i128, low: Int, high: Int }
+pub data Figures {
+  key: List<Int>,
+  row_count: Size,
+  answer_count: Size,
+  // These are of the answers. A group that has none has no low and no high.
+  total: i128,
+  low: Int?,
+  high: Int?,
+}
 
 // `rejoin` is like `join`, except that it skips a row whose group isn't there.
 type Move = join | rejoin | leave
-type Update { move: Move, value: Int }
+type Update { move: Move, value: Response }
 
 // The row that an update is about, and all the rows as they were before it.
 spec data Queued { member: Member, earlier: List<Member> }
@@ -64,12 +73,12 @@ pub fn Groups.new(layout: Layout) -> Groups {
 }
 
 pub fn Groups.load(edit pager: Pager, saved: SavedRecords, layout: Layout) -> Groups {
-  width = layout.key_columns.size
+  (width, form) = (layout.key_columns.size, layout.form())
   var keys = KeyedTable.new(width, width, saved.count), groups = List<Group>()
   groups.reserve(saved.count)
   pages = RecordPages.load(edit pager, saved, record_size(layout), record => {
-    _ = keys.find_or_add(List.filled_by(width, i => load_word(record[group.record_size..], i)))
-    groups.push(Group.load(record))
+    _ = keys.find_or_add(List.filled_by(width, i => load_word(record[form.record_size..], i)))
+    groups.push(Group.load(record, form))
   })
 
   Groups { layout, keys, groups, pages }
@@ -78,9 +87,10 @@ pub fn Groups.load(edit pager: Pager, saved: SavedRecords, layout: Layout) -> Gr
 pub fn Groups.save(edit self, edit pager: Pager) -> SavedRecords {
   require @is_settled()
 
+  form = @layout.form()
   @pages.save(edit pager, @groups.size, (index, edit record) => {
-    @groups[index].store(edit record)
-    for i, cell in @keys.key_at(index) { store_word(edit record[group.record_size..], i, cell) }
+    @groups[index].store(edit record, form)
+    for i, cell in @keys.key_at(index) { store_word(edit record[form.record_size..], i, cell) }
   })
 }
 
@@ -205,7 +215,7 @@ fn Groups.start_refill(self) -> Refill {
     } by {
       answers.run_out_is_short(
         found.answers,
-        values_in(@counted, @keys.keys[index]),
+        answers_in(values_in(@counted, @keys.keys[index])),
         @layout.capacity,
       )
     }
@@ -270,7 +280,7 @@ inline fn Groups.enqueue(edit self, move: Move, cells: [Int]) {
   }
 
   @keys.prefetch_slot(@batch_keys[start..])
-  @batch.push(Update { move, value: cells[@layout.value_column] })
+  @batch.push(Update { move, value: @layout.response_of(cells) })
   @queued = proof_only(@queued + [Queued { member, earlier: @members }])
   @members = proof_only(moved(@members, move, member))
   prove if (old self).is_queued() and (move != :leave or (old @members).has(member)) {
@@ -352,7 +362,7 @@ inline fn Groups.index_or_add(edit self, key: [Int]) -> Size {
   index
 }
 
-fn Groups.join(edit self, index: Size, value: Int) {
+fn Groups.join(edit self, index: Size, value: Response) {
   spec member = Member { key: old @keys.keys.get(index) else [], value }
 
   claim identical(self, Groups { ..old self, groups: @groups, pages: @pages, counted: @counted })
@@ -376,7 +386,7 @@ fn Groups.join(edit self, index: Size, value: Int) {
   @pages.mark(index)
 }
 
-inline fn Groups.rejoin(edit self, key: [Int], value: Int) {
+inline fn Groups.rejoin(edit self, key: [Int], value: Response) {
   spec member = Member { key, value }
 
   claim identical(self, Groups { ..old self, groups: @groups, pages: @pages, counted: @counted })
@@ -391,7 +401,7 @@ inline fn Groups.rejoin(edit self, key: [Int], value: Int) {
   }
 }
 
-fn Groups.leave(edit self, index: Size, value: Int) {
+fn Groups.leave(edit self, index: Size, value: Response) {
   spec member = Member { key: old @keys.keys.get(index) else [], value }
   spec is_sound = (old self).has_counted()
     and (old self).has_every_key()
@@ -447,11 +457,18 @@ fn Groups.leave(edit self, index: Size, value: Int) {
   @pages.mark(index)
 }
 
-// Whether two rows only differ in columns that the summary ignores.
+inline fn Layout.response_of(self, cells: [Int]) -> Response {
+  claim result == @member_of(cells).value
+
+  value = cells[@value_column]
+  Response { answer: if @missing.has(value) { none } else { value } }
+}
+
+// Whether two rows only differ in ways that the summary ignores.
 fn Layout.sees_alike(self, a: [Int], b: [Int]) -> Bool {
   claim result == (@member_of(a) == @member_of(b))
 
-  a[@value_column] == b[@value_column] and @key_columns.all(column => a[column] == b[column])
+  @response_of(a) == @response_of(b) and @key_columns.all(column => a[column] == b[column])
 }
 
 fn Groups.figures_at(self, index: Size) -> Figures {
@@ -461,26 +478,35 @@ fn Groups.figures_at(self, index: Size) -> Figures {
 
   found = @groups[index]
   proof if @has_counted() {
-    answers.ends_are_exact(found.answers, values_in(@counted, @keys.keys[index]))
+    answers.ends_are_exact(found.answers, answers_in(values_in(@counted, @keys.keys[index])))
   }
 
+  if found.answers.needs_rescan() { panic("a group is refilled before it's read") }
   Figures {
     key: copy @keys.key_at(index),
     row_count: found.row_count,
+    answer_count: found.answers.count,
     total: found.answers.total,
-    low: found.answers.low() else panic("a group is refilled before it's read"),
-    high: found.answers.high() else panic("a group is refilled before it's read"),
+    low: found.answers.low(),
+    high: found.answers.high(),
   }
 }
 
-fn record_size(layout: Layout) -> Int { group.record_size + layout.key_columns.size * word_size }
+fn Layout.form(self) -> Form { group.form_for(@missing) }
+
+fn record_size(layout: Layout) -> Int {
+  layout.form().record_size + layout.key_columns.size * word_size
+}
 
 // The claims above are written in terms of these.
 
 pub spec fn Layout.member_of(self, cells: [Int]) -> Member {
+  measure = cells.get(@value_column) else 0
   Member {
     key: @key_columns.map(column => cells.get(column) else 0),
-    value: cells.get(@value_column) else 0,
+    value: Response {
+      answer: if every code in @missing { code != measure } { measure } else { none },
+    },
   }
 }
 
@@ -516,7 +542,6 @@ spec fn Groups.has_counted(self) -> Bool {
     and @keys.size == @groups.size
     and every index, found in @groups {
       found.describes(values_in(@counted, @keys.keys[index]))
-        and (found.row_count > 0 or found == Group.new())
         and (@has_run_out or not found.answers.needs_rescan())
     }
 }
@@ -581,10 +606,14 @@ spec fn Refill.is_for_first(self, groups: Groups, count: Int) -> Bool {
 
 // Whether these are the figures of a recount of the rows that have their key.
 pub spec fn is_recount(figures: Figures, rows: [Member]) -> Bool {
-  values = values_in(rows, figures.key)
-  figures.row_count == values.size
+  responses = values_in(rows, figures.key)
+  values = answers_in(responses)
+  figures.row_count == responses.size
+    and figures.answer_count == values.size
     and figures.total == values.sum()
-    and values.has(figures.low)
-    and values.has(figures.high)
-    and every value in values { figures.low <= value <= figures.high }
+    and if figures.low is some(low) and figures.high is some(high) {
+      values.has(low) and values.has(high) and every value in values { low <= value <= high }
+    } else {
+      values.size == 0 and figures.low is none and figures.high is none
+    }
 }

@@ -1,10 +1,12 @@
 // How the proofs see a summary's rows. None of this is built.
 
+import ./group { Response }
+
 // A row, reduced to the key of its group and the value that it adds there.
-pub spec data Member { key: List<Int>, value: Int }
+pub spec data Member { key: List<Int>, value: Response }
 
 // The values of one group's rows.
-pub spec fn values_in(members: [Member], key: [Int]) -> [Int] {
+pub spec fn values_in(members: [Member], key: [Int]) -> [Response] {
   members.filter(member => member.key == key).map(member => member.value)
 }
 

@@ -25,7 +25,8 @@ fn print_table(store: Store, name: Str) {
   reading = store.read(name)
   Console.print("{name}, at commit {reading.commit} of {store.last_commit()}")
   for group in reading.groups {
-    figures = [group.row_count, group.total, group.low, group.high].map(n => "{n}".pad_start(8))
+    ends = [group.low, group.high].map(end => if end is some(value) { "{value}" } else { "-" })
+    figures = (["{group.row_count}", "{group.total}"] + ends).map(text => text.pad_start(8))
     Console.print("  {region_names[group.key[0]].pad_end(10)}{figures.join("")}")
   }
 }

@@ -51,15 +51,17 @@ fn recount(store: Store, definition: Definition) -> List<Figures> {
     edit group = groups.get_or_insert_by(key, () => Figures {
       key,
       row_count: 0,
+      answer_count: 0,
       total: 0,
-      low: value,
-      high: value,
+      low: none,
+      high: none,
     })
 
     group.row_count += 1
+    group.answer_count += 1
     group.total += value
-    group.low = min(group.low, value)
-    group.high = max(group.high, value)
+    group.low = min(group.low else value, value)
+    group.high = max(group.high else value, value)
   }
 
   groups.values().sorted_by(group => group.key[..])

@@ -32,6 +32,15 @@ const definitions: List<(Text, Definition)> = [
       filter: [trades, in_work],
     },
   ),
+  (
+    "answered",
+    Definition {
+      group_by: ["industry", "region"],
+      measure: "hours",
+      runner_ups: 0,
+      missing: [0, 2],
+    },
+  ),
 ]
 
 type Action = commit(List<Change>) | catch_up(Text, Size) | define(Text) | remove(Text) | checkpoint

@@ -85,6 +85,22 @@ test "the widest row and the widest key fit in a page" {
   expect Store.open(columns).read("a").groups == [plain(key, 1, 510, 510, 510)]
 }
 
+test "with missing codes, a group takes more of its page and leaves less for its key" {
+  names = List.filled_by(511, i => "q{i}")
+  columns = names.map(name => name[..])
+  var store = Store.open(columns)
+  _ = store.commit([:put(1, List.filled_by(511, i => i))])
+  widest = Definition { group_by: copy names[..472], measure: "q510", missing: [-9] }
+  expect store.define("a", Definition {
+    ..widest,
+    group_by: copy names[..473],
+  }) fails :too_many_columns(472)
+
+  store.define("a", widest)
+  expect Store.open(columns).read("a").groups
+    == [plain(List.filled_by(472, i => i), 1, 510, 510, 510)]
+}
+
 test "a removed summary's pages are used again" {
   var store = with_three_rows(), ends = List<Size>()
   for _ in 0..10 {

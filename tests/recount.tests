@@ -22,18 +22,27 @@ pub fn Model.commit(edit self, changes: [Change]) {
 }
 
 pub fn Model.recount(self, definition: Definition, commit: Int) -> List<Figures> {
-  var values_by_key = Map<List<Int>, List<Int>>()
+  var rows_by_key = Map<List<Int>, List<List<Int>>>()
   for _, cells in @history[commit] {
     if definition.filter.any(condition => not @meets(cells, condition)) { continue }
     key = definition.group_by.map(name => @cell(cells, name))
-    values_by_key.get_or_insert(key, []).push(@cell(cells, definition.measure))
+    rows_by_key.get_or_insert(key, []).push(cells)
   }
 
-  values_by_key.keys().sorted().map(key => {
-    values = values_by_key[key].sorted()
-    total = values.sum(value => i128(value))
-    Figures { key, row_count: values.size, total, low: values[0], high: values[values.size - 1] }
-  })
+  rows_by_key.keys().sorted().map(key => @figures_of(key, rows_by_key[key], definition))
+}
+
+fn Model.figures_of(self, key: [Int], rows: [List<Int>], definition: Definition) -> Figures {
+  answered = rows.filter(cells => not definition.missing.has(@cell(cells, definition.measure)))
+  values = answered.map(cells => @cell(cells, definition.measure))
+  Figures {
+    key,
+    row_count: rows.size,
+    answer_count: answered.size,
+    total: values.sum(value => i128(value)),
+    low: values.min(),
+    high: values.max(),
+  }
 }
 
 fn Model.meets(self, cells: [Int], condition: Condition) -> Bool {

@@ -12,7 +12,7 @@ pub fn within(column: Str, ranges: [(Int, Int)]) -> Condition {
 
 // The figures of a group in a summary that has no missing codes and no weight.
 pub fn plain(key: [Int], row_count: Size, total: Int, low: Int, high: Int) -> Figures {
-  Figures { key, row_count, total, low, high }
+  Figures { key, row_count, answer_count: row_count, total, low, high }
 }
 
 pub fn open() -> Store { Store.open(["region", "income"]) }
