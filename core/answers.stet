@@ -1,7 +1,7 @@
 // One group's answers: how many there are, and their total, lowest and highest value.
 
 import ./lows { Capacity, Lows }
-import ./record_pages { load_word, store_word, word_size }
+import ./record_pages { load_i128, load_word, store_i128, store_word, word_size }
 
 pub type Answers {
   pub readonly count: Size = 0,
@@ -71,8 +71,7 @@ pub const record_size = highs_at + lows.record_size
 
 pub fn Answers.store(self, edit record: [u8]) {
   store_word(edit record, 0, @count)
-  store_word(edit record, 1, Int(@total >> 64))
-  record.store_le64(2 * word_size, u64.wrap(@total))
+  store_i128(edit record, 1, @total)
   @lows.store(edit record[lows_at..highs_at])
   @highs.store(edit record[highs_at..])
 }
@@ -80,7 +79,7 @@ pub fn Answers.store(self, edit record: [u8]) {
 pub fn Answers.load(record: [u8]) -> Answers {
   Answers {
     count: Size(load_word(record, 0)),
-    total: i128(load_word(record, 1)) * (1 << 64) + record.load_le64(2 * word_size),
+    total: load_i128(record, 1),
     lows: Lows.load(record[lows_at..highs_at]),
     highs: Lows.load(record[highs_at..]),
   }

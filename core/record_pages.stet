@@ -105,3 +105,13 @@ pub fn load_word(record: [u8], index: Size) -> Int { Int.wrap(record.load_le64(i
 pub fn store_word(edit record: [u8], index: Size, word: Int) {
   record.store_le64(index * word_size, u64.wrap(word))
 }
+
+// An i128 takes two words, of which the high one is first.
+pub fn load_i128(record: [u8], index: Size) -> i128 {
+  i128(load_word(record, index)) * (1 << 64) + record.load_le64((index + 1) * word_size)
+}
+
+pub fn store_i128(edit record: [u8], index: Size, number: i128) {
+  store_word(edit record, index, Int(number >> 64))
+  record.store_le64((index + 1) * word_size, u64.wrap(number))
+}
