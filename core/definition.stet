@@ -22,6 +22,8 @@ pub data Definition {
   filter: List<Condition> = [],
   // The values of the measure that mean "not answered".
   missing: List<Int> = [],
+  // The column that says how many people a row stands for. Without one, every row weighs 1.
+  weight: Text? = none,
 }
 
 pub fn layout_of(definition: Definition, columns: [Text]) -> Layout {
@@ -31,6 +33,11 @@ pub fn layout_of(definition: Definition, columns: [Text]) -> Layout {
       and columns.get(result.value_column) == definition.measure
       and result.capacity == definition.runner_ups + 1
       and result.missing == definition.missing
+      and if result.weight_column is some(column) {
+        column < columns.size and definition.weight == columns[column]
+      } else {
+        definition.weight is none
+      }
   }
 
   claim if succeeds {
@@ -40,13 +47,15 @@ pub fn layout_of(definition: Definition, columns: [Text]) -> Layout {
     }
   }
 
-  check_columns(definition.group_by, max_key_width(form_for(definition.missing)))
+  form = form_for(definition.missing, definition.weight is not none)
+  check_columns(definition.group_by, max_key_width(form))
   Layout {
     key_columns: definition.group_by.map(name => position_of(name, columns)),
     value_column: position_of(definition.measure, columns),
     capacity: definition.runner_ups + 1,
     filter: definition.filter.map(condition => check_of(condition, columns)),
     missing: definition.missing,
+    weight_column: definition.weight.map(name => position_of(name, columns)),
   }
 }
 

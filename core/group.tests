@@ -15,8 +15,8 @@ test "a group reads back from a full record" (responses: List<Response>, capacit
   expect stored_and_loaded(group, :full) == group
 }
 
-test "a group whose rows are all answers reads back from a plain record" (values: List<Int>) {
-  group = group_of(values.map(answer => Response { answer }), 2)
+test "a group of answers that weigh 1 reads back from a plain record" (values: List<Int>) {
+  group = group_of(values.map(answer => Response { answer, weight: 1 }), 2)
   expect stored_and_loaded(group, :plain) == group
 }
 

@@ -1,5 +1,6 @@
 // All the groups of one summary, and the pages that they're saved in.
 
+import big
 import ./answers
 import ./filter { Check, belongs, passes }
 import ./group { Form, Group, Response, answers_in }
@@ -23,6 +24,7 @@ pub data Layout {
   capacity: Capacity,
   filter: List<Check> = [],
   missing: List<Int> = [],
+  weight_column: Size? = none,
 }
 
 // A group's figures. Its key has one cell for each column that the summary is grouped by.
@@ -30,10 +32,14 @@ pub data Figures {
   key: List<Int>,
   row_count: Size,
   answer_count: Size,
-  // These are of the answers. A group that has none has no low and no high.
+  // These are of the answers, without weights. A group that has none has no low and no high.
   total: i128,
   low: Int?,
   high: Int?,
+  row_weight: i128,
+  answer_weight: i128,
+  // The sum of weight times measure over the answers.
+  weighted_total: big.Integer,
 }
 
 // `rejoin` is like `join`, except that it skips a row whose group isn't there.
@@ -461,7 +467,10 @@ inline fn Layout.response_of(self, cells: [Int]) -> Response {
   claim result == @member_of(cells).value
 
   value = cells[@value_column]
-  Response { answer: if @missing.has(value) { none } else { value } }
+  Response {
+    answer: if @missing.has(value) { none } else { value },
+    weight: if @weight_column is some(column) { cells[column] } else { 1 },
+  }
 }
 
 // Whether two rows only differ in ways that the summary ignores.
@@ -489,10 +498,13 @@ fn Groups.figures_at(self, index: Size) -> Figures {
     total: found.answers.total,
     low: found.answers.low(),
     high: found.answers.high(),
+    row_weight: found.row_weight,
+    answer_weight: found.answer_weight,
+    weighted_total: found.weighted_total.to_integer(),
   }
 }
 
-fn Layout.form(self) -> Form { group.form_for(@missing) }
+fn Layout.form(self) -> Form { group.form_for(@missing, @weight_column is not none) }
 
 fn record_size(layout: Layout) -> Int {
   layout.form().record_size + layout.key_columns.size * word_size
@@ -506,6 +518,7 @@ pub spec fn Layout.member_of(self, cells: [Int]) -> Member {
     key: @key_columns.map(column => cells.get(column) else 0),
     value: Response {
       answer: if every code in @missing { code != measure } { measure } else { none },
+      weight: if @weight_column is some(column) { cells.get(column) else 0 } else { 1 },
     },
   }
 }
@@ -611,6 +624,9 @@ pub spec fn is_recount(figures: Figures, rows: [Member]) -> Bool {
   figures.row_count == responses.size
     and figures.answer_count == values.size
     and figures.total == values.sum()
+    and figures.row_weight == group.row_weight_of(responses)
+    and figures.answer_weight == group.answer_weight_of(responses)
+    and figures.weighted_total.value() == group.weighted_total_of(responses)
     and if figures.low is some(low) and figures.high is some(high) {
       values.has(low) and values.has(high) and every value in values { low <= value <= high }
     } else {

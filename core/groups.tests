@@ -14,7 +14,17 @@ fn settle(edit groups: Groups, rows: [[Int; 3]]) -> Bool {
 }
 
 fn figures(key: Int, row_count: Size, total: Int, low: Int, high: Int) -> Figures {
-  Figures { key: [key], row_count, answer_count: row_count, total, low, high }
+  Figures {
+    key: [key],
+    row_count,
+    answer_count: row_count,
+    total,
+    low,
+    high,
+    row_weight: row_count,
+    answer_weight: row_count,
+    weighted_total: big.Integer.from_int(total),
+  }
 }
 
 test "a row moves between groups, and an emptied group disappears" {

@@ -1,5 +1,6 @@
 // Times a day of revisions to a million rows, and checks the summaries against a recount.
 
+import big
 import random { Rng }
 import summaries { Change, Definition, Figures, Store }
 import summaries/simulated_disk { SimulatedDisk }
@@ -55,6 +56,9 @@ fn recount(store: Store, definition: Definition) -> List<Figures> {
       total: 0,
       low: none,
       high: none,
+      row_weight: 0,
+      answer_weight: 0,
+      weighted_total: big.Integer.from_int(0),
     })
 
     group.row_count += 1
@@ -62,6 +66,9 @@ fn recount(store: Store, definition: Definition) -> List<Figures> {
     group.total += value
     group.low = min(group.low else value, value)
     group.high = max(group.high else value, value)
+    group.row_weight += 1
+    group.answer_weight += 1
+    group.weighted_total = group.weighted_total.add_int(value)
   }
 
   groups.values().sorted_by(group => group.key[..])

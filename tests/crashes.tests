@@ -41,6 +41,19 @@ const definitions: List<(Text, Definition)> = [
       missing: [0, 2],
     },
   ),
+  // Incomes reach both ends of an Int, so these weighted totals outgrow an i128.
+  ("squares", Definition { group_by: [], measure: "income", weight: "income" }),
+  (
+    "estimate",
+    Definition {
+      group_by: ["region", "industry"],
+      measure: "hours",
+      runner_ups: 0,
+      filter: [trades],
+      missing: [3],
+      weight: "income",
+    },
+  ),
 ]
 
 type Action = commit(List<Change>) | catch_up(Text, Size) | define(Text) | remove(Text) | checkpoint

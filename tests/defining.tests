@@ -1,7 +1,7 @@
 import summaries { Definition, GroupReading, Reading, Store }
 import summaries/simulated_disk { SimulatedDisk }
 import summaries/storage { Storage }
-import ./setup { plain }
+import ./setup { plain, within }
 
 with Storage = SimulatedDisk.new()
 
@@ -85,20 +85,24 @@ test "the widest row and the widest key fit in a page" {
   expect Store.open(columns).read("a").groups == [plain(key, 1, 510, 510, 510)]
 }
 
-test "with missing codes, a group takes more of its page and leaves less for its key" {
+test "missing codes or a weight leave less of a page for the key, and a filter doesn't" {
   names = List.filled_by(511, i => "q{i}")
   columns = names.map(name => name[..])
   var store = Store.open(columns)
   _ = store.commit([:put(1, List.filled_by(511, i => i))])
-  widest = Definition { group_by: copy names[..472], measure: "q510", missing: [-9] }
-  expect store.define("a", Definition {
-    ..widest,
-    group_by: copy names[..473],
-  }) fails :too_many_columns(472)
+  ungrouped = Definition { group_by: [], measure: "q510" }
+  (parts, limit) = each(
+    (Definition { ..ungrouped, missing: [-9] }, 465),
+    (Definition { ..ungrouped, weight: "q1" }, 465),
+    (Definition { ..ungrouped, filter: [within("q1", [(1, 1)])] }, 473),
+  )
 
-  store.define("a", widest)
-  expect Store.open(columns).read("a").groups
-    == [plain(List.filled_by(472, i => i), 1, 510, 510, 510)]
+  too_wide = Definition { ..parts, group_by: copy names[..limit + 1] }
+  expect store.define("a", too_wide) fails :too_many_columns(limit)
+
+  store.define("a", Definition { ..parts, group_by: copy names[..limit] })
+  key = List.filled_by(limit, i => i)
+  expect Store.open(columns).read("a").groups == [plain(key, 1, 510, 510, 510)]
 }
 
 test "a removed summary's pages are used again" {

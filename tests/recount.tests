@@ -1,6 +1,7 @@
 // A plain version of the store, written from the spec. It keeps every commit's rows in full, and
 // works out a summary by counting them all again.
 
+import big
 import summaries { Change, Condition, Definition, Figures }
 
 pub type Model { columns: List<Text>, history: List<Map<Int, List<Int>>> = [Map()] }
@@ -35,6 +36,12 @@ pub fn Model.recount(self, definition: Definition, commit: Int) -> List<Figures>
 fn Model.figures_of(self, key: [Int], rows: [List<Int>], definition: Definition) -> Figures {
   answered = rows.filter(cells => not definition.missing.has(@cell(cells, definition.measure)))
   values = answered.map(cells => @cell(cells, definition.measure))
+  var weighted_total = big.Integer.from_int(0)
+  for i, cells in answered {
+    product = big.Integer.from_i128(@weight(cells, definition)).mul_int(values[i])
+    weighted_total = weighted_total.add(product)
+  }
+
   Figures {
     key,
     row_count: rows.size,
@@ -42,7 +49,14 @@ fn Model.figures_of(self, key: [Int], rows: [List<Int>], definition: Definition)
     total: values.sum(value => i128(value)),
     low: values.min(),
     high: values.max(),
+    row_weight: rows.sum(cells => @weight(cells, definition)),
+    answer_weight: answered.sum(cells => @weight(cells, definition)),
+    weighted_total,
   }
+}
+
+fn Model.weight(self, cells: [Int], definition: Definition) -> i128 {
+  @cell(cells, definition.weight else return 1)
 }
 
 fn Model.meets(self, cells: [Int], condition: Condition) -> Bool {

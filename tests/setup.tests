@@ -1,5 +1,6 @@
 // A small survey that several files of tests start from, and ways to damage its disk.
 
+import big
 import summaries { Condition, Definition, Figures, Range, Store }
 import summaries/storage { Area, Storage, sector_size }
 
@@ -12,7 +13,17 @@ pub fn within(column: Str, ranges: [(Int, Int)]) -> Condition {
 
 // The figures of a group in a summary that has no missing codes and no weight.
 pub fn plain(key: [Int], row_count: Size, total: Int, low: Int, high: Int) -> Figures {
-  Figures { key, row_count, answer_count: row_count, total, low, high }
+  Figures {
+    key,
+    row_count,
+    answer_count: row_count,
+    total,
+    low,
+    high,
+    row_weight: row_count,
+    answer_weight: row_count,
+    weighted_total: big.Integer.from_int(total),
+  }
 }
 
 pub fn open() -> Store { Store.open(["region", "income"]) }
