@@ -1,10 +1,10 @@
 // A disk that an earlier version wrote has to stay readable.
 
 import codec
-import summaries { Reading, Store }
+import summaries { Definition, Reading, Store }
 import summaries/simulated_disk { SimulatedDisk }
 import summaries/storage { Area, Damaged, DiskFailure, Storage, sector_size }
-import ./setup { plain, sectors_of }
+import ./setup { plain, sectors_of, shown }
 
 with Storage = SimulatedDisk.new()
 
@@ -72,6 +72,20 @@ test "a disk in the third format can be read, added to and caught up" {
   store = open()
   expect store.catch_up("regions") == 3
   expect store.read("regions").groups == [plain([9], 1, -9, -9, -9)]
+}
+
+test "a disk in the third format keeps its summary, beside a new one that has a missing code" {
+  write_sample(summary3)
+  var store = open()
+  store.define("answered", Definition { group_by: ["region"], measure: "income", missing: [-9] })
+  if each(false, true) {
+    Storage.crash(1)
+    store = open()
+  }
+
+  expect store.status().map(status => (status.commit, status.rescans)) == [(2, 0), (1, 0)]
+  expect store.read("regions").groups.map(shown) == ["[9]: 1, 1; 83000, 83000, 83000; 1, 1, 83000"]
+  expect store.read("answered").groups.map(shown) == ["[9]: 2, 1; 83000, 83000, 83000; 2, 1, 83000"]
 }
 
 // Older code can't read a definition's new parts, and only opens the formats that it can name.

@@ -26,6 +26,13 @@ pub fn plain(key: [Int], row_count: Size, total: Int, low: Int, high: Int) -> Fi
   }
 }
 
+// The key: rows, answers; total, low, high; weight of rows, weight of answers, weighted total.
+pub fn shown(group: Figures) -> Text {
+  ends = [group.low, group.high].map(end => if end is some(value) { "{value}" } else { "none" })
+  unweighted = "{group.row_count}, {group.answer_count}; {group.total}, {ends.join(", ")}"
+  "{group.key}: {unweighted}; {group.row_weight}, {group.answer_weight}, {group.weighted_total}"
+}
+
 pub fn open() -> Store { Store.open(["region", "income"]) }
 pub fn cells_of(store: Store, id: Int) -> List<Int>? { store.row(id).map(cells => copy cells) }
 
