@@ -30,11 +30,6 @@ pub fn Answers.is_short(self, capacity: Capacity) -> Bool {
   @lows.is_short(capacity) or @highs.is_short(capacity)
 }
 
-pub inline fn Answers.prefetch(self) {
-  @lows.prefetch()
-  @highs.prefetch()
-}
-
 pub fn Answers.add(edit self, value: Int, capacity: Capacity) {
   claim every values: List<Int> {
     if (old self).describes(values) { @describes(values + [value]) }

@@ -305,7 +305,7 @@ fn Groups.apply_batch(edit self) {
   var keys = @batch_keys.take(), batch = @batch.take()
   for i in 0..batch.size {
     if @keys.prefetch_record(keys[i * width..(i + 1) * width]) is some(index) {
-      @groups[index].answers.prefetch()
+      @groups.prefetch(index)
     }
   }
 
@@ -368,7 +368,7 @@ inline fn Groups.index_or_add(edit self, key: [Int]) -> Size {
   index
 }
 
-fn Groups.join(edit self, index: Size, value: Response) {
+inline fn Groups.join(edit self, index: Size, value: Response) {
   spec member = Member { key: old @keys.keys.get(index) else [], value }
 
   claim identical(self, Groups { ..old self, groups: @groups, pages: @pages, counted: @counted })

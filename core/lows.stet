@@ -39,11 +39,6 @@ pub fn Lows.is_short(self, capacity: Capacity) -> Bool {
   @size < capacity and @cutoff < Int.max_value()
 }
 
-// Starts fetching the cache lines that an edit will read.
-pub inline fn Lows.prefetch(self) {
-  for i in [0, max_capacity / 2, max_capacity - 1] { @entries.prefetch(i) }
-}
-
 pub fn Lows.add(edit self, value: Int, capacity: Capacity) {
   claim if (old self).is_valid() { @is_valid() }
   claim if (old self).is_valid() { @cutoff <= old @cutoff }
