@@ -274,7 +274,7 @@ test "every summary equals a recount at its commit, through a long run of crashe
       loop {
         if rng.chance(0.7) { trial.disk.crash(rng.below(1 << 30)) } else { trial.disk.reconnect() }
         if rng.chance(0.5) { break }
-        trial.disk.fail_after(rng.below(44))
+        trial.disk.fail_after(rng.below(64))
         _ = open(edit trial.disk).last_commit() catch DiskFailure(_) { 0 }
       }
 
@@ -289,14 +289,14 @@ test "every summary equals a recount at its commit, through a long run of crashe
 
 test "a crash at any call of any action leaves it done or not done" {
   set_time_limit(120s)
-  kind = each(0..5)
+  kind = each(0..7)
   var rng = random.new(each(1, 2)), start = Trial.new()
-  start.run(edit rng, 25)
-  for name in ["cells", "nation"] {
+  start.run(edit rng, 30)
+  for name in ["cells", "nation", "estimate", "squares"] {
     if not start.positions.has(name) { _ = start.attempt(:define(name)) }
   }
 
-  expect start.attempt(:remove("nation"))
+  for name in ["nation", "squares"] { expect start.attempt(:remove(name)) }
   for _ in 0..3 {
     expect start.attempt(:commit(start.random_changes(edit rng)))
   }
@@ -304,7 +304,9 @@ test "a crash at any call of any action leaves it done or not done" {
   actions: List<Action> = [
     :commit(List.filled_by(id_count, id => Change.put(id, [id % 3, id % 14, id, 0]))),
     :catch_up("cells", start.model.last_commit() - 1),
+    :catch_up("estimate", start.model.last_commit() - 1),
     :define("nation"),
+    :define("squares"),
     :remove("cells"),
     :checkpoint,
   ]
@@ -315,7 +317,7 @@ test "a crash at any call of any action leaves it done or not done" {
 test "a crash at any call of a commit that saves the rows first leaves it done or not done" {
   set_time_limit(120s)
   var rng = random.new(3), start = Trial.new()
-  start.run(edit rng, 25)
+  start.run(edit rng, 30)
   expect start.attempt(:checkpoint)
 
   // The rows are saved after a megabyte of log, and even an empty commit takes a sector.
@@ -347,7 +349,7 @@ test "a flipped bit is harmless or is reported, and never gives a wrong figure" 
   set_time_limit(120s)
   area = each(Area.all)
   var rng = random.new(7), start = Trial.new(), reported = 0
-  start.run(edit rng, 30)
+  start.run(edit rng, 35)
 
   end = with Storage = edit start.disk { Storage.end(area) }
   for sector in 0..end {
@@ -362,7 +364,7 @@ test "a flipped bit is harmless or is reported, and never gives a wrong figure" 
 test "a sector that lands on another is harmless or is reported" (seed: u32, area: Area) {
   set_time_limit(120s)
   var rng = random.new(seed), start = Trial.new()
-  start.run(edit rng, 20)
+  start.run(edit rng, 25)
 
   // The sectors of one commit or one page are the most alike, so the two are near each other.
   sectors = sectors_of(edit start.disk, area)
@@ -376,7 +378,7 @@ test "a sector that lands on another is harmless or is reported" (seed: u32, are
 test "a sector that misses a write is harmless or is reported" (seed: u32, area: Area) {
   set_time_limit(120s)
   var rng = random.new(seed), trial = Trial.new()
-  trial.run(edit rng, 15)
+  trial.run(edit rng, 20)
 
   var earlier = sectors_of(edit trial.disk, area)
   expect trial.attempt(trial.random_action(edit rng))
@@ -411,7 +413,7 @@ test "damage to the last commit is reported, whatever was saved after it" {
 test "however much of the log's end is spoiled, no commit that returned is dropped" (seed: u32) {
   set_time_limit(120s)
   var rng = random.new(seed), trial = Trial.new()
-  trial.run(edit rng, rng.below(15))
+  trial.run(edit rng, rng.below(20))
   first = sectors_of(edit trial.disk, :log).size
   var earlier_pages = List<List<u8>>()
   for _ in 0..rng.between(1, 3) {
@@ -443,7 +445,7 @@ test "however much of the log's end is spoiled, no commit that returned is dropp
 test "only the rows' pages and the catalog's can keep a store shut" (seed: u32) {
   set_time_limit(120s)
   var rng = random.new(seed), trial = Trial.new()
-  trial.run(edit rng, 20)
+  trial.run(edit rng, 25)
   expect trial.attempt(:checkpoint)
   row_pages = trial.model.rows().size.ceil_div(page_size / (8 * (1 + columns.size)))
   for _ in 0..8 {
@@ -475,7 +477,7 @@ test "only the rows' pages and the catalog's can keep a store shut" (seed: u32) 
   }
 
   for _ in 0..rng.below(4) {
-    trial.disk.fail_after(rng.below(100))
+    trial.disk.fail_after(rng.below(160))
     _ = open(edit trial.disk).last_commit() catch DiskFailure(_) { 0 }
     trial.disk.crash(rng.below(1 << 30))
   }
