@@ -1,9 +1,11 @@
 // This file is only here for its proofs, and the package's users can't import it.
 
-import ./core/group { Group, Response, answers_in }
+import ./core/answers
+import ./core/group {
+  Group, Response, SpecResponse, answer_weight_of, answers_in, row_weight_of, weighted_total_of,
+}
 import ./core/groups { Figures, Groups, Layout, is_recount }
 import ./core/lows { Capacity }
-import ./core/members
 
 // A row joins with a response, or the row at a position leaves.
 pub type Step = join(Response) | leave(Size)
@@ -12,15 +14,18 @@ pub type Step = join(Response) | leave(Size)
 // figures are those of a recount.
 pub fn follow(steps: [Step], capacity: Capacity) -> (Group, List<Response>) {
   spec kept = result.0.answers
-  spec given = answers_in(result.1)
+  spec given = answers_in(in_spec(result.1))
 
   claim result.0.row_count == result.1.size and kept.count == given.size
   claim kept.total == given.sum()
+  claim result.0.row_weight == row_weight_of(in_spec(result.1))
+    and result.0.answer_weight == answer_weight_of(in_spec(result.1))
+    and result.0.weighted_total.value() == weighted_total_of(in_spec(result.1))
   claim kept.needs_rescan() or (kept.low() == given.min() and kept.high() == given.max())
 
   var group = Group.new(), values = List<Response>()
   for step in steps {
-    invariant group.describes(values)
+    invariant group.describes(in_spec(values))
 
     match step {
       :join(value) => {
@@ -31,16 +36,17 @@ pub fn follow(steps: [Step], capacity: Capacity) -> (Group, List<Response>) {
     }
   }
 
+  proof answers.ends_are_exact(group.answers, answers_in(in_spec(values)))
   (group, values)
 }
 
 // Only a removal can force a rescan, so a rescan always finds the low and the high.
 pub fn recount(values: [Response], capacity: Capacity) -> Group {
-  claim result.describes(values) and not result.answers.needs_rescan()
+  claim result.describes(in_spec(values)) and not result.answers.needs_rescan()
 
   var group = Group.new()
   for at, value in values {
-    invariant group.describes(values[..at]) and not group.answers.needs_rescan()
+    invariant group.describes(in_spec(values[..at])) and not group.answers.needs_rescan()
     invariant at > 0 or group == Group.new()
 
     group.add(value, capacity)
@@ -84,7 +90,7 @@ pub fn follow_rows(runs: [List<RowChange>], layout: Layout) -> (List<Figures>, L
 
   shown = summary.all()
   prove every figures in shown { is_recount(figures, layout.members_in(rows)) } by {
-    members.values_after_reordering(summary.members, layout.members_in(rows), figures.key)
+    groups.recount_in_any_order(figures, summary.members, layout.members_in(rows))
   }
 
   (shown, rows)
@@ -127,4 +133,8 @@ fn settle(edit summary: Groups, rows: [List<Int>]) {
       refill.add(cells)
     }
   })
+}
+
+spec fn in_spec(responses: [Response]) -> [SpecResponse] {
+  responses.map(response => response.as_spec())
 }

@@ -23,8 +23,12 @@ pub fn Group.new() -> Group {
 }
 
 pub fn Group.add(edit self, response: Response, capacity: Capacity) {
-  claim every responses: List<Response> {
-    if (old self).describes(responses) { @describes(responses + [response]) }
+  claim @row_count == old @row_count + 1
+  claim every earlier: Responses {
+    if (old self).describes(earlier.list) {
+      @describes(earlier.list + [response.as_spec()])
+        and (old @answers.needs_rescan() or not @answers.needs_rescan())
+    }
   }
 
   @row_count += 1
@@ -37,13 +41,19 @@ pub fn Group.add(edit self, response: Response, capacity: Capacity) {
 
 // Removes a row, which the group has to have.
 pub fn Group.remove(edit self, response: Response) {
-  claim every responses: List<Response> {
-    every at in 0..responses.size {
-      if (old self).describes(responses) and responses[at] == response {
-        @describes(responses.without(at))
+  claim every earlier: Responses {
+    every at in 0..earlier.list.size {
+      if (old self).describes(earlier.list) and earlier.list[at] == response.as_spec() {
+        @describes(earlier.list.without(at))
       }
     }
+  } by {
+    answers_after_removal(earlier.list, at)
   }
+
+  // Only an answer uses up runner-ups, and losing the last one asks for no rescan.
+  claim if response.answer is none { @answers == old @answers }
+  claim if response.answer is not none and old @answers.count == 1 { @answers == Answers.new() }
 
   @row_count -= 1
   @row_weight -= response.weight
@@ -103,8 +113,22 @@ pub fn Group.load(record: [u8], form: Form) -> Group {
   }
 }
 
+// The claims above are written in terms of these.
+
+// A proof's numbers and lists have no limits, and neither do these.
+pub spec data SpecResponse { answer: Int?, weight: Int }
+pub spec data Responses { list: List<SpecResponse> }
+
+pub spec fn Response.as_spec(self) -> SpecResponse {
+  SpecResponse { answer: @answer, weight: @weight }
+}
+
 // Whether these are the figures of a group that has these rows.
-pub spec fn Group.describes(self, responses: [Response]) -> Bool {
+pub spec fn Group.describes(self, responses: [SpecResponse]) -> Bool {
+  opaque
+
+  claim if result { @row_count == responses.size }
+
   @row_count == responses.size
     and @row_weight == row_weight_of(responses)
     and @answer_weight == answer_weight_of(responses)
@@ -113,22 +137,56 @@ pub spec fn Group.describes(self, responses: [Response]) -> Bool {
     and (@answers.count > 0 or @answers == Answers.new())
 }
 
-pub spec fn answers_in(responses: [Response]) -> [Int] {
+pub spec fn answers_in(responses: [SpecResponse]) -> [Int] {
   responses.filter(response => response.answer is not none).map(response => response.answer else 0)
 }
 
-pub spec fn row_weight_of(responses: [Response]) -> Int {
+pub spec fn row_weight_of(responses: [SpecResponse]) -> Int {
   responses.sum(response => response.weight)
 }
 
-pub spec fn answer_weight_of(responses: [Response]) -> Int {
+pub spec fn answer_weight_of(responses: [SpecResponse]) -> Int {
   responses.sum(response => if response.answer is none { 0 } else { response.weight })
 }
 
-pub spec fn weighted_total_of(responses: [Response]) -> Int {
+pub spec fn weighted_total_of(responses: [SpecResponse]) -> Int {
   responses.sum(response => if response.answer is some(value) {
     response.weight * value
   } else {
     0
   })
+}
+
+// An answer is as far into the answers as there are answers before it.
+proof fn answers_after_removal(responses: [SpecResponse], at: Int) {
+  require 0 <= at < responses.size
+
+  spec all = answers_in(responses)
+  spec rest = answers_in(responses.without(at))
+  spec place = answers_in(responses[..at]).size
+  claim if responses[at].answer is some(value) {
+    place < all.size and all[place] == value and rest == all.without(place)
+  } else {
+    rest == all
+  }
+
+  answers_of_both(responses[..at], responses[at + 1..])
+  answers_of_both(responses[..at], [responses[at]])
+  answers_of_both(responses[..at] + [responses[at]], responses[at + 1..])
+}
+
+proof fn answers_of_both(a: [SpecResponse], b: [SpecResponse]) {
+  claim answers_in(a + b) == answers_in(a) + answers_in(b)
+}
+
+pub proof fn answers_after_reordering(a: [SpecResponse], b: [SpecResponse]) {
+  require is_permutation(a, b)
+  claim is_permutation(answers_in(a), answers_in(b))
+}
+
+pub proof fn order_is_ignored(group: Group, a: [SpecResponse], b: [SpecResponse]) {
+  require is_permutation(a, b), group.describes(a)
+  claim group.describes(b)
+
+  answers_after_reordering(a, b)
 }

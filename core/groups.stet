@@ -3,7 +3,7 @@
 import big
 import ./answers
 import ./filter { Check, belongs, passes }
-import ./group { Form, Group, Response, answers_in }
+import ./group { Form, Group, Response, Responses, SpecResponse, answers_in }
 import ./keyed_table { KeyedTable }
 import ./lows { Capacity }
 import ./members { Member, values_in, without_one }
@@ -257,6 +257,11 @@ fn Groups.finish_refill(edit self, take refill: Refill) {
       refill.recount.groups[i].describes(values_in(@counted, @keys.keys[index]))
     } by {
       members.values_after_reordering(refill.members(), @counted, @keys.keys[index])
+      group.order_is_ignored(
+        refill.recount.groups[i],
+        values_in(refill.members(), @keys.keys[index]),
+        values_in(@counted, @keys.keys[index]),
+      )
     }
 
     @groups[index] = refill.recount.groups[i]
@@ -326,7 +331,9 @@ fn Groups.apply_batch(edit self) {
 
     key = keys[i * width..(i + 1) * width]
     prove if (old self).is_queued() {
-      key == @queued[i].member.key and key.size == width and update.value == @queued[i].member.value
+      key == @queued[i].member.key
+        and key.size == width
+        and update.value.as_spec() == @queued[i].member.value
     }
 
     match update.move {
@@ -369,7 +376,7 @@ inline fn Groups.index_or_add(edit self, key: [Int]) -> Size {
 }
 
 inline fn Groups.join(edit self, index: Size, value: Response) {
-  spec member = Member { key: old @keys.keys.get(index) else [], value }
+  spec member = Member { key: old @keys.keys.get(index) else [], value: value.as_spec() }
 
   claim identical(self, Groups { ..old self, groups: @groups, pages: @pages, counted: @counted })
   claim @counted == old @counted + [member]
@@ -381,19 +388,24 @@ inline fn Groups.join(edit self, index: Size, value: Response) {
 
   prove every key in @keys.keys {
     values_in(@counted + [member], key)
-      == values_in(@counted, key) + if key == member.key { [value] } else { [] }
+      == values_in(@counted, key) + if key == member.key { [member.value] } else { [] }
   } by {
     // Only this group's values change.
     members.values_after_joining(@counted, member, key)
   }
 
-  @groups[index].add(value, @layout.capacity)
+  spec earlier = Responses { list: values_in(@counted, member.key) }
+  edit found = @groups[index]
+  prove if (old self).has_counted() { found.describes(earlier.list) }
+  found.add(value, @layout.capacity)
+  prove if (old self).has_counted() { found.describes(earlier.list + [member.value]) }
+  prove if (old self).has_counted() { @has_run_out or not found.answers.needs_rescan() }
   @counted = proof_only(@counted + [member])
   @pages.mark(index)
 }
 
 inline fn Groups.rejoin(edit self, key: [Int], value: Response) {
-  spec member = Member { key, value }
+  spec member = Member { key, value: value.as_spec() }
 
   claim identical(self, Groups { ..old self, groups: @groups, pages: @pages, counted: @counted })
   claim if (old self).has_counted() and key.size == @keys.key_width {
@@ -408,7 +420,7 @@ inline fn Groups.rejoin(edit self, key: [Int], value: Response) {
 }
 
 fn Groups.leave(edit self, index: Size, value: Response) {
-  spec member = Member { key: old @keys.keys.get(index) else [], value }
+  spec member = Member { key: old @keys.keys.get(index) else [], value: value.as_spec() }
   spec is_sound = (old self).has_counted()
     and (old self).has_every_key()
     and (old self).has_no_empty_group()
@@ -429,13 +441,22 @@ fn Groups.leave(edit self, index: Size, value: Response) {
   }
 
   prove if is_sound {
-    is_permutation(values_in(@counted, member.key) + [value], values_in(old @counted, member.key))
+    is_permutation(
+      values_in(@counted, member.key) + [member.value],
+      values_in(old @counted, member.key),
+    )
   } by {
     members.values_after_leaving(old @counted, member, member.key)
   }
 
   edit found = @groups[index]
+  spec earlier = Responses { list: values_in(@counted, member.key) + [member.value] }
+  prove if is_sound { found.describes(earlier.list) } by {
+    group.order_is_ignored(found, values_in(old @counted, member.key), earlier.list)
+  }
+
   found.remove(value)
+  prove if is_sound { found.describes(earlier.list.without(earlier.list.size - 1)) }
   prove if is_sound { found.describes(values_in(@counted, member.key)) }
   if found.answers.needs_rescan() { @has_run_out = true }
 
@@ -464,7 +485,7 @@ fn Groups.leave(edit self, index: Size, value: Response) {
 }
 
 inline fn Layout.response_of(self, cells: [Int]) -> Response {
-  claim result == @member_of(cells).value
+  claim result.as_spec() == @member_of(cells).value
 
   value = cells[@value_column]
   Response {
@@ -481,7 +502,7 @@ fn Layout.sees_alike(self, a: [Int], b: [Int]) -> Bool {
 }
 
 fn Groups.figures_at(self, index: Size) -> Figures {
-  claim if @has_counted() {
+  claim if @has_counted() and @has_no_empty_group() {
     result.key == @keys.keys[index] and is_recount(result, @counted)
   }
 
@@ -516,7 +537,7 @@ pub spec fn Layout.member_of(self, cells: [Int]) -> Member {
   measure = cells.get(@value_column) else 0
   Member {
     key: @key_columns.map(column => cells.get(column) else 0),
-    value: Response {
+    value: SpecResponse {
       answer: if every code in @missing { code != measure } { measure } else { none },
       weight: if @weight_column is some(column) { cells.get(column) else 0 } else { 1 },
     },
@@ -528,7 +549,14 @@ pub spec fn Layout.members_of(self, row: [Int]?) -> [Member] {
 }
 
 pub spec fn Layout.members_in(self, rows: [List<Int>]) -> [Member] {
+  opaque
+
   rows.filter(cells => belongs(cells, @filter)).map(cells => @member_of(cells))
+}
+
+pub proof fn Layout.members_grow(self, rows: [List<Int>], at: Int) {
+  require 0 <= at < rows.size
+  claim @members_in(rows[..at + 1]) == @members_in(rows[..at]) + @members_of(rows[at][..])
 }
 
 // Whether the groups will be exactly those of `members`, once the batch is applied.
@@ -576,7 +604,7 @@ spec fn Groups.is_queued(self) -> Bool {
     and every i, queued in @queued {
       (i + 1) * width <= @batch_keys.size
         and queued.member.key == @batch_keys[i * width..(i + 1) * width]
-        and queued.member.value == @batch[i].value
+        and queued.member.value == @batch[i].value.as_spec()
         and (@batch[i].move != :leave or queued.earlier.has(queued.member))
         and @members_before(i + 1) == moved(queued.earlier, @batch[i].move, queued.member)
     }
@@ -617,11 +645,12 @@ spec fn Refill.is_for_first(self, groups: Groups, count: Int) -> Bool {
     }
 }
 
-// Whether these are the figures of a recount of the rows that have their key.
+// Whether these are the figures of a recount of the rows that have their key, which some do.
 pub spec fn is_recount(figures: Figures, rows: [Member]) -> Bool {
   responses = values_in(rows, figures.key)
   values = answers_in(responses)
-  figures.row_count == responses.size
+  responses.size > 0
+    and figures.row_count == responses.size
     and figures.answer_count == values.size
     and figures.total == values.sum()
     and figures.row_weight == group.row_weight_of(responses)
@@ -632,4 +661,12 @@ pub spec fn is_recount(figures: Figures, rows: [Member]) -> Bool {
     } else {
       values.size == 0 and figures.low is none and figures.high is none
     }
+}
+
+pub proof fn recount_in_any_order(figures: Figures, a: [Member], b: [Member]) {
+  require is_permutation(a, b), is_recount(figures, a)
+  claim is_recount(figures, b)
+
+  members.values_after_reordering(a, b, figures.key)
+  group.answers_after_reordering(values_in(a, figures.key), values_in(b, figures.key))
 }

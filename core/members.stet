@@ -1,12 +1,12 @@
 // How the proofs see a summary's rows. None of this is built.
 
-import ./group { Response }
+import ./group { SpecResponse }
 
 // A row, reduced to the key of its group and the value that it adds there.
-pub spec data Member { key: List<Int>, value: Response }
+pub spec data Member { key: List<Int>, value: SpecResponse }
 
 // The values of one group's rows.
-pub spec fn values_in(members: [Member], key: [Int]) -> [Response] {
+pub spec fn values_in(members: [Member], key: [Int]) -> [SpecResponse] {
   members.filter(member => member.key == key).map(member => member.value)
 }
 

@@ -43,7 +43,13 @@ pub fn Rows.prefetch(self, soon: Int, later: Int) {
 }
 
 pub fn Rows.each(self, visit: fn(Int, [Int])) {
-  for index in 0..@by_id.size { visit(@by_id.key_at(index)[0], @by_id.values_at(index)) }
+  for index in 0..@by_id.size { visit(@by_id.key_at(index)[0], @cells_at(index)) }
+}
+
+inline fn Rows.cells_at(self, index: Size) -> [Int] {
+  claim if index < @by_id.size { result == @listed()[index] }
+
+  @by_id.values_at(index)
 }
 
 // Adds a row, or replaces the one that has this id.
@@ -66,6 +72,10 @@ fn record_size(width: Size) -> Int { (1 + width) * word_size }
 
 // Each row's cells.
 pub spec fn Rows.listed(self) -> [List<Int>] {
+  opaque
+
+  claim result.size == @by_id.size
+
   range_list(0, @by_id.size).map(index => @by_id.values_of(index))
 }
 

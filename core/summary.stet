@@ -38,8 +38,7 @@ pub fn Summary.build(
 
     prove done < rows.listed().size
     prove cells == rows.listed()[done]
-    prove layout.members_in(rows.listed()[..done + 1])
-      == layout.members_in(rows.listed()[..done]) + layout.members_of(cells)
+    proof layout.members_grow(rows.listed(), done)
     groups.fold(none, cells)
     spec done += 1
   })
