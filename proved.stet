@@ -1,11 +1,15 @@
 // This file is only here for its proofs, and the package's users can't import it.
 
 import ./core/answers
+import ./core/filter { belongs }
 import ./core/group {
-  Group, Response, SpecResponse, answer_weight_of, answers_in, row_weight_of, weighted_total_of,
+  Group, Response, Responses, SpecResponse, answer_weight_of, answers_in, row_weight_of,
+  weighted_total_of,
 }
 import ./core/groups { Figures, Groups, Layout, is_recount }
 import ./core/lows { Capacity }
+import ./core/members { Member, values_in }
+import ./core/wide_sum { WideSum }
 
 // A row joins with a response, or the row at a position leaves.
 pub type Step = join(Response) | leave(Size)
@@ -55,6 +59,27 @@ pub fn recount(values: [Response], capacity: Capacity) -> Group {
   group
 }
 
+// A change to a weight alone takes the row out of its group, and puts the same answer back.
+pub fn reweigh(edit group: Group, response: Response, weight: Int, capacity: Capacity) {
+  // That never leaves the group in need of a rescan.
+  claim every rows: Responses {
+    if (old group).describes(rows.list) and not (old group).answers.needs_rescan() {
+      not group.answers.needs_rescan()
+    }
+  }
+
+  group.remove(response)
+  group.add(Response { ..response, weight }, capacity)
+}
+
+// A product is at most 2^126, and a group has at most 2^56 rows. That leaves room for one more.
+pub fn change_weighted_total(edit total: WideSum, weight: Int, value: Int, is_leaving: Bool) {
+  proved require -(1 << 182) <= total.value() <= 1 << 182
+  claim never panics
+
+  if is_leaving { total.subtract_product(weight, value) } else { total.add_product(weight, value) }
+}
+
 // A row is added, or the row at a position is revised or deleted.
 pub type RowChange = add(List<Int>) | revise(Size, List<Int>) | delete(Size)
 
@@ -94,6 +119,25 @@ pub fn follow_rows(runs: [List<RowChange>], layout: Layout) -> (List<Figures>, L
   }
 
   (shown, rows)
+}
+
+// What a recount means, straight from the cells: no row that's filtered out, and no missing code,
+// reaches a total, a low or a high.
+pub proof fn only_answers_count(figures: Figures, rows: [List<Int>], layout: Layout) {
+  require is_recount(figures, layout.members_in(rows))
+
+  claim figures.total == rows.sum(cells => answer_in(cells, figures.key, layout) else 0)
+  claim figures.weighted_total.value()
+    == rows.sum(cells => weighted_answer_in(cells, figures.key, layout))
+  claim if figures.low is some(low) {
+    any cells in rows { answer_in(cells, figures.key, layout) == low }
+  }
+
+  claim if figures.high is some(high) {
+    any cells in rows { answer_in(cells, figures.key, layout) == high }
+  }
+
+  answers_of_rows(rows, figures.key, layout)
 }
 
 fn make_change(edit summary: Groups, edit rows: List<List<Int>>, change: RowChange) {
@@ -137,4 +181,45 @@ fn settle(edit summary: Groups, rows: [List<Int>]) {
 
 spec fn in_spec(responses: [Response]) -> [SpecResponse] {
   responses.map(response => response.as_spec())
+}
+
+// A row's measure, if it passes the filter, has this key and isn't a missing code.
+spec fn answer_in(cells: [Int], key: [Int], layout: Layout) -> Int? {
+  measure = cells.get(layout.value_column) else 0
+  is_in_group = belongs(cells, layout.filter) and layout.member_of(cells).key == key
+  if is_in_group and not layout.missing.has(measure) { measure } else { none }
+}
+
+spec fn weighted_answer_in(cells: [Int], key: [Int], layout: Layout) -> Int {
+  weight = if layout.weight_column is some(column) { cells.get(column) else 0 } else { 1 }
+  if answer_in(cells, key, layout) is some(answer) { weight * answer } else { 0 }
+}
+
+proof fn answers_of_rows(rows: [List<Int>], key: [Int], layout: Layout) {
+  spec responses = values_in(layout.members_in(rows), key)
+
+  claim answers_in(responses).sum() == rows.sum(cells => answer_in(cells, key, layout) else 0)
+  claim weighted_total_of(responses) == rows.sum(cells => weighted_answer_in(cells, key, layout))
+  claim every value in answers_in(responses) {
+    any cells in rows { answer_in(cells, key, layout) == value }
+  }
+
+  if rows.last() is some(cells) {
+    answers_of_rows(rows[..rows.size - 1], key, layout)
+    layout.members_grow(rows, rows.size - 1)
+    one_more_row(layout.members_in(rows[..rows.size - 1]), cells, key, layout)
+  }
+}
+
+proof fn one_more_row(earlier: [Member], cells: [Int], key: [Int], layout: Layout) {
+  spec before = values_in(earlier, key)
+  spec after = values_in(earlier + layout.members_of(cells), key)
+
+  claim answers_in(after)
+    == answers_in(before)
+      + if answer_in(cells, key, layout) is some(answer) { [answer] } else { [] }
+  claim weighted_total_of(after)
+    == weighted_total_of(before) + weighted_answer_in(cells, key, layout)
+
+  members.values_after_joining(earlier, layout.member_of(cells), key)
 }

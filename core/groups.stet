@@ -167,6 +167,9 @@ pub fn Groups.fold(edit self, before: [Int]?, after: [Int]?) {
     @is_valid() and is_permutation(@members + leaving, old @members + joining)
   }
 
+  // A change to a row that's filtered out, and stays out, does nothing at all.
+  claim if leaving.size == 0 and joining.size == 0 { identical(self, old self) }
+
   // To the summary, a row that's filtered out is one that isn't there.
   earlier = if before is some(cells) and passes(cells, @layout.filter) { before } else { none }
   later = if after is some(cells) and passes(cells, @layout.filter) { after } else { none }
