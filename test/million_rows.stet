@@ -2,7 +2,7 @@
 
 import big
 import random { Rng }
-import summaries { Change, Definition, Figures, Store }
+import summaries { Change, Condition, Definition, Figures, Range, Store }
 import summaries/simulated_disk { SimulatedDisk }
 import summaries/storage { Area, Storage }
 
@@ -15,6 +15,20 @@ const tables: List<(Text, Definition)> = [
   ("areas", Definition { group_by: ["area"], measure: "income" }),
   ("cells", Definition { group_by: ["area", "industry"], measure: "income" }),
 ]
+
+// This has 36,000 groups. The hours stand in for answers, and the incomes for weights.
+const estimate = Definition {
+  group_by: ["area", "industry"],
+  measure: "hours",
+  filter: [
+    Condition {
+      column: "industry",
+      ranges: [Range { from: 0, to: 9 }, Range { from: 14, to: 18 }],
+    },
+  ],
+  missing: [0, 79],
+  weight: "income",
+}
 
 data WrongSummary { name: Text }
 
@@ -33,22 +47,33 @@ fn load(edit store: Store, edit rng: Rng) {
 
 // Catches every summary up after each commit.
 fn revise(edit store: Store, edit rng: Rng, commits: Size, changes_each: Size) {
+  names = store.status().map(status => status.name)
   for _ in 0..commits {
     changes =
       List.filled_by(changes_each, _ => Change.put(rng.below(row_count), random_row(edit rng)))
     _ = store.commit(changes)
-    for (name, _) in tables { _ = store.catch_up(name) }
+    for name in names { _ = store.catch_up(name) }
   }
+}
+
+fn column_of(name: Text) -> Size { columns.find(name) else panic("no such column") }
+
+fn meets(cells: [Int], condition: Condition) -> Bool {
+  cell = cells[column_of(condition.column)]
+  condition.ranges.any(range => range.from <= cell <= range.to)
 }
 
 fn recount(store: Store, definition: Definition) -> List<Figures> {
   key_columns = definition.group_by.filter_map(name => columns.find(name))
-  measure = columns.find(definition.measure) else panic("the measure is a column")
+  measure = column_of(definition.measure)
+  weight_column = definition.weight.map(name => column_of(name))
   var groups = Map<List<Int>, Figures>()
   for id in 0..row_count {
     cells = store.row(id) else continue
+    if not definition.filter.all(condition => meets(cells, condition)) { continue }
     key = key_columns.map(column => cells[column])
     value = cells[measure]
+    weight = if weight_column is some(column) { cells[column] } else { 1 }
     edit group = groups.get_or_insert_by(key, () => Figures {
       key,
       row_count: 0,
@@ -62,13 +87,22 @@ fn recount(store: Store, definition: Definition) -> List<Figures> {
     })
 
     group.row_count += 1
+    group.row_weight += weight
+    if definition.missing.has(value) { continue }
+
     group.answer_count += 1
     group.total += value
     group.low = min(group.low else value, value)
     group.high = max(group.high else value, value)
-    group.row_weight += 1
-    group.answer_weight += 1
-    group.weighted_total = group.weighted_total.add_int(value)
+    group.answer_weight += weight
+    if weight_column is not none {
+      group.weighted_total = group.weighted_total.add(big.Integer.from_i128(i128(weight) * value))
+    }
+  }
+
+  // Adding big integers row by row would make a plain recount look slower than it has to be.
+  if weight_column is none {
+    for _, edit group in groups { group.weighted_total = big.Integer.from_i128(group.total) }
   }
 
   groups.values().sorted_by(group => group.key[..])
@@ -120,6 +154,24 @@ fn recover_from_decay(edit disk: SimulatedDisk, edit store: Store, edit rng: Rng
   if not is_recounted or store.read("cells") != expected { fail WrongSummary { name: "cells" } }
 }
 
+// Starts again with only the estimate. At the end, every row has the largest product there is.
+fn keep_estimate(edit store: Store, edit rng: Rng) {
+  for (name, _) in tables { store.remove_summary(name) }
+  load(edit store, edit rng)
+  timed("define an estimate", () => store.define("estimate", estimate))
+  timed("100 commits of 10,000 revisions to it", () => revise(edit store, edit rng, 100, 10_000))
+  store = open()
+  if store.read("estimate").groups != recount(store, estimate) {
+    fail WrongSummary { name: "estimate" }
+  }
+
+  least = Int.min_value()
+  _ = store.commit(List.filled_by(row_count, id => Change.put(id, [0, 0, 0, least, least])))
+  _ = store.catch_up("estimate")
+  totals = open().read("estimate").groups.map(group => group.weighted_total)
+  if totals != [big.Integer.from_int(row_count).shl(126)] { fail WrongSummary { name: "estimate" } }
+}
+
 fn timed<E>(label: Str, work: fn() fails E) fails E {
   start = Clock.monotonic()
   work()
@@ -156,5 +208,6 @@ fn main() {
   recover_from_decay(edit disk, edit store, edit rng)
   with Storage = edit disk {
     timed("delete every row, and catch up late", () => withdraw_all(edit store))
+    keep_estimate(edit store, edit rng)
   }
 }

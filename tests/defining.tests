@@ -105,6 +105,19 @@ test "missing codes or a weight leave less of a page for the key, and a filter d
   expect Store.open(columns).read("a").groups == [plain(key, 1, 510, 510, 510)]
 }
 
+test "a definition with very many ranges and codes is saved whole" {
+  var store = with_three_rows()
+  long = Definition {
+    ..by_region,
+    filter: [within("region", List.filled_by(100_000, i => (3 * i, 3 * i)))],
+    missing: List.filled_by(100_000, i => -i - 1),
+  }
+
+  store.define("long", long)
+  store = open()
+  expect store.status()[0].definition == long and store.read("long").groups == [wellington]
+}
+
 test "a removed summary's pages are used again" {
   var store = with_three_rows(), ends = List<Size>()
   for _ in 0..10 {
