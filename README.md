@@ -32,7 +32,8 @@ fn main() {
 fn print_incomes(store: Store) {
   reading = store.read("incomes")
   for group in reading.groups {
-    figures = "{group.total}, from {group.low} to {group.high}"
+    (some(low), some(high)) = (group.low, group.high) else continue  // It has no answers.
+    figures = "{group.total}, from {low} to {high}"
     Console.print("commit {reading.commit}: region {group.key[0]} has {figures}")
   }
 }
@@ -40,8 +41,67 @@ fn print_incomes(store: Store) {
 
 For a longer story, run `stet build demo/main.stet -o tmp/demo && tmp/demo`.
 
+## Estimates for a population
+A definition can have a filter, missing codes and a weight, in any mix. This is the mean income of
+employed people, by region, weighted to the population:
+
+```stet
+import big
+import stats/summaries { Condition, Definition, Range, Store }
+import stats/summaries/simulated_disk { SimulatedDisk }
+import stats/summaries/storage { Storage }
+
+const pay = Definition {
+  group_by: ["region"],
+  measure: "income",
+  filter: [Condition { column: "employed", ranges: [Range { from: 1, to: 1 }] }],
+  missing: [-9, -8],
+  weight: "weight",
+}
+
+fn main() {
+  with Storage = SimulatedDisk.new() {
+    var store = Store.open(["region", "employed", "income", "weight"])
+    _ = store.commit([
+      :put(1, [9, 1, 80_000, 100]),
+      :put(2, [9, 1, 50_000, 300]),
+      :put(3, [9, 1, -9, 200]),
+      :put(4, [9, 0, 12_000, 150]),
+    ])
+
+    store.define("pay", pay)
+    for group in store.read("pay").groups {
+      // Divide by the weight of the answers, not of the rows. If that's 0, there's no mean.
+      people = big.Integer.from_i128(group.answer_weight)
+      mean = group.weighted_total.divide_to_float(people) else continue
+      Console.print("region {group.key[0]}: {mean}")  // region 9: 57500
+    }
+  }
+}
+```
+
+- **`filter`:** A row belongs to the summary only if it meets every condition. It meets one if its
+  cell is in any of the ranges, with both ends included.
+- **`missing`:** A row whose measure is one of these codes is in its group, but isn't an *answer*.
+  In a filter, a key or a weight, they're ordinary numbers.
+- **`weight`:** Any whole number is a weight, even 0 or less. With no weight column, a row weighs 1.
+
+| A group's figures | What they are |
+|-|-|
+| `row_count`, `answer_count` | How many rows it has, and how many of those are answers |
+| `total`, `low`, `high` | Of the answers, without weights. With no answers, they're 0, none and none. |
+| `row_weight`, `answer_weight` | The sum of the rows' weights, and of the answers' |
+| `weighted_total` | The sum of weight times measure over the answers |
+
+The total and the weights are i128s, and the weighted total is a `big.Integer`, so all are exact.
+
+A definition is refused if it names an unknown column (`no_such_column`), has a condition with no
+ranges (`no_ranges`), or has a range that starts above its end (`backward_range`). A summary can be
+grouped by up to 473 columns, or 465 if it has missing codes or a weight. Each row is tried against
+the ranges and codes one by one, so thousands of them make a summary slow.
+
 ## The calls
-A row is an id and one Int for each column. Totals are i128s, so they can't overflow.
+A row is an id and one Int for each column.
 
 | Call | What it does |
 |-|-|
@@ -49,8 +109,8 @@ A row is an id and one Int for each column. Totals are i128s, so they can't over
 | `commit(changes)` | Puts and deletes rows, all or none, and returns the commit's number. |
 | `define(name, definition)` | Adds a summary as of the latest commit. Repeating it does nothing. |
 | `catch_up(name)`, `catch_up(name, commit)` | Folds the log into one summary, and saves it. |
-| `read(name)`, `read_group(name, key)` | Returns the commit, and each group's row count, total, low and high. |
-| `status()` | Lists the summaries, with their commits and how often they've rescanned. |
+| `read(name)`, `read_group(name, key)` | Returns the commit, and each group's figures. |
+| `status()` | Lists the summaries, with their definitions, commits and rescans. |
 | `remove_summary(name)` | Removes a summary. Until then, the log is kept from where it has got to. |
 | `row(id)`, `last_commit()` | Return a current row, and the latest commit's number. |
 | `checkpoint()` | Saves the rows, so that there's less log to replay. `commit` does this when it's due. |
@@ -61,9 +121,10 @@ changes nothing.
 
 Make one call at a time on each disk. If the disk's commits aren't the ones that a `Store` has, any
 call that would write is refused with `must_reopen`, and leaves the disk alone. An exact copy of its
-own disk can't be told from it, so the store goes on with the copy. Nor can two disks from an
-earlier format, if all that differed between them had been overwritten or discarded before this
-version opened them. The check is a 64-bit digest, which guards against mistakes and not forgery.
+own disk can't be told from it, so the store goes on with the copy. Nor can two disks from the
+first two formats, if all that differed between them had been overwritten or discarded before a
+later version opened them. The check is a 64-bit digest, which guards against mistakes and not
+forgery.
 
 A commit takes four syncs: one for its entry in the log, and three to record it in the root. A
 checkpoint takes three, so the occasional commit that starts with one takes seven.
@@ -84,14 +145,14 @@ This damage can't be noticed:
 - The whole disk is put back as it was earlier, or is wiped.
 - The latest commits' entries are damaged or gone, and neither copy of the root records them any
   more, because both are out of date, or one is and the other is damaged.
-- On a disk in an earlier format, the latest commits were damaged before this version first opened
-  it, and nothing had been saved after them.
+- On a disk in one of the first two formats, the latest commits were damaged before a later version
+  first opened it, and nothing had been saved after them.
 - A whole entry in the log is replaced by another disk's entry with the same number and place.
 - The damage happens to match a 32-bit checksum.
 
 ## How it works
 - **The log** has each changed row's old and new cells, so a summary can fold it at any lag.
-- **Runner-ups.** A group keeps its 8 lowest and 8 highest distinct values, with a count for each,
+- **Runner-ups.** A group keeps its 8 lowest and 8 highest distinct answers, with a count for each,
   unless its definition asks for fewer `runner_ups` than 7. If all of one end's are deleted, that
   catch-up reads the rows once, as they were at its commit, and tops up every other group too.
   For that it also reads all the log after that commit, so a summary that's far behind is quicker to
@@ -113,24 +174,33 @@ summaries, of 16, 2,400 and 45,600 groups. On one core, with random revisions, i
 | Opening after a crash | 700 ms |
 | Opening, and recounting the largest a million revisions back | 900 ms |
 
-Its first 1.1 million revisions forced 4 rescans. It peaked at 380 MB, including the simulated disk.
+Its first 1.1 million revisions forced 4 rescans. It ends with a summary of 36,000 groups that has a
+filter, missing codes and a weight, where committing 10,000 revisions and catching up took 20 ms. It
+peaked at 500 MB, including the simulated disk.
 
 ## What's proved
 **A summary in memory** (proved.stet and core/groups.stet). Start with no rows, add, revise and
 delete any, and settle the summary whenever you like. Provided that a rescan is given the rows as
 they then are:
-- Each group's row count, total, low and high equal a recount, whether all are read or one by its
-  key.
+- Each group's figures equal a recount of the rows that pass the filter, whether all are read or one
+  by its key. That's both counts, the total, low and high, both weights and the weighted total, none
+  of which rounds or wraps. A group lacks a low and a high just when it has no answers.
+- A row that's filtered out reaches no figure, and a missing code reaches no total, low or high.
 - A row whose key changes leaves one group and joins the other, and no other row moves.
 - The groups are exactly those that have rows, each once and in order of key. So a group disappears
-  when its last row does.
+  when its last row does, or is filtered out.
 
 That includes the batching, the top-ups of a rescan and the hash table's lookups, growth and
-removal. A new summary counts each record of the rows' table once, by the columns that its
-definition names.
+removal. A new summary counts each record of the rows' table once, by the columns, ranges and codes
+that its definition names.
 
 **Runner-ups.** Deleting a value uses up at most one runner-up at each end of its group, and that
-group doesn't ask for a rescan if both ends had one.
+group doesn't ask for a rescan if both ends had one. A change to a row that stays filtered out does
+nothing, and removing an unanswered row uses up no runner-up. A group doesn't ask for a rescan when
+it loses its last answer, gains a row, or has a row taken out and put back with another weight.
+
+**Room.** Adding to a weighted total or taking from it can't overflow while it's within 2^182, which
+is as far as 2^56 rows can take it. That the other sums never stop a call is only tested.
 
 **The store's calls** (summaries.stet):
 - `read` and `read_group` name the summary's own commit. `catch_up` reaches the commit that was
@@ -176,12 +246,12 @@ crash, also rests on these, which are only tested:
 - That `read` and `read_group` hand on the groups' figures unchanged, and what `status` lists.
 - That a summary rescans only when one of its groups asks to.
 
-tests/crashes.tests compares every summary with a plain recount through random runs of disk
-failures, crashes and interrupted recoveries. It also crashes at each disk call of each kind of
-change, including a commit that takes a checkpoint. It flips a bit in each sector, copies sectors
-over their neighbors, and undoes single writes. It spoils the end of the log, and any of the
-summaries' pages together. tests/other_disks.tests tries a store on disks with other commits. That
-the hash spreads its keys is only tested too, and keys that are chosen to collide would make it
-slow.
+tests/crashes.tests compares summaries, with and without filters, missing codes and weights, with a
+plain recount through random runs of disk failures, crashes and interrupted recoveries. It also
+crashes at each disk call of each kind of change, including a commit that takes a checkpoint. It
+flips a bit in each sector, copies sectors over their neighbors, and undoes single writes. It spoils
+the end of the log, and any of the summaries' pages together. tests/other_disks.tests tries a store
+on disks with other commits. That the hash spreads its keys is only tested too, and keys that are
+chosen to collide would make it slow.
 
 Checksums are checked at run time, whenever the disk is read.
