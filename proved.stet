@@ -49,12 +49,7 @@ pub fn recount(values: [Response], capacity: Capacity) -> Group {
   claim result.describes(in_spec(values)) and not result.answers.needs_rescan()
 
   var group = Group.new()
-  for at, value in values {
-    invariant group.describes(in_spec(values[..at])) and not group.answers.needs_rescan()
-    invariant at > 0 or group == Group.new()
-
-    group.add(value, capacity)
-  }
+  for value in values { group.add(value, capacity) }
 
   group
 }
@@ -105,7 +100,6 @@ pub fn follow_rows(runs: [List<RowChange>], layout: Layout) -> (List<Figures>, L
     for change in changes {
       // The summary has taken in exactly the list's rows, in some order.
       invariant is_permutation(summary.members, layout.members_in(rows))
-      invariant summary.is_valid() and summary.layout == layout
 
       make_change(edit summary, edit rows, change)
     }

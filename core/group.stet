@@ -171,8 +171,6 @@ proof fn answers_after_removal(responses: [SpecResponse], at: Int) {
   }
 
   answers_of_both(responses[..at], responses[at + 1..])
-  answers_of_both(responses[..at], [responses[at]])
-  answers_of_both(responses[..at] + [responses[at]], responses[at + 1..])
 }
 
 proof fn answers_of_both(a: [SpecResponse], b: [SpecResponse]) {

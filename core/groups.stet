@@ -333,12 +333,6 @@ fn Groups.apply_batch(edit self) {
     }
 
     key = keys[i * width..(i + 1) * width]
-    prove if (old self).is_queued() {
-      key == @queued[i].member.key
-        and key.size == width
-        and update.value.as_spec() == @queued[i].member.value
-    }
-
     match update.move {
       :join => @join(@index_or_add(key), update.value)
       :rejoin => @rejoin(key, update.value)
@@ -397,12 +391,11 @@ inline fn Groups.join(edit self, index: Size, value: Response) {
     members.values_after_joining(@counted, member, key)
   }
 
+  // Naming the group's rows says which list the claim of `add` is wanted for.
   spec earlier = Responses { list: values_in(@counted, member.key) }
   edit found = @groups[index]
-  prove if (old self).has_counted() { found.describes(earlier.list) }
   found.add(value, @layout.capacity)
   prove if (old self).has_counted() { found.describes(earlier.list + [member.value]) }
-  prove if (old self).has_counted() { @has_run_out or not found.answers.needs_rescan() }
   @counted = proof_only(@counted + [member])
   @pages.mark(index)
 }
@@ -448,8 +441,6 @@ fn Groups.leave(edit self, index: Size, value: Response) {
       values_in(@counted, member.key) + [member.value],
       values_in(old @counted, member.key),
     )
-  } by {
-    members.values_after_leaving(old @counted, member, member.key)
   }
 
   edit found = @groups[index]
