@@ -1,7 +1,12 @@
 # Notes
 
 ## Open questions about the spec
-There are none.
+- **Should a summary be able to start at a commit whose log has been discarded?** The ticket only
+  refuses commits that don't exist yet. But the log is only kept from the summary that's furthest
+  behind, or from the rows' last checkpoint if that's earlier, and the rows before that can't be
+  worked out. For now such a commit fails with `NotKept`. So does commit 0, since a summary there
+  couldn't be caught up to commit 1. A release's commit always works while one of its tables is
+  still there. To allow every commit, the log would have to be kept forever.
 
 ## Rules that must always hold
 1. Every figure of a summary equals a full recount at the commit that it names, including after a
@@ -26,6 +31,8 @@ There are none.
    high.
 10. Weights and weighted totals are exact, whatever the cells hold. They never round, wrap or stop a
     call.
+11. Defining a summary changes no row and no other summary. A definition that's refused, or fails
+    with `NotKept`, changes nothing.
 
 ## Other rules that a user would notice
 - A row is an id and one whole number for each named column, as in a coded survey file: a region is
@@ -34,6 +41,11 @@ There are none.
 - A commit's changes apply in order. One that deletes a missing row, or has the wrong number of
   cells, is refused whole. An empty commit still gets a number.
 - A summary can't be caught up to a commit that it has passed, or one that doesn't exist yet.
+- A summary is started at a given commit by `define_at`, and not by a third argument to `define`.
+  It can fail with `Damaged` or `NotKept`, and adding those to `define` or to `Refusal` would break
+  programs that list or match their failures.
+- `define_at` checks the definition, then that the commit exists, then the name, and last that the
+  commit is still kept. So repeating it does nothing, even once that commit's log has gone.
 - A summary's name can't be given another definition until the summary is removed.
 - Definitions are compared as written, so the same conditions, ranges or codes in another order make
   another definition. One that's invalid is refused for that, even if its name is taken.
@@ -44,8 +56,8 @@ There are none.
   With missing codes or a weight, that's 465 to group by.
 - Groups are read in order of key. With no `group_by`, there's one group, or none if there are no rows.
 - Opening a store stops any earlier `Store` on that disk from writing. Until that one tries to
-  write, it gives its last rows and figures, and a `catch_up` or `define` with nothing to do
-  succeeds. After that it refuses everything.
+  write, it gives its last rows and figures, and a `catch_up`, `define` or `define_at` with nothing
+  to do succeeds. After that it refuses everything.
 - Damage other than a crash's is reported as `Damaged` when it's read, and isn't repaired. That
   includes a sector that's intact but misplaced or out of date. The exceptions are a summary's own
   pages, as in rule 7, and one copy of the root, which is mended by `open` and by each change.
