@@ -48,6 +48,22 @@ pub fn Summary.build(
   Summary { saved: SavedSummary { definition, checkpoint }, groups }
 }
 
+// Counts the rows as they were at a position, which takes all of the log from there to `log_end`.
+pub fn Summary.build_at(
+  edit pager: Pager,
+  definition: Definition,
+  layout: Layout,
+  position: Position,
+  rows: Rows,
+  log_end: Position,
+) -> Summary {
+  var groups = Groups.new(layout)
+  each_row_at(position, rows, log_end, cells => groups.fold(none, cells))
+  _ = groups.settle((edit _) => panic("adding rows uses up no runner-ups"))
+  checkpoint = Checkpoint { position, records: groups.save(edit pager) }
+  Summary { saved: SavedSummary { definition, checkpoint }, groups }
+}
+
 pub fn Summary.load(edit pager: Pager, saved: SavedSummary, layout: Layout) -> Summary {
   claim if succeeds { result.saved == saved and result.rescans == 0 }
 
@@ -66,11 +82,8 @@ pub fn Summary.recount(
   claim if succeeds { result.stands_for(saved) and result.rescans == 1 }
 
   position = saved.checkpoint.position
-  var groups = Groups.new(layout)
-  each_row_at(position, rows, log_end, cells => groups.fold(none, cells))
-  _ = groups.settle((edit _) => panic("adding rows uses up no runner-ups"))
-  checkpoint = Checkpoint { position, records: groups.save(edit pager) }
-  Summary { saved: SavedSummary { ..saved, checkpoint }, groups, rescans: 1 }
+  counted = Summary.build_at(edit pager, saved.definition, layout, position, rows, log_end)
+  Summary { ..counted, rescans: 1 }
 }
 
 pub fn Summary.retire(take self, edit pager: Pager) { @groups.retire(edit pager) }
