@@ -19,6 +19,16 @@ import ./storage { Damaged, DiskFailure, Storage, sector_size }
 // nothing.
 pub type Refusal = refusal.Refusal
 
+// A summary can't start at this commit, since the log before `earliest` has been discarded. Like a
+// refusal, this changes nothing. It's a type of its own because only `define_at` can fail with it.
+pub data NotKept { commit: Size, earliest: Size }
+
+NotKept is Shown {
+  fn text(self) -> Text {
+    "commit {@commit} is no longer kept, and the earliest that is kept is {@earliest}"
+  }
+}
+
 pub type Definition = definition.Definition
 pub type Condition = definition.Condition
 pub type Range = filter.Range
@@ -57,7 +67,8 @@ pub unique type Store {
   is_unsettled: Bool = false,
 }
   // Any failure but a refusal leaves the store unsettled, and then no call changes it or the disk.
-  claim every pub method { succeeds or fails Refusal or @is_unsettled }
+  // `define_at` has its own claim, which counts `NotKept` as a refusal.
+  claim every pub method except [define_at] { succeeds or fails Refusal or @is_unsettled }
   claim every pub method {
     if old @is_unsettled {
       fails Refusal
@@ -234,13 +245,32 @@ pub fn Store.define(edit self, name: Str, wanted: Definition) fails Refusal | Di
 
   @check_settled()
   layout = layout_of(wanted, @columns)
-  if @summaries.get(name) is some(existing) {
-    if existing.saved.definition != wanted { fail Refusal.defined_differently(name) }
-    return
-  }
+  if @is_defined(name, wanted) { return }
 
   @begin_change()
   @summaries.put(name, Summary.build(edit @pager, wanted, layout, @rows, @log_end))
+  @publish()
+  @end_change()
+}
+
+// The same, but a new summary starts at this commit, with the rows as they were then. The commit
+// isn't part of the definition. It's sure to be kept if any summary is at it or behind it.
+pub fn Store.define_at(edit self, name: Str, wanted: Definition, commit: Size)
+    fails Refusal | NotKept | Damaged | DiskFailure uses Storage {
+  claim succeeds or fails Refusal or fails NotKept or @is_unsettled
+  claim if fails NotKept(_) {
+    identical(self, old self) and Storage.write never called and Storage.discard never called
+  }
+
+  @check_settled()
+  layout = layout_of(wanted, @columns)
+  if commit > @log_end.commit { fail Refusal.no_such_commit(commit) }
+  if @is_defined(name, wanted) { return }
+  nearest = @nearest_position(commit)
+
+  @begin_change()
+  position = log.replay(nearest, commit, _ => {})
+  @summaries.put(name, Summary.build_at(edit @pager, wanted, layout, position, @rows, @log_end))
   @publish()
   @end_change()
 }
@@ -446,6 +476,24 @@ fn Store.publish(edit self) {
 fn Store.is_checkpoint_due(self) -> Bool {
   logged_bytes = (@log_end.sector - @saved_rows.position.sector) * sector_size
   logged_bytes >= max(@rows.saved_bytes(), min_bytes_between_checkpoints)
+}
+
+// Whether the summary is there already. It's refused if the name has another definition.
+fn Store.is_defined(self, name: Str, wanted: Definition) -> Bool {
+  existing = @summaries.get(name) else return false
+  if existing.saved.definition != wanted { fail Refusal.defined_differently(name) }
+  true
+}
+
+// The log can only be read forward from a known position, and is only kept from the earliest of
+// those. This finds the last one that isn't past the commit.
+fn Store.nearest_position(self, commit: Size) -> Position {
+  known = @summaries.map((_, found) => found.position()) + [@saved_rows.position, @log_end]
+  reachable = known.filter(position => position.commit <= commit)
+  reachable.max_by(position => position.commit) else {
+    earliest = known.map(position => position.commit).min() else panic("the log has an end")
+    fail NotKept { commit, earliest }
+  }
 }
 
 fn Store.check_settled(self) {
