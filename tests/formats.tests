@@ -88,6 +88,16 @@ test "a disk in the third format keeps its summary, beside a new one that has a 
   expect store.read("answered").groups.map(shown) == ["[9]: 2, 1; 83000, 83000, 83000; 2, 1, 83000"]
 }
 
+test "a table can be added to a release on a disk in an earlier format" {
+  write_sample(each(summary1, summary2, summary3))
+  var store = open()
+  store.define_at("added", store.status()[0].definition, 1)
+  store = open()
+  expect store.read("added") == store.read("regions")
+  for name in ["added", "regions"] { _ = store.catch_up(name) }
+  expect store.read("added") == store.read("regions")
+}
+
 // Older code can't read a definition's new parts, and only opens the formats that it can name.
 test "opening a disk in an earlier format puts the new format's name in both copies of its root" {
   write_sample(each(summary1, summary2, summary3))

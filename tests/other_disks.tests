@@ -50,11 +50,12 @@ fn Survey.cut_short(edit self, change: Change, calls: Size) {
 fn expect_refusal(edit store: Store, edit disk: SimulatedDisk) {
   with Storage = edit disk {
     earlier = (Storage.write.calls.size, Storage.discard.calls.size)
-    match each(0..5) {
+    match each(0..6) {
       0 => expect store.commit([:put(2, [9, 200])]) fails :must_reopen
       1 => expect store.catch_up("incomes") fails :must_reopen
       2 => expect store.checkpoint() fails :must_reopen
       3 => expect store.define("nation", nation) fails :must_reopen
+      4 => expect store.define_at("nation", nation, store.status()[0].commit) fails :must_reopen
       else => expect store.remove_summary("incomes") fails :must_reopen
     }
 

@@ -1,8 +1,8 @@
 // Adding a table to a release that's already out, while editing has gone on.
 
-import summaries { Definition, NotKept, Store }
+import summaries { Change, Definition, NotKept, Store }
 import summaries/simulated_disk { SimulatedDisk }
-import summaries/storage { DiskFailure, Storage }
+import summaries/storage { Damaged, DiskFailure, Storage }
 import ./setup { cells_of, incomes, shown, within }
 
 with Storage = SimulatedDisk.new()
@@ -153,4 +153,61 @@ test "a commit whose log has been discarded can't be started at, and that change
 
   store.define_at("pay", pay, 2)
   expect_pay(store, 2)
+}
+
+test "a program can make the same calls each time it starts, even once the commit's log has gone" {
+  var store = with_release()
+  store.define_at("pay", pay, 1)
+  for name in ["pay", "published"] { _ = store.catch_up(name) }
+  store.checkpoint()
+  expect Storage.sectors_used(:log) == 0
+
+  store = open()
+  store.define_at("pay", pay, 1)
+  expect_pay(store, 3)
+  expect store.define_at("published", pay, 1) fails :defined_differently("published")
+  expect store.define_at("other", pay, 1) fails NotKept { commit: 1, earliest: 3 }
+}
+
+test "a release's commit is kept through the checkpoints that later commits take" {
+  var store = with_release()
+  for _ in 0..2100 { _ = store.commit([:put(1, [2, 1, 1, 1])]) }
+  expect store.define_at("pay", pay, 0) fails NotKept { commit: 0, earliest: 1 }
+  for commit in [2, 1] {
+    store.define_at("pay {commit}", pay, commit)
+    expect_pay(store, commit, "pay {commit}")
+  }
+}
+
+test "a summary that starts at an earlier commit has the runner-ups that it had then" {
+  var store = open()
+  _ = store.commit(List.filled_by(20, id => Change.put(id, [9, 1, id, 1])))
+  for id in 0..20 { _ = store.commit([:delete(id)]) }
+  store.define_at("incomes", incomes, 1)
+  for deleted in 1..=8 {
+    _ = store.catch_up("incomes", 1 + deleted)
+    expect store.read("incomes").groups[0].low == deleted
+    expect store.status()[0].rescans == deleted / 8
+  }
+}
+
+test "damage to the log that a new summary needs is reported, and adds no summary" {
+  var store = with_release()
+  store.checkpoint()
+  sector = each(1, 2)
+  expect Storage.flip_bit(:log, sector, 200)
+  expect store.define_at("pay", pay, each(1, 2)) fails Damaged { area: :log, sector }
+  expect store.status() fails :must_reopen
+  expect open().status().map(status => status.name) == ["published"]
+}
+
+test "a summary that starts beside another, or at the latest commit, needs no earlier log" {
+  var store = with_release()
+  expect Storage.flip_bit(:log, 0, 200)
+  store.define_at("pay", pay, 1)
+  expect_pay(store, 1)
+
+  expect Storage.flip_bit(:log, 2, 200)
+  store.define_at("latest", pay, 3)
+  expect_pay(store, 3, "latest")
 }
