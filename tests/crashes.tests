@@ -2,7 +2,7 @@
 // that can be read after every step.
 
 import random { Rng }
-import summaries { Change, Definition, GroupReading, Store }
+import summaries { Change, Definition, GroupReading, NotKept, Store }
 import summaries/simulated_disk { SimulatedDisk }
 import summaries/storage { Area, Damaged, DiskFailure, Storage, sector_size }
 import ./recount { Model }
@@ -56,7 +56,13 @@ const definitions: List<(Text, Definition)> = [
   ),
 ]
 
-type Action = commit(List<Change>) | catch_up(Text, Size) | define(Text) | remove(Text) | checkpoint
+type Action =
+  | commit(List<Change>)
+  | catch_up(Text, Size)
+  | define(Text)
+  | define_at(Text, Size)
+  | remove(Text)
+  | checkpoint
 
 // `positions` has the commit that each summary should be at.
 type Trial { disk: SimulatedDisk, store: Store, model: Model, positions: Map<Text, Int> = Map() }
@@ -109,9 +115,16 @@ fn Trial.random_changes(self, edit rng: Rng) -> List<Change> {
   changes
 }
 
+// A new summary can be sure of any commit from the one that's furthest behind.
+fn Trial.earliest_promised(self) -> Int { @positions.values().min() else @model.last_commit() }
+
 fn Trial.random_action(self, edit rng: Rng) -> Action {
   name = definitions[rng.below(definitions.size)].0
-  position = @positions.get(name) else return :define(name)
+  position = @positions.get(name) else {
+    if rng.chance(0.5) { return :define(name) }
+    return :define_at(name, rng.between(@earliest_promised(), @model.last_commit()))
+  }
+
   match rng.below(20) {
     0 => :remove(name)
     1..=2 => :checkpoint
@@ -146,6 +159,7 @@ fn Trial.check_refuses_everything(edit self) {
       expect @store.read(name) fails :must_reopen
       expect @store.read_group(name, definition.group_by.map(_ => 0)) fails :must_reopen
       expect @store.define(name, definition) fails :must_reopen
+      expect @store.define_at(name, definition, 0) fails :must_reopen
       expect @store.catch_up(name) fails :must_reopen
       expect @store.remove_summary(name) fails :must_reopen
     }
@@ -157,6 +171,7 @@ fn act(edit store: Store, action: Action) {
     :commit(changes) => _ = store.commit(changes)
     :catch_up(name, target) => _ = store.catch_up(name, target)
     :define(name) => store.define(name, definition_of(name))
+    :define_at(name, commit) => store.define_at(name, definition_of(name), commit)
     :remove(name) => store.remove_summary(name)
     :checkpoint => store.checkpoint()
   }
@@ -165,7 +180,7 @@ fn act(edit store: Store, action: Action) {
 fn Trial.record(edit self, action: Action) {
   match action {
     :commit(changes) => @model.commit(changes)
-    :catch_up(name, target) => @positions[name] = target
+    :catch_up(name, target) | :define_at(name, target) => @positions[name] = target
     :define(name) => @positions[name] = @model.last_commit()
     :remove(name) => @positions.swap_remove(name)
     :checkpoint => {}
@@ -287,9 +302,42 @@ test "every summary equals a recount at its commit, through a long run of crashe
   trial.catch_up_and_check()
 }
 
+test "a summary that starts at any commit equals a recount there, unless the log is gone" (
+  seed: u32,
+) {
+  set_time_limit(120s)
+  var rng = random.new(seed), trial = Trial.new()
+  trial.run(edit rng, 60)
+  expect trial.attempt(:checkpoint)
+  earliest = trial.earliest_promised()
+  for _ in 0..3 {
+    expect trial.attempt(:commit(trial.random_changes(edit rng)))
+  }
+
+  with Storage = edit trial.disk {
+    for commit in 0..=trial.model.last_commit() {
+      definition = definitions[rng.below(definitions.size)].1
+      if commit < earliest {
+        expect trial.store.define_at("added", definition, commit) fails NotKept { commit, earliest }
+        continue
+      }
+
+      trial.store.define_at("added", definition, commit)
+      for target in [commit, rng.between(commit, trial.model.last_commit())] {
+        _ = trial.store.catch_up("added", target)
+        expect trial.store.read("added").groups == trial.model.recount(definition, target)
+      }
+
+      trial.store.remove_summary("added")
+    }
+  }
+
+  trial.check()
+}
+
 test "a crash at any call of any action leaves it done or not done" {
   set_time_limit(120s)
-  kind = each(0..7)
+  kind = each(0..8)
   var rng = random.new(each(1, 2)), start = Trial.new()
   start.run(edit rng, 30)
   for name in ["cells", "nation", "estimate", "squares"] {
@@ -307,6 +355,7 @@ test "a crash at any call of any action leaves it done or not done" {
     :catch_up("estimate", start.model.last_commit() - 1),
     :define("nation"),
     :define("squares"),
+    :define_at("squares", start.model.last_commit() - 2),
     :remove("cells"),
     :checkpoint,
   ]
