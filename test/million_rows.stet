@@ -2,7 +2,7 @@
 
 import big
 import random { Rng }
-import summaries { Change, Condition, Definition, Figures, Range, Store }
+import summaries { Change, Condition, Definition, Figures, Range, Reading, Store }
 import summaries/simulated_disk { SimulatedDisk }
 import summaries/storage { Area, Storage }
 
@@ -154,6 +154,21 @@ fn recover_from_decay(edit disk: SimulatedDisk, edit store: Store, edit rng: Rng
   if not is_recounted or store.read("cells") != expected { fail WrongSummary { name: "cells" } }
 }
 
+// Starts the estimate at a commit where no other summary is, once every row has been revised since.
+fn add_to_release(edit store: Store, edit rng: Rng) {
+  release = store.last_commit()
+  expected = Reading { commit: release, groups: recount(store, estimate) }
+  load(edit store, edit rng)
+  timed("define an estimate a million revisions back", () => {
+    store.define_at("added", estimate, release)
+  })
+
+  if store.read("added") != expected { fail WrongSummary { name: "added" } }
+  _ = store.catch_up("added")
+  if store.read("added").groups != recount(store, estimate) { fail WrongSummary { name: "added" } }
+  store.remove_summary("added")
+}
+
 // Starts again with only the estimate. At the end, every row has the largest product there is.
 fn keep_estimate(edit store: Store, edit rng: Rng) {
   for (name, _) in tables { store.remove_summary(name) }
@@ -207,6 +222,7 @@ fn main() {
 
   recover_from_decay(edit disk, edit store, edit rng)
   with Storage = edit disk {
+    add_to_release(edit store, edit rng)
     timed("delete every row, and catch up late", () => withdraw_all(edit store))
     keep_estimate(edit store, edit rng)
   }
