@@ -262,6 +262,36 @@ pub fn Store.define_at(edit self, name: Str, wanted: Definition, commit: Size)
     identical(self, old self) and Storage.write never called and Storage.discard never called
   }
 
+  claim before Summary.build_at(_, saved, used, _, counted, end) {
+    saved == wanted
+      and used == layout_of(wanted, old @columns)
+      and identical(counted, old @rows)
+      and end == old @log_end
+  }
+
+  claim @keeps_others(old self, name)
+  claim if succeeds {
+    commit <= @log_end.commit and @summaries[name].saved.definition == wanted
+  }
+
+  // A new summary is at the commit, with no rescans, and is saved before anyone can read it.
+  claim if succeeds and not (old @summaries).has(name) {
+    @summaries[name].position().commit == commit
+      and @summaries[name].rescans == 0
+      and last Store.publish(store) returned _
+      and identical(store.summaries, @summaries)
+  }
+
+  // Starting the program again never moves a table, or fails because its log has gone.
+  claim if (old @summaries).has(name) {
+    identical(self, old self) and Storage.write never called and not fails NotKept
+  }
+
+  // A release's commit is never lost while one of its tables is still there.
+  claim if fails NotKept(_) {
+    commit < @log_end.commit and every _, kept in @summaries { commit < kept.position().commit }
+  }
+
   @check_settled()
   layout = layout_of(wanted, @columns)
   if commit > @log_end.commit { fail Refusal.no_such_commit(commit) }
