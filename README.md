@@ -100,6 +100,43 @@ ranges (`no_ranges`), or has a range that starts above its end (`backward_range`
 grouped by up to 473 columns, or 465 if it has missing codes or a weight. Each row is tried against
 the ranges and codes one by one, so thousands of them make a summary slow.
 
+## Adding a table to a release
+Leave a release's tables at the commit that was published. `define_at` starts another one there, so
+it agrees with them however much has been edited since:
+
+```stet
+import stats/summaries { Definition, Store }
+import stats/summaries/simulated_disk { SimulatedDisk }
+import stats/summaries/storage { Storage }
+
+fn main() {
+  with Storage = SimulatedDisk.new() {
+    var store = Store.open(["region", "income"])
+    _ = store.commit([:put(1, [9, 80_000]), :put(2, [4, 50_000])])
+    store.define("published", Definition { group_by: ["region"], measure: "income" })
+    _ = store.commit([:delete(2)])  // Editing goes on.
+
+    release = store.read("published").commit
+    store.define_at("nation", Definition { group_by: [], measure: "income" }, release)
+    reading = store.read("nation")
+    Console.print("commit {reading.commit}: {reading.groups[0].total}")  // commit 1: 130000
+  }
+}
+```
+
+The new summary stays at that commit until you catch it up. The commit isn't part of the definition,
+so defining the name again does nothing, wherever the summary has got to. A commit that doesn't
+exist yet is refused with `no_such_commit`, even if the name is taken.
+
+**Keep at least one of a release's tables at its commit,** for as long as you may want to add to it.
+The log is only kept from the summary that's furthest behind, or from the rows' last checkpoint if
+that's earlier. A new summary at any commit before that, even commit 0, fails with `NotKept`, which
+gives the `earliest` commit that's left and changes nothing. To be sure of every commit, define a
+summary before the first one and never catch it up, which keeps the whole log.
+
+`define_at` reads all the log after its commit, and may read some before it to find the place. So it
+can fail with `Damaged`, which `define` can't.
+
 ## The calls
 A row is an id and one Int for each column.
 
@@ -108,6 +145,7 @@ A row is an id and one Int for each column.
 | `Store.open(columns)` | Recovers the store on the disk, or creates one. Recounts any damaged summary. |
 | `commit(changes)` | Puts and deletes rows, all or none, and returns the commit's number. |
 | `define(name, definition)` | Adds a summary as of the latest commit. Repeating it does nothing. |
+| `define_at(name, definition, commit)` | The same, as of that commit. |
 | `catch_up(name)`, `catch_up(name, commit)` | Folds the log into one summary, and saves it. |
 | `read(name)`, `read_group(name, key)` | Returns the commit, and each group's figures. |
 | `status()` | Lists the summaries, with their definitions, commits and rescans. |
@@ -117,7 +155,7 @@ A row is an id and one Int for each column.
 
 After a `DiskFailure`, `Damaged` or the refusal `must_reopen`, every call is refused until you open
 the store again. The call that failed either happened whole or didn't happen. Any other `Refusal`
-changes nothing.
+changes nothing, and nor does `NotKept`.
 
 Make one call at a time on each disk. If the disk's commits aren't the ones that a `Store` has, any
 call that would write is refused with `must_reopen`, and leaves the disk alone. An exact copy of its
@@ -175,8 +213,9 @@ summaries, of 16, 2,400 and 45,600 groups. On one core, with random revisions, i
 | Opening, and recounting the largest a million revisions back | 900 ms |
 
 Its first 1.1 million revisions forced 4 rescans. It ends with a summary of 36,000 groups that has a
-filter, missing codes and a weight, where committing 10,000 revisions and catching up took 20 ms. It
-peaked at 500 MB, including the simulated disk.
+filter, missing codes and a weight, where committing 10,000 revisions and catching up took 20 ms.
+Starting that one a million revisions back took 200 ms. The run peaked at 560 MB, including the
+simulated disk.
 
 ## What's proved
 **A summary in memory** (proved.stet and core/groups.stet). Start with no rows, add, revise and
@@ -191,8 +230,8 @@ they then are:
   when its last row does, or is filtered out.
 
 That includes the batching, the top-ups of a rescan and the hash table's lookups, growth and
-removal. A new summary counts each record of the rows' table once, by the columns, ranges and codes
-that its definition names.
+removal. A new summary from `define` counts each record of the rows' table once, by the columns,
+ranges and codes that its definition names.
 
 **Runner-ups.** Deleting a value uses up at most one runner-up at each end of its group, and that
 group doesn't ask for a rescan if both ends had one. A change to a row that stays filtered out does
@@ -205,11 +244,15 @@ is as far as 2^56 rows can take it. That the other sums never stop a call is onl
 **The store's calls** (summaries.stet):
 - `read` and `read_group` name the summary's own commit. `catch_up` reaches the commit that was
   asked for. No call takes a summary backward.
+- A summary that `define_at` adds has the definition and the commit that were asked for, and 0
+  rescans. If the name is taken, it changes nothing in the store and writes nothing.
+- `define_at` never fails with `NotKept` for a name that's taken, for the latest commit, or for a
+  commit that any summary is at or behind.
 - A summary is only changed by a call that names it, and the rows only by `commit`.
 - When a summary is added, caught up or removed, a catalog that says so is handed to the pager, and
   the root is replaced, before the call returns.
-- A store's call that's refused for any reason but `must_reopen` changes nothing, in memory or on
-  the disk. That doesn't cover `open`.
+- A store's call that's refused for any reason but `must_reopen`, or that fails with `NotKept`,
+  changes nothing, in memory or on the disk. That doesn't cover `open`.
 - After a `DiskFailure` or `Damaged`, that store refuses every read, and writes and discards
   nothing.
 - A change that succeeds has synced all that it wrote. A commit gets the next number, and its entry
@@ -233,12 +276,13 @@ These say nothing about a call that panics or never ends.
 
 ## Where the proofs stop
 They stop at the disk: nothing is proved about what's read back from it. So the first list doesn't
-cover a summary once it has been loaded by `open`, and it doesn't say that a catch-up feeds it the
-right changes. That a summary equals a recount *at the commit that it names*, before or after a
+cover a summary that `open` loaded or `define_at` added, and it doesn't say that a catch-up feeds it
+the right changes. That a summary equals a recount *at the commit that it names*, before or after a
 crash, also rests on these, which are only tested:
 - Which commits and definitions are accepted, and which are refused.
 - Storing the rows' cells, and logging and replaying their changes.
 - Finding the rows as they were at a lagging summary's commit, for a rescan or a recount.
+- That `define_at` finds its commit in the log, and counts the rows as they were then.
 - That `open` recounts just the summaries that are damaged, and gets their figures right.
 - The formats on disk, which pages are saved and freed, and recovery.
 - Telling a torn write or a blank disk from damage, and choosing between the root's copies.
@@ -251,7 +295,7 @@ plain recount through random runs of disk failures, crashes and interrupted reco
 crashes at each disk call of each kind of change, including a commit that takes a checkpoint. It
 flips a bit in each sector, copies sectors over their neighbors, and undoes single writes. It spoils
 the end of the log, and any of the summaries' pages together. tests/other_disks.tests tries a store
-on disks with other commits. That the hash spreads its keys is only tested too, and keys that are
-chosen to collide would make it slow.
+on disks with other commits, and tests/releases.tests adds tables to a release. That the hash
+spreads its keys is only tested too, and keys that are chosen to collide would make it slow.
 
 Checksums are checked at run time, whenever the disk is read.
