@@ -218,77 +218,87 @@ Starting that one a million revisions back took 200 ms. The run peaked at 560 MB
 simulated disk.
 
 ## What's proved
-**A summary in memory** (proved.stet and core/groups.stet). Start with no rows, add, revise and
-delete any, and settle the summary whenever you like. Provided that a rescan is given the rows as
-they then are:
-- Each group's figures equal a recount of the rows that pass the filter, whether all are read or one
-  by its key. That's both counts, the total, low and high, both weights and the weighted total, none
-  of which rounds or wraps. A group lacks a low and a high just when it has no answers.
+The claims are in proved.stet, summaries.stet and core/. They say nothing about a call that panics
+or never ends, or about what's read back from the disk. The next section lists what's only tested.
+
+**A summary's figures, in memory.** Start with no rows, and add, revise and delete any. Provided
+that the summary is given each change, and that a rescan is given the rows as they then are:
+- Each group's figures equal a recount of the rows that pass the filter, whether you read all the
+  groups or one by its key. That's both counts, the total, low and high, both weights and the
+  weighted total, none of which rounds or wraps. A group lacks a low and a high just when it has no
+  answers.
 - A row that's filtered out reaches no figure, and a missing code reaches no total, low or high.
 - A row whose key changes leaves one group and joins the other, and no other row moves.
 - The groups are exactly those that have rows, each once and in order of key. So a group disappears
   when its last row does, or is filtered out.
 
-That includes the batching, the top-ups of a rescan and the hash table's lookups, growth and
-removal. A new summary from `define` counts each record of the rows' table once, by the columns,
-ranges and codes that its definition names.
+The count that `define` starts from takes each stored row once, by the columns, ranges and codes
+that the definition names.
 
-**Runner-ups.** Deleting a value uses up at most one runner-up at each end of its group, and that
-group doesn't ask for a rescan if both ends had one. A change to a row that stays filtered out does
-nothing, and removing an unanswered row uses up no runner-up. A group doesn't ask for a rescan when
-it loses its last answer, gains a row, or has a row taken out and put back with another weight.
+**Runner-ups.**
+- Deleting an answer uses up at most one runner-up at each end of its group. The group needs no
+  rescan if both ends had one.
+- A row that stays filtered out, or that's removed with no answer, uses up none.
+- A group needs no rescan for losing its last answer, gaining a row, or having a row taken out and
+  put back with another weight.
 
-**Room.** Adding to a weighted total or taking from it can't overflow while it's within 2^182, which
-is as far as 2^56 rows can take it. That the other sums never stop a call is only tested.
+**Overflow.** A weighted total can't overflow while it's within 2^182, which is as far as 2^56 rows
+can take it.
 
-**The store's calls** (summaries.stet):
-- `read` and `read_group` name the summary's own commit. `catch_up` reaches the commit that was
-  asked for. No call takes a summary backward.
-- A summary that `define_at` adds has the definition and the commit that were asked for, and 0
-  rescans. If the name is taken, it changes nothing in the store and writes nothing.
+**Calls on a store that's open.**
+- `read` and `read_group` name the summary's own commit. A `catch_up` that succeeds leaves it at the
+  commit that you asked for, and no call takes it backward.
+- A summary that `define_at` adds has the definition and the commit that you asked for, and 0
+  rescans. If the name is taken, `define_at` changes nothing.
 - `define_at` never fails with `NotKept` for a name that's taken, for the latest commit, or for a
   commit that any summary is at or behind.
-- A summary is only changed by a call that names it, and the rows only by `commit`.
-- When a summary is added, caught up or removed, a catalog that says so is handed to the pager, and
-  the root is replaced, before the call returns.
-- A store's call that's refused for any reason but `must_reopen`, or that fails with `NotKept`,
-  changes nothing, in memory or on the disk. That doesn't cover `open`.
-- After a `DiskFailure` or `Damaged`, that store refuses every read, and writes and discards
-  nothing.
-- A change that succeeds has synced all that it wrote. A commit gets the next number, and its entry
-  goes at the end of the log, which then moves past it.
-- Before a commit returns, the root is replaced with one that records it, and that only starts once
-  its entry is synced. Saving the catalog doesn't change what the root records.
-- When a commit takes a checkpoint, it does so before it changes any row.
-- The catalog that's encoded has the log's last commit, the rows' position and every summary's.
-- Everything else is synced before either copy of the root is replaced, including the other copy.
-- When old log is discarded, the root has been replaced first, and nothing from the rows' position
-  or any summary's onward is discarded.
-- A recovery of the log that succeeds reaches the commit that it was told of, and has only cleared
-  what's past the end that it found.
-- A recovery that succeeds has reached the last commit that the root or the catalog records. It has
-  each of the catalog's summaries, with its saved definition and commit, whether it was loaded or
-  recounted. It loads no page after it has written one.
-- A change only writes or discards after two checks have passed: that the disk's root is the store's
-  own, and that no entry follows the store's last commit.
+- A summary is only changed by a call that names it, and the rows only by `commit`. Each commit gets
+  the next number.
+- A call that fails with `NotKept`, or is refused for any reason but `must_reopen`, changes nothing
+  in memory or on the disk.
+- After a `DiskFailure` or `Damaged`, the store refuses every call and leaves the disk alone.
 
-These say nothing about a call that panics or never ends.
+**The order of saving.** The *catalog* is the saved list of summaries, with the commit that each one
+and the saved rows have reached. The root leads to it.
+- A call writes or discards only after checking that the disk's root is the store's own, and that
+  the log has no later commit. If it succeeds, it has synced all that it wrote.
+- A commit writes to the log only from its end on, and syncs. Only then does it record itself in the
+  root, and only then return. If it takes a checkpoint, it does so before it changes any row.
+- A call that adds, catches up or removes a summary saves a catalog that says so, and replaces the
+  root, before it returns. That leaves the root's record of the commits as it was.
+- When a new root is written, everything else is synced before each of its two copies, including the
+  other copy.
+- Old log is discarded only after the root has been replaced, and only from before the saved rows'
+  commit and every summary's.
+
+**Recovery.** When `open` finds a catalog, and recovers from it:
+- It reaches the last commit that the root or the catalog records, and clears only the log that's
+  past the last commit it found.
+- It has each of the catalog's summaries, with its saved definition and commit, even one that it had
+  to recount. It loads no page after it has saved one, so a recount can't overwrite one that's still
+  to be loaded.
 
 ## Where the proofs stop
-They stop at the disk: nothing is proved about what's read back from it. So the first list doesn't
-cover a summary that `open` loaded or `define_at` added, and it doesn't say that a catch-up feeds it
-the right changes. That a summary equals a recount *at the commit that it names*, before or after a
-crash, also rests on these, which are only tested:
+That a summary equals a recount *at the commit that it names*, before or after a crash, is tested
+and not proved. So is the rule that a commit that returned is never lost. The proof of the figures
+doesn't cover a summary that `open` loaded or recounted, or that `define_at` added. These are only
+tested too:
 - Which commits and definitions are accepted, and which are refused.
-- Storing the rows' cells, and logging and replaying their changes.
-- Finding the rows as they were at a lagging summary's commit, for a rescan or a recount.
-- That `define_at` finds its commit in the log, and counts the rows as they were then.
-- That `open` recounts just the summaries that are damaged, and gets their figures right.
-- The formats on disk, which pages are saved and freed, and recovery.
-- Telling a torn write or a blank disk from damage, and choosing between the root's copies.
-- That those two checks notice another store, or a disk with other commits.
+- That `define` keeps the definition and the count that it made, and that repeating it does nothing.
+- Storing the rows, logging and replaying their changes, and giving a catch-up the right ones.
+- That the log's end moves past the whole of each entry, so that the next can't overwrite it.
+- Finding a commit in the log, and the rows as they were then, for `define_at`, a rescan or a
+  recount.
+- That `open` recovers a store that's there, and doesn't start an empty one in its place. REVIEWS.md
+  has a case of damage where it does start one.
+- Telling a torn write from damage, choosing between the root's copies, and how `open` mends one.
+- That `open` recounts just the summaries that are damaged.
+- The formats on disk, and which pages are saved and freed.
+- That the checks before a write notice another store, or a disk with other commits.
 - That `read` and `read_group` hand on the groups' figures unchanged, and what `status` lists.
-- That a summary rescans only when one of its groups asks to.
+- That rescans are rare: a group keeps as many runner-ups as its definition asks for, and a summary
+  rescans only when a group needs it.
+- That the sums other than the weighted total never stop a call by overflowing.
 
 tests/crashes.tests compares summaries, with and without filters, missing codes and weights, with a
 plain recount through random runs of disk failures, crashes and interrupted recoveries. It also
