@@ -62,3 +62,51 @@ of `define_at`, `published` went back from commit 2 to 1. With `remove_summary`,
 - **Other slow cases are mild.** Catching up each of 1,000 summaries took 0.2 s, and each of 6,000
   took 12 s. Defining a summary of a million rows with 5,000 missing codes took 0.9 s, and one of
   50,000 keys that were chosen to collide took 7 s.
+
+## 2027-01-07, at 1632c51
+The code is as it was, so bugs 1 and 2 are still open. This review looked at what that one didn't,
+from callers that aren't committed, mostly with a `Storage` on two real files:
+- 2,000 random runs on disks that this repository's own older code wrote, in the formats `summary1`
+  to `summary3`, with calls cut short and upgrades partway. Each matched a recount of my own.
+- 2,000 random runs on a harsher disk than `SimulatedDisk`. A call that fails has already written,
+  and a crash garbles discarded sectors too, or mixes a sector's old and new bytes. Each matched.
+- 30,000 disks with one fault each, in all four formats: a flipped bit, a wiped sector, a file cut
+  short, a sector copied from anywhere on the disk, or the two files swapped. That found bug 3.
+- Two million rows and groups, 100,000 catch-ups of one commit each, and a million ids and keys in
+  each of six patterns. Nothing was slow. With two million groups, a small catch-up takes 2.5 ms.
+- README.md's three examples in a project that uses `stet add`, a release of it, and the demo.
+  Nothing was wrong.
+
+### Bug 3: one misplaced sector of `summary1` log loses rows silently, or makes `open` panic
+It takes one fault, in an entry of more than one sector that the first format's code wrote. Opening
+the disk with today's code beforehand doesn't help. The columns are region and income.
+
+**Input.** With the code at 69941a5, open a blank disk, define `published` as income by region, and
+put rows 101 to 300, each (9, 100), in one commit. That takes log sectors 0 to 2. Open the disk with
+today's code, so that it becomes `summary4`. Copy log sector 1 over sector 0, and open it again.
+Catch `published` up, and define `again` with the same definition.
+
+**Right answer.** `open` has all 200 rows, or fails with `Damaged`, as it does if the commit was
+written in a later format. NOTES.md says so in rule 4, and that a sector that's "intact but
+misplaced" is reported. README.md's list of damage that can't be noticed only excuses an old disk's
+damage from before a later version first opened it.
+
+**What it did.** `open` succeeded at commit 1 with 118 rows. At commit 1, `published` had 200 rows
+and a total of 20,000, and `again` had 118 and 11,800, which also breaks rule 1. No call failed.
+- With sector 2 copied over sector 0, `open` succeeded with 36 rows, and wiped sectors 1 and 2,
+  which were intact.
+- With the committed sample, in tests/formats.tests: `write_sample(summary1)`, open, copy log sector
+  3 over sector 2, and open. It panics with "only a row that exists is deleted".
+- In 300 random commits of 150 to 400 rows, a sector copied over its neighbor gave 233 panics, 15
+  wrong answers with no warning, and 52 `Damaged`. In `summary2` and `summary4`, all were `Damaged`.
+
+### More gaps that could hurt, for the owner to decide
+- **A sector that can't be read keeps the store shut, even where a flipped bit wouldn't.** Real
+  disks often report decay as a read error. With a `Storage` that fails to read one page of a
+  summary, or one copy of the root, until it's written again, `open` failed with `DiskFailure` each
+  time. It didn't recount the summary or use the other copy, although the rows were intact.
+- **Another disk's root in one copy destroys the good copy.** Copy sector 0 of the pages from a disk
+  that has had more changes. `open` wrote it over sector 8 as well, and then failed with `Damaged`.
+  NOTES.md says that one copy of the root is mended, but doesn't mention other disks' sectors.
+- **A disk that can't be written can't be read.** `open` always writes, so it fails with
+  `DiskFailure` on a read-only disk, such as a release's archive.
