@@ -1,7 +1,7 @@
 // A small survey that several files of tests start from, and ways to damage its disk.
 
 import big
-import summaries { Condition, Definition, Figures, Range, Store }
+import summaries { Condition, Definition, Figures, Range, Reading, Store }
 import summaries/storage { Area, Storage, sector_size }
 
 pub const incomes = Definition { group_by: ["region"], measure: "income" }
@@ -57,4 +57,25 @@ pub fn sectors_of(area: Area) -> List<List<u8>> {
   var bytes = List.filled(Storage.end(area) * sector_size, u8(0))
   Storage.read(area, 0, edit bytes)
   bytes.chunks(sector_size).map(sector => copy sector)
+}
+
+pub fn put_sector(area: Area, sector: Size, bytes: [u8]) {
+  Storage.write(area, sector, bytes)
+  Storage.sync()
+}
+
+pub fn whole_disk() -> List<List<List<u8>>> { Area.all.map(area => sectors_of(area)) }
+
+pub const release = Reading { commit: 1, groups: [plain([9], 1, 100, 100, 100)] }
+
+// "published" is left at commit 1, and the rows are saved at commit 3. Commit n's entry is in log
+// sector n - 1.
+pub fn with_old_release() -> Store {
+  var store = open()
+  _ = store.commit([:put(1, [9, 100])])
+  store.define("published", incomes)
+  _ = store.commit([:put(2, [9, 200])])
+  _ = store.commit([:put(3, [9, 300])])
+  store.checkpoint()
+  store
 }

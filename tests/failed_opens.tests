@@ -1,0 +1,27 @@
+// An `open` that fails with `Damaged` leaves the disk as it was.
+
+import summaries/simulated_disk { SimulatedDisk }
+import summaries/storage { Damaged, Storage }
+import ./setup { open, put_sector, release, sectors_of, whole_disk, with_old_release }
+
+with Storage = SimulatedDisk.new()
+
+test "a busier disk's root in one copy doesn't cost the other copy" {
+  foreign = with Storage = SimulatedDisk.new() {
+    var other = open()
+    for id in 0..12 { _ = other.commit([:put(id, [4, id])]) }
+    other.checkpoint()
+    sectors_of(:pages)[0]
+  }
+
+  _ = with_old_release()
+  root_copy = each(0, 8)
+  put_sector(:pages, root_copy, foreign)
+  earlier = whole_disk()
+  expect open() fails Damaged { area: :pages, .. }
+  expect whole_disk() == earlier
+
+  Storage.discard(:pages, root_copy, 1)
+  store = open()
+  expect store.last_commit() == 3 and store.read("published") == release
+}
