@@ -125,6 +125,9 @@ pub fn Store.open(columns: [Str]) -> Store fails Refusal | Damaged | DiskFailure
     Store.publish returned _ and after Storage.write(_, _, _) returned _ { Storage.sync returned _ }
   }
 
+  // It never makes a damaged disk worse.
+  claim if fails Damaged(_) { Storage.write never called and Storage.discard never called }
+
   names: List<Text> = columns.map(name => copy name)
   check_columns(names, rows.max_width)
 

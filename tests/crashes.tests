@@ -538,3 +538,34 @@ test "only the rows' pages and the catalog's can keep a store shut" (seed: u32) 
   expect trial.store.status().all(status => status.rescans == 0)
   trial.catch_up_and_check()
 }
+
+// Flips a bit in a sector or wipes it, at random. Either copy of the root is a likely choice.
+fn spoil_a_sector(edit disk: SimulatedDisk, edit rng: Rng) {
+  area = Area.all[rng.below(2)]
+  end = with Storage = edit disk { Storage.end(area) }
+  sector = if area == :pages and rng.chance(0.2) { 8 * rng.below(2) } else { rng.below(end + 1) }
+  if rng.chance(0.7) {
+    _ = disk.flip_bit(area, sector, rng.below(4096))
+  } else {
+    with Storage = edit disk { Storage.discard(area, sector, 1) }
+  }
+}
+
+test "whatever a crash and damage have left, an open that reports it changes nothing" (seed: u32) {
+  set_time_limit(120s)
+  var rng = random.new(seed), trial = Trial.new()
+  trial.run(edit rng, 25)
+  trial.disk.fail_after(rng.below(12))
+  _ = trial.attempt(trial.random_action(edit rng))
+  trial.disk.crash(seed)
+
+  for _ in 0..10 {
+    var disk = copy trial.disk
+    for _ in 0..rng.between(1, 6) { spoil_a_sector(edit disk, edit rng) }
+    earlier = Area.all.map(area => sectors_of(edit disk, area))
+    _ = open(edit disk).last_commit() catch Damaged(_) {
+      expect Area.all.map(area => sectors_of(edit disk, area)) == earlier
+      0
+    }
+  }
+}
