@@ -33,6 +33,7 @@
     call.
 11. Defining a summary changes no row and no other summary. A definition that's refused, or fails
     with `NotKept`, changes nothing.
+12. An `open` that fails with `Damaged` writes and discards nothing, whatever the damage.
 
 ## Other rules that a user would notice
 - A row is an id and one whole number for each named column, as in a coded survey file: a region is
@@ -60,7 +61,10 @@
   to do succeeds. After that it refuses everything.
 - Damage other than a crash's is reported as `Damaged` when it's read, and isn't repaired. That
   includes a sector that's intact but misplaced or out of date. The exceptions are a summary's own
-  pages, as in rule 7, and one copy of the root, which is mended by `open` and by each change.
+  pages, as in rule 7, and one copy of the root, which is mended by each change and by an `open`
+  that succeeds.
+- `open` doesn't guess which copy of the root is this disk's own. If one is from a disk that has had
+  more changes, it may fail with `Damaged` until that sector is wiped.
 - `open` only creates a store on a disk that holds nothing, apart from its first sector of pages. Any
   other disk without a root is `Damaged`.
 - A disk in the format `summary1`, `summary2` or `summary3` still opens, and becomes `summary4`,

@@ -6,7 +6,7 @@ import ./core/catalog { Catalog, Checkpoint }
 import ./core/definition { layout_of }
 import ./core/entry
 import ./core/filter
-import ./core/groups
+import ./core/groups { Groups }
 import ./core/log { Position }
 import ./core/pager { Pager }
 import ./core/refusal { check_columns }
@@ -119,7 +119,8 @@ pub unique type Store {
   }
 
 // Opens the store on the disk, recovering from any crash, or creates one if the disk is blank. A
-// summary whose pages are damaged is recounted at the commit where it was saved.
+// summary whose pages are damaged is recounted at the commit where it was saved. If it fails with
+// `Damaged`, the disk is as it was.
 pub fn Store.open(columns: [Str]) -> Store fails Refusal | Damaged | DiskFailure uses Storage {
   claim if succeeds {
     Store.publish returned _ and after Storage.write(_, _, _) returned _ { Storage.sync returned _ }
@@ -401,6 +402,7 @@ pub fn Store.status(self) -> List<SummaryStatus> fails Refusal {
 }
 
 fn Store.create(take pages: Pager, take columns: List<Text>) -> Store {
+  pages.begin_writing()
   var empty = Rows.new(columns.size)
   saved_rows = Checkpoint { position: Position {}, records: empty.save(edit pages) }
   Store { columns, pager: pages, rows: empty, saved_rows, log_end: Position {} }
@@ -423,6 +425,13 @@ fn Store.recover(take pages: Pager, take saved: Catalog, columns: [Text]) -> Sto
   // So a recount can't take a page that's still to be loaded.
   claim before Pager.load(_, _, _) { Pager.write never called }
 
+  // It only clears the log past the last commit that it found.
+  claim if succeeds {
+    every Storage.discard(area, first, _) returned _ {
+      area == :log and first >= result.log_end.sector
+    }
+  }
+
   if saved.columns != columns { fail Refusal.other_columns(saved.columns) }
 
   var summaries = Map<Text, Summary>()
@@ -443,13 +452,21 @@ fn Store.recover(take pages: Pager, take saved: Catalog, columns: [Text]) -> Sto
     })
   })
 
-  // The damaged summaries come last, since any page that hasn't been loaded is taken to be free.
+  var recounts = Map<Text, Groups>()
+  for name, each_saved in saved.summaries {
+    if summaries.has(name) { continue }
+    layout = layout_of(each_saved.definition, columns)
+    recounts.put(name, summary.count_at(layout, each_saved.checkpoint.position, current, log_end))
+  }
+
+  // Everything has been read, so no damage can turn up once the disk has been changed.
+  pages.begin_writing()
+  log.clear_after(log_end)
   for name, each_saved in saved.summaries {
     invariant all_stand_for(summaries, saved)
 
-    if summaries.has(name) { continue }
-    layout = layout_of(each_saved.definition, columns)
-    summaries.put(name, Summary.recount(edit pages, each_saved, layout, current, log_end))
+    counted = recounts.swap_remove(name) else continue
+    summaries.put(name, Summary.restore(edit pages, each_saved, counted))
   }
 
   // The root lacks a commit that was cut short after it was logged, and all before `summary3`.

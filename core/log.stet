@@ -64,15 +64,10 @@ pub fn replay(start: Position, last_commit: Size, visit: fn([u8])) -> Position {
   position
 }
 
-// Visits every whole entry after `start`, clears away what a crash left of the next one, and
-// returns the end of the log. The log is known to have reached `known_commit`.
+// Visits every whole entry after `start`, and returns the end of the log. The log is known to have
+// reached `known_commit`.
 pub fn recover(start: Position, known_commit: Size, visit: fn([u8])) -> Position {
   claim if succeeds { result.commit >= known_commit }
-
-  // It only clears what's past the end that it returns.
-  claim if succeeds {
-    every Storage.discard(area, first, _) returned _ { area == :log and first >= result.sector }
-  }
 
   var end = replay(start, known_commit, visit), entry = List<u8>()
   while read_entry(end, edit entry) is some(next) {
@@ -82,18 +77,24 @@ pub fn recover(start: Position, known_commit: Size, visit: fn([u8])) -> Position
 
   // A commit only starts once the one before it is synced. So if a later one has left a trace, this
   // entry was whole once, and dropping it would lose a commit that had returned.
-  tail_end = max(Storage.end(:log), end.sector)
   var sector = [u8(0); sector_size]
-  for number in end.sector..tail_end {
+  for number in end.sector..Storage.end(:log) {
     Storage.read(:log, number, edit sector)
     if is_intact(sector) and sector.load_le64(commit_at) > end.commit + 1 { fail damaged_at(end) }
   }
 
-  // The next commit reuses this number, and its sectors mustn't get mixed up with these. The sync
-  // also covers an entry that was read above but never synced, if only the program had died.
-  Storage.discard(:log, end.sector, tail_end - end.sector)
-  Storage.sync()
   end
+}
+
+// Clears away what a crash left after the end that `recover` returned. The next commit reuses its
+// number, and the sectors of the two mustn't get mixed up.
+pub fn clear_after(end: Position) {
+  claim before Storage.discard(area, first, _) { area == :log and first >= end.sector }
+
+  Storage.discard(:log, end.sector, max(Storage.end(:log) - end.sector, 0))
+
+  // This also covers an entry that was recovered but never synced, if only the program had died.
+  Storage.sync()
 }
 
 // Whether a whole entry follows this position, which recovery would take as a commit.

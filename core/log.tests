@@ -8,6 +8,7 @@ fn entry_of(size: Size, seed: Int) -> List<u8> { List.filled_by(size, i => u8((i
 fn recovered(known_commit: Size = 0) -> (Position, List<List<u8>>) {
   var entries = List<List<u8>>()
   end = recover(Position {}, known_commit, entry => entries.push(copy entry))
+  clear_after(end)
   (end, entries)
 }
 

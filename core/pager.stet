@@ -57,19 +57,21 @@ pub unique type Pager {
 }
 
 // Returns the catalog too, if one was ever published. Which pages are free isn't saved. They're the
-// ones that haven't been loaded, so load every page that the catalog leads to before writing any.
+// ones that haven't been loaded, so load every page that the catalog leads to, and then call
+// `begin_writing`.
 pub fn Pager.open() -> (Pager, List<u8>?) {
-  saved = root.recover() else {
-    root.write(empty_root)
-    empty_root
-  }
-
+  saved = root.recover() else empty_root
   if saved == empty_root { return (Pager {}, none) }
   var pager = Pager { root: saved, page_count: Size(saved.load_le64(page_count_at)) }
   for number in first_page..pager.page_count { _ = pager.free.add(number) }
   (chain, catalog) = pager.load_chain(PageRef.load(saved, catalog_at))
   pager.catalog = chain
   (pager, catalog)
+}
+
+// Puts the root in both of its copies, so that neither leads to a page that's taken to be free.
+pub fn Pager.begin_writing(self) {
+  if @root == empty_root { root.write(empty_root) } else { root.mend() }
 }
 
 // Whether the disk is as this pager left it, with the same history, and no other has published

@@ -3,7 +3,12 @@ import ../simulated_disk { SimulatedDisk }
 with Storage = SimulatedDisk.new()
 
 fn bytes_of(size: Size, seed: Int) -> List<u8> { List.filled_by(size, i => u8((i + seed) % 251)) }
-fn reopened() -> Pager { Pager.open().0 }
+
+fn reopened() -> Pager {
+  (pager, _) = Pager.open()
+  pager.begin_writing()
+  pager
+}
 
 test "a catalog of any size around a page's edge reads back" {
   size = each(0, 1, chain_payload_size, chain_payload_size + 1, 3 * chain_payload_size)

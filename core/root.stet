@@ -57,7 +57,11 @@ pub fn write(root: Root) {
 // Returns the latest root, or none if the disk is blank. Nothing else may be written to a disk
 // until it has a root, so that one which has lost its root can't pass for blank.
 pub fn recover() -> Root? {
-  if sync_and_mend() is some(latest) { return root_in(latest) }
+  // If only the program died, a copy may be readable but not yet safe.
+  Storage.sync()
+  if latest_of(read_copy(first_copy), read_copy(second_copy)) is some(latest) {
+    return root_in(latest)
+  }
 
   // A crash may have garbled the first copy of the very first root.
   if is_blank_from(:pages, first_copy + 1) and is_blank_from(:log, 0) { return none }
@@ -69,16 +73,14 @@ pub fn is_current(root: Root) -> Bool {
   latest_of(read_copy(first_copy), read_copy(second_copy)).map(root_in) == root
 }
 
-// Makes both copies hold the latest root, and returns it, or none if neither is intact.
-fn sync_and_mend() -> Sector? {
-  // If only the program died, a copy may be readable but not yet safe.
-  Storage.sync()
+// Makes both copies hold the root that `recover` returned. That could be another disk's, so first
+// load what it leads to.
+pub fn mend() {
   first = read_copy(first_copy)
   second = read_copy(second_copy)
-  latest = try latest_of(first, second)
+  latest = latest_of(first, second) else return
   if first != latest { write_copy(first_copy, latest) }
   if second != latest { write_copy(second_copy, latest) }
-  latest
 }
 
 // Either copy can be intact but out of date, if the disk dropped a write to it.

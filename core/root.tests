@@ -4,6 +4,12 @@ with Storage = SimulatedDisk.new()
 
 fn root_of(byte: u8) -> Root { [byte; contents_size] }
 
+fn recover_and_mend() -> Root? {
+  found = recover()
+  mend()
+  found
+}
+
 test "a blank disk has no root, and nor may one whose first write was cut short" {
   expect recover() is none
   Storage.fail_after(each(0..7))
@@ -21,11 +27,11 @@ test "however often writes and recoveries are cut short, the root is the old one
     Storage.fail_after((attempt + seed) % 8)
     write(root_of(u8(attempt))) catch _ {}
     if attempt % 4 != 0 { Storage.crash(seed * 1000 + attempt) }
-    Storage.fail_after(attempt % 5)
-    _ = recover() catch _ { none }
+    Storage.fail_after(attempt % 7)
+    _ = recover_and_mend() catch _ { none }
     Storage.crash(seed * 1000 + 500 + attempt)
 
-    found = recover() else panic("the root is gone")
+    found = recover_and_mend() else panic("the root is gone")
     expect found == latest or found == root_of(u8(attempt))
     latest = found
   }
@@ -37,7 +43,7 @@ test "either copy can decay, and is mended" {
   for sector in [first_copy, second_copy, first_copy] {
     expect Storage.flip_bit(:pages, sector, 300 + sector)
     expect is_current(root_of(2)) and not is_current(root_of(1))
-    expect recover() == root_of(2)
+    expect recover_and_mend() == root_of(2)
   }
 }
 
@@ -55,13 +61,13 @@ test "nor is one with both copies wiped, if it has a log" {
 }
 
 test "recovery doesn't put the second copy at risk while the first is unsynced" {
-  calls = each(3, 4)
+  calls = each(3..=6)
   write(root_of(1))
   for seed in 0..400 {
     Storage.fail_after(4)
     write(root_of(u8(2 + seed % 2))) catch _ {}
     Storage.fail_after(calls)
-    _ = recover() catch _ { none }
+    _ = recover_and_mend() catch _ { none }
     Storage.crash(seed)
     expect recover() is not none
   }

@@ -49,6 +49,14 @@ pub fn Summary.build(
 }
 
 // Counts the rows as they were at a position, which takes all of the log from there to `log_end`.
+pub fn count_at(layout: Layout, position: Position, rows: Rows, log_end: Position) -> Groups {
+  var groups = Groups.new(layout)
+  each_row_at(position, rows, log_end, cells => groups.fold(none, cells))
+  _ = groups.settle((edit _) => panic("adding rows uses up no runner-ups"))
+  groups
+}
+
+// Starts a summary at a position, from the rows as they were then.
 pub fn Summary.build_at(
   edit pager: Pager,
   definition: Definition,
@@ -57,9 +65,7 @@ pub fn Summary.build_at(
   rows: Rows,
   log_end: Position,
 ) -> Summary {
-  var groups = Groups.new(layout)
-  each_row_at(position, rows, log_end, cells => groups.fold(none, cells))
-  _ = groups.settle((edit _) => panic("adding rows uses up no runner-ups"))
+  var groups = count_at(layout, position, rows, log_end)
   checkpoint = Checkpoint { position, records: groups.save(edit pager) }
   Summary { saved: SavedSummary { definition, checkpoint }, groups }
 }
@@ -70,20 +76,13 @@ pub fn Summary.load(edit pager: Pager, saved: SavedSummary, layout: Layout) -> S
   Summary { saved, groups: Groups.load(edit pager, saved.checkpoint.records, layout) }
 }
 
-// Takes the place of a summary whose pages are damaged, by counting the rows as they were where it
-// was saved. That's a rescan.
-pub fn Summary.recount(
-  edit pager: Pager,
-  saved: SavedSummary,
-  layout: Layout,
-  rows: Rows,
-  log_end: Position,
-) -> Summary {
+// Takes the place of a summary whose pages are damaged, given a count of the rows as they were
+// where it was saved. That's a rescan.
+pub fn Summary.restore(edit pager: Pager, saved: SavedSummary, take groups: Groups) -> Summary {
   claim if succeeds { result.stands_for(saved) and result.rescans == 1 }
 
-  position = saved.checkpoint.position
-  counted = Summary.build_at(edit pager, saved.definition, layout, position, rows, log_end)
-  Summary { ..counted, rescans: 1 }
+  checkpoint = Checkpoint { ..saved.checkpoint, records: groups.save(edit pager) }
+  Summary { saved: SavedSummary { ..saved, checkpoint }, groups, rescans: 1 }
 }
 
 pub fn Summary.retire(take self, edit pager: Pager) { @groups.retire(edit pager) }
