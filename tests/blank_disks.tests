@@ -2,7 +2,8 @@
 
 import summaries { Store }
 import summaries/simulated_disk { SimulatedDisk }
-import summaries/storage { Area, Damaged, Storage, sector_size }
+import summaries/storage { Area, Damaged, DiskFailure, Storage, sector_size }
+import ./setup { cells_of, incomes, whole_disk }
 
 with Storage = SimulatedDisk.new()
 
@@ -22,6 +23,18 @@ Resized is Storage {
     }
 
     end + @spare_sectors
+  }
+}
+
+// One copy of the root takes its first write, and silently misses the rest.
+type Stuck { root_copy: Size, is_written: Bool = false }
+
+Stuck is Storage {
+  forward read, discard, sync, end
+
+  fn write(edit self, area: Area, first_sector: Size, bytes: [u8]) {
+    if area == :pages and first_sector == @root_copy and replace(edit @is_written, true) { return }
+    Storage.write(area, first_sector, bytes)
   }
 }
 
@@ -60,4 +73,46 @@ test "a disk is blank only if it holds nothing" (
   expect Storage.sectors_written == 1
   Storage.discard(area, sector, 1)
   with Storage = Resized { spare_sectors } { expect open().last_commit() == 0 }
+}
+
+test "a store isn't started afresh when the only intact copy of its root is the very first" {
+  with Storage = Stuck { root_copy: 0 } {
+    var store = open()
+    _ = store.commit([:put(1, [9, 100])])
+    if each(true, false) { store.checkpoint() }
+    store.define("published", incomes)
+    _ = store.commit([:put(2, [9, 200])])
+    _ = store.commit([:put(3, [9, 300])])
+  }
+
+  expect Storage.flip_bit(:pages, 8, 200)
+  earlier = whole_disk()
+  expect open() fails Damaged { area: :pages, sector: 0 }
+  expect whole_disk() == earlier
+}
+
+test "nor if a crash tears the other copy" {
+  var disk = SimulatedDisk.new(), stuck = Stuck { root_copy: each(0, 8) }
+  var store = with Storage = edit disk {
+    with Storage = edit stuck { open() }
+  }
+
+  with Storage = edit disk {
+    with Storage = edit stuck { _ = store.commit([:put(1, [9, 100])]) }
+  }
+
+  calls = each(0..=12)
+  disk.fail_after(calls)
+  with Storage = edit disk {
+    with Storage = edit stuck {
+      has_returned = (store.commit([:put(2, [9, 1])]) == 2) catch DiskFailure(_) { false }
+      expect has_returned or calls < 12
+    }
+  }
+
+  disk.crash(each(0..40))
+  with Storage = edit disk {
+    store = open() catch Damaged(_) { return }
+    expect store.last_commit() is 1 | 2 and cells_of(store, 1) == [9, 100]
+  }
 }
