@@ -3,7 +3,7 @@
 import summaries { Store }
 import summaries/simulated_disk { SimulatedDisk }
 import summaries/storage { Area, Damaged, DiskFailure, Storage, sector_size }
-import ./setup { cells_of, incomes, whole_disk }
+import ./setup { cells_of, incomes, put_sector, sectors_of, whole_disk }
 
 with Storage = SimulatedDisk.new()
 
@@ -115,4 +115,65 @@ test "nor if a crash tears the other copy" {
     store = open() catch Damaged(_) { return }
     expect store.last_commit() is 1 | 2 and cells_of(store, 1) == [9, 100]
   }
+}
+
+type Step = put(u8) | empty_commit | define | catch_up | remove | checkpoint | reopen
+
+fn run(steps: [Step], columns: [Str]) -> Store {
+  var store = Store.open(columns)
+  for step in steps {
+    is_defined = not store.status().is_empty()
+    match step {
+      :put(id) => _ = store.commit([:put(id, columns.map(_ => 9))])
+      :empty_commit => _ = store.commit([])
+      :define => store.define("published", incomes)
+      :catch_up => if is_defined { _ = store.catch_up("published") }
+      :remove => if is_defined { store.remove_summary("published") }
+      :checkpoint => store.checkpoint()
+      :reopen => store = Store.open(columns)
+    }
+  }
+
+  store
+}
+
+// With the last of these, the catalog takes three pages.
+const long_columns: List<Text> = ["region", "income", "x".repeat(9000)]
+
+fn first_columns(count: Size) -> List<Str> { long_columns[..count].map(name => name[..]) }
+
+type RootDamage = garbled | wiped | out_of_date
+
+test "whatever a store has done, it isn't taken for new when its root has lost track of that" (
+  steps: List<Step>,
+  is_first_copy_stuck: Bool,
+  damage: RootDamage,
+  has_long_catalog: Bool,
+) {
+  set_time_limit(120s)
+  (stuck, other) = if is_first_copy_stuck { (0, 8) } else { (8, 0) }
+  columns = first_columns(if has_long_catalog { 3 } else { 2 })
+  with Storage = Resized { spare_sectors: 0 } {
+    used = with Storage = Stuck { root_copy: stuck } { run(steps, columns) }
+    match damage {
+      :garbled => put_sector(:pages, other, [1; sector_size])
+      :wiped => Storage.discard(:pages, other, 1)
+      :out_of_date => put_sector(:pages, other, sectors_of(:pages)[stuck])
+    }
+
+    store = Store.open(columns) catch Damaged(_) { return }
+    expect store.last_commit() == used.last_commit()
+    expect store.status().size == used.status().size
+  }
+}
+
+test "a disk whose first open was cut short opens as new, even with fewer columns" {
+  calls = each(0..=35)
+  Storage.fail_after(calls)
+  has_opened = (Store.open(first_columns(3)).last_commit() == 0) catch DiskFailure(_) { false }
+  expect has_opened or calls < 35
+  Storage.crash(each(0..20))
+
+  store = open() catch :other_columns(_) { Store.open(first_columns(3)) }
+  expect store.last_commit() == 0
 }
