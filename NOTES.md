@@ -34,6 +34,7 @@
 11. Defining a summary changes no row and no other summary. A definition that's refused, or fails
     with `NotKept`, changes nothing.
 12. An `open` that fails with `Damaged` writes and discards nothing, whatever the damage.
+13. A store is never started afresh over a logged commit.
 
 ## Other rules that a user would notice
 - A row is an id and one whole number for each named column, as in a coded survey file: a region is
@@ -65,7 +66,9 @@
   that succeeds.
 - `open` doesn't guess which copy of the root is this disk's own. If one is from a disk that has had
   more changes, it may fail with `Damaged` until that sector is wiped.
-- `open` only creates a store on a disk that holds nothing, apart from its first sector of pages. Any
-  other disk without a root is `Damaged`.
+- `open` only creates a store on a blank disk, or one whose first `open` was cut short. A disk with no
+  root is `Damaged` if it holds anything but its first sector of pages. One with only the root that
+  a first `open` starts by writing is `Damaged` if it has any log, or any catalog with a commit or a
+  summary.
 - A disk in the format `summary1`, `summary2` or `summary3` still opens, and becomes `summary4`,
   which older code refuses.

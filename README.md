@@ -289,8 +289,7 @@ tested too:
 - That the log's end moves past the whole of each entry, so that the next can't overwrite it.
 - Finding a commit in the log, and the rows as they were then, for `define_at`, a rescan or a
   recount.
-- That `open` recovers a store that's there, and doesn't start an empty one in its place. REVIEWS.md
-  has a case of damage where it does start one.
+- That `open` recovers a store that's there, and doesn't start an empty one in its place.
 - Telling a torn write from damage, choosing between the root's copies, and how `open` mends one.
 - That `open` recounts just the summaries that are damaged.
 - The formats on disk, and which pages are saved and freed.

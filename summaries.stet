@@ -402,6 +402,8 @@ pub fn Store.status(self) -> List<SummaryStatus> fails Refusal {
 }
 
 fn Store.create(take pages: Pager, take columns: List<Text>) -> Store {
+  if pages.finds_later_work(catalog.shows_use) { fail Damaged { area: :pages, sector: 0 } }
+
   pages.begin_writing()
   var empty = Rows.new(columns.size)
   saved_rows = Checkpoint { position: Position {}, records: empty.save(edit pages) }

@@ -31,6 +31,12 @@ pub fn Catalog.first_needed_sector(self) -> Size {
   first
 }
 
+// Whether these bytes, which could be anything, are a catalog that has a commit or a summary.
+pub fn shows_use(saved: [u8]) -> Bool {
+  found = bytes.try_decode<Catalog>(saved) else return false
+  found.last_commit > 0 or not found.summaries.is_empty()
+}
+
 pub fn Catalog.encode(self) -> List<u8> { bytes.encode(self) }
 
 pub fn Catalog.decode(saved: [u8]) -> Catalog {

@@ -50,6 +50,7 @@ const empty_root: Root = [0; root.contents_size]
 
 pub unique type Pager {
   root: Root = empty_root,
+  was_blank: Bool = false,
   catalog: Chain? = none,
   page_count: Size = first_page,
   free: SortedSet<Size> = SortedSet.new(),
@@ -60,7 +61,7 @@ pub unique type Pager {
 // ones that haven't been loaded, so load every page that the catalog leads to, and then call
 // `begin_writing`.
 pub fn Pager.open() -> (Pager, List<u8>?) {
-  saved = root.recover() else empty_root
+  saved = root.recover() else return (Pager { was_blank: true }, none)
   if saved == empty_root { return (Pager {}, none) }
   var pager = Pager { root: saved, page_count: Size(saved.load_le64(page_count_at)) }
   for number in first_page..pager.page_count { _ = pager.free.add(number) }
@@ -69,9 +70,29 @@ pub fn Pager.open() -> (Pager, List<u8>?) {
   (pager, catalog)
 }
 
+// A root with no catalog is either from a first `open` that was cut short, or out of date. This
+// looks for what only a later call could have left: any log, or a catalog that passes the test.
+pub fn Pager.finds_later_work(self, is_later_catalog: fn([u8]) -> Bool) -> Bool {
+  if @was_blank { return false }
+  if not root.is_blank_from(:log, 0) { return true }
+
+  page_count = Storage.end(:pages).ceil_div(sectors_per_page)
+  var scratch = Pager {}, page: Page = [0; page_size]
+  for number in first_page..page_count {
+    // Nothing says which pages start a chain, so each that could is tried.
+    Storage.read(:pages, number * sectors_per_page, edit page)
+    if Size.of(page.load_le64(0)) is none or page.load_le64(next_page_at) >= page_count { continue }
+    first = PageRef { number, checksum: crc.crc32c(0, page) }
+    (_, bytes) = scratch.load_chain(first) catch Damaged(_) { continue }
+    if is_later_catalog(bytes) { return true }
+  }
+
+  false
+}
+
 // Puts the root in both of its copies, so that neither leads to a page that's taken to be free.
 pub fn Pager.begin_writing(self) {
-  if @root == empty_root { root.write(empty_root) } else { root.mend() }
+  if @was_blank { root.write(empty_root) } else { root.mend() }
 }
 
 // Whether the disk is as this pager left it, with the same history, and no other has published

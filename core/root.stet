@@ -105,7 +105,7 @@ fn root_in(sector: Sector) -> Root {
   root
 }
 
-fn is_blank_from(area: Area, first_sector: Size) -> Bool {
+pub fn is_blank_from(area: Area, first_sector: Size) -> Bool {
   var sector: Sector = [0; sector_size]
   for number in first_sector..Storage.end(area) {
     Storage.read(area, number, edit sector)
