@@ -4,7 +4,7 @@ import codec
 import summaries { Definition, Reading, Store }
 import summaries/simulated_disk { SimulatedDisk }
 import summaries/storage { Area, Damaged, DiskFailure, Storage, sector_size }
-import ./setup { plain, sectors_of, shown }
+import ./setup { cells_of, incomes, plain, put_sector, sectors_of, shown, whole_disk }
 
 with Storage = SimulatedDisk.new()
 
@@ -15,6 +15,10 @@ const summary3: [u8] = embed "samples/summary3.txt"
 
 // This is the same as summary2 but for the income that commit 2 put, which commit 3 replaced.
 const summary2_twin: [u8] = embed "samples/summary2_twin.txt"
+
+// In the first format, "published" was defined, and then commit 1 put rows 101 to 300, each
+// (9, 100). That takes log sectors 0 to 2.
+const summary1_long: [u8] = embed "samples/summary1_long.txt"
 
 const canterbury = plain([13], 1, -50, -50, -50)
 
@@ -133,4 +137,69 @@ test "an earlier format's disk survives a crash at any call of its first open, e
 
   store = open()
   expect store.last_commit() == 4 and store.read("regions") == first_reading
+}
+
+fn copy_log_sector(from: Size, to: Size) { put_sector(:log, to, sectors_of(:log)[from]) }
+
+fn long_rows_in(store: Store) -> Int {
+  List.filled_by(200, i => cells_of(store, 101 + i)).count(cells => cells == [9, 100])
+}
+
+fn expect_damaged_log(sector: Size) {
+  earlier = whole_disk()
+  expect open() fails Damaged { area: :log, sector }
+  expect whole_disk() == earlier
+}
+
+test "a long commit in the first format is read whole" {
+  write_sample(summary1_long)
+  _ = open()
+  var store = open()
+  _ = store.catch_up("published")
+  store.define("again", incomes)
+  expect store.read(each("published", "again"))
+    == Reading { commit: 1, groups: [plain([9], 200, 20_000, 100, 100)] }
+}
+
+test "a sector of that commit which lands on another is reported" {
+  write_sample(summary1_long)
+  _ = open()
+  (from, to) = (each(0..3), each(0..3))
+  if from == to { return }
+  copy_log_sector(from, to)
+  expect_damaged_log(0)
+}
+
+test "so is one that leaves part of a change in the first format" {
+  write_sample(summary1)
+  _ = open()
+  copy_log_sector(3, 2)
+  expect_damaged_log(2)
+}
+
+test "once the rows are saved, it's reported by each call that reads the commit" {
+  write_sample(summary1_long)
+  var store = open()
+  store.checkpoint()
+  copy_log_sector(each(1, 2), 0)
+  store = open()
+  expect long_rows_in(store) == 200
+  if each(true, false) {
+    expect store.catch_up("published") fails Damaged { area: :log, sector: 0 }
+  } else {
+    expect store.define_at("again", incomes, 0) fails Damaged { area: :log, sector: 0 }
+  }
+}
+
+test "if it lands before a later version first opens the disk, the commit may go, but only whole" {
+  write_sample(summary1_long)
+  (from, to) = (each(0..3), each(0..3))
+  if from == to { return }
+  copy_log_sector(from, to)
+  if (from, to) == (2, 0) {
+    expect_damaged_log(0)
+  } else {
+    store = open()
+    expect store.last_commit() == 0 and long_rows_in(store) == 0
+  }
 }
