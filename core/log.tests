@@ -123,3 +123,72 @@ test "however the sectors of two attempts at a commit are mixed, only a whole at
   entries = recovered().1
   expect entries.is_empty() or entries == [attempts[0]] or entries == [attempts[1]]
 }
+
+// Adds an entry as the format "summary1" did, with no trailer.
+fn append_first_format(end: Position, entry: [u8]) -> Position {
+  count = max(1, entry.size.ceil_div(payload_size))
+  for i in 0..count {
+    rest = entry[i * payload_size..]
+    var sector = List.filled(4, u8(0))
+    sector.put_le64(u64(end.commit + 1))
+    sector.put_le64(u64(rest.size))
+    sector.extend(rest.first_items(payload_size))
+    sector.grow_to(sector_size, 0)
+    sector.store_le32(0, checksum(sector))
+    Storage.write(:log, end.sector + i, sector)
+  }
+
+  Position { commit: end.commit + 1, sector: end.sector + count }
+}
+
+// The first few entries are in the first format, as on a disk that a later version has added to.
+fn append_all(entries: [List<u8>], first_format_count: Int) -> Position {
+  var end = Position {}
+  for i, entry in entries {
+    end = if i < first_format_count { append_first_format(end, entry) } else { append(end, entry) }
+  }
+
+  end
+}
+
+fn copy_sector(from: Size, to: Size) {
+  var sector = [u8(0); sector_size]
+  Storage.read(:log, from, edit sector)
+  Storage.write(:log, to, sector)
+}
+
+test "in any format, wherever a sector lands, an entry is only ever visited as it was written" (
+  sizes: [EntrySize; 3],
+) {
+  set_time_limit(120s)
+  entries = List.filled_by(sizes.size, i => entry_of(sizes[i], i))
+  for first_format_count in 1..=entries.size {
+    end = append_all(entries, first_format_count)
+    expect recovered() == (end, entries)
+    for from in 0..end.sector {
+      for to in 0..=end.sector {
+        Storage.discard(:log, 0, end.sector + 1)
+        _ = append_all(entries, first_format_count)
+        copy_sector(from, to)
+
+        // The last commits may go if nothing records them.
+        var seen = List<List<u8>>()
+        _ = recover(Position {}, 0, entry => seen.push(copy entry)) catch Damaged(_) { end }
+        expect seen == entries.first_items(seen.size)
+
+        // A write that went astray leaves its own place blank, too.
+        for has_moved in [false, true] {
+          if has_moved { Storage.discard(:log, from, 1) }
+          seen.clear()
+          _ = replay(Position {}, end.commit, entry => seen.push(copy entry)) catch Damaged(_) {
+            end
+          }
+
+          expect seen == entries.first_items(seen.size)
+        }
+      }
+    }
+
+    Storage.discard(:log, 0, end.sector + 1)
+  }
+}
