@@ -34,7 +34,7 @@
 11. Defining a summary changes no row and no other summary. A definition that's refused, or fails
     with `NotKept`, changes nothing.
 12. An `open` that fails with `Damaged` writes and discards nothing, whatever the damage.
-13. A store is never started afresh over a logged commit.
+13. A commit is never opened in part, and a store is never started afresh over a logged commit.
 
 ## Other rules that a user would notice
 - A row is an id and one whole number for each named column, as in a coded survey file: a region is
@@ -72,3 +72,5 @@
   summary.
 - A disk in the format `summary1`, `summary2` or `summary3` still opens, and becomes `summary4`,
   which older code refuses.
+- An entry in the format `summary1` is only trusted if the root, or the start of the next entry,
+  shows where it ends. So it's `Damaged` too if the sector after it is wiped or replaced.

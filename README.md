@@ -184,7 +184,10 @@ This damage can't be noticed:
 - The latest commits' entries are damaged or gone, and neither copy of the root records them any
   more, because both are out of date, or one is and the other is damaged.
 - On a disk in one of the first two formats, the latest commits were damaged before a later version
-  first opened it, and nothing had been saved after them.
+  first opened it, and nothing had been saved after them. They then go whole.
+- Log that the first format wrote has no checksum of each whole entry. One of its sectors that lands
+  on another is noticed. But two misplaced sectors may not be, and nor may another disk's, or one that
+  moved and left a blank before a later version first opened the disk.
 - A whole entry in the log is replaced by another disk's entry with the same number and place.
 - The damage happens to match a 32-bit checksum.
 

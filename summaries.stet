@@ -303,7 +303,7 @@ pub fn Store.define_at(edit self, name: Str, wanted: Definition, commit: Size)
   nearest = @nearest_position(commit)
 
   @begin_change()
-  position = log.replay(nearest, commit, _ => {})
+  position = log.replay(nearest, commit, @log_end, _ => {})
   @summaries.put(name, Summary.build_at(edit @pager, wanted, layout, position, @rows, @log_end))
   @publish()
   @end_change()
@@ -448,7 +448,7 @@ fn Store.recover(take pages: Pager, take saved: Catalog, columns: [Text]) -> Sto
   var current = Rows.load(edit pages, saved.rows.records, columns.size)
   recorded = pages.history()
   known_commit = max(saved.last_commit, recorded.end.commit)
-  log_end = log.recover(saved.rows.position, known_commit, logged => {
+  log_end = log.recover(saved.rows.position, known_commit, recorded.end, logged => {
     entry.each_change(logged, columns.size, (id, _, after) => {
       if after is some(cells) { current.put(id, cells) } else { current.delete(id) }
     })

@@ -54,10 +54,16 @@ pub fn append(end: Position, entry: [u8]) -> Position {
 }
 
 // Visits the entries after `start`, up to and including `last_commit`, which all have to be there.
-pub fn replay(start: Position, last_commit: Size, visit: fn([u8])) -> Position {
+// The log is known to reach `known_end`.
+pub fn replay(
+  start: Position,
+  last_commit: Size,
+  known_end: Position,
+  visit: fn([u8]),
+) -> Position {
   var position = start, entry = List<u8>()
   while position.commit < last_commit {
-    position = read_entry(position, edit entry) else fail damaged_at(position)
+    position = read_commit(position, known_end, edit entry) else fail damaged_at(position)
     visit(entry)
   }
 
@@ -65,24 +71,24 @@ pub fn replay(start: Position, last_commit: Size, visit: fn([u8])) -> Position {
 }
 
 // Visits every whole entry after `start`, and returns the end of the log. The log is known to have
-// reached `known_commit`.
-pub fn recover(start: Position, known_commit: Size, visit: fn([u8])) -> Position {
+// reached `known_commit`, and `known_end`, which may be earlier.
+pub fn recover(
+  start: Position,
+  known_commit: Size,
+  known_end: Position,
+  visit: fn([u8]),
+) -> Position {
   claim if succeeds { result.commit >= known_commit }
 
-  var end = replay(start, known_commit, visit), entry = List<u8>()
-  while read_entry(end, edit entry) is some(next) {
+  var end = replay(start, known_commit, known_end, visit), entry = List<u8>()
+  while read_commit(end, known_end, edit entry) is some(next) {
     visit(entry)
     end = next
   }
 
   // A commit only starts once the one before it is synced. So if a later one has left a trace, this
   // entry was whole once, and dropping it would lose a commit that had returned.
-  var sector = [u8(0); sector_size]
-  for number in end.sector..Storage.end(:log) {
-    Storage.read(:log, number, edit sector)
-    if is_intact(sector) and sector.load_le64(commit_at) > end.commit + 1 { fail damaged_at(end) }
-  }
-
+  if has_trace_after(end, commit => commit > end.commit + 1) { fail damaged_at(end) }
   end
 }
 
@@ -103,22 +109,62 @@ pub fn continues_past(position: Position) -> Bool {
   read_entry(position, edit entry) is not none
 }
 
-// Reads the entry that follows a position, and returns the position after it. Returns none if any
-// of it is missing or wrong.
-fn read_entry(position: Position, edit entry: List<u8>) -> Position? {
+// Reads the commit that follows a position, and returns the position after it. Returns none if any
+// of it is missing or wrong in a way that a crash could explain.
+fn read_commit(position: Position, known_end: Position, edit entry: List<u8>) -> Position? {
+  (end, had_trailer) = try read_entry(position, edit entry)
+
+  // With no trailer, an entry's last sector passes for the whole of it if it lands on the first.
+  if not had_trailer and not is_end_of_commit(end, known_end) { fail damaged_at(position) }
+  end
+}
+
+// Whether something other than a commit's own entry shows that it ends here.
+fn is_end_of_commit(end: Position, known_end: Position) -> Bool {
+  if end.commit == known_end.commit { return end == known_end }
+
+  // The next commit's sector needn't be intact, since only its number matters here.
+  var sector = [u8(0); sector_size]
+  Storage.read(:log, end.sector, edit sector)
+  if sector.load_le64(commit_at) == end.commit + 1 { return true }
+
+  // The first formats didn't record where their last commit ends.
+  end.commit > known_end.commit and not has_trace_after(end, commit => commit == end.commit)
+}
+
+// Whether any intact sector after a position is from a commit that passes the test.
+fn has_trace_after(position: Position, is_wanted: fn(u64) -> Bool) -> Bool {
+  var sector = [u8(0); sector_size]
+  for number in position.sector..Storage.end(:log) {
+    Storage.read(:log, number, edit sector)
+    if is_intact(sector) and is_wanted(sector.load_le64(commit_at)) { return true }
+  }
+
+  false
+}
+
+// Reads the entry that follows a position. Returns the position after it and whether it had a
+// trailer, or none if any of it is missing or wrong.
+fn read_entry(position: Position, edit entry: List<u8>) -> (Position, Bool)? {
   commit = position.commit + 1
-  var number = position.sector, sector = [u8(0); sector_size]
+  var number = position.sector, sector = [u8(0); sector_size], expected: u64? = none
   entry.clear()
   loop {
     Storage.read(:log, number, edit sector)
     if not is_intact(sector) or sector.load_le64(commit_at) != commit { return none }
     flagged = sector.load_le64(bytes_left_at)
+    if expected is some(count) and flagged != count { return none }
     bytes_left = Size(flagged & ~has_trailer)
     entry.extend(sector[header_size..].first_items(bytes_left))
     number += 1
-    if bytes_left > payload_size { continue }
-    if (flagged & has_trailer) != 0 and not strip_trailer(edit entry) { return none }
-    return Position { commit, sector: number }
+    if bytes_left > payload_size {
+      expected = flagged - payload_size
+      continue
+    }
+
+    had_trailer = (flagged & has_trailer) != 0
+    if had_trailer and not strip_trailer(edit entry) { return none }
+    return (Position { commit, sector: number }, had_trailer)
   }
 }
 

@@ -7,7 +7,7 @@ fn entry_of(size: Size, seed: Int) -> List<u8> { List.filled_by(size, i => u8((i
 
 fn recovered(known_commit: Size = 0) -> (Position, List<List<u8>>) {
   var entries = List<List<u8>>()
-  end = recover(Position {}, known_commit, entry => entries.push(copy entry))
+  end = recover(Position {}, known_commit, Position {}, entry => entries.push(copy entry))
   clear_after(end)
   (end, entries)
 }
@@ -24,9 +24,9 @@ test "entries of every size around a sector's edge survive a crash" {
 test "a replay starts and stops where it's told to" {
   first = append(Position {}, "one")
   second = append(first, "two")
-  _ = append(second, "three")
+  end = append(second, "three")
   var seen = List<u8>()
-  expect replay(first, 2, entry => seen.extend(entry)) == second and seen == "two".bytes
+  expect replay(first, 2, end, entry => seen.extend(entry)) == second and seen == "two".bytes
 }
 
 test "two torn attempts at one commit never add up to an entry" {
@@ -173,14 +173,22 @@ test "in any format, wherever a sector lands, an entry is only ever visited as i
 
         // The last commits may go if nothing records them.
         var seen = List<List<u8>>()
-        _ = recover(Position {}, 0, entry => seen.push(copy entry)) catch Damaged(_) { end }
+        _ = recover(Position {}, 0, Position {}, entry => seen.push(copy entry)) catch Damaged(_) {
+          end
+        }
+
         expect seen == entries.first_items(seen.size)
 
         // A write that went astray leaves its own place blank, too.
         for has_moved in [false, true] {
           if has_moved { Storage.discard(:log, from, 1) }
           seen.clear()
-          _ = replay(Position {}, end.commit, entry => seen.push(copy entry)) catch Damaged(_) {
+          _ = replay(
+            Position {},
+            end.commit,
+            end,
+            entry => seen.push(copy entry),
+          ) catch Damaged(_) {
             end
           }
 
@@ -191,4 +199,16 @@ test "in any format, wherever a sector lands, an entry is only ever visited as i
 
     Storage.discard(:log, 0, end.sector + 1)
   }
+}
+
+test "an entry in the first format is read although the next one is torn, or has a flipped bit" {
+  first = append_first_format(Position {}, entry_of(each(0, 700), 0))
+  Storage.sync()
+  Storage.fail_after(1)
+  expect append(first, entry_of(700, 1)) fails DiskFailure {}
+  Storage.crash(each(0..20))
+  end = recovered().0
+  expect end.commit is 1 | 2
+  if end.commit == 2 { expect Storage.flip_bit(:log, first.sector, 200) }
+  expect replay(Position {}, 1, end, _ => {}) == first
 }

@@ -94,7 +94,7 @@ pub fn Summary.position(self) -> Position { @saved.checkpoint.position }
 pub fn Summary.catch_up(edit self, edit pager: Pager, target: Size, rows: Rows, log_end: Position) {
   require @position().commit <= target <= log_end.commit
 
-  position = log.replay(@position(), target, logged => {
+  position = log.replay(@position(), target, log_end, logged => {
     entry.each_change(logged, rows.width, (_, before, after) => @groups.fold(before, after))
   })
 
@@ -110,7 +110,7 @@ pub fn Summary.catch_up(edit self, edit pager: Pager, target: Size, rows: Rows, 
 // from the log, where its first change says what it was.
 fn each_row_at(position: Position, rows: Rows, log_end: Position, visit: fn([Int])) {
   var changed = Set<Int>()
-  _ = log.replay(position, log_end.commit, logged => {
+  _ = log.replay(position, log_end.commit, log_end, logged => {
     entry.each_change(logged, rows.width, (id, before, _) => {
       if changed.add(id) and before is some(cells) { visit(cells) }
     })
