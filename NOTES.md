@@ -18,7 +18,9 @@
 4. A commit that returned is never lost in silence, to a crash or to damage, and its number is never
    given to another. `open` has it, or fails with `Damaged`. One that a crash cut short happened
    whole or not at all, and is never reported as damage.
-5. Each summary comes back from a crash at its own saved position, and never goes backward.
+5. Each summary comes back from a crash at its own saved position, and never goes backward. The
+   exception looks just like a crash: if one copy of the root missed a change to a summary and the
+   other is damaged, `open` uses the intact copy, and that change is undone.
 6. Deleting a group's lowest or highest value forces no rescan while it has a runner-up. Only
    answers use those up. Changes to weights alone, or to rows that are filtered out or unanswered,
    never force a rescan, and nor does a group's losing its last answer.
@@ -62,8 +64,8 @@
   to do succeeds. After that it refuses everything.
 - Damage other than a crash's is reported as `Damaged` when it's read, and isn't repaired. That
   includes a sector that's intact but misplaced or out of date. The exceptions are a summary's own
-  pages, as in rule 7, and one copy of the root, which is mended by each change and by an `open`
-  that succeeds.
+  pages, as in rule 7, one copy of the root, which is mended by each change and by an `open` that
+  succeeds, and the damage that README.md says can't be noticed, which includes rule 5's.
 - `open` doesn't guess which copy of the root is this disk's own. If one is from a disk that has had
   more changes, it may fail with `Damaged` until that sector is wiped.
 - `open` only creates a store on a blank disk, or one whose first `open` was cut short. A disk with no

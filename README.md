@@ -177,12 +177,17 @@ checkpoint takes three, so the occasional commit that starts with one takes seve
   saved, and is saved again. `status` then shows 1 rescan for it, which is a sign that the disk is
   decaying.
 - **Damage to the rows, the catalog, both copies of the root, or log that's needed** fails with
-  `Damaged`. A recount needs all the log after its summary's commit.
+  `Damaged`. A recount needs all the log after its summary's commit. But a copy of the root that's
+  intact and out of date may be used if the other is damaged, as the next list says.
+- **An `open` that fails with `Damaged`** writes and discards nothing.
 
 This damage can't be noticed:
 - The whole disk is put back as it was earlier, or is wiped.
 - The latest commits' entries are damaged or gone, and neither copy of the root records them any
   more, because both are out of date, or one is and the other is damaged.
+- One copy of the root missed the latest writes, and the other is damaged. That can look just like a
+  crash, so `open` uses the intact copy. Any `define`, `define_at`, `catch_up` or `remove_summary`
+  that it missed is undone, although the call returned. Commits are still found in the log.
 - On a disk in one of the first two formats, the latest commits were damaged before a later version
   first opened it, and nothing had been saved after them. They then go whole.
 - Log that the first format wrote has no checksum of each whole entry. One of its sectors that lands

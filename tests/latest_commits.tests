@@ -2,7 +2,9 @@
 
 import summaries/simulated_disk { SimulatedDisk }
 import summaries/storage { Area, Damaged, DiskFailure, Storage, sector_size }
-import ./setup { cells_of, open, sectors_of, with_three_commits, with_two_commits }
+import ./setup {
+  cells_of, incomes, open, put_sector, release, sectors_of, with_three_commits, with_two_commits,
+}
 
 with Storage = SimulatedDisk.new()
 
@@ -67,4 +69,21 @@ test "a commit takes four syncs, even if it has to mend a copy of the root" {
 
   pages = sectors_of(:pages)
   expect pages[0] == pages[8]
+}
+
+// This looks just like a crash that tore the first copy to be written, as README.md says.
+test "if one copy of the root misses a catch-up and the other is damaged, only the catch-up is lost" {
+  var store = open()
+  _ = store.commit([:put(1, [9, 100])])
+  store.define("published", incomes)
+  _ = store.commit([:put(2, [9, 200])])
+  earlier = sectors_of(:pages)
+  _ = store.catch_up("published")
+
+  (stale, damaged) = each((0, 8), (8, 0))
+  put_sector(:pages, stale, earlier[stale])
+  expect Storage.flip_bit(:pages, damaged, 200)
+  store = open()
+  expect store.last_commit() == 2 and store.read("published") == release
+  expect cells_of(store, 1) == [9, 100] and cells_of(store, 2) == [9, 200]
 }
