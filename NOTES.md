@@ -1,12 +1,7 @@
 # Notes
 
 ## Open questions about the spec
-- **Should a summary be able to start at a commit whose log has been discarded?** The ticket only
-  refuses commits that don't exist yet. But the log is only kept from the summary that's furthest
-  behind, or from the rows' last checkpoint if that's earlier, and the rows before that can't be
-  worked out. For now such a commit fails with `NotKept`. So does commit 0, since a summary there
-  couldn't be caught up to commit 1. A release's commit always works while one of its tables is
-  still there. To allow every commit, the log would have to be kept forever.
+None.
 
 ## Rules that must always hold
 1. Every figure of a summary equals a full recount at the commit that it names, including after a
@@ -37,6 +32,8 @@
     with `NotKept`, changes nothing.
 12. An `open` that fails with `Damaged` writes and discards nothing, whatever the damage.
 13. A commit is never opened in part, and a store is never started afresh over a logged commit.
+14. A summary is given up only when the caller asks, by `remove_summary` or `salvage`. `salvage`
+    gives up only those that can neither be loaded nor recounted, and all of them together or none.
 
 ## Other rules that a user would notice
 - A row is an id and one whole number for each named column, as in a coded survey file: a region is
@@ -48,6 +45,9 @@
 - A summary is started at a given commit by `define_at`, and not by a third argument to `define`.
   It can fail with `Damaged` or `NotKept`, and adding those to `define` or to `Refusal` would break
   programs that list or match their failures.
+- A summary can't start at a commit whose log has been discarded, even commit 0. That fails with
+  `NotKept`. The log is kept from the summary that's furthest behind, or from the rows' last
+  checkpoint if that's earlier.
 - `define_at` checks the definition, then that the commit exists, then the name, and last that the
   commit is still kept. So repeating it does nothing, even once that commit's log has gone.
 - A summary's name can't be given another definition until the summary is removed.
@@ -66,6 +66,9 @@
   includes a sector that's intact but misplaced or out of date. The exceptions are a summary's own
   pages, as in rule 7, one copy of the root, which is mended by each change and by an `open` that
   succeeds, and the damage that README.md says can't be noticed, which includes rule 5's.
+- `salvage` is a call of its own, so that `open` keeps its signature. It returns the names that it
+  removed in order of name, as `status` does. In every other way it's an `open`, and each rule about
+  `open` holds for it too.
 - `open` doesn't guess which copy of the root is this disk's own. If one is from a disk that has had
   more changes, it may fail with `Damaged` until that sector is wiped.
 - `open` only creates a store on a blank disk, or one whose first `open` was cut short. A disk with no
