@@ -129,18 +129,22 @@ pub fn Store.open(columns: [Str]) -> Store fails Refusal | Damaged | DiskFailure
   // It never makes a damaged disk worse.
   claim if fails Damaged(_) { Storage.write never called and Storage.discard never called }
 
-  names: List<Text> = columns.map(name => copy name)
-  check_columns(names, rows.max_width)
+  (store, _) = Store.start(columns, may_remove: false)
+  store
+}
 
-  var (pages, saved) = Pager.open()
-  var store = match saved {
-    some(encoded) => Store.recover(pages, Catalog.decode(encoded), names)
-    none => Store.create(pages, names)
+// The same, but it removes each summary that can neither be loaded nor recounted, where `open`
+// would fail. The removal is saved, all or none, and their names are returned in order.
+pub fn Store.salvage(columns: [Str]) -> (Store, List<Text>) fails Refusal | Damaged | DiskFailure
+    uses Storage {
+  claim if succeeds {
+    Store.publish returned _ and after Storage.write(_, _, _) returned _ { Storage.sync returned _ }
   }
 
-  // A new root also shuts out any Store that was opened on this disk earlier.
-  store.publish()
-  store
+  claim if fails Damaged(_) { Storage.write never called and Storage.discard never called }
+
+  (store, removed) = Store.start(columns, may_remove: true)
+  (store, removed.sorted())
 }
 
 // The number of the latest commit. Commits count from 1, so a new store is at 0.
@@ -401,6 +405,22 @@ pub fn Store.status(self) -> List<SummaryStatus> fails Refusal {
   statuses.sorted_by(status => status.name[..])
 }
 
+// Opens the store, and returns the names of any summaries that it removed.
+fn Store.start(columns: [Str], may_remove: Bool) -> (Store, List<Text>) {
+  names: List<Text> = columns.map(name => copy name)
+  check_columns(names, rows.max_width)
+
+  var (pages, saved) = Pager.open()
+  var (store, removed) = match saved {
+    some(encoded) => Store.recover(pages, Catalog.decode(encoded), names, may_remove)
+    none => (Store.create(pages, names), List<Text>())
+  }
+
+  // A new root also shuts out any Store that was opened on this disk earlier.
+  store.publish()
+  (store, removed)
+}
+
 fn Store.create(take pages: Pager, take columns: List<Text>) -> Store {
   if pages.finds_later_work(catalog.shows_use) { fail Damaged { area: :pages, sector: 0 } }
 
@@ -410,19 +430,31 @@ fn Store.create(take pages: Pager, take columns: List<Text>) -> Store {
   Store { columns, pager: pages, rows: empty, saved_rows, log_end: Position {} }
 }
 
-fn Store.recover(take pages: Pager, take saved: Catalog, columns: [Text]) -> Store {
+fn Store.recover(
+  take pages: Pager,
+  take saved: Catalog,
+  columns: [Text],
+  may_remove: Bool,
+) -> (Store, List<Text>) {
   // It has every commit that the root or the catalog knows of.
   claim if succeeds {
-    result.log_end.commit >= (old pages).history().end.commit
-      and result.log_end.commit >= (old saved).last_commit
+    result.0.log_end.commit >= (old pages).history().end.commit
+      and result.0.log_end.commit >= (old saved).last_commit
   }
 
-  // Every summary comes back where it was saved, whether it's loaded or recounted.
+  // Every summary comes back where it was saved, whether it's loaded or recounted, unless it's
+  // named as removed.
   claim if succeeds {
     every name, kept in (old saved).summaries {
-      result.summaries.get(name) is some(found) and found.stands_for(kept)
+      if result.0.summaries.get(name) is some(found) {
+        found.stands_for(kept)
+      } else {
+        result.1.has(name)
+      }
     }
   }
+
+  claim if succeeds and not may_remove { result.1.is_empty() }
 
   // So a recount can't take a page that's still to be loaded.
   claim before Pager.load(_, _, _) { Pager.write never called }
@@ -430,7 +462,7 @@ fn Store.recover(take pages: Pager, take saved: Catalog, columns: [Text]) -> Sto
   // It only clears the log past the last commit that it found.
   claim if succeeds {
     every Storage.discard(area, first, _) returned _ {
-      area == :log and first >= result.log_end.sector
+      area == :log and first >= result.0.log_end.sector
     }
   }
 
@@ -454,11 +486,18 @@ fn Store.recover(take pages: Pager, take saved: Catalog, columns: [Text]) -> Sto
     })
   })
 
-  var recounts = Map<Text, Groups>()
+  var recounts = Map<Text, Groups>(), removed = List<Text>()
   for name, each_saved in saved.summaries {
     if summaries.has(name) { continue }
     layout = layout_of(each_saved.definition, columns)
-    recounts.put(name, summary.count_at(layout, each_saved.checkpoint.position, current, log_end))
+    position = each_saved.checkpoint.position
+    counted = summary.count_at(layout, position, current, log_end) catch Damaged(damage) {
+      if not may_remove { fail damage }
+      removed.push(name)
+      continue
+    }
+
+    recounts.put(name, counted)
   }
 
   // Everything has been read, so no damage can turn up once the disk has been changed.
@@ -476,7 +515,7 @@ fn Store.recover(take pages: Pager, take saved: Catalog, columns: [Text]) -> Sto
     pages.record(recorded.with_log(saved.first_needed_sector(), log_end))
   }
 
-  Store {
+  store = Store {
     columns: saved.columns,
     pager: pages,
     rows: current,
@@ -485,6 +524,8 @@ fn Store.recover(take pages: Pager, take saved: Catalog, columns: [Text]) -> Sto
     log_start: saved.log_start,
     log_end,
   }
+
+  (store, removed)
 }
 
 // Saves the catalog, and then discards the part of the log that nothing in it needs.

@@ -1,0 +1,158 @@
+// `salvage` opens a store without the summaries that can neither be loaded nor recounted.
+
+import summaries { Change, Reading, Store }
+import summaries/simulated_disk { SimulatedDisk }
+import summaries/storage { Area, Damaged, DiskFailure, Storage }
+import ./setup {
+  cells_of, incomes, open, plain, put_sector, release, sectors_of, whole_disk, with_old_release,
+}
+
+with Storage = SimulatedDisk.new()
+
+const latest = Reading { commit: 3, groups: [plain([9], 3, 600, 100, 300)] }
+
+// `with_old_release` leaves these in the pages that start at these sectors.
+const published_groups = 32
+const published_directory = 40
+const rows_page = 24
+
+fn salvage() -> (Store, List<Text>) { Store.salvage(["region", "income"]) }
+fn names_in(store: Store) -> List<Text> { store.status().map(status => status.name) }
+fn spoil_page(sector: Size) { flip_a_bit(:pages, sector) }
+fn spoil_entry(commit: Size) { flip_a_bit(:log, commit - 1) }
+
+fn flip_a_bit(area: Area, sector: Size) {
+  var bytes = copy sectors_of(area)[sector]
+  bytes[25] ^= 1
+  put_sector(area, sector, bytes)
+}
+
+// Returns the first sector of the page that has the new summary's first groups.
+fn define_and_locate(edit store: Store, name: Str, commit: Size) -> Size {
+  earlier = Storage.write.calls.size
+  store.define_at(name, incomes, commit)
+  Storage.write.calls[earlier].args.first_sector
+}
+
+fn lose_release() {
+  var store = with_old_release()
+  store.define("current", incomes)
+  spoil_entry(2)
+  spoil_page(each(published_groups, published_directory))
+}
+
+fn expect_all_but_release(store: Store) {
+  expect store.last_commit() == 3 and names_in(store) == ["current"]
+  for id in 1..=3 { expect cells_of(store, id) == [9, 100 * id] }
+  expect store.read("current") == latest
+}
+
+test "a release that can't be recounted is removed, and everything else is kept" {
+  lose_release()
+  expect open() fails Damaged { area: :log, sector: 1 }
+  (salvaged, removed) = salvage()
+  expect removed == ["published"] and Storage.sectors_used(:log) == 0
+  expect_all_but_release(salvaged)
+
+  Storage.crash(each(0..8))
+  var store = open()
+  expect_all_but_release(store)
+  expect Storage.sectors_used(:log) == 0 and store.commit([:put(4, [9, 400])]) == 4
+  store.define("published", incomes)
+  expect store.read("published") == Reading { commit: 4, groups: [plain([9], 4, 1000, 100, 400)] }
+}
+
+test "if that's cut short at any call and tried again, the store ends up the same" {
+  lose_release()
+  calls = each(0..=45)
+  Storage.fail_after(calls)
+  has_returned = (salvage().1 == ["published"]) catch DiskFailure(_) { false }
+  expect has_returned or calls < 45
+  Storage.crash(each(0..8))
+
+  is_removed = (names_in(open()) == ["current"]) catch Damaged(_) { false }
+  expect is_removed or not has_returned
+  (store, removed) = salvage()
+  expect removed.is_empty() == is_removed and Storage.sectors_used(:log) == 0
+  expect_all_but_release(store)
+}
+
+test "a summary that can be loaded or recounted is kept" {
+  _ = with_old_release()
+  (is_page_spoiled, is_entry_spoiled) = each((false, false), (true, false), (false, true))
+  if is_page_spoiled { spoil_page(published_groups) }
+  if is_entry_spoiled { spoil_entry(2) }
+  (store, removed) = salvage()
+  expect removed.is_empty() and store.read("published") == release
+  expect store.status()[0].rescans == Int(is_page_spoiled)
+}
+
+test "several go together and are named in order, while others are recounted or left" {
+  var store = with_old_release()
+  for (name, commit) in [("z", 1), ("recounted", 2), ("a", 1)] {
+    spoil_page(define_and_locate(edit store, name, commit))
+  }
+
+  spoil_entry(2)
+  calls = each(0..=60)
+  Storage.fail_after(calls)
+  has_returned = (salvage().1 == ["a", "z"]) catch DiskFailure(_) { false }
+  expect has_returned or calls < 60
+  Storage.crash(each(0..4))
+
+  (salvaged, removed) = salvage()
+  expect removed.is_empty() or (removed == ["a", "z"] and not has_returned)
+  expect names_in(salvaged) == ["published", "recounted"] and salvaged.read("published") == release
+  expect salvaged.read("recounted") == Reading { commit: 2, groups: [plain([9], 2, 300, 100, 200)] }
+
+  // "published" still needs the log after commit 1.
+  expect Storage.sectors_used(:log) == 2
+}
+
+test "any other damage still keeps the store shut, and then nothing is removed" {
+  var store = with_old_release()
+  _ = store.commit([:put(4, [9, 400])])
+  if each(false, true) {
+    spoil_entry(2)
+    spoil_page(published_groups)
+  }
+
+  match each(0..3) {
+    0 => spoil_page(rows_page)
+    1 => spoil_entry(4)
+    else => for root_copy in [0, 8] { spoil_page(root_copy) }
+  }
+
+  earlier = whole_disk()
+  expect salvage() fails Damaged { .. }
+  expect whole_disk() == earlier
+}
+
+test "it creates a store, refuses other columns and shuts out an earlier store, as open does" {
+  var (store, removed) = salvage()
+  expect store.last_commit() == 0 and removed.is_empty()
+  expect Store.salvage(["region"]) fails :other_columns(["region", "income"])
+  _ = salvage()
+  expect store.commit([]) fails :must_reopen
+}
+
+test "a removed summary's pages are used again" {
+  var store = open(), ends = List<Size>()
+  _ = store.commit(List.filled_by(100, id => Change.put(id, [id, id])))
+  for _ in 0..6 {
+    // This takes ten pages, and the damage is in the first.
+    page = define_and_locate(edit store, "published", store.last_commit())
+    entry_sector = Storage.end(:log)
+    _ = store.commit([])
+    store.checkpoint()
+    spoil_page(page)
+    expect Storage.flip_bit(:log, entry_sector, 200)
+
+    (salvaged, removed) = salvage()
+    expect removed == ["published"]
+    store = salvaged
+    ends.push(Storage.end(:pages))
+  }
+
+  expect ends[5] == ends[1]
+}
