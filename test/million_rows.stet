@@ -154,6 +154,32 @@ fn recover_from_decay(edit disk: SimulatedDisk, edit store: Store, edit rng: Rng
   if not is_recounted or store.read("cells") != expected { fail WrongSummary { name: "cells" } }
 }
 
+// Damages a page of a release's table, and the last of a million revisions since.
+fn lose_release(edit disk: SimulatedDisk, edit store: Store, edit rng: Rng) {
+  var watcher = Watcher {}
+  log_end = with Storage = edit disk {
+    store = open()
+    load(edit store, edit rng)
+    with Storage = edit watcher { store.define("release", estimate) }
+    load(edit store, edit rng)
+    store.checkpoint()
+    Storage.end(:log)
+  }
+
+  expected = (store.last_commit(), recount(store, estimate), store.read("estimate"))
+  _ = disk.flip_bit(:pages, watcher.first_sector else panic("a new summary saves a page"), 200)
+  _ = disk.flip_bit(:log, log_end - 1, 200)
+  timed("salvage, and remove a lost summary", () => {
+    (salvaged, removed) = with Storage = edit disk { Store.salvage(columns.map(name => name[..])) }
+    if removed != ["release"] { fail WrongSummary { name: "release" } }
+    store = salvaged
+  })
+
+  if (store.last_commit(), recount(store, estimate), store.read("estimate")) != expected {
+    fail WrongSummary { name: "estimate" }
+  }
+}
+
 // Starts the estimate at a commit where no other summary is, once every row has been revised since.
 fn add_to_release(edit store: Store, edit rng: Rng) {
   release = store.last_commit()
@@ -226,4 +252,6 @@ fn main() {
     timed("delete every row, and catch up late", () => withdraw_all(edit store))
     keep_estimate(edit store, edit rng)
   }
+
+  lose_release(edit disk, edit store, edit rng)
 }

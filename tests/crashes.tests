@@ -569,3 +569,48 @@ test "whatever a crash and damage have left, an open that reports it changes not
     }
   }
 }
+
+fn salvage(edit disk: SimulatedDisk) -> (Store, List<Text>) {
+  with Storage = edit disk { Store.salvage(columns.map(name => name[..])) }
+}
+
+test "salvaging removes just the damaged summaries that are behind a damaged commit" (seed: u32) {
+  set_time_limit(120s)
+  var rng = random.new(seed), trial = Trial.new()
+  trial.run(edit rng, 15)
+  entry_sector = sectors_of(edit trial.disk, :log).size
+  expect trial.attempt(:commit(trial.random_changes(edit rng)))
+  spoiled_commit = trial.model.last_commit()
+  trial.run(edit rng, 15)
+  expect trial.attempt(:checkpoint)
+
+  // While the log is sound, an ordinary open shows which summaries a page belongs to.
+  var damaged = List<Text>()
+  for first in 2 * sectors_per_page..sectors_of(edit trial.disk, :pages).size by sectors_per_page {
+    if rng.chance(0.6) { continue }
+    var disk = copy trial.disk
+    expect disk.flip_bit(:pages, first, 200)
+    statuses = open(edit disk).status() catch Damaged(_) { continue }
+    damaged = statuses.filter(status => status.rescans == 1).map(status => status.name)
+    expect trial.disk.flip_bit(:pages, first, 200)
+  }
+
+  _ = trial.disk.flip_bit(:log, entry_sector, rng.below(4096))
+  lost = damaged.filter(name => trial.positions[name] < spoiled_commit)
+  var spare = copy trial.disk
+  expect lost.is_empty() == ((open(edit spare).last_commit() > 0) catch Damaged(_) { false })
+  expect salvage(edit spare).1 == lost
+
+  for _ in 0..rng.below(4) {
+    trial.disk.fail_after(rng.below(160))
+    _ = salvage(edit trial.disk).1 catch DiskFailure(_) { [] }
+    trial.disk.crash(rng.below(1 << 30))
+  }
+
+  removed = salvage(edit trial.disk).1
+  expect removed == lost or removed.is_empty()
+  trial.positions.retain((name, _) => not lost.has(name))
+  trial.disk.crash(seed)
+  trial.reopen(none)
+  trial.check()
+}
