@@ -129,6 +129,9 @@ pub fn Store.open(columns: [Str]) -> Store fails Refusal | Damaged | DiskFailure
   // It never makes a damaged disk worse.
   claim if fails Damaged(_) { Storage.write never called and Storage.discard never called }
 
+  // It never gives a summary up.
+  claim before Store.recover(_, _, _, may_remove) { not may_remove }
+
   (store, _) = Store.start(columns, may_remove: false)
   store
 }
@@ -454,7 +457,15 @@ fn Store.recover(
     }
   }
 
-  claim if succeeds and not may_remove { result.1.is_empty() }
+  // A summary is only removed on request, and only after loading it and recounting it met damage.
+  claim if succeeds {
+    every name in result.1 {
+      may_remove
+        and (old saved).summaries.get(name) is some(lost)
+        and Summary.load(saved: lost) failed Damaged(_)
+        and summary.count_at(position: lost.checkpoint.position) failed Damaged(_)
+    }
+  }
 
   // So a recount can't take a page that's still to be loaded.
   claim before Pager.load(_, _, _) { Pager.write never called }
@@ -471,6 +482,9 @@ fn Store.recover(
   var summaries = Map<Text, Summary>()
   for name, each_saved in saved.summaries {
     invariant all_stand_for(summaries, saved)
+    invariant every done, kept in saved.summaries {
+      _rest.has(done) or summaries.has(done) or Summary.load(saved: kept) failed Damaged(_)
+    }
 
     layout = layout_of(each_saved.definition, columns)
     loaded = Summary.load(edit pages, each_saved, layout) catch Damaged(_) { continue }
@@ -488,6 +502,17 @@ fn Store.recover(
 
   var recounts = Map<Text, Groups>(), removed = List<Text>()
   for name, each_saved in saved.summaries {
+    invariant every done, _ in saved.summaries {
+      _rest.has(done) or summaries.has(done) or recounts.has(done) or removed.has(done)
+    }
+
+    invariant every done in removed {
+      may_remove
+        and not summaries.has(done)
+        and saved.summaries.get(done) is some(lost)
+        and summary.count_at(position: lost.checkpoint.position) failed Damaged(_)
+    }
+
     if summaries.has(name) { continue }
     layout = layout_of(each_saved.definition, columns)
     position = each_saved.checkpoint.position
@@ -505,6 +530,9 @@ fn Store.recover(
   log.clear_after(log_end)
   for name, each_saved in saved.summaries {
     invariant all_stand_for(summaries, saved)
+    invariant every other, _ in saved.summaries {
+      summaries.has(other) or removed.has(other) or (recounts.has(other) and _rest.has(other))
+    }
 
     counted = recounts.swap_remove(name) else continue
     summaries.put(name, Summary.restore(edit pages, each_saved, counted))
