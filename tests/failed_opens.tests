@@ -25,3 +25,22 @@ test "a busier disk's root in one copy doesn't cost the other copy" {
   store = open()
   expect store.last_commit() == 3 and store.read("published") == release
 }
+
+test "nor does a root with fewer commits, whose catalog happens to be on this disk too" {
+  foreign = with Storage = SimulatedDisk.new() {
+    for _ in 0..5 { _ = open() }
+    sectors_of(:pages)[0]
+  }
+
+  var store = open()
+  _ = store.commit([:put(1, [9, 100])])
+  store.checkpoint()
+  root_copy = each(0, 8)
+  put_sector(:pages, root_copy, foreign)
+  earlier = whole_disk()
+  expect open() fails Damaged { area: :pages, sector: 0 }
+  expect whole_disk() == earlier
+
+  Storage.discard(:pages, root_copy, 1)
+  expect open().last_commit() == 1
+}
