@@ -1,8 +1,9 @@
 // An `open` that fails with `Damaged` leaves the disk as it was.
 
+import summaries { Store }
 import summaries/simulated_disk { SimulatedDisk }
 import summaries/storage { Damaged, Storage }
-import ./setup { open, put_sector, release, sectors_of, whole_disk, with_old_release }
+import ./setup { cells_of, open, put_sector, release, sectors_of, whole_disk, with_old_release }
 
 with Storage = SimulatedDisk.new()
 
@@ -43,4 +44,41 @@ test "nor does a root with fewer commits, whose catalog happens to be on this di
 
   Storage.discard(:pages, root_copy, 1)
   expect open().last_commit() == 1
+}
+
+type Step = commit | checkpoint | reopen
+
+fn run(steps: [Step], income: Int) -> Store {
+  var store = open()
+  for id, step in steps {
+    match step {
+      :commit => _ = store.commit([:put(id, [9, income])])
+      :checkpoint => store.checkpoint()
+      :reopen => store = open()
+    }
+  }
+
+  store
+}
+
+// Two disks are most alike early on, so this tries every way that one of them can start.
+test "whatever disk one copy of the root is from, every commit is there or can be got back" {
+  set_time_limit(120s)
+  others = List.filled(each(0..3), Step.commit)
+    + List.filled(each(0..7), each(Step.checkpoint, Step.reopen))
+  foreign = with Storage = SimulatedDisk.new() {
+    _ = run(others, 1)
+    sectors_of(:pages)[0]
+  }
+
+  expected = run([each(Step.all), each(Step.all), each(Step.all)], 2)
+  root_copy = each(0, 8)
+  put_sector(:pages, root_copy, foreign)
+  store = open() catch Damaged(_) {
+    Storage.discard(:pages, root_copy, 1)
+    open()
+  }
+
+  expect store.last_commit() == expected.last_commit()
+  for id in 0..3 { expect cells_of(store, id) == cells_of(expected, id) }
 }
