@@ -70,7 +70,7 @@ None.
   removed in order of name, as `status` does. In every other way it's an `open`, and each rule about
   `open` holds for it too.
 - `open` doesn't guess which copy of the root is this disk's own. If one is from a disk that has had
-  more changes, it may fail with `Damaged` until that sector is wiped.
+  more changes or more commits, it may fail with `Damaged` until that sector is wiped.
 - `open` only creates a store on a blank disk, or one whose first `open` was cut short. A disk with no
   root is `Damaged` if it holds anything but its first sector of pages. One with only the root that
   a first `open` starts by writing is `Damaged` if it has any log, or any catalog with a commit or a

@@ -67,6 +67,16 @@ pub fn Pager.open() -> (Pager, List<u8>?) {
   for number in first_page..pager.page_count { _ = pager.free.add(number) }
   (chain, catalog) = pager.load_chain(PageRef.load(saved, catalog_at))
   pager.catalog = chain
+
+  // A later root never has fewer commits, so one of two such copies is another disk's. If both lead
+  // to a catalog here, there's no telling which.
+  for other in root.intact_copies() {
+    if History.load(other, history_at).end.commit <= pager.history().end.commit { continue }
+    var scratch = Pager {}
+    _ = scratch.load_chain(PageRef.load(other, catalog_at)) catch Damaged(_) { continue }
+    fail Damaged { area: :pages, sector: 0 }
+  }
+
   (pager, catalog)
 }
 

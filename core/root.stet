@@ -68,6 +68,11 @@ pub fn recover() -> Root? {
   fail Damaged { area: :pages, sector: first_copy }
 }
 
+// The root in each copy that's intact, whether or not it's the latest.
+pub fn intact_copies() -> List<Root> {
+  [read_copy(first_copy), read_copy(second_copy)].filter(is_intact).map(root_in)
+}
+
 // Whether this is still the disk's root.
 pub fn is_current(root: Root) -> Bool {
   latest_of(read_copy(first_copy), read_copy(second_copy)).map(root_in) == root

@@ -7,14 +7,17 @@ import ./setup { cells_of, open, put_sector, release, sectors_of, whole_disk, wi
 
 with Storage = SimulatedDisk.new()
 
-test "a busier disk's root in one copy doesn't cost the other copy" {
-  foreign = with Storage = SimulatedDisk.new() {
+fn busy_root() -> List<u8> {
+  with Storage = SimulatedDisk.new() {
     var other = open()
     for id in 0..12 { _ = other.commit([:put(id, [4, id])]) }
     other.checkpoint()
     sectors_of(:pages)[0]
   }
+}
 
+test "a busier disk's root in one copy doesn't cost the other copy" {
+  foreign = busy_root()
   _ = with_old_release()
   root_copy = each(0, 8)
   put_sector(:pages, root_copy, foreign)
@@ -44,6 +47,13 @@ test "nor does a root with fewer commits, whose catalog happens to be on this di
 
   Storage.discard(:pages, root_copy, 1)
   expect open().last_commit() == 1
+}
+
+test "another disk's root is mended if it's the earlier one and leads nowhere" {
+  _ = with_old_release()
+  for _ in 0..20 { _ = open() }
+  put_sector(:pages, each(0, 8), busy_root())
+  expect open().last_commit() == 3 and sectors_of(:pages)[0] == sectors_of(:pages)[8]
 }
 
 type Step = commit | checkpoint | reopen
