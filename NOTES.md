@@ -58,7 +58,8 @@ None.
 - A store's columns are fixed when it's created, and `open` refuses any others.
 - A row or a group has to fit in a 4 KB page, so there are at most 511 columns, and 473 to group by.
   With missing codes or a weight, that's 465 to group by.
-- Groups are read in order of key. With no `group_by`, there's one group, or none if there are no rows.
+- Groups are read in order of key. With no `group_by`, there's one group, or none if there are no
+  rows.
 - Opening a store stops any earlier `Store` on that disk from writing. Until that one tries to
   write, it gives its last rows and figures, and a `catch_up`, `define` or `define_at` with nothing
   to do succeeds. After that it refuses everything.
@@ -71,11 +72,12 @@ None.
   `open` holds for it too.
 - `open` doesn't guess which copy of the root is this disk's own. If one is from a disk that has had
   more changes or more commits, it may fail with `Damaged` until that sector is wiped.
-- `open` only creates a store on a blank disk, or one whose first `open` was cut short. A disk with no
-  root is `Damaged` if it holds anything but its first sector of pages. One with only the root that
-  a first `open` starts by writing is `Damaged` if it has any log, or any catalog with a commit or a
-  summary.
+- `open` only creates a store on a blank disk, or one whose first `open` was cut short. A disk with
+  no root is `Damaged` if it holds anything but its first sector of pages. One with only the root
+  that a first `open` starts by writing is `Damaged` if it has any log, or any catalog with a commit
+  or a summary.
 - A disk in the format `summary1`, `summary2` or `summary3` still opens, and becomes `summary4`,
   which older code refuses.
-- An entry in the format `summary1` is only trusted if the root, or the start of the next entry,
-  shows where it ends. So it's `Damaged` too if the sector after it is wiped or replaced.
+- Unless it's the last, an entry in the format `summary1` is only trusted if the start of the next
+  one shows where it ends. So catching up to its commit is `Damaged` if that sector was wiped or
+  replaced.

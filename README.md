@@ -143,6 +143,7 @@ A row is an id and one Int for each column.
 | Call | What it does |
 |-|-|
 | `Store.open(columns)` | Recovers the store on the disk, or creates one. Recounts any damaged summary. |
+| `Store.salvage(columns)` | The same, but removes any summary that can't be loaded or recounted, and names them. |
 | `commit(changes)` | Puts and deletes rows, all or none, and returns the commit's number. |
 | `define(name, definition)` | Adds a summary as of the latest commit. Repeating it does nothing. |
 | `define_at(name, definition, commit)` | The same, as of that commit. |
@@ -177,9 +178,10 @@ checkpoint takes three, so the occasional commit that starts with one takes seve
   saved, and is saved again. `status` then shows 1 rescan for it, which is a sign that the disk is
   decaying.
 - **Damage to the rows, the catalog, both copies of the root, or log that's needed** fails with
-  `Damaged`. A recount needs all the log after its summary's commit. But a copy of the root that's
-  intact and out of date may be used if the other is damaged, as the next list says.
-- **An `open` that fails with `Damaged`** writes and discards nothing.
+  `Damaged`, apart from what the next list says can't be noticed. A recount needs all the log after
+  its summary's commit.
+- **An `open` that fails with `Damaged`** writes and discards nothing. So if one copy of the root is
+  another disk's, you can still wipe it. The copies are sectors 0 and 8 of the pages.
 
 This damage can't be noticed:
 - The whole disk is put back as it was earlier, or is wiped.
@@ -187,14 +189,40 @@ This damage can't be noticed:
   more, because both are out of date, or one is and the other is damaged.
 - One copy of the root missed the latest writes, and the other is damaged. That can look just like a
   crash, so `open` uses the intact copy. Any `define`, `define_at`, `catch_up` or `remove_summary`
-  that it missed is undone, although the call returned. Commits are still found in the log.
+  that it missed is undone, although the call returned, and so is a removal by `salvage`. Commits
+  are still found, if the log has them.
+- One copy of the root is replaced by another disk's that has had more changes, and whose catalog is
+  the same as an old one that's still on this disk. Changes to summaries since that one are undone.
 - On a disk in one of the first two formats, the latest commits were damaged before a later version
   first opened it, and nothing had been saved after them. They then go whole.
 - Log that the first format wrote has no checksum of each whole entry. One of its sectors that lands
-  on another is noticed. But two misplaced sectors may not be, and nor may another disk's, or one that
-  moved and left a blank before a later version first opened the disk.
+  on another is noticed. But two misplaced sectors may not be, and nor may another disk's, or one
+  that moved and left a blank before a later version first opened the disk.
 - A whole entry in the log is replaced by another disk's entry with the same number and place.
 - The damage happens to match a 32-bit checksum.
+
+### Getting the rows back when a summary is lost
+If a summary's pages are damaged, and so is the log since its commit, `open` fails even though the
+rows may be intact. That's likeliest for an old release. `salvage` opens the store without it:
+
+```stet
+import stats/summaries { Store }
+
+fn open_without_lost_tables() -> Store {
+  (store, removed) = Store.salvage(["region", "income"])
+  for name in removed { Console.print("{name} was lost, and has been removed") }
+  store
+}
+```
+
+It removes only the summaries that can neither be loaded nor recounted, and returns their names in
+order of name. **That can't be taken back,** so use `open` unless you've chosen to give them up. The
+removal is saved before it returns, and frees their pages and the log that only they needed. If it's
+cut short, all of them are removed or none is, and you can call it again. That call only names those
+that it removes itself.
+
+In every other way it's `open`. It recounts what it can and keeps every commit. For any other damage
+it fails with `Damaged`, and changes nothing.
 
 ## How it works
 - **The log** has each changed row's old and new cells, so a summary can fold it at any lag.
@@ -222,8 +250,8 @@ summaries, of 16, 2,400 and 45,600 groups. On one core, with random revisions, i
 
 Its first 1.1 million revisions forced 4 rescans. It ends with a summary of 36,000 groups that has a
 filter, missing codes and a weight, where committing 10,000 revisions and catching up took 20 ms.
-Starting that one a million revisions back took 200 ms. The run peaked at 560 MB, including the
-simulated disk.
+Starting that one a million revisions back took 200 ms, and salvaging the store from a lost one that
+far back took 350 ms. The run peaked at 560 MB, including the simulated disk.
 
 ## What's proved
 The claims are in proved.stet, summaries.stet and core/. They say nothing about a call that panics
@@ -279,12 +307,15 @@ and the saved rows have reached. The root leads to it.
 - Old log is discarded only after the root has been replaced, and only from before the saved rows'
   commit and every summary's.
 
-**Recovery.** When `open` finds a catalog, and recovers from it:
+**Recovery.** An `open` or a `salvage` that fails with `Damaged` has written and discarded nothing.
+When either finds a catalog, and recovers from it:
 - It reaches the last commit that the root or the catalog records, and clears only the log that's
   past the last commit it found.
 - It has each of the catalog's summaries, with its saved definition and commit, even one that it had
-  to recount. It loads no page after it has saved one, so a recount can't overwrite one that's still
-  to be loaded.
+  to recount, unless it has removed that one. It loads no page after it has saved one, so a recount
+  can't overwrite one that's still to be loaded.
+- `open` removes none. `salvage` removes one only after loading it and counting the rows at its
+  commit have both failed with `Damaged`.
 
 ## Where the proofs stop
 That a summary equals a recount *at the commit that it names*, before or after a crash, is tested
@@ -299,7 +330,10 @@ tested too:
   recount.
 - That `open` recovers a store that's there, and doesn't start an empty one in its place.
 - Telling a torn write from damage, choosing between the root's copies, and how `open` mends one.
+- That a misplaced sector of the log is noticed, in each format.
 - That `open` recounts just the summaries that are damaged.
+- That `salvage` gets past a lost summary, returns the right names in order, and removes all or none
+  in a crash.
 - The formats on disk, and which pages are saved and freed.
 - That the checks before a write notice another store, or a disk with other commits.
 - That `read` and `read_group` hand on the groups' figures unchanged, and what `status` lists.
@@ -312,7 +346,8 @@ plain recount through random runs of disk failures, crashes and interrupted reco
 crashes at each disk call of each kind of change, including a commit that takes a checkpoint. It
 flips a bit in each sector, copies sectors over their neighbors, and undoes single writes. It spoils
 the end of the log, and any of the summaries' pages together. tests/other_disks.tests tries a store
-on disks with other commits, and tests/releases.tests adds tables to a release. That the hash
-spreads its keys is only tested too, and keys that are chosen to collide would make it slow.
+on disks with other commits, tests/releases.tests adds tables to a release, and
+tests/salvaging.tests removes lost ones. That the hash spreads its keys is only tested too, and keys
+that are chosen to collide would make it slow.
 
 Checksums are checked at run time, whenever the disk is read.

@@ -1,4 +1,5 @@
 # Reviews
+Each is of the code at the commit that it names. README.md says what holds today.
 
 ## 2027-01-07, at 0411d69
 Tried from callers that aren't committed:
