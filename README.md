@@ -138,7 +138,8 @@ summary before the first one and never catch it up, which keeps the whole log.
 can fail with `Damaged`, which `define` can't.
 
 ## The calls
-A row is an id and one Int for each column.
+A row is an id and one Int for each column. It has to fit in a 4 KB page, so a store has at most 511
+columns.
 
 | Call | What it does |
 |-|-|
