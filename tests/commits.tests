@@ -1,6 +1,7 @@
 import summaries { Change, Definition, Store }
 import summaries/simulated_disk { SimulatedDisk }
 import summaries/storage { DiskFailure, Storage }
+import ./setup { incomes, nation, with_old_release }
 
 with Storage = SimulatedDisk.new()
 
@@ -81,6 +82,29 @@ test "an earlier store can't write in any way, however often the disk has been o
   }
 
   expect Storage.sectors_written == written
+}
+
+test "an earlier store gives its last rows and figures, until it tries to write" {
+  var earlier = with_old_release(), later = open()
+  _ = later.commit([:put(1, [9, 5])])
+  expect earlier.last_commit() == 3 and cells_of(earlier, 1) == [9, 100]
+  expect earlier.catch_up("published", 1) == 1
+  earlier.define("published", incomes)
+
+  expect earlier.catch_up("published") fails :must_reopen
+  expect earlier.row(1) fails :must_reopen
+  expect cells_of(later, 1) == [9, 5] and later.commit([]) == 5
+}
+
+test "a store can have no columns" {
+  var store = Store.open([])
+  expect store.commit([:put(7, [])]) == 1
+  store.checkpoint()
+  Storage.crash(each(0..8))
+
+  store = Store.open([])
+  expect cells_of(store, 7) == List<Int>() and store.row(8) is none
+  expect store.define("nation", nation) fails :no_such_column("income")
 }
 
 test "revising all day doesn't fill the disk" {

@@ -38,6 +38,14 @@ test "with nothing to group by, all the rows make one group" {
   expect store.read("nation").groups == [plain([], 3, 350, -50, 300)]
 }
 
+test "summaries are listed in order of their names' bytes, and groups in order of key" {
+  var store = open()
+  _ = store.commit([:put(1, [10, 1]), :put(2, [-3, 1]), :put(3, [2, 1]), :put(4, [-20, 1])])
+  for name in ["b", "t2", "B", "t10"] { store.define(name, by_region) }
+  expect store.status().map(status => status.name) == ["B", "b", "t10", "t2"]
+  expect store.read("b").groups.map(group => group.key[0]) == [-20, -3, 2, 10]
+}
+
 test "a name keeps its definition until the summary is removed" {
   var store = with_three_rows()
   _ = store.commit([:delete(1)])

@@ -139,6 +139,17 @@ test "an earlier format's disk survives a crash at any call of its first open, e
   expect store.last_commit() == 4 and store.read("regions") == first_reading
 }
 
+test "an earlier format's disk can be salvaged, and keeps its commits" {
+  write_sample(summary2)
+  expect Storage.flip_bit(:pages, 32, 200) and Storage.flip_bit(:log, 1, 200)
+  expect open() fails Damaged { area: :log, sector: 1 }
+  expect Store.salvage(["region", "income"]).1 == ["regions"]
+  Storage.crash(each(0..8))
+
+  var store = open()
+  expect store.last_commit() == 4 and store.status().is_empty() and store.commit([]) == 5
+}
+
 fn copy_log_sector(from: Size, to: Size) { put_sector(:log, to, sectors_of(:log)[from]) }
 
 fn long_rows_in(store: Store) -> Int {

@@ -1,6 +1,6 @@
 // `salvage` opens a store without the summaries that can neither be loaded nor recounted.
 
-import summaries { Change, Reading, Store }
+import summaries { Change, NotKept, Reading, Store }
 import summaries/simulated_disk { SimulatedDisk }
 import summaries/storage { Area, Damaged, DiskFailure, Storage }
 import ./setup {
@@ -155,4 +155,18 @@ test "a removed summary's pages are used again" {
   }
 
   expect ends[5] == ends[1]
+}
+
+test "a lost release's commit goes with it, so it can only be defined again at a later one" {
+  _ = with_old_release()
+  spoil_entry(2)
+  spoil_page(each(published_groups, published_directory))
+  var (store, removed) = salvage()
+  expect removed == ["published"]
+
+  not_kept = NotKept { commit: 1, earliest: 3 }
+  expect store.define_at("published", incomes, 1) fails NotKept { commit: 1, earliest: 3 }
+  expect "{not_kept}" == "commit 1 is no longer kept, and the earliest that is kept is 3"
+  store.define_at("published", incomes, 3)
+  expect store.read("published") == latest
 }
