@@ -6,7 +6,7 @@ import ./core/catalog { Catalog, Checkpoint }
 import ./core/definition { layout_of }
 import ./core/entry
 import ./core/filter
-import ./core/groups { Groups }
+import ./core/groups
 import ./core/log { Position }
 import ./core/pager { Pager }
 import ./core/refusal { check_columns }
@@ -500,8 +500,9 @@ fn Store.recover(
     })
   })
 
-  var recounts = Map<Text, Groups>(), removed = List<Text>()
+  var recounts = Map<Text, Summary>(), removed = List<Text>()
   for name, each_saved in saved.summaries {
+    invariant all_stand_for(recounts, saved)
     invariant every done, _ in saved.summaries {
       _rest.has(done) or summaries.has(done) or recounts.has(done) or removed.has(done)
     }
@@ -515,8 +516,7 @@ fn Store.recover(
 
     if summaries.has(name) { continue }
     layout = layout_of(each_saved.definition, columns)
-    position = each_saved.checkpoint.position
-    counted = summary.count_at(layout, position, current, log_end) catch Damaged(damage) {
+    counted = Summary.recount(each_saved, layout, current, log_end) catch Damaged(damage) {
       if not may_remove { fail damage }
       removed.push(name)
       continue
@@ -528,14 +528,15 @@ fn Store.recover(
   // Everything has been read, so no damage can turn up once the disk has been changed.
   pages.begin_writing()
   log.clear_after(log_end)
-  for name, each_saved in saved.summaries {
-    invariant all_stand_for(summaries, saved)
+  for name, _ in saved.summaries {
+    invariant all_stand_for(summaries, saved) and all_stand_for(recounts, saved)
     invariant every other, _ in saved.summaries {
       summaries.has(other) or removed.has(other) or (recounts.has(other) and _rest.has(other))
     }
 
-    counted = recounts.swap_remove(name) else continue
-    summaries.put(name, Summary.restore(edit pages, each_saved, counted))
+    var counted = recounts.swap_remove(name) else continue
+    counted.save(edit pages)
+    summaries.put(name, counted)
   }
 
   // The root lacks a commit that was cut short after it was logged, and all before `summary3`.

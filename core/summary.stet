@@ -15,7 +15,8 @@ pub type Summary {
   pub readonly rescans: Size = 0,
 }
 
-// Counts the current rows, which are as of `log_end`.
+// Starts a summary from the current rows, which are as of `log_end`. It's apart from `build_at`
+// because it reads no log. So `define` can't fail with `Damaged`, and its count can be proved.
 pub fn Summary.build(
   edit pager: Pager,
   definition: Definition,
@@ -30,30 +31,7 @@ pub fn Summary.build(
       and is_permutation(result.groups.members, layout.members_in(rows.listed()))
   }
 
-  var groups = Groups.new(layout)
-  spec var done = 0
-  rows.each((_, cells) => {
-    invariant groups.is_valid() and groups.layout == layout and 0 <= done <= rows.listed().size
-    invariant is_permutation(groups.members, layout.members_in(rows.listed()[..done]))
-
-    prove done < rows.listed().size
-    prove cells == rows.listed()[done]
-    proof layout.members_grow(rows.listed(), done)
-    groups.fold(none, cells)
-    spec done += 1
-  })
-
-  _ = groups.settle((edit _) => panic("adding rows uses up no runner-ups"))
-  checkpoint = Checkpoint { position: log_end, records: groups.save(edit pager) }
-  Summary { saved: SavedSummary { definition, checkpoint }, groups }
-}
-
-// Counts the rows as they were at a position, which takes all of the log from there to `log_end`.
-pub fn count_at(layout: Layout, position: Position, rows: Rows, log_end: Position) -> Groups {
-  var groups = Groups.new(layout)
-  each_row_at(position, rows, log_end, cells => groups.fold(none, cells))
-  _ = groups.settle((edit _) => panic("adding rows uses up no runner-ups"))
-  groups
+  Summary.start(edit pager, definition, log_end, count_current(layout, rows))
 }
 
 // Starts a summary at a position, from the rows as they were then.
@@ -65,9 +43,7 @@ pub fn Summary.build_at(
   rows: Rows,
   log_end: Position,
 ) -> Summary {
-  var groups = count_at(layout, position, rows, log_end)
-  checkpoint = Checkpoint { position, records: groups.save(edit pager) }
-  Summary { saved: SavedSummary { definition, checkpoint }, groups }
+  Summary.start(edit pager, definition, position, count_at(layout, position, rows, log_end))
 }
 
 pub fn Summary.load(edit pager: Pager, saved: SavedSummary, layout: Layout) -> Summary {
@@ -76,13 +52,24 @@ pub fn Summary.load(edit pager: Pager, saved: SavedSummary, layout: Layout) -> S
   Summary { saved, groups: Groups.load(edit pager, saved.checkpoint.records, layout) }
 }
 
-// Takes the place of a summary whose pages are damaged, given a count of the rows as they were
-// where it was saved. That's a rescan.
-pub fn Summary.restore(edit pager: Pager, saved: SavedSummary, take groups: Groups) -> Summary {
+// Takes the place of a summary whose pages are damaged, which counts as a rescan. It writes
+// nothing, so the result still leads to those pages until it's saved.
+pub fn Summary.recount(
+  saved: SavedSummary,
+  layout: Layout,
+  rows: Rows,
+  log_end: Position,
+) -> Summary {
   claim if succeeds { result.stands_for(saved) and result.rescans == 1 }
 
-  checkpoint = Checkpoint { ..saved.checkpoint, records: groups.save(edit pager) }
-  Summary { saved: SavedSummary { ..saved, checkpoint }, groups, rescans: 1 }
+  Summary { saved, groups: count_at(layout, saved.checkpoint.position, rows, log_end), rescans: 1 }
+}
+
+// Writes the pages that have changed, if any have.
+pub fn Summary.save(edit self, edit pager: Pager) {
+  claim @stands_for(old @saved) and @rescans == old @rescans
+
+  @saved.checkpoint.records = @groups.save(edit pager)
 }
 
 pub fn Summary.retire(take self, edit pager: Pager) { @groups.retire(edit pager) }
@@ -103,7 +90,49 @@ pub fn Summary.catch_up(edit self, edit pager: Pager, target: Size, rows: Rows, 
   })
 
   if has_rescanned { @rescans += 1 }
-  @saved.checkpoint = Checkpoint { position, records: @groups.save(edit pager) }
+  @saved.checkpoint.position = position
+  @save(edit pager)
+}
+
+// Makes a new summary of groups that were counted at a position, and saves them.
+fn Summary.start(
+  edit pager: Pager,
+  definition: Definition,
+  position: Position,
+  take groups: Groups,
+) -> Summary {
+  checkpoint = Checkpoint { position, records: groups.save(edit pager) }
+  Summary { saved: SavedSummary { definition, checkpoint }, groups }
+}
+
+fn count_current(layout: Layout, rows: Rows) -> Groups {
+  count(layout, (edit groups) => {
+    spec var done = 0
+    rows.each((_, cells) => {
+      invariant groups.is_valid() and groups.layout == layout and 0 <= done <= rows.listed().size
+      invariant is_permutation(groups.members, layout.members_in(rows.listed()[..done]))
+
+      prove done < rows.listed().size
+      prove cells == rows.listed()[done]
+      proof layout.members_grow(rows.listed(), done)
+      groups.fold(none, cells)
+      spec done += 1
+    })
+  })
+}
+
+// Counts the rows as they were at a position, which takes all of the log from there to `log_end`.
+fn count_at(layout: Layout, position: Position, rows: Rows, log_end: Position) -> Groups {
+  count(layout, (edit groups) => {
+    each_row_at(position, rows, log_end, cells => groups.fold(none, cells))
+  })
+}
+
+fn count<E>(layout: Layout, add_rows: fn(edit Groups) fails E) -> Groups fails E {
+  var groups = Groups.new(layout)
+  add_rows(edit groups)
+  _ = groups.settle((edit _) => panic("adding rows uses up no runner-ups"))
+  groups
 }
 
 // Visits the rows as they were at an earlier position. A row that has changed since then is taken
