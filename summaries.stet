@@ -2,6 +2,8 @@
 
 pub module
 
+part opening
+
 import ./core/catalog { Catalog, Checkpoint }
 import ./core/definition { layout_of }
 import ./core/entry
@@ -132,8 +134,7 @@ pub fn Store.open(columns: [Str]) -> Store fails Refusal | Damaged | DiskFailure
   // It never gives a summary up.
   claim before Store.recover(_, _, _, may_remove) { not may_remove }
 
-  (store, _) = Store.start(columns, may_remove: false)
-  store
+  Store.start(columns, may_remove: false).store
 }
 
 // The same, but it removes each summary that can neither be loaded nor recounted, where `open`
@@ -146,7 +147,7 @@ pub fn Store.salvage(columns: [Str]) -> (Store, List<Text>) fails Refusal | Dama
 
   claim if fails Damaged(_) { Storage.write never called and Storage.discard never called }
 
-  (store, removed) = Store.start(columns, may_remove: true)
+  Opened { store, removed } = Store.start(columns, may_remove: true)
   (store, removed.sorted())
 }
 
@@ -408,155 +409,6 @@ pub fn Store.status(self) -> List<SummaryStatus> fails Refusal {
   statuses.sorted_by(status => status.name[..])
 }
 
-// Opens the store, and returns the names of any summaries that it removed.
-fn Store.start(columns: [Str], may_remove: Bool) -> (Store, List<Text>) {
-  names: List<Text> = columns.map(name => copy name)
-  check_columns(names, rows.max_width)
-
-  var (pages, saved) = Pager.open()
-  var (store, removed) = match saved {
-    some(encoded) => Store.recover(pages, Catalog.decode(encoded), names, may_remove)
-    none => (Store.create(pages, names), List<Text>())
-  }
-
-  // A new root also shuts out any Store that was opened on this disk earlier.
-  store.publish()
-  (store, removed)
-}
-
-fn Store.create(take pages: Pager, take columns: List<Text>) -> Store {
-  if pages.finds_later_work(catalog.shows_use) { fail Damaged { area: :pages, sector: 0 } }
-
-  pages.begin_writing()
-  var empty = Rows.new(columns.size)
-  saved_rows = Checkpoint { position: Position {}, records: empty.save(edit pages) }
-  Store { columns, pager: pages, rows: empty, saved_rows, log_end: Position {} }
-}
-
-fn Store.recover(
-  take pages: Pager,
-  take saved: Catalog,
-  columns: [Text],
-  may_remove: Bool,
-) -> (Store, List<Text>) {
-  // It has every commit that the root or the catalog knows of.
-  claim if succeeds {
-    result.0.log_end.commit >= (old pages).history().end.commit
-      and result.0.log_end.commit >= (old saved).last_commit
-  }
-
-  // Every summary comes back where it was saved, whether it's loaded or recounted, unless it's
-  // named as removed.
-  claim if succeeds {
-    every name, kept in (old saved).summaries {
-      if result.0.summaries.get(name) is some(found) {
-        found.stands_for(kept)
-      } else {
-        result.1.has(name)
-      }
-    }
-  }
-
-  // A summary is only removed on request, and only after loading it and recounting it met damage.
-  claim if succeeds {
-    every name in result.1 {
-      may_remove
-        and (old saved).summaries.get(name) is some(lost)
-        and Summary.load(saved: lost) failed Damaged(_)
-        and summary.count_at(position: lost.checkpoint.position) failed Damaged(_)
-    }
-  }
-
-  // So a recount can't take a page that's still to be loaded.
-  claim before Pager.load(_, _, _) { Pager.write never called }
-
-  // It only clears the log past the last commit that it found.
-  claim if succeeds {
-    every Storage.discard(area, first, _) returned _ {
-      area == :log and first >= result.0.log_end.sector
-    }
-  }
-
-  if saved.columns != columns { fail Refusal.other_columns(saved.columns) }
-
-  var summaries = Map<Text, Summary>()
-  for name, each_saved in saved.summaries {
-    invariant all_stand_for(summaries, saved)
-    invariant every done, kept in saved.summaries {
-      _rest.has(done) or summaries.has(done) or Summary.load(saved: kept) failed Damaged(_)
-    }
-
-    layout = layout_of(each_saved.definition, columns)
-    loaded = Summary.load(edit pages, each_saved, layout) catch Damaged(_) { continue }
-    summaries.put(name, loaded)
-  }
-
-  var current = Rows.load(edit pages, saved.rows.records, columns.size)
-  recorded = pages.history()
-  known_commit = max(saved.last_commit, recorded.end.commit)
-  log_end = log.recover(saved.rows.position, known_commit, recorded.end, logged => {
-    entry.each_change(logged, columns.size, (id, _, after) => {
-      if after is some(cells) { current.put(id, cells) } else { current.delete(id) }
-    })
-  })
-
-  var recounts = Map<Text, Summary>(), removed = List<Text>()
-  for name, each_saved in saved.summaries {
-    invariant all_stand_for(recounts, saved)
-    invariant every done, _ in saved.summaries {
-      _rest.has(done) or summaries.has(done) or recounts.has(done) or removed.has(done)
-    }
-
-    invariant every done in removed {
-      may_remove
-        and not summaries.has(done)
-        and saved.summaries.get(done) is some(lost)
-        and summary.count_at(position: lost.checkpoint.position) failed Damaged(_)
-    }
-
-    if summaries.has(name) { continue }
-    layout = layout_of(each_saved.definition, columns)
-    counted = Summary.recount(each_saved, layout, current, log_end) catch Damaged(damage) {
-      if not may_remove { fail damage }
-      removed.push(name)
-      continue
-    }
-
-    recounts.put(name, counted)
-  }
-
-  // Everything has been read, so no damage can turn up once the disk has been changed.
-  pages.begin_writing()
-  log.clear_after(log_end)
-  for name, _ in saved.summaries {
-    invariant all_stand_for(summaries, saved) and all_stand_for(recounts, saved)
-    invariant every other, _ in saved.summaries {
-      summaries.has(other) or removed.has(other) or (recounts.has(other) and _rest.has(other))
-    }
-
-    var counted = recounts.swap_remove(name) else continue
-    counted.save(edit pages)
-    summaries.put(name, counted)
-  }
-
-  // The root lacks a commit that was cut short after it was logged, and all before `summary3`.
-  if recorded.end != log_end {
-    pages.record(recorded.with_log(saved.first_needed_sector(), log_end))
-  }
-
-  store = Store {
-    columns: saved.columns,
-    pager: pages,
-    rows: current,
-    saved_rows: saved.rows,
-    summaries,
-    log_start: saved.log_start,
-    log_end,
-  }
-
-  (store, removed)
-}
-
 // Saves the catalog, and then discards the part of the log that nothing in it needs.
 fn Store.publish(edit self) {
   claim if succeeds { Pager.publish returned _ }
@@ -669,12 +521,5 @@ fn check_changes(current: Rows, changes: [Change]) {
 spec fn Store.keeps_others(self, earlier: Store, name: Str) -> Bool {
   every other: Text {
     other == name or identical(@summaries.get(other), earlier.summaries.get(other))
-  }
-}
-
-// Whether each of these summaries is one that the catalog has, at the same position.
-spec fn all_stand_for(summaries: Map<Text, Summary>, saved: Catalog) -> Bool {
-  every name, found in summaries {
-    saved.summaries.get(name) is some(kept) and found.stands_for(kept)
   }
 }
