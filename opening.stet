@@ -9,10 +9,16 @@ fn Store.start(columns: [Str], may_remove: Bool) -> Opened {
   names: List<Text> = columns.map(name => copy name)
   check_columns(names, rows.max_width)
 
-  var (pages, saved) = Pager.open()
-  var opened = match saved {
-    some(encoded) => Store.recover(pages, Catalog.decode(encoded), names, may_remove)
-    none => Opened { store: Store.create(pages, names) }
+  var opened = match disk_state.examine() {
+    :blank => {
+      root.write(empty_root)
+      Opened { store: Store.create(names) }
+    }
+    :unfinished => {
+      root.mend()
+      Opened { store: Store.create(names) }
+    }
+    :in_use(pages, saved) => Store.recover(pages, saved, names, may_remove)
   }
 
   // A new root also shuts out any Store that was opened on this disk earlier.
@@ -20,11 +26,8 @@ fn Store.start(columns: [Str], may_remove: Bool) -> Opened {
   opened
 }
 
-fn Store.create(take pages: Pager, take columns: List<Text>) -> Store {
-  if pages.finds_later_work(catalog.shows_use) { fail Damaged { area: :pages, sector: 0 } }
-
-  pages.begin_writing()
-  var empty = Rows.new(columns.size)
+fn Store.create(take columns: List<Text>) -> Store {
+  var pages = Pager.new(), empty = Rows.new(columns.size)
   saved_rows = Checkpoint { position: Position {}, records: empty.save(edit pages) }
   Store { columns, pager: pages, rows: empty, saved_rows, log_end: Position {} }
 }
@@ -98,7 +101,8 @@ fn Store.read_back(take pages: Pager, saved: Catalog, may_remove: Bool) -> Opene
 
 // The half of recovery that writes. It can't fail with `Damaged`.
 fn Store.repair(edit self, first_kept_sector: Size) fails DiskFailure {
-  @pager.begin_writing()
+  // This comes first, so that neither copy leads to a page that's taken to be free.
+  root.mend()
   log.clear_after(@log_end)
 
   // Only those that were recounted have anything to write.

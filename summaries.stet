@@ -6,12 +6,14 @@ part opening
 
 import ./core/catalog { Catalog, Checkpoint }
 import ./core/definition { layout_of }
+import ./core/disk_state
 import ./core/entry
 import ./core/filter
 import ./core/groups
 import ./core/log { Position }
-import ./core/pager { Pager }
+import ./core/pager { Pager, empty_root }
 import ./core/refusal { check_columns }
+import ./core/root
 import ./core/rows { Rows }
 import ./core/summary { Summary }
 import ./storage { Damaged, DiskFailure, Storage, sector_size }

@@ -7,8 +7,11 @@ import ./record_pages { SavedRecords }
 
 pub data Catalog {
   columns: List<Text>,
-  // The log is known to reach this commit, and to have been discarded up to this sector.
+  // The last commit when this was saved. The root's `History` has a later one, since a commit saves
+  // no catalog. But this is the only record in the first two formats, or if the root is out of
+  // date.
   last_commit: Size,
+  // The log is known to have been discarded up to this sector.
   log_start: Size,
   rows: Checkpoint,
   summaries: Map<Text, SavedSummary>,
@@ -31,14 +34,11 @@ pub fn Catalog.first_needed_sector(self) -> Size {
   first
 }
 
-// Whether these bytes, which could be anything, are a catalog that has a commit or a summary.
-pub fn shows_use(saved: [u8]) -> Bool {
-  found = bytes.try_decode<Catalog>(saved) else return false
-  found.last_commit > 0 or not found.summaries.is_empty()
-}
-
 pub fn Catalog.encode(self) -> List<u8> { bytes.encode(self) }
 
+// These bytes could be anything.
+pub fn Catalog.try_decode(saved: [u8]) -> Catalog? { bytes.try_decode<Catalog>(saved) }
+
 pub fn Catalog.decode(saved: [u8]) -> Catalog {
-  bytes.try_decode<Catalog>(saved) else panic("a catalog that passes its checksum came from encode")
+  Catalog.try_decode(saved) else panic("a catalog that passes its checksum came from encode")
 }

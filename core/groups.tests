@@ -59,7 +59,7 @@ test "one group's rescan tops up another's runner-ups" {
 
 test "groups that span pages are saved as they come and go" with Storage = SimulatedDisk.new() {
   rows = List.filled_by(40, i => [i, -i, 0])
-  var pager = Pager.open().0, groups = groups_of(rows, 2)
+  var pager = Pager.new(), groups = groups_of(rows, 2)
   _ = groups.save(edit pager)
   for row in rows[..each(1, 4, 39, 40)] { groups.fold(row[..], none) }
   expect not settle(edit groups, [])
@@ -69,7 +69,7 @@ test "groups that span pages are saved as they come and go" with Storage = Simul
 
 test "a top-up is saved, even on a page with no other change" with Storage = SimulatedDisk.new() {
   rows = List.filled_by(200, i => [i % 40, i, 0])
-  var pager = Pager.open().0, groups = groups_of(rows, 2)
+  var pager = Pager.new(), groups = groups_of(rows, 2)
   for row in rows[..40] { groups.fold(row[..], none) }
   expect not settle(edit groups, [])
   _ = groups.save(edit pager)

@@ -6,7 +6,8 @@ import xxh
 import ../storage { Storage, sector_size }
 import ./log { Position }
 
-// A root in one of the first two formats has zeros here, like that of a store with no commits.
+// A root in one of the first two formats has zeros here, like that of a store with no commits. So
+// recovery also takes the catalog's `last_commit`, which is only as recent as the catalog.
 pub data History { end: Position, digest: u64 }
 
 // Adds a commit's entry, which takes the log to `end`.

@@ -46,70 +46,39 @@ const catalog_at = 16
 const history_at = catalog_at + ref_size
 
 // A blank disk is given this root, which has no catalog, before any page is written.
-const empty_root: Root = [0; root.contents_size]
+pub const empty_root: Root = [0; root.contents_size]
+
+pub fn catalog_in(saved: Root) -> PageRef { PageRef.load(saved, catalog_at) }
+pub fn history_in(saved: Root) -> History { History.load(saved, history_at) }
 
 pub unique type Pager {
   root: Root = empty_root,
-  was_blank: Bool = false,
+  // The pages of the root's catalog, which the next `publish` frees.
   catalog: Chain? = none,
   page_count: Size = first_page,
   free: SortedSet<Size> = SortedSet.new(),
   retired: List<Size> = [],
 }
 
-// Returns the catalog too, if one was ever published. Which pages are free isn't saved. They're the
-// ones that haven't been loaded, so load every page that the catalog leads to, and then call
-// `begin_writing`.
-pub fn Pager.open() -> (Pager, List<u8>?) {
-  saved = root.recover() else return (Pager { was_blank: true }, none)
-  if saved == empty_root { return (Pager {}, none) }
+// For a disk whose root is `empty_root`.
+pub fn Pager.new() -> Pager { Pager {} }
+
+// For a disk with any other root. Returns its catalog too. Which pages are free isn't saved.
+// They're the ones that haven't been loaded, so load every page that the catalog leads to before
+// writing.
+pub fn Pager.open(saved: Root) -> (Pager, List<u8>) {
   var pager = Pager { root: saved, page_count: Size(saved.load_le64(page_count_at)) }
   for number in first_page..pager.page_count { _ = pager.free.add(number) }
-  (chain, catalog) = pager.load_chain(PageRef.load(saved, catalog_at))
+  (chain, catalog) = pager.load_chain(catalog_in(saved))
   pager.catalog = chain
-
-  // A later root never has fewer commits, so one of two such copies is another disk's. If both lead
-  // to a catalog here, there's no telling which.
-  for other in root.intact_copies() {
-    if History.load(other, history_at).end.commit <= pager.history().end.commit { continue }
-    var scratch = Pager {}
-    _ = scratch.load_chain(PageRef.load(other, catalog_at)) catch Damaged(_) { continue }
-    fail Damaged { area: :pages, sector: 0 }
-  }
-
   (pager, catalog)
-}
-
-// A root with no catalog is either from a first `open` that was cut short, or out of date. This
-// looks for what only a later call could have left: any log, or a catalog that passes the test.
-pub fn Pager.finds_later_work(self, is_later_catalog: fn([u8]) -> Bool) -> Bool {
-  if @was_blank { return false }
-  if not root.is_blank_from(:log, 0) { return true }
-
-  page_count = Storage.end(:pages).ceil_div(sectors_per_page)
-  var scratch = Pager {}, page: Page = [0; page_size]
-  for number in first_page..page_count {
-    // Nothing says which pages start a chain, so each that could is tried.
-    Storage.read(:pages, number * sectors_per_page, edit page)
-    if Size.of(page.load_le64(0)) is none or page.load_le64(next_page_at) >= page_count { continue }
-    first = PageRef { number, checksum: crc.crc32c(0, page) }
-    (_, bytes) = scratch.load_chain(first) catch Damaged(_) { continue }
-    if is_later_catalog(bytes) { return true }
-  }
-
-  false
-}
-
-// Puts the root in both of its copies, so that neither leads to a page that's taken to be free.
-pub fn Pager.begin_writing(self) {
-  if @was_blank { root.write(empty_root) } else { root.mend() }
 }
 
 // Whether the disk is as this pager left it, with the same history, and no other has published
 // since.
 pub fn Pager.is_current(self) -> Bool { root.is_current(@root) }
 
-pub fn Pager.history(self) -> History { History.load(@root, history_at) }
+pub fn Pager.history(self) -> History { history_in(@root) }
 
 // Replaces the root with one that has this history, and leads to the same pages.
 pub fn Pager.record(edit self, history: History) {
@@ -195,4 +164,36 @@ pub fn Pager.publish(edit self, catalog: [u8]) {
   if replace(edit @catalog, chain) is some(previous) { @retire_chain(previous) }
   for number in @retired { _ = @free.add(number) }
   @retired.clear()
+}
+
+// Whether a root, which may be another disk's, has its whole catalog on this one.
+pub fn leads_to_catalog(saved: Root) -> Bool { intact_chain(catalog_in(saved)) is not none }
+
+// Whether any chain on the disk passes the test, even one that no root leads to. Nothing says which
+// pages start a chain, so each that could is tried.
+pub fn has_chain_where(is_wanted: fn([u8]) -> Bool) -> Bool {
+  page_count = Storage.end(:pages).ceil_div(sectors_per_page)
+  var page: Page = [0; page_size]
+  for number in first_page..page_count {
+    Storage.read(:pages, number * sectors_per_page, edit page)
+    if not could_be_in_chain(page, page_count) { continue }
+    first = PageRef { number, checksum: crc.crc32c(0, page) }
+    if intact_chain(first) is some(bytes) and is_wanted(bytes) { return true }
+  }
+
+  false
+}
+
+// `load_chain` trusts a page that matches its checksum. But a page of rows or groups can have any
+// numbers where a chain's has its count of bytes and its next page, and those could make it panic.
+fn could_be_in_chain(page: Page, page_count: Size) -> Bool {
+  has_valid_count = Size.of(page.load_le64(0)) is not none
+  has_valid_count and page.load_le64(next_page_at) < page_count
+}
+
+// A chain's bytes, or none if it's damaged.
+pub fn intact_chain(first: PageRef) -> List<u8>? {
+  var scratch = Pager.new()
+  (_, bytes) = scratch.load_chain(first) catch Damaged(_) { return none }
+  bytes
 }

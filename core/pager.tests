@@ -4,19 +4,27 @@ with Storage = SimulatedDisk.new()
 
 fn bytes_of(size: Size, seed: Int) -> List<u8> { List.filled_by(size, i => u8((i + seed) % 251)) }
 
-fn reopened() -> Pager {
-  (pager, _) = Pager.open()
-  pager.begin_writing()
+// A pager for the disk as it stands, which gets its first root if it has none.
+pub fn reopened() -> Pager {
+  saved = root.recover() else {
+    root.write(empty_root)
+    return Pager.new()
+  }
+
+  (pager, _) = Pager.open(saved)
+  root.mend()
   pager
 }
 
+fn saved_catalog() -> List<u8>? { Pager.open(try root.recover()).1 }
+
 test "a catalog of any size around a page's edge reads back" {
   size = each(0, 1, chain_payload_size, chain_payload_size + 1, 3 * chain_payload_size)
-  expect Pager.open().1 is none
+  expect saved_catalog() is none
   var pager = reopened()
   pager.publish(bytes_of(size, 0))
   Storage.crash(3)
-  expect Pager.open().1 == bytes_of(size, 0)
+  expect saved_catalog() == bytes_of(size, 0)
 }
 
 test "a crash during a publish leaves the old catalog or the new one" {
@@ -31,7 +39,7 @@ test "a crash during a publish leaves the old catalog or the new one" {
   }
 
   Storage.crash(each(0..10))
-  found = Pager.open().1
+  found = saved_catalog()
   expect found == bytes_of(9000, 3) or (not returned and found == bytes_of(9000, 2))
 }
 
@@ -58,7 +66,7 @@ test "a decayed page is reported" {
   var pager = reopened()
   pager.publish("catalog")
   expect Storage.flip_bit(:pages, root.reserved_sectors + each(0, 7), 9)
-  expect Pager.open() fails Damaged { area: :pages, sector: 16 }
+  expect reopened() fails Damaged { area: :pages, sector: 16 }
 }
 
 test "a pager can tell that another has published" {

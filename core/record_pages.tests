@@ -1,6 +1,6 @@
 import ../simulated_disk { SimulatedDisk }
 import ../storage { Storage }
-import ./pager { sectors_per_page }
+import ./pager { reopened, sectors_per_page }
 
 with Storage = SimulatedDisk.new()
 
@@ -18,7 +18,7 @@ fn save_words(edit pages: RecordPages, edit pager: Pager, words: [Int]) -> Saved
 type Step = push(Int) | pop | set(u8, Int) | save | reopen
 
 test "the records that are loaded are the ones that were last saved" (steps: List<Step>) {
-  var pager = Pager.open().0, pages = RecordPages.new(test_record_size), words = List<Int>()
+  var pager = Pager.new(), pages = RecordPages.new(test_record_size), words = List<Int>()
   for step in steps {
     match step {
       :push(word) => {
@@ -36,7 +36,7 @@ test "the records that are loaded are the ones that were last saved" (steps: Lis
         if step is :save { continue }
 
         var loaded = List<Int>()
-        pager = Pager.open().0
+        pager = reopened()
         pages = RecordPages.load(
           edit pager,
           saved,
@@ -50,7 +50,7 @@ test "the records that are loaded are the ones that were last saved" (steps: Lis
 }
 
 test "a save writes just the changed pages and the directory" {
-  var pager = Pager.open().0, pages = RecordPages.new(test_record_size)
+  var pager = Pager.new(), pages = RecordPages.new(test_record_size)
   words = List.filled(30, 7)
   start = Storage.sectors_written
   for index in 0..words.size { pages.mark(index) }
@@ -66,14 +66,14 @@ test "a save writes just the changed pages and the directory" {
 test "a load that meets damage keeps none of its pages" {
   // With this many, the directory takes two pages.
   words = List.filled(3 * 350, 7)
-  var pager = Pager.open().0, pages = RecordPages.new(test_record_size)
+  var pager = Pager.new(), pages = RecordPages.new(test_record_size)
   for index in 0..words.size { pages.mark(index) }
   saved = save_words(edit pages, edit pager, words)
   pager.publish("")
   sector = (2 + each(0, 1, 349, 350, 351)) * sectors_per_page
   expect Storage.flip_bit(:pages, sector, 200)
 
-  pager = Pager.open().0
+  pager = reopened()
   expect RecordPages.load(edit pager, saved, test_record_size, _ => {}) fails Damaged {
     area: :pages,
     sector,

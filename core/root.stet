@@ -2,12 +2,15 @@
 // has two copies, which are written one after the other, so that a crash can only tear one.
 
 import crc
-import ../storage { Area, Damaged, Storage, sector_size }
+import ../storage { Damaged, Storage, sector_size }
 
 // The copies are a page apart, in the sectors before `reserved_sectors`.
-const first_copy = 0
-const second_copy = 8
+pub const first_copy = 0
+pub const second_copy = 8
 pub const reserved_sectors = 16
+
+// The failure for a disk whose root is lost, or can't be trusted.
+pub const damage = Damaged { area: :pages, sector: first_copy }
 
 // A copy holds a checksum (4 bytes), the name of the format, and the contents. The earlier formats
 // are still read. Their names are replaced, since the code that wrote them could drop commits, or
@@ -54,18 +57,11 @@ pub fn write(root: Root) {
   }
 }
 
-// Returns the latest root, or none if the disk is blank. Nothing else may be written to a disk
-// until it has a root, so that one which has lost its root can't pass for blank.
+// Returns the latest root, or none if neither copy is intact.
 pub fn recover() -> Root? {
   // If only the program died, a copy may be readable but not yet safe.
   Storage.sync()
-  if latest_of(read_copy(first_copy), read_copy(second_copy)) is some(latest) {
-    return root_in(latest)
-  }
-
-  // A crash may have garbled the first copy of the very first root.
-  if is_blank_from(:pages, first_copy + 1) and is_blank_from(:log, 0) { return none }
-  fail Damaged { area: :pages, sector: first_copy }
+  latest_of(read_copy(first_copy), read_copy(second_copy)).map(root_in)
 }
 
 // The root in each copy that's intact, whether or not it's the latest.
@@ -108,16 +104,6 @@ fn root_in(sector: Sector) -> Root {
   var root: Root = [0; contents_size]
   root.copy_from(sector[contents_at..])
   root
-}
-
-pub fn is_blank_from(area: Area, first_sector: Size) -> Bool {
-  var sector: Sector = [0; sector_size]
-  for number in first_sector..Storage.end(area) {
-    Storage.read(area, number, edit sector)
-    if sector.any(byte => byte != 0) { return false }
-  }
-
-  true
 }
 
 fn read_copy(number: Size) -> Sector {

@@ -2,7 +2,7 @@ import ../simulated_disk { SimulatedDisk }
 
 with Storage = SimulatedDisk.new()
 
-fn root_of(byte: u8) -> Root { [byte; contents_size] }
+pub fn root_of(byte: u8) -> Root { [byte; contents_size] }
 
 fn recover_and_mend() -> Root? {
   found = recover()
@@ -45,19 +45,6 @@ test "either copy can decay, and is mended" {
     expect is_current(root_of(2)) and not is_current(root_of(1))
     expect recover_and_mend() == root_of(2)
   }
-}
-
-test "a disk with both copies damaged isn't taken for a blank one" {
-  write(root_of(1))
-  expect Storage.flip_bit(:pages, first_copy, 300) and Storage.flip_bit(:pages, second_copy, 300)
-  expect recover() fails Damaged { .. }
-}
-
-test "nor is one with both copies wiped, if it has a log" {
-  write(root_of(1))
-  Storage.write(:log, 0, [u8(1); sector_size])
-  Storage.discard(:pages, 0, reserved_sectors)
-  expect recover() fails Damaged { area: :pages, sector: 0 }
 }
 
 test "recovery doesn't put the second copy at risk while the first is unsynced" {

@@ -1,5 +1,6 @@
 import ../simulated_disk { SimulatedDisk }
 import ../storage { Storage }
+import ./pager { reopened }
 
 with Storage = SimulatedDisk.new()
 
@@ -10,7 +11,7 @@ type Id = Int where -3 <= it <= 3
 type Step = put(Id, Int) | delete(Id) | reopen
 
 test "the rows agree with a Map, through saves and loads" (steps: List<Step>) {
-  var pager = Pager.open().0, rows = Rows.new(test_width), model = Map<Int, List<Int>>()
+  var pager = Pager.new(), rows = Rows.new(test_width), model = Map<Int, List<Int>>()
   for step in steps {
     match step {
       :put(id, seed) => {
@@ -21,7 +22,7 @@ test "the rows agree with a Map, through saves and loads" (steps: List<Step>) {
       :reopen => {
         saved = rows.save(edit pager)
         pager.publish("")
-        pager = Pager.open().0
+        pager = reopened()
         rows = Rows.load(edit pager, saved, test_width)
       }
     }
