@@ -8,7 +8,7 @@ import ./core/group {
 }
 import ./core/groups { Figures, Groups, Layout, is_recount }
 import ./core/lows { Capacity }
-import ./core/members { Member, values_in }
+import ./core/members { Member, responses_in }
 import ./core/wide_sum { WideSum }
 
 // A row joins with a response, or the row at a position leaves.
@@ -27,29 +27,29 @@ pub fn follow(steps: [Step], capacity: Capacity) -> (Group, List<Response>) {
     and result.0.weighted_total.value() == weighted_total_of(in_spec(result.1))
   claim kept.needs_rescan() or (kept.low() == given.min() and kept.high() == given.max())
 
-  var group = Group.new(), values = List<Response>()
+  var group = Group.new(), responses = List<Response>()
   for step in steps {
-    invariant group.describes(in_spec(values))
+    invariant group.describes(in_spec(responses))
 
     match step {
-      :join(value) => {
-        group.add(value, capacity)
-        values.push(value)
+      :join(response) => {
+        group.add(response, capacity)
+        responses.push(response)
       }
-      :leave(at) => if at < values.size { group.remove(values.remove(at)) }
+      :leave(at) => if at < responses.size { group.remove(responses.remove(at)) }
     }
   }
 
-  proof answers.ends_are_exact(group.answers, answers_in(in_spec(values)))
-  (group, values)
+  proof answers.ends_are_exact(group.answers, answers_in(in_spec(responses)))
+  (group, responses)
 }
 
 // Only a removal can force a rescan, so a rescan always finds the low and the high.
-pub fn recount(values: [Response], capacity: Capacity) -> Group {
-  claim result.describes(in_spec(values)) and not result.answers.needs_rescan()
+pub fn rescan(responses: [Response], capacity: Capacity) -> Group {
+  claim result.describes(in_spec(responses)) and not result.answers.needs_rescan()
 
   var group = Group.new()
-  for value in values { group.add(value, capacity) }
+  for response in responses { group.add(response, capacity) }
 
   group
 }
@@ -179,7 +179,7 @@ spec fn in_spec(responses: [Response]) -> [SpecResponse] {
 
 // A row's measure, if it passes the filter, has this key and isn't a missing code.
 spec fn answer_in(cells: [Int], key: [Int], layout: Layout) -> Int? {
-  measure = cells.get(layout.value_column) else 0
+  measure = cells.get(layout.measure_column) else 0
   is_in_group = belongs(cells, layout.filter) and layout.member_of(cells).key == key
   if is_in_group and not layout.missing.has(measure) { measure } else { none }
 }
@@ -190,7 +190,7 @@ spec fn weighted_answer_in(cells: [Int], key: [Int], layout: Layout) -> Int {
 }
 
 proof fn answers_of_rows(rows: [List<Int>], key: [Int], layout: Layout) {
-  spec responses = values_in(layout.members_in(rows), key)
+  spec responses = responses_in(layout.members_in(rows), key)
 
   claim answers_in(responses).sum() == rows.sum(cells => answer_in(cells, key, layout) else 0)
   claim weighted_total_of(responses) == rows.sum(cells => weighted_answer_in(cells, key, layout))
@@ -206,8 +206,8 @@ proof fn answers_of_rows(rows: [List<Int>], key: [Int], layout: Layout) {
 }
 
 proof fn one_more_row(earlier: [Member], cells: [Int], key: [Int], layout: Layout) {
-  spec before = values_in(earlier, key)
-  spec after = values_in(earlier + layout.members_of(cells), key)
+  spec before = responses_in(earlier, key)
+  spec after = responses_in(earlier + layout.members_of(cells), key)
 
   claim answers_in(after)
     == answers_in(before)
@@ -215,5 +215,5 @@ proof fn one_more_row(earlier: [Member], cells: [Int], key: [Int], layout: Layou
   claim weighted_total_of(after)
     == weighted_total_of(before) + weighted_answer_in(cells, key, layout)
 
-  members.values_after_joining(earlier, layout.member_of(cells), key)
+  members.responses_after_joining(earlier, layout.member_of(cells), key)
 }

@@ -30,7 +30,7 @@ pub fn layout_of(definition: Definition, columns: [Text]) -> Layout {
   claim if succeeds {
     result.key_columns.size == definition.group_by.size
       and (every i, column in result.key_columns { columns.get(column) == definition.group_by[i] })
-      and columns.get(result.value_column) == definition.measure
+      and columns.get(result.measure_column) == definition.measure
       and result.capacity == definition.runner_ups + 1
       and result.missing == definition.missing
       and if result.weight_column is some(column) {
@@ -51,7 +51,7 @@ pub fn layout_of(definition: Definition, columns: [Text]) -> Layout {
   check_columns(definition.group_by, max_key_width(form))
   Layout {
     key_columns: definition.group_by.map(name => position_of(name, columns)),
-    value_column: position_of(definition.measure, columns),
+    measure_column: position_of(definition.measure, columns),
     capacity: definition.runner_ups + 1,
     filter: definition.filter.map(condition => check_of(condition, columns)),
     missing: definition.missing,

@@ -6,7 +6,7 @@ import ./filter { Check, belongs, passes }
 import ./group { Form, Group, Response, Responses, SpecResponse, answers_in }
 import ./keyed_table { KeyedTable }
 import ./lows { Capacity }
-import ./members { Member, values_in, without_one }
+import ./members { Member, responses_in, without_one }
 import ./pager { Pager, page_size }
 import ./record_pages { RecordPages, SavedRecords, load_word, store_word, word_size }
 
@@ -16,11 +16,11 @@ pub fn max_key_width(form: Form) -> Size { (page_size - form.record_size) / word
 // Updates are applied this many at a time, so that their waits for memory overlap.
 const batch_size = 32
 
-// Which of a row's cells make its group's key, which one is added up, and how many values each
+// Which of a row's cells make its group's key, which one is the measure, and how many answers each
 // group keeps at either end. The rest is as in a definition, with columns given by position.
 pub data Layout {
   key_columns: List<Size>,
-  value_column: Size,
+  measure_column: Size,
   capacity: Capacity,
   filter: List<Check> = [],
   missing: List<Int> = [],
@@ -44,7 +44,7 @@ pub data Figures {
 
 // `rejoin` is like `join`, except that it skips a row whose group isn't there.
 type Move = join | rejoin | leave
-type Update { move: Move, value: Response }
+type Update { move: Move, response: Response }
 
 // The row that an update is about, and all the rows as they were before it.
 spec data Queued { member: Member, earlier: List<Member> }
@@ -199,14 +199,15 @@ pub fn Groups.settle<E>(edit self, rescan: fn(edit Refill) fails E) -> Bool fail
   is_needed
 }
 
-// The groups that are being counted again, and the index that each one has in the summary.
-pub type Refill { recount: Groups, short: List<Size> }
+// A rescan fills a fresh copy of each group that's short of runner-ups. `short` has the index that
+// each of those has in the summary.
+pub type Refill { fresh: Groups, short: List<Size> }
 
 pub fn Refill.add(edit self, cells: [Int]) {
   claim @continues(old self)
-  claim @members() == (old self).members() + @recount.layout.members_of(cells)
+  claim @members() == (old self).members() + @fresh.layout.members_of(cells)
 
-  if passes(cells, @recount.layout.filter) { @recount.enqueue(:rejoin, cells) }
+  if passes(cells, @fresh.layout.filter) { @fresh.enqueue(:rejoin, cells) }
 }
 
 // Reading the rows is the main cost, so every group that's short of runner-ups is topped up.
@@ -215,7 +216,7 @@ fn Groups.start_refill(self) -> Refill {
   claim result.members() == []
   claim if @is_valid() { result.is_for(self) }
 
-  var refill = Refill { recount: Groups.new(@layout), short: [] }
+  var refill = Refill { fresh: Groups.new(@layout), short: [] }
   for index, found in @groups {
     invariant if @is_valid() { refill.is_for_first(self, index) }
 
@@ -224,14 +225,14 @@ fn Groups.start_refill(self) -> Refill {
     } by {
       answers.run_out_is_short(
         found.answers,
-        answers_in(values_in(@counted, @keys.keys[index])),
+        answers_in(responses_in(@counted, @keys.keys[index])),
         @layout.capacity,
       )
     }
 
     if not found.answers.is_short(@layout.capacity) { continue }
     refill.short.push(index)
-    _ = refill.recount.index_or_add(@keys.key_at(index))
+    _ = refill.fresh.index_or_add(@keys.key_at(index))
   }
 
   refill
@@ -248,7 +249,7 @@ fn Groups.finish_refill(edit self, take refill: Refill) {
     @is_valid() and every found in @groups { not found.answers.needs_rescan() }
   }
 
-  refill.recount.apply_batch()
+  refill.fresh.apply_batch()
   for i, index in refill.short {
     invariant if is_sound {
       every at, found in @groups {
@@ -257,17 +258,17 @@ fn Groups.finish_refill(edit self, take refill: Refill) {
     }
 
     prove if is_sound {
-      refill.recount.groups[i].describes(values_in(@counted, @keys.keys[index]))
+      refill.fresh.groups[i].describes(responses_in(@counted, @keys.keys[index]))
     } by {
-      members.values_after_reordering(refill.members(), @counted, @keys.keys[index])
+      members.responses_after_reordering(refill.members(), @counted, @keys.keys[index])
       group.order_is_ignored(
-        refill.recount.groups[i],
-        values_in(refill.members(), @keys.keys[index]),
-        values_in(@counted, @keys.keys[index]),
+        refill.fresh.groups[i],
+        responses_in(refill.members(), @keys.keys[index]),
+        responses_in(@counted, @keys.keys[index]),
       )
     }
 
-    @groups[index] = refill.recount.groups[i]
+    @groups[index] = refill.fresh.groups[i]
     @pages.mark(index)
   }
 }
@@ -282,8 +283,8 @@ inline fn Groups.enqueue(edit self, move: Move, cells: [Int]) {
     @is_valid()
   }
 
-  claim if (old self).is_recounting() and move == :rejoin {
-    @is_recounting() and @keys.keys == old @keys.keys
+  claim if (old self).is_refilling() and move == :rejoin {
+    @is_refilling() and @keys.keys == old @keys.keys
   }
 
   start = @batch_keys.size
@@ -294,7 +295,7 @@ inline fn Groups.enqueue(edit self, move: Move, cells: [Int]) {
   }
 
   @keys.prefetch_slot(@batch_keys[start..])
-  @batch.push(Update { move, value: @layout.response_of(cells) })
+  @batch.push(Update { move, response: @layout.response_of(cells) })
   @queued = proof_only(@queued + [Queued { member, earlier: @members }])
   @members = proof_only(moved(@members, move, member))
   prove if (old self).is_queued() and (move != :leave or (old @members).has(member)) {
@@ -307,7 +308,7 @@ inline fn Groups.enqueue(edit self, move: Move, cells: [Int]) {
 fn Groups.apply_batch(edit self) {
   claim @layout == old @layout and @members == old @members and @batch.is_empty()
   claim if (old self).is_valid() { @is_valid() }
-  claim if (old self).is_recounting() { @is_recounting() and @keys.keys == old @keys.keys }
+  claim if (old self).is_refilling() { @is_refilling() and @keys.keys == old @keys.keys }
 
   width = @layout.key_columns.size
   var keys = @batch_keys.take(), batch = @batch.take()
@@ -325,7 +326,7 @@ fn Groups.apply_batch(edit self) {
         and @has_no_empty_group()
     }
 
-    invariant if (old self).is_recounting() {
+    invariant if (old self).is_refilling() {
       @counted == @members_before(i)
         and @has_counted()
         and @keys.keys == old @keys.keys
@@ -334,11 +335,11 @@ fn Groups.apply_batch(edit self) {
 
     key = keys[i * width..(i + 1) * width]
     match update.move {
-      :join => @join(@index_or_add(key), update.value)
-      :rejoin => @rejoin(key, update.value)
+      :join => @join(@index_or_add(key), update.response)
+      :rejoin => @rejoin(key, update.response)
       :leave => @leave(
         @keys.find(key) else panic("a row only leaves a group that it has joined"),
-        update.value,
+        update.response,
       )
     }
   }
@@ -366,14 +367,14 @@ inline fn Groups.index_or_add(edit self, key: [Int]) -> Size {
     }
   }
 
-  proof members.values_need_members(@counted, key)
+  proof members.responses_need_members(@counted, key)
   index = @keys.find_or_add(key)
   if index == @groups.size { @groups.push(Group.new()) }
   index
 }
 
-inline fn Groups.join(edit self, index: Size, value: Response) {
-  spec member = Member { key: old @keys.keys.get(index) else [], value: value.as_spec() }
+inline fn Groups.join(edit self, index: Size, response: Response) {
+  spec member = Member { key: old @keys.keys.get(index) else [], response: response.as_spec() }
 
   claim identical(self, Groups { ..old self, groups: @groups, pages: @pages, counted: @counted })
   claim @counted == old @counted + [member]
@@ -384,24 +385,24 @@ inline fn Groups.join(edit self, index: Size, value: Response) {
   claim if (old self).has_counted() { @has_counted() }
 
   prove every key in @keys.keys {
-    values_in(@counted + [member], key)
-      == values_in(@counted, key) + if key == member.key { [member.value] } else { [] }
+    responses_in(@counted + [member], key)
+      == responses_in(@counted, key) + if key == member.key { [member.response] } else { [] }
   } by {
-    // Only this group's values change.
-    members.values_after_joining(@counted, member, key)
+    // Only this group's responses change.
+    members.responses_after_joining(@counted, member, key)
   }
 
   // Naming the group's rows says which list the claim of `add` is wanted for.
-  spec earlier = Responses { list: values_in(@counted, member.key) }
+  spec earlier = Responses { list: responses_in(@counted, member.key) }
   edit found = @groups[index]
-  found.add(value, @layout.capacity)
-  prove if (old self).has_counted() { found.describes(earlier.list + [member.value]) }
+  found.add(response, @layout.capacity)
+  prove if (old self).has_counted() { found.describes(earlier.list + [member.response]) }
   @counted = proof_only(@counted + [member])
   @pages.mark(index)
 }
 
-inline fn Groups.rejoin(edit self, key: [Int], value: Response) {
-  spec member = Member { key, value: value.as_spec() }
+inline fn Groups.rejoin(edit self, key: [Int], response: Response) {
+  spec member = Member { key, response: response.as_spec() }
 
   claim identical(self, Groups { ..old self, groups: @groups, pages: @pages, counted: @counted })
   claim if (old self).has_counted() and key.size == @keys.key_width {
@@ -409,14 +410,14 @@ inline fn Groups.rejoin(edit self, key: [Int], value: Response) {
   }
 
   if @keys.find(key) is some(index) {
-    @join(index, value)
+    @join(index, response)
   } else {
     @counted = proof_only(@counted + [member])
   }
 }
 
-fn Groups.leave(edit self, index: Size, value: Response) {
-  spec member = Member { key: old @keys.keys.get(index) else [], value: value.as_spec() }
+fn Groups.leave(edit self, index: Size, response: Response) {
+  spec member = Member { key: old @keys.keys.get(index) else [], response: response.as_spec() }
   spec is_sound = (old self).has_counted()
     and (old self).has_every_key()
     and (old self).has_no_empty_group()
@@ -430,28 +431,30 @@ fn Groups.leave(edit self, index: Size, value: Response) {
 
   @counted = proof_only(without_one(@counted, member))
   prove every key in @keys.keys {
-    if is_sound and key != member.key { values_in(@counted, key) == values_in(old @counted, key) }
+    if is_sound and key != member.key {
+      responses_in(@counted, key) == responses_in(old @counted, key)
+    }
   } by {
-    // Only this group's values change.
-    members.values_after_leaving(old @counted, member, key)
+    // Only this group's responses change.
+    members.responses_after_leaving(old @counted, member, key)
   }
 
   prove if is_sound {
     is_permutation(
-      values_in(@counted, member.key) + [member.value],
-      values_in(old @counted, member.key),
+      responses_in(@counted, member.key) + [member.response],
+      responses_in(old @counted, member.key),
     )
   }
 
   edit found = @groups[index]
-  spec earlier = Responses { list: values_in(@counted, member.key) + [member.value] }
+  spec earlier = Responses { list: responses_in(@counted, member.key) + [member.response] }
   prove if is_sound { found.describes(earlier.list) } by {
-    group.order_is_ignored(found, values_in(old @counted, member.key), earlier.list)
+    group.order_is_ignored(found, responses_in(old @counted, member.key), earlier.list)
   }
 
-  found.remove(value)
+  found.remove(response)
   prove if is_sound { found.describes(earlier.list.without(earlier.list.size - 1)) }
-  prove if is_sound { found.describes(values_in(@counted, member.key)) }
+  prove if is_sound { found.describes(responses_in(@counted, member.key)) }
   if found.answers.needs_rescan() { @has_run_out = true }
 
   prove if is_sound { @has_every_key() }
@@ -479,11 +482,11 @@ fn Groups.leave(edit self, index: Size, value: Response) {
 }
 
 inline fn Layout.response_of(self, cells: [Int]) -> Response {
-  claim result.as_spec() == @member_of(cells).value
+  claim result.as_spec() == @member_of(cells).response
 
-  value = cells[@value_column]
+  measure = cells[@measure_column]
   Response {
-    answer: if @missing.has(value) { none } else { value },
+    answer: if @missing.has(measure) { none } else { measure },
     weight: if @weight_column is some(column) { cells[column] } else { 1 },
   }
 }
@@ -502,7 +505,7 @@ fn Groups.figures_at(self, index: Size) -> Figures {
 
   found = @groups[index]
   proof if @has_counted() {
-    answers.ends_are_exact(found.answers, answers_in(values_in(@counted, @keys.keys[index])))
+    answers.ends_are_exact(found.answers, answers_in(responses_in(@counted, @keys.keys[index])))
   }
 
   if found.answers.needs_rescan() { panic("a group is refilled before it's read") }
@@ -528,10 +531,10 @@ fn record_size(layout: Layout) -> Int {
 // The claims above are written in terms of these.
 
 pub spec fn Layout.member_of(self, cells: [Int]) -> Member {
-  measure = cells.get(@value_column) else 0
+  measure = cells.get(@measure_column) else 0
   Member {
     key: @key_columns.map(column => cells.get(column) else 0),
-    value: SpecResponse {
+    response: SpecResponse {
       answer: if every code in @missing { code != measure } { measure } else { none },
       weight: if @weight_column is some(column) { cells.get(column) else 0 } else { 1 },
     },
@@ -563,7 +566,7 @@ pub spec fn Groups.is_valid(self) -> Bool {
 }
 
 // The same for a refill, which only has some of the groups, and starts with them empty.
-spec fn Groups.is_recounting(self) -> Bool {
+spec fn Groups.is_refilling(self) -> Bool {
   @has_counted()
     and @is_queued()
     and not @has_run_out
@@ -576,7 +579,7 @@ spec fn Groups.has_counted(self) -> Bool {
     and @keys.key_width == @layout.key_columns.size
     and @keys.size == @groups.size
     and every index, found in @groups {
-      found.describes(values_in(@counted, @keys.keys[index]))
+      found.describes(responses_in(@counted, @keys.keys[index]))
         and (@has_run_out or not found.answers.needs_rescan())
     }
 }
@@ -598,7 +601,7 @@ spec fn Groups.is_queued(self) -> Bool {
     and every i, queued in @queued {
       (i + 1) * width <= @batch_keys.size
         and queued.member.key == @batch_keys[i * width..(i + 1) * width]
-        and queued.member.value == @batch[i].value.as_spec()
+        and queued.member.response == @batch[i].response.as_spec()
         and (@batch[i].move != :leave or queued.earlier.has(queued.member))
         and @members_before(i + 1) == moved(queued.earlier, @batch[i].move, queued.member)
     }
@@ -613,26 +616,26 @@ spec fn moved(earlier: [Member], move: Move, member: Member) -> [Member] {
 }
 
 // The rows that a rescan has passed so far.
-pub spec fn Refill.members(self) -> [Member] { @recount.members }
+pub spec fn Refill.members(self) -> [Member] { @fresh.members }
 
-// Whether this is still counting the same groups as an earlier one was.
+// Whether this is still filling the same groups as an earlier one was.
 pub spec fn Refill.continues(self, earlier: Refill) -> Bool {
   @short == earlier.short
-    and @recount.layout == earlier.recount.layout
-    and if earlier.recount.is_recounting() {
-      @recount.is_recounting() and @recount.keys.keys == earlier.recount.keys.keys
+    and @fresh.layout == earlier.fresh.layout
+    and if earlier.fresh.is_refilling() {
+      @fresh.is_refilling() and @fresh.keys.keys == earlier.fresh.keys.keys
     }
 }
 
-// Whether this is counting some of those groups again, including all that have run out.
+// Whether this is refilling some of those groups, including all that have run out.
 spec fn Refill.is_for(self, groups: Groups) -> Bool { @is_for_first(groups, groups.groups.size) }
 
 spec fn Refill.is_for_first(self, groups: Groups, count: Int) -> Bool {
-  @recount.layout == groups.layout
-    and @recount.is_recounting()
-    and @short.size == @recount.groups.size
+  @fresh.layout == groups.layout
+    and @fresh.is_refilling()
+    and @short.size == @fresh.groups.size
     and (every i, index in @short {
-      index < count and groups.keys.keys.get(index) == @recount.keys.keys[i]
+      index < count and groups.keys.keys.get(index) == @fresh.keys.keys[i]
     })
     and every index, found in groups.groups {
       index >= count or not found.answers.needs_rescan() or @short.has(index)
@@ -641,7 +644,7 @@ spec fn Refill.is_for_first(self, groups: Groups, count: Int) -> Bool {
 
 // Whether these are the figures of a recount of the rows that have their key, which some do.
 pub spec fn is_recount(figures: Figures, rows: [Member]) -> Bool {
-  responses = values_in(rows, figures.key)
+  responses = responses_in(rows, figures.key)
   values = answers_in(responses)
   responses.size > 0
     and figures.row_count == responses.size
@@ -661,6 +664,6 @@ pub proof fn recount_in_any_order(figures: Figures, a: [Member], b: [Member]) {
   require is_permutation(a, b), is_recount(figures, a)
   claim is_recount(figures, b)
 
-  members.values_after_reordering(a, b, figures.key)
-  group.answers_after_reordering(values_in(a, figures.key), values_in(b, figures.key))
+  members.responses_after_reordering(a, b, figures.key)
+  group.answers_after_reordering(responses_in(a, figures.key), responses_in(b, figures.key))
 }

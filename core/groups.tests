@@ -1,9 +1,9 @@
 import ../simulated_disk { SimulatedDisk }
 import ../storage { Storage }
 
-// The rows here are a key, a value and a cell that's ignored.
+// The rows here are a key, a measure and a cell that's ignored.
 fn groups_of(rows: [[Int; 3]], capacity: Capacity) -> Groups {
-  var groups = Groups.new(Layout { key_columns: [0], value_column: 1, capacity })
+  var groups = Groups.new(Layout { key_columns: [0], measure_column: 1, capacity })
   for row in rows { groups.fold(none, row[..]) }
   expect not settle(edit groups, rows)
   groups
