@@ -1,12 +1,14 @@
 // This file is only here for its proofs, and the package's users can't import it.
 
 import ./core/answers
+import ./core/figures { Figures, is_recount, recount_in_any_order }
 import ./core/filter { belongs }
 import ./core/group {
   Group, Response, Responses, SpecResponse, answer_weight_of, answers_in, row_weight_of,
   weighted_total_of,
 }
-import ./core/groups { Figures, Groups, Layout, is_recount }
+import ./core/groups { Groups }
+import ./core/layout { Layout }
 import ./core/lows { Capacity }
 import ./core/members { Member, responses_in }
 import ./core/wide_sum { WideSum }
@@ -109,7 +111,7 @@ pub fn follow_rows(runs: [List<RowChange>], layout: Layout) -> (List<Figures>, L
 
   shown = summary.all()
   prove every figures in shown { is_recount(figures, layout.members_in(rows)) } by {
-    groups.recount_in_any_order(figures, summary.members, layout.members_in(rows))
+    recount_in_any_order(figures, summary.members, layout.members_in(rows))
   }
 
   (shown, rows)

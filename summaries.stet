@@ -8,8 +8,8 @@ import ./core/catalog { Catalog, Checkpoint }
 import ./core/definition { layout_of }
 import ./core/disk_state
 import ./core/entry
+import ./core/figures
 import ./core/filter
-import ./core/groups
 import ./core/log { Position }
 import ./core/pager { Pager, empty_root }
 import ./core/refusal { check_columns }
@@ -37,7 +37,7 @@ pub type Definition = definition.Definition
 pub type Condition = definition.Condition
 pub type Range = filter.Range
 pub type RunnerUps = definition.RunnerUps
-pub type Figures = groups.Figures
+pub type Figures = figures.Figures
 
 // `put` has a row's id and its cells, one for each column. It replaces any row that has that id.
 pub type Change = put(Int, List<Int>) | delete(Int)

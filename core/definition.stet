@@ -2,7 +2,7 @@
 
 import ./filter { Check, Range }
 import ./group { form_for }
-import ./groups { Layout, max_key_width }
+import ./layout { Layout, max_key_width }
 import ./lows { max_capacity }
 import ./refusal { Refusal, check_columns }
 

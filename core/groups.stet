@@ -1,46 +1,17 @@
 // All the groups of one summary, and the pages that they're saved in.
 
-import big
 import ./answers
-import ./filter { Check, belongs, passes }
-import ./group { Form, Group, Response, Responses, SpecResponse, answers_in }
+import ./figures { Figures, is_recount }
+import ./filter { passes }
+import ./group { Group, Response, Responses, answers_in }
 import ./keyed_table { KeyedTable }
-import ./lows { Capacity }
+import ./layout { Layout }
 import ./members { Member, responses_in, without_one }
-import ./pager { Pager, page_size }
-import ./record_pages { RecordPages, SavedRecords, load_word, store_word, word_size }
-
-// A group and its key have to fit in a page.
-pub fn max_key_width(form: Form) -> Size { (page_size - form.record_size) / word_size }
+import ./pager { Pager }
+import ./record_pages { RecordPages, SavedRecords, load_word, store_word }
 
 // Updates are applied this many at a time, so that their waits for memory overlap.
 const batch_size = 32
-
-// Which of a row's cells make its group's key, which one is the measure, and how many answers each
-// group keeps at either end. The rest is as in a definition, with columns given by position.
-pub data Layout {
-  key_columns: List<Size>,
-  measure_column: Size,
-  capacity: Capacity,
-  filter: List<Check> = [],
-  missing: List<Int> = [],
-  weight_column: Size? = none,
-}
-
-// A group's figures. Its key has one cell for each column that the summary is grouped by.
-pub data Figures {
-  key: List<Int>,
-  row_count: Size,
-  answer_count: Size,
-  // These are of the answers, without weights. A group that has none has no low and no high.
-  total: i128,
-  low: Int?,
-  high: Int?,
-  row_weight: i128,
-  answer_weight: i128,
-  // The sum of weight times measure over the answers.
-  weighted_total: big.Integer,
-}
 
 // `rejoin` is like `join`, except that it skips a row whose group isn't there.
 type Move = join | rejoin | leave
@@ -49,8 +20,7 @@ type Update { move: Move, response: Response }
 // The row that an update is about, and all the rows as they were before it.
 spec data Queued { member: Member, earlier: List<Member> }
 
-// A key's index is also its group's index, in `groups` and among the saved records. Each of those
-// is a group and then its key.
+// A key's index is also its group's index, in `groups` and among the saved records.
 pub type Groups {
   pub readonly layout: Layout,
   keys: KeyedTable,
@@ -75,14 +45,18 @@ pub fn Groups.new(layout: Layout) -> Groups {
     and result.layout == layout
 
   width = layout.key_columns.size
-  Groups { layout, keys: KeyedTable.new(width, width), pages: RecordPages.new(record_size(layout)) }
+  Groups {
+    layout,
+    keys: KeyedTable.new(width, width),
+    pages: RecordPages.new(layout.record_size()),
+  }
 }
 
 pub fn Groups.load(edit pager: Pager, saved: SavedRecords, layout: Layout) -> Groups {
   (width, form) = (layout.key_columns.size, layout.form())
   var keys = KeyedTable.new(width, width, saved.count), groups = List<Group>()
   groups.reserve(saved.count)
-  pages = RecordPages.load(edit pager, saved, record_size(layout), record => {
+  pages = RecordPages.load(edit pager, saved, layout.record_size(), record => {
     _ = keys.find_or_add(List.filled_by(width, i => load_word(record[form.record_size..], i)))
     groups.push(Group.load(record, form))
   })
@@ -481,23 +455,6 @@ fn Groups.leave(edit self, index: Size, response: Response) {
   @pages.mark(index)
 }
 
-inline fn Layout.response_of(self, cells: [Int]) -> Response {
-  claim result.as_spec() == @member_of(cells).response
-
-  measure = cells[@measure_column]
-  Response {
-    answer: if @missing.has(measure) { none } else { measure },
-    weight: if @weight_column is some(column) { cells[column] } else { 1 },
-  }
-}
-
-// Whether two rows only differ in ways that the summary ignores.
-fn Layout.sees_alike(self, a: [Int], b: [Int]) -> Bool {
-  claim result == (@member_of(a) == @member_of(b))
-
-  @response_of(a) == @response_of(b) and @key_columns.all(column => a[column] == b[column])
-}
-
 fn Groups.figures_at(self, index: Size) -> Figures {
   claim if @has_counted() and @has_no_empty_group() {
     result.key == @keys.keys[index] and is_recount(result, @counted)
@@ -522,39 +479,7 @@ fn Groups.figures_at(self, index: Size) -> Figures {
   }
 }
 
-fn Layout.form(self) -> Form { group.form_for(@missing, @weight_column is not none) }
-
-fn record_size(layout: Layout) -> Int {
-  layout.form().record_size + layout.key_columns.size * word_size
-}
-
 // The claims above are written in terms of these.
-
-pub spec fn Layout.member_of(self, cells: [Int]) -> Member {
-  measure = cells.get(@measure_column) else 0
-  Member {
-    key: @key_columns.map(column => cells.get(column) else 0),
-    response: SpecResponse {
-      answer: if every code in @missing { code != measure } { measure } else { none },
-      weight: if @weight_column is some(column) { cells.get(column) else 0 } else { 1 },
-    },
-  }
-}
-
-pub spec fn Layout.members_of(self, row: [Int]?) -> [Member] {
-  if row is some(cells) and belongs(cells, @filter) { [@member_of(cells)] } else { [] }
-}
-
-pub spec fn Layout.members_in(self, rows: [List<Int>]) -> [Member] {
-  opaque
-
-  rows.filter(cells => belongs(cells, @filter)).map(cells => @member_of(cells))
-}
-
-pub proof fn Layout.members_grow(self, rows: [List<Int>], at: Int) {
-  require 0 <= at < rows.size
-  claim @members_in(rows[..at + 1]) == @members_in(rows[..at]) + @members_of(rows[at][..])
-}
 
 // Whether the groups will be exactly those of `members`, once the batch is applied.
 pub spec fn Groups.is_valid(self) -> Bool {
@@ -640,30 +565,4 @@ spec fn Refill.is_for_first(self, groups: Groups, count: Int) -> Bool {
     and every index, found in groups.groups {
       index >= count or not found.answers.needs_rescan() or @short.has(index)
     }
-}
-
-// Whether these are the figures of a recount of the rows that have their key, which some do.
-pub spec fn is_recount(figures: Figures, rows: [Member]) -> Bool {
-  responses = responses_in(rows, figures.key)
-  values = answers_in(responses)
-  responses.size > 0
-    and figures.row_count == responses.size
-    and figures.answer_count == values.size
-    and figures.total == values.sum()
-    and figures.row_weight == group.row_weight_of(responses)
-    and figures.answer_weight == group.answer_weight_of(responses)
-    and figures.weighted_total.value() == group.weighted_total_of(responses)
-    and if figures.low is some(low) and figures.high is some(high) {
-      values.has(low) and values.has(high) and every value in values { low <= value <= high }
-    } else {
-      values.size == 0 and figures.low is none and figures.high is none
-    }
-}
-
-pub proof fn recount_in_any_order(figures: Figures, a: [Member], b: [Member]) {
-  require is_permutation(a, b), is_recount(figures, a)
-  claim is_recount(figures, b)
-
-  members.responses_after_reordering(a, b, figures.key)
-  group.answers_after_reordering(responses_in(a, figures.key), responses_in(b, figures.key))
 }

@@ -1,5 +1,7 @@
+import big
 import ../simulated_disk { SimulatedDisk }
 import ../storage { Storage }
+import ./lows { Capacity }
 
 // The rows here are a key, a measure and a cell that's ignored.
 fn groups_of(rows: [[Int; 3]], capacity: Capacity) -> Groups {

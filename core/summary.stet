@@ -3,7 +3,8 @@
 import ./catalog { Checkpoint, SavedSummary }
 import ./definition { Definition }
 import ./entry
-import ./groups { Groups, Layout }
+import ./groups { Groups }
+import ./layout { Layout }
 import ./log { Position }
 import ./pager { Pager }
 import ./rows { Rows }
