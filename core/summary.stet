@@ -107,31 +107,33 @@ fn Summary.start(
 }
 
 fn count_current(layout: Layout, rows: Rows) -> Groups {
-  count(layout, (edit groups) => {
-    spec var done = 0
-    rows.each((_, cells) => {
-      invariant groups.is_valid() and groups.layout == layout and 0 <= done <= rows.listed().size
-      invariant is_permutation(groups.members, layout.members_in(rows.listed()[..done]))
+  claim result.is_valid() and result.is_settled()
+  claim is_permutation(result.members, layout.members_in(rows.listed()))
 
-      prove done < rows.listed().size
-      prove cells == rows.listed()[done]
-      proof layout.members_grow(rows.listed(), done)
-      groups.fold(none, cells)
-      spec done += 1
-    })
+  var groups = Groups.new(layout)
+  spec var done = 0
+  rows.each((_, cells) => {
+    invariant groups.is_valid() and groups.layout == layout and 0 <= done <= rows.listed().size
+    invariant is_permutation(groups.members, layout.members_in(rows.listed()[..done]))
+
+    prove done < rows.listed().size
+    prove cells == rows.listed()[done]
+    proof layout.members_grow(rows.listed(), done)
+    groups.fold(none, cells)
+    spec done += 1
   })
+
+  finish_count(groups)
 }
 
 // Counts the rows as they were at a position, which takes all of the log from there to `log_end`.
 fn count_at(layout: Layout, position: Position, rows: Rows, log_end: Position) -> Groups {
-  count(layout, (edit groups) => {
-    each_row_at(position, rows, log_end, cells => groups.fold(none, cells))
-  })
+  var groups = Groups.new(layout)
+  each_row_at(position, rows, log_end, cells => groups.fold(none, cells))
+  finish_count(groups)
 }
 
-fn count<E>(layout: Layout, add_rows: fn(edit Groups) fails E) -> Groups fails E {
-  var groups = Groups.new(layout)
-  add_rows(edit groups)
+fn finish_count(take groups: Groups) -> Groups {
   _ = groups.settle((edit _) => panic("adding rows uses up no runner-ups"))
   groups
 }
