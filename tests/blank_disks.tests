@@ -3,7 +3,7 @@
 import summaries { Store }
 import summaries/simulated_disk { SimulatedDisk }
 import summaries/storage { Area, Damaged, DiskFailure, Storage, sector_size }
-import ./setup { cells_of, incomes, put_sector, sectors_of, whole_disk }
+import ./helpers/setup { cells_of, incomes, open, put_sector, sectors_of, whole_disk }
 
 with Storage = SimulatedDisk.new()
 
@@ -37,8 +37,6 @@ Stuck is Storage {
     Storage.write(area, first_sector, bytes)
   }
 }
-
-fn open() -> Store { Store.open(["region", "income"]) }
 
 test "a store whose roots are wiped isn't replaced by an empty one, even if its log is empty" {
   with Storage = Resized { spare_sectors: 0 } {

@@ -1,16 +1,12 @@
 import summaries { Change, Definition, Figures, GroupReading, Reading, Store }
 import summaries/simulated_disk { SimulatedDisk }
 import summaries/storage { Damaged, Storage }
-import ./setup { plain }
+import ./helpers/setup { incomes, open, plain }
 
 with Storage = SimulatedDisk.new()
 
-const by_region = Definition { group_by: ["region"], measure: "income" }
-
-fn open() -> Store { Store.open(["region", "income"]) }
-
 // Region 9 has rows 1 to 20, and each one's income is ten times its id. That's commit 1.
-fn with_twenty_rows(definition: Definition = by_region) -> Store {
+fn with_twenty_rows(definition: Definition = incomes) -> Store {
   var store = open()
   _ = store.commit(List.filled_by(20, i => Change.put(i + 1, [9, 10 * (i + 1)])))
   store.define("a", definition)
@@ -23,7 +19,7 @@ fn figures(region: Int, row_count: Size, total: Int, low: Int, high: Int) -> Fig
 
 test "summaries lag separately, and each recovers at its own position" {
   var store = with_twenty_rows()
-  for name in ["b", "c"] { store.define(name, by_region) }
+  for name in ["b", "c"] { store.define(name, incomes) }
   for id in 1..=3 { _ = store.commit([:delete(id)]) }
   expect store.catch_up("b", 2) == 2 and store.catch_up("c") == 4
   store.checkpoint()
@@ -77,7 +73,7 @@ test "a row changes groups when any one cell of a long key changes" {
 
 test "a group whose total is zero stays until its last row goes" {
   var store = open()
-  store.define("a", by_region)
+  store.define("a", incomes)
   _ = store.commit([:put(1, [9, 5]), :put(2, [9, -5]), :put(3, [9, 0])])
   _ = store.commit([:delete(1), :delete(2)])
   _ = store.commit([:delete(3)])
@@ -90,7 +86,7 @@ test "a group whose total is zero stays until its last row goes" {
 test "deleting the lowest or highest only forces a rescan once the runner-ups are gone" {
   runner_ups = each(0, 3, 7)
   from_top = each(false, true)
-  _ = with_twenty_rows(Definition { ..by_region, runner_ups })
+  _ = with_twenty_rows(Definition { ..incomes, runner_ups })
   var store = open()  // The runner-ups have to come back from the disk.
   for deleted in 1..20 {
     _ = store.commit([:delete(if from_top { 21 - deleted } else { deleted })])
@@ -103,7 +99,7 @@ test "deleting the lowest or highest only forces a rescan once the runner-ups ar
 }
 
 test "a lagging summary rescans the rows as they were at its commit" {
-  var store = with_twenty_rows(Definition { ..by_region, runner_ups: 0 })
+  var store = with_twenty_rows(Definition { ..incomes, runner_ups: 0 })
   _ = store.commit([:delete(1), :delete(20)])
   _ = store.commit([:put(2, [9, 1]), :put(30, [9, 999]), :put(19, [13, 190])])
   _ = store.commit([:delete(2), :put(30, [9, -7])])
@@ -145,7 +141,7 @@ test "the log is kept for a lagging summary, and let go when it catches up or is
 
 test "no page is leaked as rows and groups come and go" {
   var store = open(), ends = List<Size>()
-  store.define("a", by_region)
+  store.define("a", incomes)
   puts = List.filled_by(400, id => Change.put(id, [id % 40, id]))
   deletes = List.filled_by(400, id => Change.delete(id))
   for _ in 0..8 {
@@ -163,7 +159,7 @@ test "no page is leaked as rows and groups come and go" {
 
 test "a commit isn't cut short when one of its log sectors lands on another" {
   var store = open()
-  store.define("a", by_region)
+  store.define("a", incomes)
   _ = store.commit(List.filled_by(245, i => Change.put(100 + i, [9, 100])))
   expect Storage.sectors_used(:log) == 3
 

@@ -1,12 +1,9 @@
-import summaries { Change, Definition, Store }
+import summaries { Store }
 import summaries/simulated_disk { SimulatedDisk }
 import summaries/storage { DiskFailure, Storage }
-import ./setup { incomes, nation, with_old_release }
+import ./helpers/setup { cells_of, incomes, nation, open, with_old_release }
 
 with Storage = SimulatedDisk.new()
-
-fn open() -> Store { Store.open(["region", "income"]) }
-fn cells_of(store: Store, id: Int) -> List<Int>? { store.row(id).map(cells => copy cells) }
 
 test "commits survive a crash, whether or not the rows were saved" {
   var store = open()
@@ -63,9 +60,8 @@ test "of two stores on one disk, only the one opened later can write" {
 }
 
 test "an earlier store can't write in any way, however often the disk has been opened since" {
-  by_region = Definition { group_by: ["region"], measure: "income" }
   var earlier = open()
-  earlier.define("a", by_region)
+  earlier.define("a", incomes)
   _ = earlier.commit([:put(1, [9, 100])])
 
   // The same catalog comes back to the same page, so only the root's count tells these apart.
@@ -76,7 +72,7 @@ test "an earlier store can't write in any way, however often the disk has been o
   match each(0..5) {
     0 => expect earlier.commit([]) fails :must_reopen
     1 => expect earlier.checkpoint() fails :must_reopen
-    2 => expect earlier.define("b", by_region) fails :must_reopen
+    2 => expect earlier.define("b", incomes) fails :must_reopen
     3 => expect earlier.catch_up("a") fails :must_reopen
     else => expect earlier.remove_summary("a") fails :must_reopen
   }

@@ -5,8 +5,8 @@ import random { Rng }
 import summaries { Change, Definition, GroupReading, NotKept, Store }
 import summaries/simulated_disk { SimulatedDisk }
 import summaries/storage { Area, Damaged, DiskFailure, Storage, sector_size }
-import ./recount { Model }
-import ./setup { within }
+import ./helpers/model { Model }
+import ./helpers/setup { cells_of, within }
 
 const columns: List<Text> = ["region", "industry", "income", "hours"]
 const id_count = 120
@@ -201,9 +201,7 @@ fn Trial.reopen(edit self, unfinished: Action?) {
 
 fn Trial.check(self) {
   expect @has_same_positions()
-  for id in 0..id_count {
-    expect @store.row(id).map(cells => copy cells) == @model.rows().get(id)
-  }
+  for id in 0..id_count { expect cells_of(@store, id) == @model.rows().get(id) }
 
   for name, position in @positions {
     reading = @store.read(name)

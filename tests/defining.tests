@@ -1,20 +1,17 @@
 import summaries { Definition, GroupReading, Reading, Store }
 import summaries/simulated_disk { SimulatedDisk }
 import summaries/storage { Storage }
-import ./setup { plain, within }
+import ./helpers/setup { incomes, nation, open, plain, within }
 
 with Storage = SimulatedDisk.new()
 
-const by_region = Definition { group_by: ["region"], measure: "income" }
 const wellington = plain([9], 2, 400, 100, 300)
 const canterbury = plain([13], 1, -50, -50, -50)
-
-fn open() -> Store { Store.open(["region", "income"]) }
 
 fn with_three_rows() -> Store {
   var store = open()
   _ = store.commit([:put(1, [13, -50]), :put(2, [9, 300]), :put(3, [9, 100])])
-  store.define("regions", by_region)
+  store.define("regions", incomes)
   store
 }
 
@@ -34,14 +31,14 @@ test "one group can be read by its key" {
 
 test "with nothing to group by, all the rows make one group" {
   var store = with_three_rows()
-  store.define("nation", Definition { group_by: [], measure: "income" })
+  store.define("nation", nation)
   expect store.read("nation").groups == [plain([], 3, 350, -50, 300)]
 }
 
 test "summaries are listed in order of their names' bytes, and groups in order of key" {
   var store = open()
   _ = store.commit([:put(1, [10, 1]), :put(2, [-3, 1]), :put(3, [2, 1]), :put(4, [-20, 1])])
-  for name in ["b", "t2", "B", "t10"] { store.define(name, by_region) }
+  for name in ["b", "t2", "B", "t10"] { store.define(name, incomes) }
   expect store.status().map(status => status.name) == ["B", "b", "t10", "t2"]
   expect store.read("b").groups.map(group => group.key[0]) == [-20, -3, 2, 10]
 }
@@ -49,10 +46,10 @@ test "summaries are listed in order of their names' bytes, and groups in order o
 test "a name keeps its definition until the summary is removed" {
   var store = with_three_rows()
   _ = store.commit([:delete(1)])
-  store.define("regions", by_region)
+  store.define("regions", incomes)
   expect store.read("regions").commit == 1
 
-  other = Definition { ..by_region, runner_ups: 1 }
+  other = Definition { ..incomes, runner_ups: 1 }
   expect store.define("regions", other) fails :defined_differently("regions")
   store.remove_summary("regions")
   expect store.remove_summary("regions") fails :no_such_summary("regions")
@@ -64,16 +61,14 @@ test "a name keeps its definition until the summary is removed" {
 
 test "a definition has to name the store's columns" {
   var store = open()
-  expect store.define("a", Definition { ..by_region, measure: "age" }) fails :no_such_column("age")
-  expect store.define("a", Definition { ..by_region, group_by: ["iwi"] }) fails :no_such_column(
-    "iwi"
-  )
+  expect store.define("a", Definition { ..incomes, measure: "age" }) fails :no_such_column("age")
+  expect store.define("a", Definition { ..incomes, group_by: ["iwi"] }) fails :no_such_column("iwi")
   expect store.define("a", Definition {
-    ..by_region,
+    ..incomes,
     group_by: ["region", "region"],
   }) fails :repeated_column("region")
 
-  store.define("a", by_region)
+  store.define("a", incomes)
 }
 
 test "the widest row and the widest key fit in a page" {
@@ -116,7 +111,7 @@ test "missing codes or a weight leave less of a page for the key, and a filter d
 test "a definition with very many ranges and codes is saved whole" {
   var store = with_three_rows()
   long = Definition {
-    ..by_region,
+    ..incomes,
     filter: [within("region", List.filled_by(100_000, i => (3 * i, 3 * i)))],
     missing: List.filled_by(100_000, i => -i - 1),
   }
@@ -130,7 +125,7 @@ test "a removed summary's pages are used again" {
   var store = with_three_rows(), ends = List<Size>()
   for _ in 0..10 {
     store.remove_summary("regions")
-    store.define("regions", by_region)
+    store.define("regions", incomes)
     ends.push(Storage.end(:pages))
   }
 

@@ -3,7 +3,7 @@
 import summaries { Store }
 import summaries/simulated_disk { SimulatedDisk }
 import summaries/storage { Area, DiskFailure, Storage, sector_size }
-import ./setup { open, release, with_old_release }
+import ./helpers/setup { open, release, with_old_release }
 
 with Storage = SimulatedDisk.new()
 

@@ -3,7 +3,7 @@
 import summaries { Change, Condition, Definition, Store }
 import summaries/simulated_disk { SimulatedDisk }
 import summaries/storage { Area, Storage }
-import ./setup { shown, within }
+import ./helpers/setup { incomes, open_for_estimates, rescans_of, shown, within }
 
 with Storage = SimulatedDisk.new()
 
@@ -20,10 +20,8 @@ const pay_at_1: List<Text> = [
   "[9]: 3, 2; 130000, 50000, 80000; 600, 400, 23000000",
 ]
 
-fn open() -> Store { Store.open(["region", "employed", "income", "weight"]) }
-
 fn with_six_rows() -> Store {
-  var store = open()
+  var store = open_for_estimates()
   _ = store.commit([
     :put(1, [9, 1, 80_000, 100]),
     :put(2, [9, 1, 50_000, 300]),
@@ -44,17 +42,13 @@ fn groups_at(store: Store, name: Str, commit: Size) -> List<Text> {
   reading.groups.map(shown)
 }
 
-fn rescans_of(store: Store, name: Str) -> Size? {
-  store.status().first_where(status => status.name == name)?.rescans
-}
-
 test "an estimate has the employed, their answers and their weights" {
   var store = with_six_rows()
   expect groups_at(store, "pay", 1) == pay_at_1
   expect store.read_group("pay", [4]).figures.map(shown) == pay_at_1[0]
   expect store.read_group("pay", [2]).figures is none
 
-  store.define("all", Definition { group_by: ["region"], measure: "income" })
+  store.define("all", incomes)
   all = groups_at(store, "all", 1)
   expect all.size == 3 and all[2] == "[9]: 4, 4; 141991, -9, 80000; 4, 4, 141991"
 }
@@ -87,7 +81,7 @@ test "one group gains its first answer and another loses its last, with no resca
 
   expect groups_at(store, "tight", 2) == expected and rescans_of(store, "tight") == 0
   Storage.crash(each(0..8))
-  expect groups_at(open(), "tight", 2) == expected
+  expect groups_at(open_for_estimates(), "tight", 2) == expected
 }
 
 test "weights become zero and negative, and rows without answers go, with no rescan" {
@@ -126,7 +120,7 @@ test "a lagging estimate rescans at its own commit, and is recounted there if it
 
   expect Storage.flip_bit(:pages, watcher.first_sector else panic("a catch-up saves a page"), 200)
   Storage.crash(each(0..8))
-  store = open()
+  store = open_for_estimates()
   expect groups_at(store, "tight", 2) == expected and rescans_of(store, "tight") == 1
   _ = store.catch_up("tight")
   expect groups_at(store, "tight", 3)[1] == "[9]: 3, 3; 162000, 12000, 80000; 450, 450, 23800000"
@@ -141,7 +135,7 @@ test "weights and weighted totals are exact for the most extreme cells" {
   expected = "[1]: 5, 5; {sum}, {least}, {least}; {sum}, {sum}, {product}"
   expect groups_at(store, "pay", 2)[0] == expected
   Storage.crash(each(0..8))
-  store = open()
+  store = open_for_estimates()
   expect groups_at(store, "pay", 2)[0] == expected
 
   _ = store.commit(List.filled_by(4, i => Change.delete(12 + i)))
@@ -170,7 +164,7 @@ test "a definition that's refused changes nothing, and one that's saved has all 
   expect store.status() == statuses and Storage.sectors_written == written
 
   Storage.crash(each(0..8))
-  store = open()
+  store = open_for_estimates()
   expect store.status() == statuses and statuses[0].definition == pay
   reopened = Storage.sectors_written
   store.define("pay", pay)

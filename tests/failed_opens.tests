@@ -3,7 +3,9 @@
 import summaries { Store }
 import summaries/simulated_disk { SimulatedDisk }
 import summaries/storage { Damaged, Storage }
-import ./setup { cells_of, open, put_sector, release, sectors_of, whole_disk, with_old_release }
+import ./helpers/setup {
+  cells_of, open, put_sector, release, sectors_of, whole_disk, with_old_release,
+}
 
 with Storage = SimulatedDisk.new()
 

@@ -3,7 +3,7 @@
 import summaries { Change, Condition, Definition, Store }
 import summaries/simulated_disk { SimulatedDisk }
 import summaries/storage { Storage }
-import ./setup { incomes, open, within }
+import ./helpers/setup { incomes, open, within }
 
 with Storage = SimulatedDisk.new()
 

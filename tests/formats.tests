@@ -4,7 +4,7 @@ import codec
 import summaries { Definition, Reading, Store }
 import summaries/simulated_disk { SimulatedDisk }
 import summaries/storage { Area, Damaged, DiskFailure, Storage, sector_size }
-import ./setup { cells_of, incomes, plain, put_sector, sectors_of, shown, whole_disk }
+import ./helpers/setup { cells_of, incomes, open, plain, put_sector, sectors_of, shown, whole_disk }
 
 with Storage = SimulatedDisk.new()
 
@@ -39,8 +39,6 @@ fn write_sample(sample: [u8]) {
 
   Storage.sync()
 }
-
-fn open() -> Store { Store.open(["region", "income"]) }
 
 // Its summary was saved at commit 1 and its rows at commit 2. Commit 3 takes two sectors of log.
 test "a disk in the first format can be read, added to and caught up" {

@@ -2,7 +2,7 @@
 
 import summaries/simulated_disk { SimulatedDisk }
 import summaries/storage { Area, Damaged, DiskFailure, Storage, sector_size }
-import ./setup {
+import ./helpers/setup {
   cells_of, incomes, open, put_sector, release, sectors_of, with_three_commits, with_two_commits,
 }
 

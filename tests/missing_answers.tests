@@ -3,7 +3,7 @@
 import summaries { Change, Definition, Store }
 import summaries/simulated_disk { SimulatedDisk }
 import summaries/storage { Storage }
-import ./setup { incomes, open, within }
+import ./helpers/setup { incomes, open, rescans_of, within }
 
 with Storage = SimulatedDisk.new()
 
@@ -23,34 +23,32 @@ fn revise(edit store: Store, changes: [Change]) {
 }
 
 // Each group's rows, answers, total, low and high.
-fn shown(store: Store) -> List<(Size, Size, i128, Int?, Int?)> {
+fn unweighted_figures(store: Store) -> List<(Size, Size, i128, Int?, Int?)> {
   store.read("a").groups.map(group => {
     (group.row_count, group.answer_count, group.total, group.low, group.high)
   })
 }
 
-fn rescans(store: Store) -> Size { store.status()[0].rescans }
-
 test "a missing code counts as a row, and reaches no total, low or high" {
-  expect shown(with_incomes([-9, 10, 99, -8, 99])) == [(5, 2, 2, -8, 10)]
+  expect unweighted_figures(with_incomes([-9, 10, 99, -8, 99])) == [(5, 2, 2, -8, 10)]
   Storage.crash(each(0..8))
-  expect shown(open()) == [(5, 2, 2, -8, 10)]
+  expect unweighted_figures(open()) == [(5, 2, 2, -8, 10)]
 }
 
 test "a group with no answers stays until its last row goes" {
   var store = with_incomes([-9, 99])
   revise(edit store, [:delete(0)])
   store = open()
-  expect shown(store) == [(1, 0, 0, none, none)]
+  expect unweighted_figures(store) == [(1, 0, 0, none, none)]
   revise(edit store, [:delete(1)])
-  expect shown(store) == []
+  expect unweighted_figures(store) == []
 }
 
 test "unanswered rows come, go and change without a rescan" {
   var store = with_incomes([10, 20, 30, -9, 99])
   revise(edit store, [:put(3, [9, 99]), :put(4, [4, -9]), :put(5, [9, -9])])
   revise(edit store, [:delete(3), :delete(4)])
-  expect shown(store) == [(4, 3, 60, 10, 30)] and rescans(store) == 0
+  expect unweighted_figures(store) == [(4, 3, 60, 10, 30)] and rescans_of(store, "a") == 0
 }
 
 test "a group that loses its last answer needs no rescan, then or for its next answer" {
@@ -58,19 +56,19 @@ test "a group that loses its last answer needs no rescan, then or for its next a
   _ = store.commit([:put(0, [9, -9]), :delete(2), :put(1, [9, 99])])
   if each(false, true) {
     _ = store.catch_up("a")
-    expect shown(store) == [(3, 0, 0, none, none)] and rescans(store) == 0
+    expect unweighted_figures(store) == [(3, 0, 0, none, none)] and rescans_of(store, "a") == 0
     store = open()
   }
 
   value = each(5, 20, 50)
   revise(edit store, [:put(3, [9, value])])
-  expect shown(store) == [(3, 1, value, value, value)] and rescans(store) == 0
+  expect unweighted_figures(store) == [(3, 1, value, value, value)] and rescans_of(store, "a") == 0
 }
 
 test "a rescan finds the low and the high among the answers" {
   var store = with_incomes([10, 20, 30, 40, -9, 99])
   revise(edit store, [:put(0, [9, -9]), :put(3, [9, 99])])
-  expect shown(store) == [(6, 2, 50, 20, 30)] and rescans(store) == 1
+  expect unweighted_figures(store) == [(6, 2, 50, 20, 30)] and rescans_of(store, "a") == 1
 }
 
 test "in a key or a filter, a missing code is an ordinary number" {
@@ -81,7 +79,7 @@ test "in a key or a filter, a missing code is an ordinary number" {
   })
 
   expect store.read("a").groups.map(group => group.key[0]) == [-9, 10]
-  expect shown(store) == [(2, 0, 0, none, none), (1, 1, 10, 10, 10)]
+  expect unweighted_figures(store) == [(2, 0, 0, none, none), (1, 1, 10, 10, 10)]
 }
 
 test "the codes are saved, shown and compared as they were written" {

@@ -3,7 +3,7 @@
 import summaries { Change, Store }
 import summaries/simulated_disk { SimulatedDisk }
 import summaries/storage { DiskFailure, Storage }
-import ./setup { cells_of, incomes, nation, open }
+import ./helpers/setup { cells_of, incomes, nation, open }
 
 type Survey { disk: SimulatedDisk, store: Store }
 

@@ -1,9 +1,9 @@
 // `open` recounts a summary whose pages are damaged, at the commit where it was saved.
 
-import summaries { Change, Reading, Store }
+import summaries { Change, Reading }
 import summaries/simulated_disk { SimulatedDisk }
 import summaries/storage { Damaged, DiskFailure, Storage }
-import ./setup { incomes, open, plain, with_three_commits }
+import ./helpers/setup { incomes, open, plain, with_three_commits }
 
 with Storage = SimulatedDisk.new()
 
@@ -16,8 +16,6 @@ const incomes_at_1 = Reading { commit: 1, groups: [plain([9], 1, 83_000, 83_000,
 
 const nation_at_3 = Reading { commit: 3, groups: [plain([], 3, 204_000, 51_000, 83_000)] }
 
-fn rescans_of(store: Store) -> List<Size> { store.status().map(status => status.rescans) }
-
 test "a summary with a damaged page is recounted where it was saved, and is saved again" {
   var store = with_three_commits()
   _ = store.catch_up("nation")
@@ -25,7 +23,7 @@ test "a summary with a damaged page is recounted where it was saved, and is save
 
   for rescans in [1, 0] {
     store = open()
-    expect store.last_commit() == 3 and rescans_of(store) == [rescans, 0]
+    expect store.last_commit() == 3 and store.status().map(status => status.rescans) == [rescans, 0]
     expect store.read("incomes") == incomes_at_1 and store.read("nation") == nation_at_3
     Storage.crash(1)
   }

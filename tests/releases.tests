@@ -3,7 +3,7 @@
 import summaries { Change, Definition, NotKept, Store }
 import summaries/simulated_disk { SimulatedDisk }
 import summaries/storage { Damaged, DiskFailure, Storage }
-import ./setup { cells_of, incomes, shown, within }
+import ./helpers/setup { cells_of, incomes, open_for_estimates, shown, within }
 
 with Storage = SimulatedDisk.new()
 
@@ -26,11 +26,9 @@ const pay_at: List<List<Text>> = [
   ],
 ]
 
-fn open() -> Store { Store.open(["region", "employed", "income", "weight"]) }
-
 // "published" is left at commit 1, of 3. Commit n's entry is in log sector n - 1.
 fn with_release() -> Store {
-  var store = open()
+  var store = open_for_estimates()
   _ = store.commit([
     :put(1, [9, 1, 80_000, 100]),
     :put(2, [9, 1, 50_000, 300]),
@@ -117,7 +115,7 @@ test "an added summary outlasts the release's other tables, and a crash" {
   store.remove_summary("published")
   Storage.crash(each(0..8))
 
-  store = open()
+  store = open_for_estimates()
   expect_pay(store, 1)
   expect store.catch_up("pay", 2) == 2
   expect_pay(store, 2)
@@ -132,7 +130,7 @@ test "a disk that fails at any call leaves the summary at its commit, or not the
   expect has_finished or calls < 20
   Storage.crash(each(0..8))
 
-  store = open()
+  store = open_for_estimates()
   if has_finished or store.status().size > 1 { expect_pay(store, 1) }
   expect store.last_commit() == 3 and store.read("published").commit == 1
 }
@@ -143,7 +141,7 @@ test "a commit whose log has been discarded can't be started at, and that change
   store.checkpoint()
   if each(false, true) {
     Storage.crash(each(0..8))
-    store = open()
+    store = open_for_estimates()
   }
 
   earlier = (store.status(), disk_changes())
@@ -162,7 +160,7 @@ test "a program can make the same calls each time it starts, even once the commi
   store.checkpoint()
   expect Storage.sectors_used(:log) == 0
 
-  store = open()
+  store = open_for_estimates()
   store.define_at("pay", pay, 1)
   expect_pay(store, 3)
   expect store.define_at("published", pay, 1) fails :defined_differently("published")
@@ -180,7 +178,7 @@ test "a release's commit is kept through the checkpoints that later commits take
 }
 
 test "a summary that starts at an earlier commit has the runner-ups that it had then" {
-  var store = open()
+  var store = open_for_estimates()
   _ = store.commit(List.filled_by(20, id => Change.put(id, [9, 1, id, 1])))
   for id in 0..20 { _ = store.commit([:delete(id)]) }
   store.define_at("incomes", incomes, 1)
@@ -198,7 +196,7 @@ test "damage to the log that a new summary needs is reported, and adds no summar
   expect Storage.flip_bit(:log, sector, 200)
   expect store.define_at("pay", pay, each(1, 2)) fails Damaged { area: :log, sector }
   expect store.status() fails :must_reopen
-  expect open().status().map(status => status.name) == ["published"]
+  expect open_for_estimates().status().map(status => status.name) == ["published"]
 }
 
 test "a summary that starts beside another, or at the latest commit, needs no earlier log" {

@@ -3,7 +3,7 @@
 import summaries { Change, NotKept, Reading, Store }
 import summaries/simulated_disk { SimulatedDisk }
 import summaries/storage { Area, Damaged, DiskFailure, Storage }
-import ./setup {
+import ./helpers/setup {
   cells_of, incomes, open, plain, put_sector, release, sectors_of, whole_disk, with_old_release,
 }
 

@@ -8,11 +8,11 @@ with Storage = SimulatedDisk.new()
 
 const weighted = Definition { group_by: [], measure: "income", weight: "weight" }
 
-fn open() -> Store { Store.open(["income", "weight"]) }
+fn open_with_weights() -> Store { Store.open(["income", "weight"]) }
 
 // The rows' ids count from 0.
 fn with_rows(rows: [[Int; 2]], definition: Definition = weighted) -> Store {
-  var store = open()
+  var store = open_with_weights()
   _ = store.commit(List.filled_by(rows.size, id => Change.put(id, copy rows[id][..])))
   store.define("a", definition)
   store
@@ -28,7 +28,7 @@ test "any whole number is a weight, and the total, low and high take no notice o
   store = with_rows([[10, 0], [20, 7], [30, -2]])
   group = store.read("a").groups[0]
   expect (group.answer_count, group.total, group.low, group.high) == (3, 60, 10, 30)
-  expect weights(store) == "5, 5, 80" and weights(open()) == "5, 5, 80"
+  expect weights(store) == "5, 5, 80" and weights(open_with_weights()) == "5, 5, 80"
 }
 
 test "in a weight, a missing code is an ordinary number, even in the measure's own column" {
@@ -65,7 +65,7 @@ test "a change of weight gives the runner-up that it takes straight back" {
 
 test "the weight is saved, shown and compared, and has to be a column" {
   _ = with_rows([])
-  var store = open()
+  var store = open_with_weights()
   expect store.status()[0].definition == weighted
   store.define("a", weighted)
   expect store.define("a", Definition { ..weighted, weight: none }) fails :defined_differently("a")

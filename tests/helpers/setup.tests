@@ -34,7 +34,13 @@ pub fn shown(group: Figures) -> Text {
 }
 
 pub fn open() -> Store { Store.open(["region", "income"]) }
+pub fn open_for_estimates() -> Store { Store.open(["region", "employed", "income", "weight"]) }
+
 pub fn cells_of(store: Store, id: Int) -> List<Int>? { store.row(id).map(cells => copy cells) }
+
+pub fn rescans_of(store: Store, name: Str) -> Size? {
+  store.status().first_where(status => status.name == name)?.rescans
+}
 
 // "incomes" is saved at commit 1, and "nation" at 0. Commit n's entry is in log sector n - 1.
 pub fn with_two_commits() -> Store {
