@@ -4,6 +4,7 @@ import summaries { Store }
 import summaries/simulated_disk { SimulatedDisk }
 import summaries/storage { Area, Damaged, DiskFailure, Storage, sector_size }
 import ./helpers/setup { cells_of, incomes, open, put_sector, sectors_of, whole_disk }
+import ./helpers/steps { Step, store_after }
 
 with Storage = SimulatedDisk.new()
 
@@ -115,26 +116,6 @@ test "nor if a crash tears the other copy" {
   }
 }
 
-type Step = put(u8) | empty_commit | define | catch_up | remove | checkpoint | reopen
-
-fn run(steps: [Step], columns: [Str]) -> Store {
-  var store = Store.open(columns)
-  for step in steps {
-    is_defined = not store.status().is_empty()
-    match step {
-      :put(id) => _ = store.commit([:put(id, columns.map(_ => 9))])
-      :empty_commit => _ = store.commit([])
-      :define => store.define("published", incomes)
-      :catch_up => if is_defined { _ = store.catch_up("published") }
-      :remove => if is_defined { store.remove_summary("published") }
-      :checkpoint => store.checkpoint()
-      :reopen => store = Store.open(columns)
-    }
-  }
-
-  store
-}
-
 // With the last of these, the catalog takes three pages.
 const long_columns: List<Text> = ["region", "income", "x".repeat(9000)]
 
@@ -152,7 +133,7 @@ test "whatever a store has done, it isn't taken for new when its root has lost t
   (stuck, other) = if is_first_copy_stuck { (0, 8) } else { (8, 0) }
   columns = first_columns(if has_long_catalog { 3 } else { 2 })
   with Storage = Resized { spare_sectors: 0 } {
-    used = with Storage = Stuck { root_copy: stuck } { run(steps, columns) }
+    used = with Storage = Stuck { root_copy: stuck } { store_after(steps, columns) }
     match damage {
       :garbled => put_sector(:pages, other, [1; sector_size])
       :wiped => Storage.discard(:pages, other, 1)

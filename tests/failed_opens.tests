@@ -1,11 +1,11 @@
 // An `open` that fails with `Damaged` leaves the disk as it was.
 
-import summaries { Store }
 import summaries/simulated_disk { SimulatedDisk }
 import summaries/storage { Damaged, Storage }
 import ./helpers/setup {
   cells_of, open, put_sector, release, sectors_of, whole_disk, with_old_release,
 }
+import ./helpers/steps { Step, store_after }
 
 with Storage = SimulatedDisk.new()
 
@@ -58,32 +58,18 @@ test "another disk's root is mended if it's the earlier one and leads nowhere" {
   expect open().last_commit() == 3 and sectors_of(:pages)[0] == sectors_of(:pages)[8]
 }
 
-type Step = commit | checkpoint | reopen
-
-fn run(steps: [Step], income: Int) -> Store {
-  var store = open()
-  for id, step in steps {
-    match step {
-      :commit => _ = store.commit([:put(id, [9, income])])
-      :checkpoint => store.checkpoint()
-      :reopen => store = open()
-    }
-  }
-
-  store
-}
-
 // Two disks are most alike early on, so this tries every way that one of them can start.
 test "whatever disk one copy of the root is from, every commit is there or can be got back" {
   set_time_limit(120s)
-  others = List.filled(each(0..3), Step.commit)
+  others = List.filled_by(each(0..3), id => Step.put(u8(id), 1))
     + List.filled(each(0..7), each(Step.checkpoint, Step.reopen))
   foreign = with Storage = SimulatedDisk.new() {
-    _ = run(others, 1)
+    _ = store_after(others)
     sectors_of(:pages)[0]
   }
 
-  expected = run([each(Step.all), each(Step.all), each(Step.all)], 2)
+  own = List.filled_by(3, id => each(Step.put(u8(id), 2), Step.checkpoint, Step.reopen))
+  expected = store_after(own)
   root_copy = each(0, 8)
   put_sector(:pages, root_copy, foreign)
   store = open() catch Damaged(_) {

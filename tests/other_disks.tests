@@ -4,6 +4,7 @@ import summaries { Change, Store }
 import summaries/simulated_disk { SimulatedDisk }
 import summaries/storage { DiskFailure, Storage }
 import ./helpers/setup { cells_of, incomes, nation, open }
+import ./helpers/steps { Step, take_steps }
 
 type Survey { disk: SimulatedDisk, store: Store }
 
@@ -19,20 +20,8 @@ fn survey_of(changes: [Change]) -> Survey {
   Survey { disk, store }
 }
 
-type Id = Int where 0 <= it <= 2
-type Step = put(Id, u8) | catch_up | checkpoint | reopen
-
-fn Survey.run(edit self, steps: [Step]) {
-  with Storage = edit @disk {
-    for step in steps {
-      match step {
-        :put(id, income) => _ = @store.commit([:put(id, [9, income])])
-        :catch_up => _ = @store.catch_up("incomes")
-        :checkpoint => @store.checkpoint()
-        :reopen => @store = open()
-      }
-    }
-  }
+fn Survey.take_steps(edit self, steps: [Step]) {
+  with Storage = edit @disk { take_steps(edit @store, steps) }
 }
 
 // Commits with a disk that fails after some calls, and opens it again.
@@ -43,7 +32,7 @@ fn Survey.cut_short(edit self, change: Change, calls: Size) {
   }
 
   @disk.reconnect()
-  @run([:reopen])
+  @take_steps([:reopen])
 }
 
 // Tries each kind of call that would write, on a run of its own.
@@ -84,15 +73,17 @@ test "one different commit is enough, whatever both surveys did before and since
 ) {
   set_time_limit(120s)
   var a = survey_of([]), b = survey_of([])
-  a.run(before + [Step.put(0, 1)])
-  b.run(before + [Step.put(0, 2)])
+  a.take_steps(before + [Step.put(0, 1)])
+  b.take_steps(before + [Step.put(0, 2)])
 
   // This leaves the same rows and figures on both, and discards the log that differs.
   var steps = since
   if is_overwritten { steps.extend([:put(0, 3), :catch_up, :checkpoint]) }
-  steps.push(:put(1, 4))
-  a.run(steps)
-  b.run(steps)
+
+  // The summary has to be there and behind, for each call to have something to write.
+  steps.extend([:define, :put(1, 4)])
+  a.take_steps(steps)
+  b.take_steps(steps)
   expect_refusal(edit a.store, edit b.disk)
 }
 
