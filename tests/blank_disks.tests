@@ -2,7 +2,8 @@
 
 import summaries { Store }
 import summaries/simulated_disk { SimulatedDisk }
-import summaries/storage { Area, Damaged, DiskFailure, Storage, sector_size }
+import summaries/storage { Area, Damaged, Storage, sector_size }
+import ./helpers/outages { each_outage }
 import ./helpers/setup { cells_of, incomes, open, put_sector, sectors_of, whole_disk }
 import ./helpers/steps { Step, store_after }
 
@@ -100,12 +101,14 @@ test "nor if a crash tears the other copy" {
     with Storage = edit stuck { _ = store.commit([:put(1, [9, 100])]) }
   }
 
-  calls = each(0..=12)
-  disk.fail_after(calls)
+  outage = each_outage(12)
+  disk.fail_after(outage.calls)
   with Storage = edit disk {
     with Storage = edit stuck {
-      has_returned = (store.commit([:put(2, [9, 1])]) == 2) catch DiskFailure(_) { false }
-      expect has_returned or calls < 12
+      _ = outage.spares(() => {
+        commit = store.commit([:put(2, [9, 1])])
+        expect commit == 2
+      })
     }
   }
 
@@ -147,10 +150,13 @@ test "whatever a store has done, it isn't taken for new when its root has lost t
 }
 
 test "a disk whose first open was cut short opens as new, even with fewer columns" {
-  calls = each(0..=35)
-  Storage.fail_after(calls)
-  has_opened = (Store.open(first_columns(3)).last_commit() == 0) catch DiskFailure(_) { false }
-  expect has_opened or calls < 35
+  outage = each_outage(35)
+  Storage.fail_after(outage.calls)
+  _ = outage.spares(() => {
+    opened = Store.open(first_columns(3))
+    expect opened.last_commit() == 0
+  })
+
   Storage.crash(each(0..20))
 
   store = open() catch :other_columns(_) { Store.open(first_columns(3)) }

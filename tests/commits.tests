@@ -1,6 +1,7 @@
 import summaries { Store }
 import summaries/simulated_disk { SimulatedDisk }
 import summaries/storage { DiskFailure, Storage }
+import ./helpers/outages { finishes }
 import ./helpers/setup { cells_of, incomes, nation, open, with_old_release }
 
 with Storage = SimulatedDisk.new()
@@ -133,7 +134,7 @@ test "a store survives a crash after one copy of its root has decayed while it w
   _ = store.commit([:put(1, [9, 100])])
   expect Storage.flip_bit(:pages, each(0, 8), 300)
   Storage.fail_after(each(0..16))
-  store.checkpoint() catch DiskFailure(_) {}
+  _ = finishes(() => store.checkpoint())
   Storage.crash(each(0..16))
   expect cells_of(open(), 1) == [9, 100]
 }

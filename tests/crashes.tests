@@ -4,8 +4,9 @@
 import random { Rng }
 import summaries { Change, Definition, GroupReading, NotKept, Store }
 import summaries/simulated_disk { SimulatedDisk }
-import summaries/storage { Area, Damaged, DiskFailure, Storage, sector_size }
+import summaries/storage { Area, Damaged, Storage, sector_size }
 import ./helpers/model { Model }
+import ./helpers/outages { finishes }
 import ./helpers/setup { cells_of, within }
 
 const columns: List<Text> = ["region", "industry", "income", "hours"]
@@ -135,11 +136,7 @@ fn Trial.random_action(self, edit rng: Rng) -> Action {
 
 // Returns false if the disk failed, and then the action may or may not have happened.
 fn Trial.attempt(edit self, action: Action) -> Bool {
-  var has_finished = true
-  with Storage = edit @disk {
-    act(edit @store, action) catch DiskFailure(_) { has_finished = false }
-  }
-
+  has_finished = with Storage = edit @disk { finishes(() => act(edit @store, action)) }
   if has_finished { @record(action) } else { @check_refuses_everything() }
   has_finished
 }
@@ -288,7 +285,7 @@ test "every summary equals a recount at its commit, through a long run of crashe
         if rng.chance(0.7) { trial.disk.crash(rng.below(1 << 30)) } else { trial.disk.reconnect() }
         if rng.chance(0.5) { break }
         trial.disk.fail_after(rng.below(64))
-        _ = open(edit trial.disk).last_commit() catch DiskFailure(_) { 0 }
+        _ = finishes(() => { _ = open(edit trial.disk) })
       }
 
       trial.reopen(if has_finished { none } else { action })
@@ -385,7 +382,7 @@ test "a crash while a store is being created leaves a disk that opens" {
   seed = each(0..10)
   for attempt in 0..2 {
     disk.fail_after(each(0..25))
-    _ = open(edit disk).last_commit() catch DiskFailure(_) { 0 }
+    _ = finishes(() => { _ = open(edit disk) })
     disk.crash(seed + 10 * attempt)
   }
 
@@ -525,7 +522,7 @@ test "only the rows' pages and the catalog's can keep a store shut" (seed: u32) 
 
   for _ in 0..rng.below(4) {
     trial.disk.fail_after(rng.below(160))
-    _ = open(edit trial.disk).last_commit() catch DiskFailure(_) { 0 }
+    _ = finishes(() => { _ = open(edit trial.disk) })
     trial.disk.crash(rng.below(1 << 30))
   }
 
@@ -601,7 +598,7 @@ test "salvaging removes just the damaged summaries that are behind a damaged com
 
   for _ in 0..rng.below(4) {
     trial.disk.fail_after(rng.below(160))
-    _ = salvage(edit trial.disk).1 catch DiskFailure(_) { [] }
+    _ = finishes(() => { _ = salvage(edit trial.disk) })
     trial.disk.crash(rng.below(1 << 30))
   }
 

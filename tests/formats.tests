@@ -3,7 +3,8 @@
 import codec
 import summaries { Definition, Reading, Store }
 import summaries/simulated_disk { SimulatedDisk }
-import summaries/storage { Area, Damaged, DiskFailure, Storage, sector_size }
+import summaries/storage { Area, Damaged, Storage, sector_size }
+import ./helpers/outages { each_outage }
 import ./helpers/setup { cells_of, incomes, open, plain, put_sector, sectors_of, shown, whole_disk }
 
 with Storage = SimulatedDisk.new()
@@ -127,10 +128,13 @@ test "two disks in an earlier format are told apart by the log from before their
 test "an earlier format's disk survives a crash at any call of its first open, even with a recount" {
   write_sample(summary2)
   if each(false, true) { expect Storage.flip_bit(:pages, 32, 200) }
-  calls = each(0..=50)
-  Storage.fail_after(calls)
-  has_opened = (open().last_commit() == 4) catch DiskFailure(_) { false }
-  expect has_opened or calls < 50
+  outage = each_outage(50)
+  Storage.fail_after(outage.calls)
+  _ = outage.spares(() => {
+    opened = open()
+    expect opened.last_commit() == 4
+  })
+
   Storage.crash(each(0..8))
 
   store = open()

@@ -1,7 +1,8 @@
 // A commit that returned is there after `open`, or else the damage is reported.
 
 import summaries/simulated_disk { SimulatedDisk }
-import summaries/storage { Area, Damaged, DiskFailure, Storage, sector_size }
+import summaries/storage { Area, Damaged, Storage, sector_size }
+import ./helpers/outages { each_outage }
 import ./helpers/setup {
   cells_of, incomes, open, put_sector, release, sectors_of, with_three_commits, with_two_commits,
 }
@@ -49,10 +50,13 @@ test "damage that a catch-up has met is still reported by the next open" {
 
 test "a commit that's cut short at any call happens whole or not at all, and isn't damage" {
   var store = with_three_commits()
-  calls = each(0..=12)
-  Storage.fail_after(calls)
-  has_returned = (store.commit([:put(4, [4, 10])]) == 4) catch DiskFailure(_) { false }
-  expect has_returned or calls < 12
+  outage = each_outage(12)
+  Storage.fail_after(outage.calls)
+  has_returned = outage.spares(() => {
+    commit = store.commit([:put(4, [4, 10])])
+    expect commit == 4
+  })
+
   Storage.crash(each(0..40))
 
   store = open()

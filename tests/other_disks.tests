@@ -2,7 +2,8 @@
 
 import summaries { Change, Store }
 import summaries/simulated_disk { SimulatedDisk }
-import summaries/storage { DiskFailure, Storage }
+import summaries/storage { Storage }
+import ./helpers/outages { finishes }
 import ./helpers/setup { cells_of, incomes, nation, open }
 import ./helpers/steps { Step, take_steps }
 
@@ -28,7 +29,7 @@ fn Survey.take_steps(edit self, steps: [Step]) {
 fn Survey.cut_short(edit self, change: Change, calls: Size) {
   @disk.fail_after(calls)
   with Storage = edit @disk {
-    _ = @store.commit([change]) catch DiskFailure(_) { 0 }
+    _ = finishes(() => { _ = @store.commit([change]) })
   }
 
   @disk.reconnect()
@@ -91,7 +92,7 @@ test "a commit that was cut short is another disk's own too, if opening that dis
   var a = survey_of([:put(1, [9, 100])]), b = survey_of([:put(1, [9, 100])])
   b.disk.fail_after(each(0..=12))
   with Storage = edit b.disk {
-    _ = b.store.commit([:put(2, [4, 600])]) catch DiskFailure(_) { 0 }
+    _ = finishes(() => { _ = b.store.commit([:put(2, [4, 600])]) })
   }
 
   b.disk.reconnect()

@@ -2,7 +2,8 @@
 
 import summaries { Change, Reading }
 import summaries/simulated_disk { SimulatedDisk }
-import summaries/storage { Damaged, DiskFailure, Storage }
+import summaries/storage { Damaged, Storage }
+import ./helpers/outages { each_outage }
 import ./helpers/setup { incomes, open, plain, with_three_commits }
 
 with Storage = SimulatedDisk.new()
@@ -35,10 +36,13 @@ test "a crash at any call of an open that recounts leaves the summary where it w
   store.checkpoint()
   expect Storage.flip_bit(:pages, each(incomes_groups, incomes_directory), 200)
 
-  calls = each(0..=40)
-  Storage.fail_after(calls)
-  has_opened = (open().last_commit() == 4) catch DiskFailure(_) { false }
-  expect has_opened or calls < 40
+  outage = each_outage(40)
+  Storage.fail_after(outage.calls)
+  _ = outage.spares(() => {
+    opened = open()
+    expect opened.last_commit() == 4
+  })
+
   Storage.crash(each(0..8))
 
   store = open()

@@ -2,7 +2,8 @@
 
 import summaries { Change, Definition, NotKept, Store }
 import summaries/simulated_disk { SimulatedDisk }
-import summaries/storage { Damaged, DiskFailure, Storage }
+import summaries/storage { Damaged, Storage }
+import ./helpers/outages { each_outage }
 import ./helpers/setup { cells_of, incomes, open_for_estimates, shown, within }
 
 with Storage = SimulatedDisk.new()
@@ -123,11 +124,9 @@ test "an added summary outlasts the release's other tables, and a crash" {
 
 test "a disk that fails at any call leaves the summary at its commit, or not there" {
   var store = with_release()
-  calls = each(0..=20)
-  Storage.fail_after(calls)
-  var has_finished = true
-  store.define_at("pay", pay, 1) catch DiskFailure(_) { has_finished = false }
-  expect has_finished or calls < 20
+  outage = each_outage(20)
+  Storage.fail_after(outage.calls)
+  has_finished = outage.spares(() => store.define_at("pay", pay, 1))
   Storage.crash(each(0..8))
 
   store = open_for_estimates()

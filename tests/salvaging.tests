@@ -2,7 +2,8 @@
 
 import summaries { Change, NotKept, Reading, Store }
 import summaries/simulated_disk { SimulatedDisk }
-import summaries/storage { Area, Damaged, DiskFailure, Storage }
+import summaries/storage { Area, Damaged, Storage }
+import ./helpers/outages { each_outage }
 import ./helpers/setup {
   cells_of, incomes, open, plain, put_sector, release, sectors_of, whole_disk, with_old_release,
 }
@@ -64,10 +65,13 @@ test "a release that can't be recounted is removed, and everything else is kept"
 
 test "if that's cut short at any call and tried again, the store ends up the same" {
   lose_release()
-  calls = each(0..=45)
-  Storage.fail_after(calls)
-  has_returned = (salvage().1 == ["published"]) catch DiskFailure(_) { false }
-  expect has_returned or calls < 45
+  outage = each_outage(45)
+  Storage.fail_after(outage.calls)
+  has_returned = outage.spares(() => {
+    (_, names) = salvage()
+    expect names == ["published"]
+  })
+
   Storage.crash(each(0..8))
 
   is_removed = (names_in(open()) == ["current"]) catch Damaged(_) { false }
@@ -94,10 +98,13 @@ test "several go together and are named in order, while others are recounted or 
   }
 
   spoil_entry(2)
-  calls = each(0..=60)
-  Storage.fail_after(calls)
-  has_returned = (salvage().1 == ["a", "z"]) catch DiskFailure(_) { false }
-  expect has_returned or calls < 60
+  outage = each_outage(60)
+  Storage.fail_after(outage.calls)
+  has_returned = outage.spares(() => {
+    (_, names) = salvage()
+    expect names == ["a", "z"]
+  })
+
   Storage.crash(each(0..4))
 
   (salvaged, removed) = salvage()
