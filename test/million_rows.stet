@@ -123,7 +123,8 @@ fn withdraw_all(edit store: Store) {
   }
 }
 
-// Notes where the first write went.
+// Notes where the first write went, to find a summary's page. A script can't use the tests'
+// helpers.
 type Watcher { first_sector: Size? = none }
 
 Watcher is Storage {

@@ -3,8 +3,12 @@
 import summaries { Store }
 import summaries/simulated_disk { SimulatedDisk }
 import summaries/storage { Area, Damaged, Storage, sector_size }
+import ./helpers/disks {
+  first_data_sector, first_root_copy, other_root_copy, put_sector, root_copies, second_root_copy,
+  sectors_of, whole_disk,
+}
 import ./helpers/outages { each_outage }
-import ./helpers/setup { cells_of, incomes, open, put_sector, sectors_of, whole_disk }
+import ./helpers/setup { cells_of, incomes, open }
 import ./helpers/steps { Step, store_after }
 
 with Storage = SimulatedDisk.new()
@@ -45,8 +49,8 @@ test "a store whose roots are wiped isn't replaced by an empty one, even if its 
     var store = open()
     _ = store.commit([:put(1, [9, 100])])
     store.checkpoint()
-    Storage.discard(:pages, 0, 16)
-    expect open() fails Damaged { area: :pages, sector: 0 }
+    Storage.discard(:pages, 0, first_data_sector)
+    expect open() fails Damaged { area: :pages, sector: first_root_copy }
   }
 }
 
@@ -57,14 +61,14 @@ test "a store can be created on a blank disk that has room set aside" {
   }
 }
 
-// The first sector of the pages is left out, since a crash during creation can garble that one.
+// The root's first copy is left out, since a crash during creation can garble that one.
 test "a disk is blank only if it holds nothing" (
   area: Area,
   sector: u8,
   at: u8,
   spare_sectors: u8,
 ) {
-  if area == :pages and sector == 0 { return }
+  if area == :pages and sector == first_root_copy { return }
   var bytes = [u8(0); sector_size]
   bytes[2 * Int(at)] = 1
   Storage.write(area, sector, bytes)
@@ -76,7 +80,7 @@ test "a disk is blank only if it holds nothing" (
 }
 
 test "a store isn't started afresh when the only intact copy of its root is the very first" {
-  with Storage = Stuck { root_copy: 0 } {
+  with Storage = Stuck { root_copy: first_root_copy } {
     var store = open()
     _ = store.commit([:put(1, [9, 100])])
     if each(true, false) { store.checkpoint() }
@@ -85,14 +89,14 @@ test "a store isn't started afresh when the only intact copy of its root is the 
     _ = store.commit([:put(3, [9, 300])])
   }
 
-  expect Storage.flip_bit(:pages, 8, 200)
+  expect Storage.flip_bit(:pages, second_root_copy, 200)
   earlier = whole_disk()
-  expect open() fails Damaged { area: :pages, sector: 0 }
+  expect open() fails Damaged { area: :pages, sector: first_root_copy }
   expect whole_disk() == earlier
 }
 
 test "nor if a crash tears the other copy" {
-  var disk = SimulatedDisk.new(), stuck = Stuck { root_copy: each(0, 8) }
+  var disk = SimulatedDisk.new(), stuck = Stuck { root_copy: each(root_copies) }
   var store = with Storage = edit disk {
     with Storage = edit stuck { open() }
   }
@@ -133,7 +137,8 @@ test "whatever a store has done, it isn't taken for new when its root has lost t
   has_long_catalog: Bool,
 ) {
   set_time_limit(120s)
-  (stuck, other) = if is_first_copy_stuck { (0, 8) } else { (8, 0) }
+  stuck = if is_first_copy_stuck { first_root_copy } else { second_root_copy }
+  other = other_root_copy(stuck)
   columns = first_columns(if has_long_catalog { 3 } else { 2 })
   with Storage = Resized { spare_sectors: 0 } {
     used = with Storage = Stuck { root_copy: stuck } { store_after(steps, columns) }

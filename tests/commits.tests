@@ -1,6 +1,7 @@
 import summaries { Store }
 import summaries/simulated_disk { SimulatedDisk }
 import summaries/storage { DiskFailure, Storage }
+import ./helpers/disks { root_copies }
 import ./helpers/outages { finishes }
 import ./helpers/setup { cells_of, incomes, nation, open, with_old_release }
 
@@ -119,7 +120,7 @@ test "a failure's text says what was wrong" {
 
 test "no commit is lost when one copy of the root misses a write" {
   var store = open(), stale = [u8(0); storage.sector_size]
-  root_copy = each(0, 8)
+  root_copy = each(root_copies)
   Storage.read(:pages, root_copy, edit stale)
   _ = store.commit([:put(1, [9, 100])])
   store.checkpoint()
@@ -132,7 +133,7 @@ test "no commit is lost when one copy of the root misses a write" {
 test "a store survives a crash after one copy of its root has decayed while it was open" {
   var store = open()
   _ = store.commit([:put(1, [9, 100])])
-  expect Storage.flip_bit(:pages, each(0, 8), 300)
+  expect Storage.flip_bit(:pages, each(root_copies), 300)
   Storage.fail_after(each(0..16))
   _ = finishes(() => store.checkpoint())
   Storage.crash(each(0..16))

@@ -5,14 +5,15 @@ import random { Rng }
 import summaries { Change, Definition, GroupReading, NotKept, Store }
 import summaries/simulated_disk { SimulatedDisk }
 import summaries/storage { Area, Damaged, Storage, sector_size }
+import ./helpers/disks {
+  first_data_sector, page_size, root_copies, sectors_of, sectors_per_page, whole_disk,
+}
 import ./helpers/model { Model }
 import ./helpers/outages { finishes }
 import ./helpers/setup { cells_of, within }
 
 const columns: List<Text> = ["region", "industry", "income", "hours"]
 const id_count = 120
-const page_size = 4096
-const sectors_per_page = page_size / sector_size
 
 const trades = within("industry", [(9, 12), (1, 4), (4, 5)])
 const in_work = within("hours", [(1, Int.max_value())])
@@ -258,12 +259,8 @@ fn Trial.reports_damage(self, take disk: SimulatedDisk, area: Area) -> Bool {
   }
 }
 
-fn sectors_of(edit disk: SimulatedDisk, area: Area) -> List<List<u8>> {
-  with Storage = edit disk {
-    var bytes = List.filled(Storage.end(area) * sector_size, u8(0))
-    Storage.read(area, 0, edit bytes)
-    bytes.chunks(sector_size).map(sector => copy sector)
-  }
+fn Trial.sectors_of(edit self, area: Area) -> List<List<u8>> {
+  with Storage = edit @disk { sectors_of(area) }
 }
 
 fn overwritten(take disk: SimulatedDisk, area: Area, sector: Size, bytes: [u8]) -> SimulatedDisk {
@@ -411,7 +408,7 @@ test "a sector that lands on another is harmless or is reported" (seed: u32, are
   start.run(edit rng, 25)
 
   // The sectors of one commit or one page are the most alike, so the two are near each other.
-  sectors = sectors_of(edit start.disk, area)
+  sectors = start.sectors_of(area)
   for _ in 0..min(sectors.size, 20) {
     to = rng.below(sectors.size)
     bytes = sectors.get(to + rng.between(-3, 3)) else continue
@@ -424,10 +421,10 @@ test "a sector that misses a write is harmless or is reported" (seed: u32, area:
   var rng = random.new(seed), trial = Trial.new()
   trial.run(edit rng, 20)
 
-  var earlier = sectors_of(edit trial.disk, area)
+  var earlier = trial.sectors_of(area)
   expect trial.attempt(trial.random_action(edit rng))
 
-  later = sectors_of(edit trial.disk, area)
+  later = trial.sectors_of(area)
   earlier.grow_to(later.size, List.filled(sector_size, u8(0)))
   for sector, bytes in earlier {
     if bytes == later[sector] { continue }
@@ -458,15 +455,15 @@ test "however much of the log's end is spoiled, no commit that returned is dropp
   set_time_limit(120s)
   var rng = random.new(seed), trial = Trial.new()
   trial.run(edit rng, rng.below(20))
-  first = sectors_of(edit trial.disk, :log).size
+  first = trial.sectors_of(:log).size
   var earlier_pages = List<List<u8>>()
   for _ in 0..rng.between(1, 3) {
-    earlier_pages = sectors_of(edit trial.disk, :pages)
+    earlier_pages = trial.sectors_of(:pages)
     expect trial.attempt(:commit(trial.random_changes(edit rng)))
   }
 
   var disk = copy trial.disk
-  end = sectors_of(edit disk, :log).size
+  end = trial.sectors_of(:log).size
   first_spoiled = rng.between(first, end - 1)
   for sector in first_spoiled..end {
     if sector > first_spoiled and rng.chance(0.2) { continue }
@@ -478,7 +475,7 @@ test "however much of the log's end is spoiled, no commit that returned is dropp
   }
 
   // Either copy of the root may have missed its last write as well.
-  for root_copy in [0, 8] {
+  for root_copy in root_copies {
     stale = overwritten(disk, :pages, root_copy, earlier_pages[root_copy])
     expect trial.reports_damage(stale, :log)
   }
@@ -497,9 +494,9 @@ test "only the rows' pages and the catalog's can keep a store shut" (seed: u32) 
     if action is not :checkpoint { expect trial.attempt(action) }
   }
 
-  // Each page is tried alone. The first two hold the root.
+  // Each page is tried alone.
   var spare = List<Size>(), vital_count = 0, recounted = Set<Text>()
-  for first in 2 * sectors_per_page..sectors_of(edit trial.disk, :pages).size by sectors_per_page {
+  for first in first_data_sector..trial.sectors_of(:pages).size by sectors_per_page {
     var disk = copy trial.disk
     expect disk.flip_bit(:pages, first + rng.below(sectors_per_page), rng.below(4096))
     statuses = open(edit disk).status() catch Damaged(_) {
@@ -538,7 +535,12 @@ test "only the rows' pages and the catalog's can keep a store shut" (seed: u32) 
 fn spoil_a_sector(edit disk: SimulatedDisk, edit rng: Rng) {
   area = Area.all[rng.below(2)]
   end = with Storage = edit disk { Storage.end(area) }
-  sector = if area == :pages and rng.chance(0.2) { 8 * rng.below(2) } else { rng.below(end + 1) }
+  sector = if area == :pages and rng.chance(0.2) {
+    root_copies[rng.below(2)]
+  } else {
+    rng.below(end + 1)
+  }
+
   if rng.chance(0.7) {
     _ = disk.flip_bit(area, sector, rng.below(4096))
   } else {
@@ -557,9 +559,9 @@ test "whatever a crash and damage have left, an open that reports it changes not
   for _ in 0..10 {
     var disk = copy trial.disk
     for _ in 0..rng.between(1, 6) { spoil_a_sector(edit disk, edit rng) }
-    earlier = Area.all.map(area => sectors_of(edit disk, area))
+    earlier = with Storage = edit disk { whole_disk() }
     _ = open(edit disk).last_commit() catch Damaged(_) {
-      expect Area.all.map(area => sectors_of(edit disk, area)) == earlier
+      with Storage = edit disk { expect whole_disk() == earlier }
       0
     }
   }
@@ -573,7 +575,7 @@ test "salvaging removes just the damaged summaries that are behind a damaged com
   set_time_limit(120s)
   var rng = random.new(seed), trial = Trial.new()
   trial.run(edit rng, 15)
-  entry_sector = sectors_of(edit trial.disk, :log).size
+  entry_sector = trial.sectors_of(:log).size
   expect trial.attempt(:commit(trial.random_changes(edit rng)))
   spoiled_commit = trial.model.last_commit()
   trial.run(edit rng, 15)
@@ -581,7 +583,7 @@ test "salvaging removes just the damaged summaries that are behind a damaged com
 
   // While the log is sound, an ordinary open shows which summaries a page belongs to.
   var damaged = List<Text>()
-  for first in 2 * sectors_per_page..sectors_of(edit trial.disk, :pages).size by sectors_per_page {
+  for first in first_data_sector..trial.sectors_of(:pages).size by sectors_per_page {
     if rng.chance(0.6) { continue }
     var disk = copy trial.disk
     expect disk.flip_bit(:pages, first, 200)

@@ -3,6 +3,7 @@
 import summaries { Store }
 import summaries/simulated_disk { SimulatedDisk }
 import summaries/storage { Area, DiskFailure, Storage, sector_size }
+import ./helpers/disks { disk_changes, first_root_copy, pages_of, second_root_copy }
 import ./helpers/setup { open, release, with_old_release }
 
 with Storage = SimulatedDisk.new()
@@ -29,17 +30,15 @@ ReadOnly is Storage {
   fn discard(self, _area: Area, _first_sector: Size, _sector_count: Size) { fail DiskFailure {} }
 }
 
-fn disk_changes() -> Int { Storage.write.calls.size + Storage.discard.calls.size }
-
 // The damaged entry would leave `salvage` no way to recount the summary, if it took a failed read
 // for damage.
 test "a sector that can't be read isn't taken for damage, and costs no summary" {
   _ = with_old_release()
   expect Storage.flip_bit(:log, 1, 200)
   earlier = disk_changes()
-
-  // These are the summary's groups and its directory, and the root's copies.
-  with Storage = Unreadable { sector: each(32, 40, 0, 8) } {
+  pages = pages_of("published")
+  sector = each(pages.records, pages.directory, first_root_copy, second_root_copy)
+  with Storage = Unreadable { sector } {
     expect open() fails DiskFailure {}
     expect Store.salvage(["region", "income"]) fails DiskFailure {}
   }

@@ -2,7 +2,8 @@
 
 import summaries { Change, Condition, Definition, Store }
 import summaries/simulated_disk { SimulatedDisk }
-import summaries/storage { Area, Storage }
+import summaries/storage { Storage }
+import ./helpers/disks { pages_of }
 import ./helpers/setup { incomes, open_for_estimates, rescans_of, shown, within }
 
 with Storage = SimulatedDisk.new()
@@ -98,27 +99,15 @@ test "weights become zero and negative, and rows without answers go, with no res
   expect rescans_of(store, "tight") == 0
 }
 
-// Notes where the first write went, which in a catch-up is a page of groups.
-type Watcher { first_sector: Size? = none }
-
-Watcher is Storage {
-  forward read, discard, sync, end
-
-  fn write(edit self, area: Area, first_sector: Size, bytes: [u8]) {
-    if @first_sector is none { @first_sector = first_sector }
-    Storage.write(area, first_sector, bytes)
-  }
-}
-
 test "a lagging estimate rescans at its own commit, and is recounted there if it's damaged" {
-  var store = with_six_rows(), watcher = Watcher {}
+  var store = with_six_rows()
   _ = store.commit([:delete(2)])
   _ = store.commit([:put(4, [9, 1, 12_000, 150]), :put(3, [9, 1, 70_000, 200])])
-  with Storage = edit watcher { _ = store.catch_up("tight", 2) }
+  _ = store.catch_up("tight", 2)
   expected: List<Text> = [pay_at_1[0], "[9]: 2, 1; 80000, 80000, 80000; 300, 100, 8000000"]
   expect groups_at(store, "tight", 2) == expected
 
-  expect Storage.flip_bit(:pages, watcher.first_sector else panic("a catch-up saves a page"), 200)
+  expect Storage.flip_bit(:pages, pages_of("tight").records, 200)
   Storage.crash(each(0..8))
   store = open_for_estimates()
   expect groups_at(store, "tight", 2) == expected and rescans_of(store, "tight") == 1

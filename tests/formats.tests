@@ -4,8 +4,14 @@ import codec
 import summaries { Definition, Reading, Store }
 import summaries/simulated_disk { SimulatedDisk }
 import summaries/storage { Area, Damaged, Storage, sector_size }
+import ./helpers/disks {
+  SavedPages, page_of_catalog, pages_of, pages_of_rows, put_sector, root_copies, sectors_of,
+  whole_disk,
+}
 import ./helpers/outages { each_outage }
-import ./helpers/setup { cells_of, incomes, open, plain, put_sector, sectors_of, shown, whole_disk }
+import ./helpers/setup {
+  cells_of, incomes, open, plain, shown, with_old_release, with_three_commits,
+}
 
 with Storage = SimulatedDisk.new()
 
@@ -105,7 +111,7 @@ test "a table can be added to a release on a disk in an earlier format" {
 test "opening a disk in an earlier format puts the new format's name in both copies of its root" {
   write_sample(each(summary1, summary2, summary3))
   _ = open()
-  expect sectors_of(:pages)[each(0, 8)][4..].starts_with("summary4")
+  expect sectors_of(:pages)[each(root_copies)][4..].starts_with("summary4")
 }
 
 test "once an earlier format's disk has been opened, damage to its last commit is reported" {
@@ -127,7 +133,10 @@ test "two disks in an earlier format are told apart by the log from before their
 
 test "an earlier format's disk survives a crash at any call of its first open, even with a recount" {
   write_sample(summary2)
-  if each(false, true) { expect Storage.flip_bit(:pages, 32, 200) }
+  if each(false, true) {
+    expect Storage.flip_bit(:pages, pages_of("regions").records, 200)
+  }
+
   outage = each_outage(50)
   Storage.fail_after(outage.calls)
   _ = outage.spares(() => {
@@ -143,7 +152,8 @@ test "an earlier format's disk survives a crash at any call of its first open, e
 
 test "an earlier format's disk can be salvaged, and keeps its commits" {
   write_sample(summary2)
-  expect Storage.flip_bit(:pages, 32, 200) and Storage.flip_bit(:log, 1, 200)
+  expect Storage.flip_bit(:pages, pages_of("regions").records, 200)
+    and Storage.flip_bit(:log, 1, 200)
   expect open() fails Damaged { area: :log, sector: 1 }
   expect Store.salvage(["region", "income"]).1 == ["regions"]
   Storage.crash(each(0..8))
@@ -215,4 +225,22 @@ test "if it lands before a later version first opens the disk, the commit may go
     store = open()
     expect store.last_commit() == 0 and long_rows_in(store) == 0
   }
+}
+
+test "a store puts its pages where earlier versions did" {
+  with Storage = SimulatedDisk.new() {
+    write_sample(summary2)
+    expect pages_of("regions").records == 32
+  }
+
+  with Storage = SimulatedDisk.new() {
+    _ = with_old_release()
+    expect pages_of("published") == SavedPages { records: 32, directory: 40 }
+    expect pages_of_rows().records == 24
+  }
+
+  var store = with_three_commits()
+  store.checkpoint()
+  expect pages_of("incomes") == SavedPages { records: 40, directory: 56 }
+  expect pages_of_rows() == SavedPages { records: 32, directory: 48 } and page_of_catalog() == 72
 }

@@ -2,10 +2,11 @@
 
 import summaries/simulated_disk { SimulatedDisk }
 import summaries/storage { Area, Damaged, Storage, sector_size }
-import ./helpers/outages { each_outage }
-import ./helpers/setup {
-  cells_of, incomes, open, put_sector, release, sectors_of, with_three_commits, with_two_commits,
+import ./helpers/disks {
+  first_root_copy, other_root_copy, put_sector, root_copies, second_root_copy, sectors_of,
 }
+import ./helpers/outages { each_outage }
+import ./helpers/setup { cells_of, incomes, open, release, with_three_commits, with_two_commits }
 
 with Storage = SimulatedDisk.new()
 
@@ -66,13 +67,16 @@ test "a commit that's cut short at any call happens whole or not at all, and isn
 
 test "a commit takes four syncs, even if it has to mend a copy of the root" {
   var store = with_three_commits()
-  if each(none, 0, 8) is some(root_copy) { expect Storage.flip_bit(:pages, root_copy, 200) }
+  if each(none, first_root_copy, second_root_copy) is some(root_copy) {
+    expect Storage.flip_bit(:pages, root_copy, 200)
+  }
+
   earlier = Storage.sync.calls.size
   _ = store.commit([:put(4, [4, 10])])
   expect Storage.sync.calls.size - earlier == 4
 
   pages = sectors_of(:pages)
-  expect pages[0] == pages[8]
+  expect pages[first_root_copy] == pages[second_root_copy]
 }
 
 // This looks just like a crash that tore the first copy to be written, as README.md says.
@@ -84,9 +88,9 @@ test "if one copy of the root misses a catch-up and the other is damaged, only t
   earlier = sectors_of(:pages)
   _ = store.catch_up("published")
 
-  (stale, damaged) = each((0, 8), (8, 0))
+  stale = each(root_copies)
   put_sector(:pages, stale, earlier[stale])
-  expect Storage.flip_bit(:pages, damaged, 200)
+  expect Storage.flip_bit(:pages, other_root_copy(stale), 200)
   store = open()
   expect store.last_commit() == 2 and store.read("published") == release
   expect cells_of(store, 1) == [9, 100] and cells_of(store, 2) == [9, 200]

@@ -3,6 +3,7 @@
 import summaries { Change, Store }
 import summaries/simulated_disk { SimulatedDisk }
 import summaries/storage { Storage }
+import ./helpers/disks { disk_changes }
 import ./helpers/outages { finishes }
 import ./helpers/setup { cells_of, incomes, nation, open }
 import ./helpers/steps { Step, take_steps }
@@ -39,7 +40,7 @@ fn Survey.cut_short(edit self, change: Change, calls: Size) {
 // Tries each kind of call that would write, on a run of its own.
 fn expect_refusal(edit store: Store, edit disk: SimulatedDisk) {
   with Storage = edit disk {
-    earlier = (Storage.write.calls.size, Storage.discard.calls.size)
+    earlier = disk_changes()
     match each(0..6) {
       0 => expect store.commit([:put(2, [9, 200])]) fails :must_reopen
       1 => expect store.catch_up("incomes") fails :must_reopen
@@ -49,7 +50,7 @@ fn expect_refusal(edit store: Store, edit disk: SimulatedDisk) {
       else => expect store.remove_summary("incomes") fails :must_reopen
     }
 
-    expect (Storage.write.calls.size, Storage.discard.calls.size) == earlier
+    expect disk_changes() == earlier
   }
 
   expect store.last_commit() fails :must_reopen

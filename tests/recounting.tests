@@ -3,15 +3,13 @@
 import summaries { Change, Reading }
 import summaries/simulated_disk { SimulatedDisk }
 import summaries/storage { Damaged, Storage }
+import ./helpers/disks {
+  first_data_sector, page_of_catalog, pages_of, pages_of_rows, sectors_per_page,
+}
 import ./helpers/outages { each_outage }
 import ./helpers/setup { incomes, open, plain, with_three_commits }
 
 with Storage = SimulatedDisk.new()
-
-// The setup saves the groups and the directory of "incomes" in the pages that start at these
-// sectors.
-const incomes_groups = 40
-const incomes_directory = 56
 
 const incomes_at_1 = Reading { commit: 1, groups: [plain([9], 1, 83_000, 83_000, 83_000)] }
 
@@ -20,7 +18,12 @@ const nation_at_3 = Reading { commit: 3, groups: [plain([], 3, 204_000, 51_000, 
 test "a summary with a damaged page is recounted where it was saved, and is saved again" {
   var store = with_three_commits()
   _ = store.catch_up("nation")
-  expect Storage.flip_bit(:pages, each(incomes_groups, incomes_directory) + each(0..8), 200)
+  pages = pages_of("incomes")
+  expect Storage.flip_bit(
+    :pages,
+    each(pages.records, pages.directory) + each(0..sectors_per_page),
+    200,
+  )
 
   for rescans in [1, 0] {
     store = open()
@@ -34,7 +37,8 @@ test "a crash at any call of an open that recounts leaves the summary where it w
   var store = with_three_commits()
   _ = store.commit([:put(1, [4, 10]), :delete(2)])
   store.checkpoint()
-  expect Storage.flip_bit(:pages, each(incomes_groups, incomes_directory), 200)
+  pages = pages_of("incomes")
+  expect Storage.flip_bit(:pages, each(pages.records, pages.directory), 200)
 
   outage = each_outage(40)
   Storage.fail_after(outage.calls)
@@ -53,9 +57,8 @@ test "a crash at any call of an open that recounts leaves the summary where it w
 test "damage to the rows or the catalog still keeps the store shut" {
   var store = with_three_commits()
   store.checkpoint()
-
-  // These are the rows, their directory and the catalog.
-  sector = each(32, 48, 72)
+  rows = pages_of_rows()
+  sector = each(rows.records, rows.directory, page_of_catalog())
   expect Storage.flip_bit(:pages, sector, 200)
   expect open() fails Damaged { area: :pages, sector }
 }
@@ -64,7 +67,8 @@ test "a recount fails if the log since the summary's commit is damaged, and need
   var store = with_three_commits()
   store.checkpoint()
   sector = each(0..3)
-  expect Storage.flip_bit(:pages, incomes_groups, 200) and Storage.flip_bit(:log, sector, 200)
+  expect Storage.flip_bit(:pages, pages_of("incomes").records, 200)
+  expect Storage.flip_bit(:log, sector, 200)
   if sector == 0 {
     expect open().read("incomes") == incomes_at_1
   } else {
@@ -76,12 +80,12 @@ test "a summary that's recounted again and again takes the room of at most two c
   var store = open(), ends = List<Size>()
   _ = store.commit(List.filled_by(100, id => Change.put(id, [id, id])))
   store.define("incomes", incomes)  // This takes ten pages.
-  room = Storage.end(:pages) + 10 * 8
+  room = Storage.end(:pages) + 10 * sectors_per_page
 
   // Each page is damaged in turn, apart from the root's, the catalog's and the rows'.
   for _ in 0..4 {
     var recounts = 0
-    for sector in 16..Storage.end(:pages) by 8 {
+    for sector in first_data_sector..Storage.end(:pages) by sectors_per_page {
       expect Storage.flip_bit(:pages, sector, 200)
       recounts += open().status()[0].rescans catch Damaged(_) {
         expect Storage.flip_bit(:pages, sector, 200)

@@ -3,6 +3,7 @@
 import summaries { Change, Definition, NotKept, Store }
 import summaries/simulated_disk { SimulatedDisk }
 import summaries/storage { Damaged, Storage }
+import ./helpers/disks { disk_changes }
 import ./helpers/outages { each_outage }
 import ./helpers/setup { cells_of, incomes, open_for_estimates, shown, within }
 
@@ -52,8 +53,6 @@ fn expect_pay(store: Store, commit: Size, name: Str = "pay") {
   reading = store.read(name)
   expect reading.commit == commit and reading.groups.map(shown) == pay_at[commit]
 }
-
-fn disk_changes() -> Int { Storage.write.calls.size + Storage.discard.calls.size }
 
 test "a summary that starts at a release's commit has the rows as they were then" {
   var store = with_release()

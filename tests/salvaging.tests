@@ -2,44 +2,27 @@
 
 import summaries { Change, NotKept, Reading, Store }
 import summaries/simulated_disk { SimulatedDisk }
-import summaries/storage { Area, Damaged, Storage }
+import summaries/storage { Damaged, Storage }
+import ./helpers/disks { pages_of, pages_of_rows, root_copies, whole_disk }
 import ./helpers/outages { each_outage }
-import ./helpers/setup {
-  cells_of, incomes, open, plain, put_sector, release, sectors_of, whole_disk, with_old_release,
-}
+import ./helpers/setup { cells_of, incomes, open, plain, release, with_old_release }
 
 with Storage = SimulatedDisk.new()
 
 const latest = Reading { commit: 3, groups: [plain([9], 3, 600, 100, 300)] }
 
-// `with_old_release` leaves these in the pages that start at these sectors.
-const published_groups = 32
-const published_directory = 40
-const rows_page = 24
-
 fn salvage() -> (Store, List<Text>) { Store.salvage(["region", "income"]) }
 fn names_in(store: Store) -> List<Text> { store.status().map(status => status.name) }
-fn spoil_page(sector: Size) { flip_a_bit(:pages, sector) }
-fn spoil_entry(commit: Size) { flip_a_bit(:log, commit - 1) }
 
-fn flip_a_bit(area: Area, sector: Size) {
-  var bytes = copy sectors_of(area)[sector]
-  bytes[25] ^= 1
-  put_sector(area, sector, bytes)
-}
+// The sector of the log that has one of `with_old_release`'s commits.
+fn entry_of(commit: Size) -> Size { commit - 1 }
 
-// Returns the first sector of the page that has the new summary's first groups.
-fn define_and_locate(edit store: Store, name: Str, commit: Size) -> Size {
-  earlier = Storage.write.calls.size
-  store.define_at(name, incomes, commit)
-  Storage.write.calls[earlier].args.first_sector
-}
-
-fn lose_release() {
+// Returns a page of the release. It's lost once that and the entry of commit 2 are damaged.
+fn start_release_and_current() -> Size {
   var store = with_old_release()
   store.define("current", incomes)
-  spoil_entry(2)
-  spoil_page(each(published_groups, published_directory))
+  pages = pages_of("published")
+  each(pages.records, pages.directory)
 }
 
 fn expect_all_but_release(store: Store) {
@@ -49,7 +32,8 @@ fn expect_all_but_release(store: Store) {
 }
 
 test "a release that can't be recounted is removed, and everything else is kept" {
-  lose_release()
+  page = start_release_and_current()
+  expect Storage.flip_bit(:pages, page, 200) and Storage.flip_bit(:log, entry_of(2), 200)
   expect open() fails Damaged { area: :log, sector: 1 }
   (salvaged, removed) = salvage()
   expect removed == ["published"] and Storage.sectors_used(:log) == 0
@@ -64,7 +48,8 @@ test "a release that can't be recounted is removed, and everything else is kept"
 }
 
 test "if that's cut short at any call and tried again, the store ends up the same" {
-  lose_release()
+  page = start_release_and_current()
+  expect Storage.flip_bit(:pages, page, 200) and Storage.flip_bit(:log, entry_of(2), 200)
   outage = each_outage(45)
   Storage.fail_after(outage.calls)
   has_returned = outage.spares(() => {
@@ -84,8 +69,11 @@ test "if that's cut short at any call and tried again, the store ends up the sam
 test "a summary that can be loaded or recounted is kept" {
   _ = with_old_release()
   (is_page_spoiled, is_entry_spoiled) = each((false, false), (true, false), (false, true))
-  if is_page_spoiled { spoil_page(published_groups) }
-  if is_entry_spoiled { spoil_entry(2) }
+  if is_page_spoiled {
+    expect Storage.flip_bit(:pages, pages_of("published").records, 200)
+  }
+
+  if is_entry_spoiled { expect Storage.flip_bit(:log, entry_of(2), 200) }
   (store, removed) = salvage()
   expect removed.is_empty() and store.read("published") == release
   expect store.status()[0].rescans == Int(is_page_spoiled)
@@ -94,10 +82,11 @@ test "a summary that can be loaded or recounted is kept" {
 test "several go together and are named in order, while others are recounted or left" {
   var store = with_old_release()
   for (name, commit) in [("z", 1), ("recounted", 2), ("a", 1)] {
-    spoil_page(define_and_locate(edit store, name, commit))
+    store.define_at(name, incomes, commit)
+    expect Storage.flip_bit(:pages, pages_of(name).records, 200)
   }
 
-  spoil_entry(2)
+  expect Storage.flip_bit(:log, entry_of(2), 200)
   outage = each_outage(60)
   Storage.fail_after(outage.calls)
   has_returned = outage.spares(() => {
@@ -120,14 +109,14 @@ test "any other damage still keeps the store shut, and then nothing is removed" 
   var store = with_old_release()
   _ = store.commit([:put(4, [9, 400])])
   if each(false, true) {
-    spoil_entry(2)
-    spoil_page(published_groups)
+    expect Storage.flip_bit(:log, entry_of(2), 200)
+    expect Storage.flip_bit(:pages, pages_of("published").records, 200)
   }
 
   match each(0..3) {
-    0 => spoil_page(rows_page)
-    1 => spoil_entry(4)
-    else => for root_copy in [0, 8] { spoil_page(root_copy) }
+    0 => expect Storage.flip_bit(:pages, pages_of_rows().records, 200)
+    1 => expect Storage.flip_bit(:log, entry_of(4), 200)
+    else => for root_copy in root_copies { expect Storage.flip_bit(:pages, root_copy, 200) }
   }
 
   earlier = whole_disk()
@@ -148,11 +137,11 @@ test "a removed summary's pages are used again" {
   _ = store.commit(List.filled_by(100, id => Change.put(id, [id, id])))
   for _ in 0..6 {
     // This takes ten pages, and the damage is in the first.
-    page = define_and_locate(edit store, "published", store.last_commit())
+    store.define_at("published", incomes, store.last_commit())
     entry_sector = Storage.end(:log)
     _ = store.commit([])
     store.checkpoint()
-    spoil_page(page)
+    expect Storage.flip_bit(:pages, pages_of("published").records, 200)
     expect Storage.flip_bit(:log, entry_sector, 200)
 
     (salvaged, removed) = salvage()
@@ -166,8 +155,9 @@ test "a removed summary's pages are used again" {
 
 test "a lost release's commit goes with it, so it can only be defined again at a later one" {
   _ = with_old_release()
-  spoil_entry(2)
-  spoil_page(each(published_groups, published_directory))
+  expect Storage.flip_bit(:log, entry_of(2), 200)
+  pages = pages_of("published")
+  expect Storage.flip_bit(:pages, each(pages.records, pages.directory), 200)
   var (store, removed) = salvage()
   expect removed == ["published"]
 

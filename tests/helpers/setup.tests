@@ -1,8 +1,7 @@
-// A small survey that several files of tests start from, and ways to damage its disk.
+// A small survey that several files of tests start from.
 
 import big
 import summaries { Condition, Definition, Figures, Range, Reading, Store }
-import summaries/storage { Area, Storage, sector_size }
 
 pub const incomes = Definition { group_by: ["region"], measure: "income" }
 pub const nation = Definition { group_by: [], measure: "income" }
@@ -58,19 +57,6 @@ pub fn with_three_commits() -> Store {
   _ = store.commit([:put(3, [4, 70_000])])
   store
 }
-
-pub fn sectors_of(area: Area) -> List<List<u8>> {
-  var bytes = List.filled(Storage.end(area) * sector_size, u8(0))
-  Storage.read(area, 0, edit bytes)
-  bytes.chunks(sector_size).map(sector => copy sector)
-}
-
-pub fn put_sector(area: Area, sector: Size, bytes: [u8]) {
-  Storage.write(area, sector, bytes)
-  Storage.sync()
-}
-
-pub fn whole_disk() -> List<List<List<u8>>> { Area.all.map(area => sectors_of(area)) }
 
 pub const release = Reading { commit: 1, groups: [plain([9], 1, 100, 100, 100)] }
 
