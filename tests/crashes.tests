@@ -1,227 +1,15 @@
-// Runs a store beside the plain version while its disk fails and crashes, and checks everything
-// that can be read after every step.
+// Whatever call a crash cuts short, the store comes back with that call done or not done.
 
 import random { Rng }
-import summaries { Change, Definition, GroupReading, NotKept, Store }
+import summaries { Change, NotKept }
 import summaries/simulated_disk { SimulatedDisk }
 import summaries/storage { Area, Damaged, Storage, sector_size }
 import ./helpers/disks {
-  first_data_sector, page_size, root_copies, sectors_of, sectors_per_page, whole_disk,
+  first_data_sector, overwritten, page_size, root_copies, sectors_per_page, whole_disk,
 }
-import ./helpers/model { Model }
 import ./helpers/outages { finishes }
-import ./helpers/setup { cells_of, within }
-
-const columns: List<Text> = ["region", "industry", "income", "hours"]
-const id_count = 120
-
-const trades = within("industry", [(9, 12), (1, 4), (4, 5)])
-const in_work = within("hours", [(1, Int.max_value())])
-
-// Some of these rescan all the time and some seldom, and "cells" has enough groups for many pages.
-const definitions: List<(Text, Definition)> = [
-  ("nation", Definition { group_by: [], measure: "income" }),
-  ("regions", Definition { group_by: ["region"], measure: "income", runner_ups: 1 }),
-  ("hours", Definition { group_by: ["region"], measure: "hours", runner_ups: 0 }),
-  ("cells", Definition { group_by: ["industry", "region"], measure: "income", runner_ups: 0 }),
-  ("shifts", Definition { group_by: ["region", "industry", "hours"], measure: "income" }),
-  (
-    "trades",
-    Definition {
-      group_by: ["industry"],
-      measure: "income",
-      runner_ups: 0,
-      filter: [trades, in_work],
-    },
-  ),
-  (
-    "answered",
-    Definition {
-      group_by: ["industry", "region"],
-      measure: "hours",
-      runner_ups: 0,
-      missing: [0, 2],
-    },
-  ),
-  // Incomes reach both ends of an Int, so these weighted totals outgrow an i128.
-  ("squares", Definition { group_by: [], measure: "income", weight: "income" }),
-  (
-    "estimate",
-    Definition {
-      group_by: ["region", "industry"],
-      measure: "hours",
-      runner_ups: 0,
-      filter: [trades],
-      missing: [3],
-      weight: "income",
-    },
-  ),
-]
-
-type Action =
-  | commit(List<Change>)
-  | catch_up(Text, Size)
-  | define(Text)
-  | define_at(Text, Size)
-  | remove(Text)
-  | checkpoint
-
-// `positions` has the commit that each summary should be at.
-type Trial { disk: SimulatedDisk, store: Store, model: Model, positions: Map<Text, Int> = Map() }
-
-fn open(edit disk: SimulatedDisk) -> Store {
-  with Storage = edit disk { Store.open(columns.map(name => name[..])) }
-}
-
-fn Trial.new() -> Trial {
-  var disk = SimulatedDisk.new()
-  store = open(edit disk)
-  Trial { disk, store, model: Model.new(columns) }
-}
-
-fn definition_of(name: Text) -> Definition { Map.of_pairs(definitions)[name] }
-
-fn random_income(edit rng: Rng) -> Int {
-  if rng.chance(0.03) {
-    [Int.min_value(), Int.max_value()][rng.below(2)]
-  } else {
-    rng.between(-40, 40)
-  }
-}
-
-// A revision often changes just one cell, which may be the only thing that a summary notices.
-fn random_row(edit rng: Rng, current: List<Int>?) -> List<Int> {
-  fresh: List<Int> = [rng.below(3), rng.below(14), random_income(edit rng), rng.below(4)]
-  var revised = copy current else return fresh
-  if rng.chance(0.5) { return fresh }
-  column = rng.below(columns.size)
-  revised[column] = fresh[column]
-  revised
-}
-
-// The share of deletions varies, so that groups both grow large and empty out.
-fn Trial.random_changes(self, edit rng: Rng) -> List<Change> {
-  delete_rate = rng.float()
-  var ids = Set.of(@model.rows().keys()), changes = List<Change>()
-  for _ in 0..[0, 1, 5, 40, 150][rng.below(5)] {
-    id = rng.below(id_count)
-    if ids.has(id) and rng.chance(delete_rate) {
-      _ = ids.swap_remove(id)
-      changes.push(:delete(id))
-    } else if rng.chance(1.0 - delete_rate) {
-      _ = ids.add(id)
-      changes.push(:put(id, random_row(edit rng, @model.rows().get(id))))
-    }
-  }
-
-  changes
-}
-
-// A new summary can be sure of any commit from the one that's furthest behind.
-fn Trial.earliest_promised(self) -> Int { @positions.values().min() else @model.last_commit() }
-
-fn Trial.random_action(self, edit rng: Rng) -> Action {
-  name = definitions[rng.below(definitions.size)].0
-  position = @positions.get(name) else {
-    if rng.chance(0.5) { return :define(name) }
-    return :define_at(name, rng.between(@earliest_promised(), @model.last_commit()))
-  }
-
-  match rng.below(20) {
-    0 => :remove(name)
-    1..=2 => :checkpoint
-    3..=10 => :commit(@random_changes(edit rng))
-    else => :catch_up(name, position + rng.below(@model.last_commit() - position + 1))
-  }
-}
-
-// Returns false if the disk failed, and then the action may or may not have happened.
-fn Trial.attempt(edit self, action: Action) -> Bool {
-  has_finished = with Storage = edit @disk { finishes(() => act(edit @store, action)) }
-  if has_finished { @record(action) } else { @check_refuses_everything() }
-  has_finished
-}
-
-// What the store has in memory may be ahead of the disk, and a crash would take that back. So it
-// mustn't show any of it or build on it, even once the disk works again.
-fn Trial.check_refuses_everything(edit self) {
-  expect @store.last_commit() fails :must_reopen
-  expect @store.row(0) fails :must_reopen
-  expect @store.status() fails :must_reopen
-
-  @disk.reconnect()
-  with Storage = edit @disk {
-    expect @store.commit([]) fails :must_reopen
-    expect @store.checkpoint() fails :must_reopen
-    for (name, definition) in definitions {
-      expect @store.read(name) fails :must_reopen
-      expect @store.read_group(name, definition.group_by.map(_ => 0)) fails :must_reopen
-      expect @store.define(name, definition) fails :must_reopen
-      expect @store.define_at(name, definition, 0) fails :must_reopen
-      expect @store.catch_up(name) fails :must_reopen
-      expect @store.remove_summary(name) fails :must_reopen
-    }
-  }
-}
-
-fn act(edit store: Store, action: Action) {
-  match action {
-    :commit(changes) => _ = store.commit(changes)
-    :catch_up(name, target) => _ = store.catch_up(name, target)
-    :define(name) => store.define(name, definition_of(name))
-    :define_at(name, commit) => store.define_at(name, definition_of(name), commit)
-    :remove(name) => store.remove_summary(name)
-    :checkpoint => store.checkpoint()
-  }
-}
-
-fn Trial.record(edit self, action: Action) {
-  match action {
-    :commit(changes) => @model.commit(changes)
-    :catch_up(name, target) | :define_at(name, target) => @positions[name] = target
-    :define(name) => @positions[name] = @model.last_commit()
-    :remove(name) => @positions.swap_remove(name)
-    :checkpoint => {}
-  }
-}
-
-fn Trial.has_same_positions(self) -> Bool {
-  @store.last_commit() == @model.last_commit()
-    and Map.of(@store.status(), status => (status.name, Int(status.commit))) == @positions
-}
-
-// The store has to be just as it was before an action that was cut short, or just as it would be
-// after it.
-fn Trial.reopen(edit self, unfinished: Action?) {
-  @store = open(edit @disk)
-  if unfinished is some(action) and not @has_same_positions() { @record(action) }
-}
-
-fn Trial.check(self) {
-  expect @has_same_positions()
-  for id in 0..id_count { expect cells_of(@store, id) == @model.rows().get(id) }
-
-  for name, position in @positions {
-    reading = @store.read(name)
-    expect reading.commit == position
-    expect reading.groups == @model.recount(definition_of(name), position)
-    for figures in reading.groups {
-      expect @store.read_group(name, figures.key) == GroupReading { commit: position, figures }
-    }
-  }
-}
-
-fn Trial.run(edit self, edit rng: Rng, steps: Size) {
-  for _ in 0..steps { expect @attempt(@random_action(edit rng)) }
-}
-
-fn Trial.catch_up_and_check(edit self) {
-  for name in @positions.keys() {
-    has_finished = @attempt(:catch_up(name, @model.last_commit()))
-    expect has_finished
-  }
-
-  @check()
+import ./helpers/trial {
+  Action, Trial, definitions, id_count, open_trial, random_row, salvage_trial, trial_columns,
 }
 
 // Tries an action on copies of the disk, which fail one call later each time and then crash.
@@ -230,7 +18,7 @@ fn Trial.crash_at_each_call(self, action: Action) {
   while not has_finished {
     for seed in 0..6 {
       var disk = copy @disk
-      store = open(edit disk)
+      store = open_trial(edit disk)
       var trial = Trial { disk, store, model: @model, positions: @positions }
       trial.disk.fail_after(calls)
       has_finished = trial.attempt(action)
@@ -242,30 +30,6 @@ fn Trial.crash_at_each_call(self, action: Action) {
 
     calls += 1
   }
-}
-
-// Opens a damaged copy of the disk, and returns whether that was reported. If it wasn't, everything
-// has to read just as it would have.
-fn Trial.reports_damage(self, take disk: SimulatedDisk, area: Area) -> Bool {
-  {
-    store = open(edit disk)
-    var trial = Trial { disk, store, model: @model, positions: @positions }
-    trial.check()
-    trial.catch_up_and_check()
-    false
-  } catch Damaged(damage) {
-    expect damage.area == area
-    true
-  }
-}
-
-fn Trial.sectors_of(edit self, area: Area) -> List<List<u8>> {
-  with Storage = edit @disk { sectors_of(area) }
-}
-
-fn overwritten(take disk: SimulatedDisk, area: Area, sector: Size, bytes: [u8]) -> SimulatedDisk {
-  with Storage = edit disk { Storage.write(area, sector, bytes) }
-  disk
 }
 
 test "every summary equals a recount at its commit, through a long run of crashes" (seed: u32) {
@@ -282,7 +46,7 @@ test "every summary equals a recount at its commit, through a long run of crashe
         if rng.chance(0.7) { trial.disk.crash(rng.below(1 << 30)) } else { trial.disk.reconnect() }
         if rng.chance(0.5) { break }
         trial.disk.fail_after(rng.below(64))
-        _ = finishes(() => { _ = open(edit trial.disk) })
+        _ = finishes(() => { _ = open_trial(edit trial.disk) })
       }
 
       trial.reopen(if has_finished { none } else { action })
@@ -379,11 +143,11 @@ test "a crash while a store is being created leaves a disk that opens" {
   seed = each(0..10)
   for attempt in 0..2 {
     disk.fail_after(each(0..25))
-    _ = finishes(() => { _ = open(edit disk) })
+    _ = finishes(() => { _ = open_trial(edit disk) })
     disk.crash(seed + 10 * attempt)
   }
 
-  expect open(edit disk).last_commit() == 0
+  expect open_trial(edit disk).last_commit() == 0
 }
 
 test "a flipped bit is harmless or is reported, and never gives a wrong figure" {
@@ -448,7 +212,7 @@ test "damage to the last commit is reported, whatever was saved after it" {
   }
 
   expect trial.disk.flip_bit(:log, each(0, 1), each(0, 40, 100, 4095))
-  expect open(edit trial.disk) fails Damaged { area: :log, sector: 0 }
+  expect open_trial(edit trial.disk) fails Damaged { area: :log, sector: 0 }
 }
 
 test "however much of the log's end is spoiled, no commit that returned is dropped" (seed: u32) {
@@ -488,7 +252,7 @@ test "only the rows' pages and the catalog's can keep a store shut" (seed: u32) 
   var rng = random.new(seed), trial = Trial.new()
   trial.run(edit rng, 25)
   expect trial.attempt(:checkpoint)
-  row_pages = trial.model.rows().size.ceil_div(page_size / (8 * (1 + columns.size)))
+  row_pages = trial.model.rows().size.ceil_div(page_size / (8 * (1 + trial_columns.size)))
   for _ in 0..8 {
     action = trial.random_action(edit rng)
     if action is not :checkpoint { expect trial.attempt(action) }
@@ -499,7 +263,7 @@ test "only the rows' pages and the catalog's can keep a store shut" (seed: u32) 
   for first in first_data_sector..trial.sectors_of(:pages).size by sectors_per_page {
     var disk = copy trial.disk
     expect disk.flip_bit(:pages, first + rng.below(sectors_per_page), rng.below(4096))
-    statuses = open(edit disk).status() catch Damaged(_) {
+    statuses = open_trial(edit disk).status() catch Damaged(_) {
       vital_count += 1
       continue
     }
@@ -519,7 +283,7 @@ test "only the rows' pages and the catalog's can keep a store shut" (seed: u32) 
 
   for _ in 0..rng.below(4) {
     trial.disk.fail_after(rng.below(160))
-    _ = finishes(() => { _ = open(edit trial.disk) })
+    _ = finishes(() => { _ = open_trial(edit trial.disk) })
     trial.disk.crash(rng.below(1 << 30))
   }
 
@@ -560,15 +324,11 @@ test "whatever a crash and damage have left, an open that reports it changes not
     var disk = copy trial.disk
     for _ in 0..rng.between(1, 6) { spoil_a_sector(edit disk, edit rng) }
     earlier = with Storage = edit disk { whole_disk() }
-    _ = open(edit disk).last_commit() catch Damaged(_) {
+    _ = open_trial(edit disk).last_commit() catch Damaged(_) {
       with Storage = edit disk { expect whole_disk() == earlier }
       0
     }
   }
-}
-
-fn salvage(edit disk: SimulatedDisk) -> (Store, List<Text>) {
-  with Storage = edit disk { Store.salvage(columns.map(name => name[..])) }
 }
 
 test "salvaging removes just the damaged summaries that are behind a damaged commit" (seed: u32) {
@@ -587,7 +347,7 @@ test "salvaging removes just the damaged summaries that are behind a damaged com
     if rng.chance(0.6) { continue }
     var disk = copy trial.disk
     expect disk.flip_bit(:pages, first, 200)
-    statuses = open(edit disk).status() catch Damaged(_) { continue }
+    statuses = open_trial(edit disk).status() catch Damaged(_) { continue }
     damaged = statuses.filter(status => status.rescans == 1).map(status => status.name)
     expect trial.disk.flip_bit(:pages, first, 200)
   }
@@ -595,16 +355,16 @@ test "salvaging removes just the damaged summaries that are behind a damaged com
   _ = trial.disk.flip_bit(:log, entry_sector, rng.below(4096))
   lost = damaged.filter(name => trial.positions[name] < spoiled_commit)
   var spare = copy trial.disk
-  expect lost.is_empty() == ((open(edit spare).last_commit() > 0) catch Damaged(_) { false })
-  expect salvage(edit spare).1 == lost
+  expect lost.is_empty() == ((open_trial(edit spare).last_commit() > 0) catch Damaged(_) { false })
+  expect salvage_trial(edit spare).1 == lost
 
   for _ in 0..rng.below(4) {
     trial.disk.fail_after(rng.below(160))
-    _ = finishes(() => { _ = salvage(edit trial.disk) })
+    _ = finishes(() => { _ = salvage_trial(edit trial.disk) })
     trial.disk.crash(rng.below(1 << 30))
   }
 
-  removed = salvage(edit trial.disk).1
+  removed = salvage_trial(edit trial.disk).1
   expect removed == lost or removed.is_empty()
   trial.positions.retain((name, _) => not lost.has(name))
   trial.disk.crash(seed)

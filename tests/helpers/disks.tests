@@ -1,5 +1,6 @@
 // Where things are on a test's disk, and ways to look at it and overwrite it.
 
+import summaries/simulated_disk { SimulatedDisk }
 import summaries/storage { Area, Storage, sector_size }
 import ../../core/catalog { Catalog, Checkpoint }
 import ../../core/pager { PageRef }
@@ -34,6 +35,17 @@ pub fn sectors_of(area: Area) -> List<List<u8>> {
 pub fn put_sector(area: Area, sector: Size, bytes: [u8]) {
   Storage.write(area, sector, bytes)
   Storage.sync()
+}
+
+// A copy of a disk, with one sector replaced.
+pub fn overwritten(
+  take disk: SimulatedDisk,
+  area: Area,
+  sector: Size,
+  bytes: [u8],
+) -> SimulatedDisk {
+  with Storage = edit disk { Storage.write(area, sector, bytes) }
+  disk
 }
 
 pub fn whole_disk() -> List<List<List<u8>>> { Area.all.map(area => sectors_of(area)) }
