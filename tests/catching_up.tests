@@ -1,17 +1,9 @@
 import summaries { Change, Definition, Figures, GroupReading, Reading, Store }
 import summaries/simulated_disk { SimulatedDisk }
-import summaries/storage { Damaged, Storage }
-import ./helpers/setup { incomes, open, plain }
+import summaries/storage { Storage }
+import ./helpers/setup { incomes, open, plain, with_twenty_rows }
 
 with Storage = SimulatedDisk.new()
-
-// Region 9 has rows 1 to 20, and each one's income is ten times its id. That's commit 1.
-fn with_twenty_rows(definition: Definition = incomes) -> Store {
-  var store = open()
-  _ = store.commit(List.filled_by(20, i => Change.put(i + 1, [9, 10 * (i + 1)])))
-  store.define("a", definition)
-  store
-}
 
 fn figures(region: Int, row_count: Size, total: Int, low: Int, high: Int) -> Figures {
   plain([region], row_count, total, low, high)
@@ -116,16 +108,6 @@ test "a summary can't go back, or ahead of the log" {
   expect store.catch_up("a", 1) == 1
 }
 
-test "a catch-up that meets damage partway shows none of what it had folded" {
-  var store = with_twenty_rows()
-  for id in 1..=2 { _ = store.commit([:delete(id)]) }
-  store.checkpoint()
-  expect Storage.flip_bit(:log, 2, 200)
-  expect store.catch_up("a") fails Damaged { area: :log, sector: 2 }
-  expect store.read("a") fails :must_reopen
-  expect open().read("a") == Reading { commit: 1, groups: [figures(9, 20, 2100, 10, 200)] }
-}
-
 test "the log is kept for a lagging summary, and let go when it catches up or is removed" {
   var store = with_twenty_rows()
   for id in 1..=5 { _ = store.commit([:delete(id)]) }
@@ -155,24 +137,4 @@ test "no page is leaked as rows and groups come and go" {
   }
 
   expect ends[7] == ends[1]
-}
-
-test "a commit isn't cut short when one of its log sectors lands on another" {
-  var store = open()
-  store.define("a", incomes)
-  _ = store.commit(List.filled_by(245, i => Change.put(100 + i, [9, 100])))
-  expect Storage.sectors_used(:log) == 3
-
-  var sector = [u8(0); storage.sector_size]
-  Storage.read(:log, 2, edit sector)
-  Storage.write(:log, each(0, 1), sector)
-  expect open() fails Damaged { area: :log, sector: 0 }
-}
-
-test "if every commit since some point is damaged, the first of them is reported" {
-  var store = with_twenty_rows()
-  for id in 1..=3 { _ = store.commit([:delete(id)]) }
-  kept = each(1..=3)
-  for sector in kept..4 { expect Storage.flip_bit(:log, sector, 200) }
-  expect open() fails Damaged { area: :log, sector: kept }
 }

@@ -1,9 +1,8 @@
 import summaries { Store }
 import summaries/simulated_disk { SimulatedDisk }
-import summaries/storage { DiskFailure, Storage }
-import ./helpers/disks { root_copies }
-import ./helpers/outages { finishes }
-import ./helpers/setup { cells_of, incomes, nation, open, with_old_release }
+import summaries/storage { Damaged, DiskFailure, Storage }
+import ./helpers/disks { first_root_copy, second_root_copy, sectors_of }
+import ./helpers/setup { cells_of, incomes, nation, open, with_old_release, with_three_commits }
 
 with Storage = SimulatedDisk.new()
 
@@ -105,6 +104,20 @@ test "a store can have no columns" {
   expect store.define("nation", nation) fails :no_such_column("income")
 }
 
+test "a commit takes four syncs, even if it has to mend a copy of the root" {
+  var store = with_three_commits()
+  if each(none, first_root_copy, second_root_copy) is some(root_copy) {
+    expect Storage.flip_bit(:pages, root_copy, 200)
+  }
+
+  earlier = Storage.sync.calls.size
+  _ = store.commit([:put(4, [4, 10])])
+  expect Storage.sync.calls.size - earlier == 4
+
+  pages = sectors_of(:pages)
+  expect pages[first_root_copy] == pages[second_root_copy]
+}
+
 test "revising all day doesn't fill the disk" {
   var store = open()
   for revision in 0..5000 { _ = store.commit([:put(revision % 10, [9, revision])]) }
@@ -114,28 +127,5 @@ test "revising all day doesn't fill the disk" {
 
 test "a failure's text says what was wrong" {
   expect "{summaries.Refusal.no_such_row(7)}" == "there's no row 7 to delete"
-  expect "{storage.Damaged { area: :log, sector: 3 }}"
-    == "the store is damaged, at sector 3 of its log"
-}
-
-test "no commit is lost when one copy of the root misses a write" {
-  var store = open(), stale = [u8(0); storage.sector_size]
-  root_copy = each(root_copies)
-  Storage.read(:pages, root_copy, edit stale)
-  _ = store.commit([:put(1, [9, 100])])
-  store.checkpoint()
-  Storage.write(:pages, root_copy, stale)
-
-  store = open()
-  expect store.last_commit() == 1 and cells_of(store, 1) == [9, 100]
-}
-
-test "a store survives a crash after one copy of its root has decayed while it was open" {
-  var store = open()
-  _ = store.commit([:put(1, [9, 100])])
-  expect Storage.flip_bit(:pages, each(root_copies), 300)
-  Storage.fail_after(each(0..16))
-  _ = finishes(() => store.checkpoint())
-  Storage.crash(each(0..16))
-  expect cells_of(open(), 1) == [9, 100]
+  expect "{Damaged { area: :log, sector: 3 }}" == "the store is damaged, at sector 3 of its log"
 }

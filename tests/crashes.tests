@@ -7,10 +7,13 @@ import summaries/storage { Area, Damaged, Storage, sector_size }
 import ./helpers/disks {
   first_data_sector, overwritten, page_size, root_copies, sectors_per_page, whole_disk,
 }
-import ./helpers/outages { finishes }
+import ./helpers/outages { each_outage, finishes }
+import ./helpers/setup { cells_of, open, with_three_commits }
 import ./helpers/trial {
   Action, Trial, definitions, id_count, open_trial, random_row, salvage_trial, trial_columns,
 }
+
+with Storage = SimulatedDisk.new()
 
 // Tries an action on copies of the disk, which fail one call later each time and then crash.
 fn Trial.crash_at_each_call(self, action: Action) {
@@ -136,6 +139,22 @@ test "a crash at any call of a commit that saves the rows first leaves it done o
   // It did save the rows, since only its own entry is left in the log.
   start.reopen(none)
   expect start.attempt(action) and start.disk.sectors_used(:log) == 1
+}
+
+test "a commit that's cut short at any call happens whole or not at all, and isn't damage" {
+  var store = with_three_commits()
+  outage = each_outage(12)
+  Storage.fail_after(outage.calls)
+  has_returned = outage.spares(() => {
+    commit = store.commit([:put(4, [4, 10])])
+    expect commit == 4
+  })
+
+  Storage.crash(each(0..40))
+
+  store = open()
+  found = (store.last_commit(), cells_of(store, 4))
+  expect found == (4, [4, 10]) or (not has_returned and found == (3, none))
 }
 
 test "a crash while a store is being created leaves a disk that opens" {

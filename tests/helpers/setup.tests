@@ -1,7 +1,7 @@
 // A small survey that several files of tests start from.
 
 import big
-import summaries { Condition, Definition, Figures, Range, Reading, Store }
+import summaries { Change, Condition, Definition, Figures, Range, Reading, Store }
 
 pub const incomes = Definition { group_by: ["region"], measure: "income" }
 pub const nation = Definition { group_by: [], measure: "income" }
@@ -69,5 +69,13 @@ pub fn with_old_release() -> Store {
   _ = store.commit([:put(2, [9, 200])])
   _ = store.commit([:put(3, [9, 300])])
   store.checkpoint()
+  store
+}
+
+// Region 9 has rows 1 to 20, and each one's income is ten times its id. That's commit 1.
+pub fn with_twenty_rows(definition: Definition = incomes) -> Store {
+  var store = open()
+  _ = store.commit(List.filled_by(20, i => Change.put(i + 1, [9, 10 * (i + 1)])))
+  store.define("a", definition)
   store
 }

@@ -1,14 +1,55 @@
-// An `open` that fails with `Damaged` leaves the disk as it was.
+// One copy of the root may be damaged, out of date or another disk's, and no commit is lost.
 
 import summaries/simulated_disk { SimulatedDisk }
-import summaries/storage { Damaged, Storage }
+import summaries/storage { Damaged, Storage, sector_size }
 import ./helpers/disks {
-  first_root_copy, put_sector, root_copies, second_root_copy, sectors_of, whole_disk,
+  first_root_copy, other_root_copy, put_sector, root_copies, second_root_copy, sectors_of,
+  whole_disk,
 }
-import ./helpers/setup { cells_of, open, release, with_old_release }
+import ./helpers/outages { finishes }
+import ./helpers/setup { cells_of, incomes, open, release, with_old_release }
 import ./helpers/steps { Step, store_after }
 
 with Storage = SimulatedDisk.new()
+
+test "no commit is lost when one copy of the root misses a write" {
+  var store = open(), stale = [u8(0); sector_size]
+  root_copy = each(root_copies)
+  Storage.read(:pages, root_copy, edit stale)
+  _ = store.commit([:put(1, [9, 100])])
+  store.checkpoint()
+  Storage.write(:pages, root_copy, stale)
+
+  store = open()
+  expect store.last_commit() == 1 and cells_of(store, 1) == [9, 100]
+}
+
+test "a store survives a crash after one copy of its root has decayed while it was open" {
+  var store = open()
+  _ = store.commit([:put(1, [9, 100])])
+  expect Storage.flip_bit(:pages, each(root_copies), 300)
+  Storage.fail_after(each(0..16))
+  _ = finishes(() => store.checkpoint())
+  Storage.crash(each(0..16))
+  expect cells_of(open(), 1) == [9, 100]
+}
+
+// This looks just like a crash that tore the first copy to be written, as README.md says.
+test "if one copy of the root misses a catch-up and the other is damaged, only the catch-up is lost" {
+  var store = open()
+  _ = store.commit([:put(1, [9, 100])])
+  store.define("published", incomes)
+  _ = store.commit([:put(2, [9, 200])])
+  earlier = sectors_of(:pages)
+  _ = store.catch_up("published")
+
+  stale = each(root_copies)
+  put_sector(:pages, stale, earlier[stale])
+  expect Storage.flip_bit(:pages, other_root_copy(stale), 200)
+  store = open()
+  expect store.last_commit() == 2 and store.read("published") == release
+  expect cells_of(store, 1) == [9, 100] and cells_of(store, 2) == [9, 200]
+}
 
 fn busy_root() -> List<u8> {
   with Storage = SimulatedDisk.new() {
