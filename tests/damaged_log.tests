@@ -1,12 +1,14 @@
 // Damage to the log is reported, so that no commit that returned is lost in silence.
 
+import random
 import summaries { Change, Reading }
 import summaries/simulated_disk { SimulatedDisk }
 import summaries/storage { Area, Damaged, Storage, sector_size }
-import ./helpers/disks { sectors_of }
+import ./helpers/disks { overwritten, root_copies, sectors_of }
 import ./helpers/setup {
   cells_of, incomes, open, plain, with_three_commits, with_twenty_rows, with_two_commits,
 }
+import ./helpers/trial { Trial, id_count, open_trial, random_row }
 
 with Storage = SimulatedDisk.new()
 
@@ -77,4 +79,55 @@ test "if every commit since some point is damaged, the first of them is reported
   kept = each(1..=3)
   for sector in kept..4 { expect Storage.flip_bit(:log, sector, 200) }
   expect open() fails Damaged { area: :log, sector: kept }
+}
+
+test "damage to the last commit is reported, whatever was saved after it" {
+  var rng = random.new(5), trial = Trial.new()
+  for name in ["cells", "nation"] { expect trial.attempt(:define(name)) }
+  changes = List.filled_by(id_count, id => Change.put(id, random_row(edit rng, none)))
+  expect trial.attempt(:commit(changes)) and trial.disk.sectors_used(:log) == 2
+
+  // Dropping the commit now would leave a summary ahead of the rows, or take back what was read.
+  match each(0..5) {
+    0 => expect trial.attempt(:catch_up("cells", 1))
+    1 => expect trial.attempt(:define("regions"))
+    2 => expect trial.attempt(:remove("cells"))
+    3 => trial.reopen(none)
+    else => {}
+  }
+
+  expect trial.disk.flip_bit(:log, each(0, 1), each(0, 40, 100, 4095))
+  expect open_trial(edit trial.disk) fails Damaged { area: :log, sector: 0 }
+}
+
+test "however much of the log's end is spoiled, no commit that returned is dropped" (seed: u32) {
+  set_time_limit(120s)
+  var rng = random.new(seed), trial = Trial.new()
+  trial.run(edit rng, rng.below(20))
+  first = trial.sectors_of(:log).size
+  var earlier_pages = List<List<u8>>()
+  for _ in 0..rng.between(1, 3) {
+    earlier_pages = trial.sectors_of(:pages)
+    expect trial.attempt(:commit(trial.random_changes(edit rng)))
+  }
+
+  var disk = copy trial.disk
+  end = trial.sectors_of(:log).size
+  first_spoiled = rng.between(first, end - 1)
+  for sector in first_spoiled..end {
+    if sector > first_spoiled and rng.chance(0.2) { continue }
+    if rng.chance(0.5) {
+      expect disk.flip_bit(:log, sector, rng.below(4096))
+    } else {
+      disk = overwritten(disk, :log, sector, [0; sector_size])
+    }
+  }
+
+  // Either copy of the root may have missed its last write as well.
+  for root_copy in root_copies {
+    stale = overwritten(disk, :pages, root_copy, earlier_pages[root_copy])
+    expect trial.reports_damage(stale, :log)
+  }
+
+  expect trial.reports_damage(disk, :log)
 }

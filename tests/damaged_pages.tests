@@ -1,13 +1,16 @@
-// `open` recounts a summary whose pages are damaged, at the commit where it was saved.
+// `open` recounts a summary whose pages are damaged, at the commit where it was saved. Damage to
+// the rows' pages or the catalog's keeps the store shut.
 
+import random
 import summaries { Change, Reading }
 import summaries/simulated_disk { SimulatedDisk }
 import summaries/storage { Damaged, Storage }
 import ./helpers/disks {
-  first_data_sector, page_of_catalog, pages_of, pages_of_rows, sectors_per_page,
+  first_data_sector, page_of_catalog, page_size, pages_of, pages_of_rows, sectors_per_page,
 }
-import ./helpers/outages { each_outage }
+import ./helpers/outages { each_outage, finishes }
 import ./helpers/setup { incomes, open, plain, with_three_commits }
+import ./helpers/trial { Trial, open_trial, trial_columns }
 
 with Storage = SimulatedDisk.new()
 
@@ -98,4 +101,52 @@ test "a summary that's recounted again and again takes the room of at most two c
   }
 
   expect ends[3] == ends[1] and ends[3] <= room
+}
+
+test "only the rows' pages and the catalog's can keep a store shut" (seed: u32) {
+  set_time_limit(120s)
+  var rng = random.new(seed), trial = Trial.new()
+  trial.run(edit rng, 25)
+  expect trial.attempt(:checkpoint)
+  row_pages = trial.model.rows().size.ceil_div(page_size / (8 * (1 + trial_columns.size)))
+  for _ in 0..8 {
+    action = trial.random_action(edit rng)
+    if action is not :checkpoint { expect trial.attempt(action) }
+  }
+
+  // Each page is tried alone.
+  var spare = List<Size>(), vital_count = 0, recounted = Set<Text>()
+  for first in first_data_sector..trial.sectors_of(:pages).size by sectors_per_page {
+    var disk = copy trial.disk
+    expect disk.flip_bit(:pages, first + rng.below(sectors_per_page), rng.below(4096))
+    statuses = open_trial(edit disk).status() catch Damaged(_) {
+      vital_count += 1
+      continue
+    }
+
+    expect statuses.sum(status => status.rescans) <= 1
+    recounted.extend(statuses.filter(status => status.rescans == 1).map(status => status.name))
+    spare.push(first)
+  }
+
+  // The rows also have a directory.
+  expect vital_count == row_pages + 2 and recounted == Set.of(trial.positions.keys())
+
+  // Any of the others can go together, and the recounts can be cut short.
+  for first in spare {
+    if rng.chance(0.5) { expect trial.disk.flip_bit(:pages, first, rng.below(4096)) }
+  }
+
+  for _ in 0..rng.below(4) {
+    trial.disk.fail_after(rng.below(160))
+    _ = finishes(() => { _ = open_trial(edit trial.disk) })
+    trial.disk.crash(rng.below(1 << 30))
+  }
+
+  trial.reopen(none)
+  trial.check()
+  trial.run(edit rng, 5)
+  trial.reopen(none)
+  expect trial.store.status().all(status => status.rescans == 0)
+  trial.catch_up_and_check()
 }

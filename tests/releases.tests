@@ -1,11 +1,13 @@
 // Adding a table to a release that's already out, while editing has gone on.
 
+import random
 import summaries { Change, Definition, NotKept, Store }
 import summaries/simulated_disk { SimulatedDisk }
 import summaries/storage { Damaged, Storage }
 import ./helpers/disks { disk_changes }
 import ./helpers/outages { each_outage }
 import ./helpers/setup { cells_of, incomes, open_for_estimates, shown, within }
+import ./helpers/trial { Trial, definitions }
 
 with Storage = SimulatedDisk.new()
 
@@ -206,4 +208,37 @@ test "a summary that starts beside another, or at the latest commit, needs no ea
   expect Storage.flip_bit(:log, 2, 200)
   store.define_at("latest", pay, 3)
   expect_pay(store, 3, "latest")
+}
+
+test "a summary that starts at any commit equals a recount there, unless the log is gone" (
+  seed: u32,
+) {
+  set_time_limit(120s)
+  var rng = random.new(seed), trial = Trial.new()
+  trial.run(edit rng, 60)
+  expect trial.attempt(:checkpoint)
+  earliest = trial.earliest_promised()
+  for _ in 0..3 {
+    expect trial.attempt(:commit(trial.random_changes(edit rng)))
+  }
+
+  with Storage = edit trial.disk {
+    for commit in 0..=trial.model.last_commit() {
+      definition = definitions[rng.below(definitions.size)].1
+      if commit < earliest {
+        expect trial.store.define_at("added", definition, commit) fails NotKept { commit, earliest }
+        continue
+      }
+
+      trial.store.define_at("added", definition, commit)
+      for target in [commit, rng.between(commit, trial.model.last_commit())] {
+        _ = trial.store.catch_up("added", target)
+        expect trial.store.read("added").groups == trial.model.recount(definition, target)
+      }
+
+      trial.store.remove_summary("added")
+    }
+  }
+
+  trial.check()
 }

@@ -1,11 +1,15 @@
 // `salvage` opens a store without the summaries that can neither be loaded nor recounted.
 
+import random
 import summaries { Change, NotKept, Reading, Store }
 import summaries/simulated_disk { SimulatedDisk }
 import summaries/storage { Damaged, Storage }
-import ./helpers/disks { pages_of, pages_of_rows, root_copies, whole_disk }
-import ./helpers/outages { each_outage }
+import ./helpers/disks {
+  first_data_sector, pages_of, pages_of_rows, root_copies, sectors_per_page, whole_disk,
+}
+import ./helpers/outages { each_outage, finishes }
 import ./helpers/setup { cells_of, incomes, open, plain, release, with_old_release }
+import ./helpers/trial { Trial, open_trial, salvage_trial }
 
 with Storage = SimulatedDisk.new()
 
@@ -166,4 +170,45 @@ test "a lost release's commit goes with it, so it can only be defined again at a
   expect "{not_kept}" == "commit 1 is no longer kept, and the earliest that is kept is 3"
   store.define_at("published", incomes, 3)
   expect store.read("published") == latest
+}
+
+test "salvaging removes just the damaged summaries that are behind a damaged commit" (seed: u32) {
+  set_time_limit(120s)
+  var rng = random.new(seed), trial = Trial.new()
+  trial.run(edit rng, 15)
+  entry_sector = trial.sectors_of(:log).size
+  expect trial.attempt(:commit(trial.random_changes(edit rng)))
+  spoiled_commit = trial.model.last_commit()
+  trial.run(edit rng, 15)
+  expect trial.attempt(:checkpoint)
+
+  // While the log is sound, an ordinary open shows which summaries a page belongs to.
+  var damaged = List<Text>()
+  for first in first_data_sector..trial.sectors_of(:pages).size by sectors_per_page {
+    if rng.chance(0.6) { continue }
+    var disk = copy trial.disk
+    expect disk.flip_bit(:pages, first, 200)
+    statuses = open_trial(edit disk).status() catch Damaged(_) { continue }
+    damaged = statuses.filter(status => status.rescans == 1).map(status => status.name)
+    expect trial.disk.flip_bit(:pages, first, 200)
+  }
+
+  _ = trial.disk.flip_bit(:log, entry_sector, rng.below(4096))
+  lost = damaged.filter(name => trial.positions[name] < spoiled_commit)
+  var spare = copy trial.disk
+  expect lost.is_empty() == ((open_trial(edit spare).last_commit() > 0) catch Damaged(_) { false })
+  expect salvage_trial(edit spare).1 == lost
+
+  for _ in 0..rng.below(4) {
+    trial.disk.fail_after(rng.below(160))
+    _ = finishes(() => { _ = salvage_trial(edit trial.disk) })
+    trial.disk.crash(rng.below(1 << 30))
+  }
+
+  removed = salvage_trial(edit trial.disk).1
+  expect removed == lost or removed.is_empty()
+  trial.positions.retain((name, _) => not lost.has(name))
+  trial.disk.crash(seed)
+  trial.reopen(none)
+  trial.check()
 }
