@@ -1,6 +1,6 @@
 import random
 
-test "it agrees with a Map as it grows, churns and empties" (seed: u32) {
+test "a keyed table agrees with a Map as it grows, churns and empties" (seed: u32) {
   var rng = random.new(seed), table = KeyedTable.new(2, 3), model = Map<List<Int>, Int>()
   spread = 1 + rng.below(12)
   for step in 0..600 {
@@ -64,7 +64,10 @@ test "long keys don't pile up, whichever two common codes they use" {
   expect extra_probes(all_answers(codes, 11)) == 0
 }
 
-test "nor with any three codes, after any first cell" (first: Int, codes: [Int; 3]) {
+test "long keys don't pile up with any three codes, after any first cell" (
+  first: Int,
+  codes: [Int; 3],
+) {
   if Set.of(codes).size < 3 { return }
   expect extra_probes(all_answers(codes, 7).map(answers => [first] + answers)) == 0
 }

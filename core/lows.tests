@@ -38,7 +38,7 @@ test "the ends of Int's range are ordinary values" {
 type Value = Int where -6 <= it <= 6
 type Step = add(Value) | remove(u8)
 
-test "it keeps just what a plain list has up to the cutoff" (
+test "the lows are just what a plain list has up to their cutoff" (
   steps: List<Step>,
   capacity: Capacity,
 ) {

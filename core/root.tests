@@ -37,7 +37,7 @@ test "however often writes and recoveries are cut short, the root is the old one
   }
 }
 
-test "either copy can decay, and is mended" {
+test "either copy of the root can decay, and is mended" {
   write(root_of(1))
   write(root_of(2))
   for sector in [first_copy, second_copy, first_copy] {
@@ -47,7 +47,7 @@ test "either copy can decay, and is mended" {
   }
 }
 
-test "recovery doesn't put the second copy at risk while the first is unsynced" {
+test "recovery doesn't put the root's second copy at risk while the first is unsynced" {
   calls = each(3..=6)
   write(root_of(1))
   for seed in 0..400 {
@@ -60,7 +60,7 @@ test "recovery doesn't put the second copy at risk while the first is unsynced" 
   }
 }
 
-test "whatever has become of one copy, a write that's cut short leaves the old root or the new one" {
+test "a write that's cut short leaves the old root or the new one, even if one copy was spoiled" {
   spoiled = each(first_copy, second_copy)
   write(root_of(1))
   stale = read_copy(spoiled)

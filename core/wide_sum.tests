@@ -12,7 +12,7 @@ fn exact_sum_of(pairs: [(Int, Int)]) -> big.Integer {
   sum
 }
 
-test "it equals a sum of big integers as products come and go" (pairs: List<(Int, Int)>) {
+test "a wide sum equals a sum of big integers as products come and go" (pairs: List<(Int, Int)>) {
   var sum = sum_of(pairs)
   for at, (a, b) in pairs {
     expect sum.to_integer() == exact_sum_of(pairs[at..])
@@ -27,7 +27,7 @@ test "the largest products add up exactly, on either side of an i128's limits" {
   expect sum_of(pairs).to_integer() == exact_sum_of(pairs)
 }
 
-test "it reads back from its record" (sum: WideSum) {
+test "a wide sum reads back from its record" (sum: WideSum) {
   var record = [u8(0); record_size]
   sum.store(edit record)
   expect WideSum.load(record) == sum

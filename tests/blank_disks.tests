@@ -95,7 +95,7 @@ test "a store isn't started afresh when the only intact copy of its root is the 
   expect whole_disk() == earlier
 }
 
-test "nor if a crash tears the other copy" {
+test "a store isn't started afresh when one copy of its root is stuck and a crash tears the other" {
   var disk = SimulatedDisk.new(), stuck = Stuck { root_copy: each(root_copies) }
   var store = with Storage = edit disk {
     with Storage = edit stuck { open() }

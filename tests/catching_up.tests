@@ -1,3 +1,5 @@
+// A summary folds in the log when it's asked to, up to the commit that it's asked for.
+
 import summaries { Change, Definition, Figures, GroupReading, Reading, Store }
 import summaries/simulated_disk { SimulatedDisk }
 import summaries/storage { Storage }

@@ -1,3 +1,5 @@
+// Commits change the rows, through the one store that was opened last.
+
 import summaries { Store }
 import summaries/simulated_disk { SimulatedDisk }
 import summaries/storage { Damaged, DiskFailure, Storage }

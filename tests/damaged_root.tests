@@ -60,7 +60,7 @@ fn busy_root() -> List<u8> {
   }
 }
 
-test "a busier disk's root in one copy doesn't cost the other copy" {
+test "a busier disk's root in one copy doesn't cost the good copy" {
   foreign = busy_root()
   _ = with_old_release()
   root_copy = each(root_copies)
@@ -74,7 +74,7 @@ test "a busier disk's root in one copy doesn't cost the other copy" {
   expect store.last_commit() == 3 and store.read("published") == release
 }
 
-test "nor does a root with fewer commits, whose catalog happens to be on this disk too" {
+test "another disk's root with fewer commits doesn't cost the good copy, even if its catalog is here" {
   foreign = with Storage = SimulatedDisk.new() {
     for _ in 0..5 { _ = open() }
     sectors_of(:pages)[first_root_copy]

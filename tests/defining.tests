@@ -1,3 +1,5 @@
+// Defining, reading and removing a summary.
+
 import summaries { Definition, GroupReading, Reading, Store }
 import summaries/simulated_disk { SimulatedDisk }
 import summaries/storage { Storage }

@@ -184,7 +184,7 @@ test "a long commit in the first format is read whole" {
     == Reading { commit: 1, groups: [plain([9], 200, 20_000, 100, 100)] }
 }
 
-test "a sector of that commit which lands on another is reported" {
+test "a sector of a long commit in the first format is reported if it lands on another" {
   write_sample(summary1_long)
   _ = open()
   (from, to) = (each(0..3), each(0..3))
@@ -193,14 +193,14 @@ test "a sector of that commit which lands on another is reported" {
   expect_damaged_log(0)
 }
 
-test "so is one that leaves part of a change in the first format" {
+test "a misplaced sector of log in the first format is reported if it leaves part of a change" {
   write_sample(summary1)
   _ = open()
   copy_log_sector(3, 2)
   expect_damaged_log(2)
 }
 
-test "once the rows are saved, it's reported by each call that reads the commit" {
+test "after a checkpoint, each call that reads a misplaced sector in the first format reports it" {
   write_sample(summary1_long)
   var store = open()
   store.checkpoint()
@@ -214,7 +214,7 @@ test "once the rows are saved, it's reported by each call that reads the commit"
   }
 }
 
-test "if it lands before a later version first opens the disk, the commit may go, but only whole" {
+test "a sector that's misplaced while a disk is in the first format may cost its commit, but whole" {
   write_sample(summary1_long)
   (from, to) = (each(0..3), each(0..3))
   if from == to { return }

@@ -82,7 +82,7 @@ test "in a key or a filter, a missing code is an ordinary number" {
   expect unweighted_figures(store) == [(2, 0, 0, none, none), (1, 1, 10, 10, 10)]
 }
 
-test "the codes are saved, shown and compared as they were written" {
+test "missing codes are saved, shown and compared as they were written" {
   _ = with_incomes([])
   var store = open()
   expect store.status()[0].definition == answered

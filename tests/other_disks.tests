@@ -68,7 +68,7 @@ test "a store doesn't change another survey's disk that has as many commits" {
   expect_refusal(edit a.store, edit b.disk)
 }
 
-test "one different commit is enough, whatever both surveys did before and since" (
+test "one different commit tells two disks apart, whatever both surveys did before and since" (
   before: List<Step>,
   since: List<Step>,
   is_overwritten: Bool,

@@ -123,7 +123,7 @@ test "an added summary outlasts the release's other tables, and a crash" {
   expect_pay(store, 2)
 }
 
-test "a disk that fails at any call leaves the summary at its commit, or not there" {
+test "a define_at that's cut short at any call leaves the summary at its commit, or not there" {
   var store = with_release()
   outage = each_outage(20)
   Storage.fail_after(outage.calls)

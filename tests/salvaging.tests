@@ -35,7 +35,7 @@ fn expect_all_but_release(store: Store) {
   expect store.read("current") == latest
 }
 
-test "a release that can't be recounted is removed, and everything else is kept" {
+test "salvage removes a release that can't be recounted, and keeps everything else" {
   page = start_release_and_current()
   expect Storage.flip_bit(:pages, page, 200) and Storage.flip_bit(:log, entry_of(2), 200)
   expect open() fails Damaged { area: :log, sector: 1 }
@@ -51,7 +51,7 @@ test "a release that can't be recounted is removed, and everything else is kept"
   expect store.read("published") == Reading { commit: 4, groups: [plain([9], 4, 1000, 100, 400)] }
 }
 
-test "if that's cut short at any call and tried again, the store ends up the same" {
+test "a salvage that's cut short at any call and tried again leaves the store as one try would" {
   page = start_release_and_current()
   expect Storage.flip_bit(:pages, page, 200) and Storage.flip_bit(:log, entry_of(2), 200)
   outage = each_outage(45)
@@ -70,7 +70,7 @@ test "if that's cut short at any call and tried again, the store ends up the sam
   expect_all_but_release(store)
 }
 
-test "a summary that can be loaded or recounted is kept" {
+test "salvage keeps a summary that can be loaded or recounted" {
   _ = with_old_release()
   (is_page_spoiled, is_entry_spoiled) = each((false, false), (true, false), (false, true))
   if is_page_spoiled {
@@ -83,7 +83,7 @@ test "a summary that can be loaded or recounted is kept" {
   expect store.status()[0].rescans == Int(is_page_spoiled)
 }
 
-test "several go together and are named in order, while others are recounted or left" {
+test "salvage removes lost summaries together, names them in order, and keeps the others" {
   var store = with_old_release()
   for (name, commit) in [("z", 1), ("recounted", 2), ("a", 1)] {
     store.define_at(name, incomes, commit)
@@ -109,7 +109,7 @@ test "several go together and are named in order, while others are recounted or 
   expect Storage.sectors_used(:log) == 2
 }
 
-test "any other damage still keeps the store shut, and then nothing is removed" {
+test "salvage fails and removes nothing if the rows, a later commit or the root are damaged" {
   var store = with_old_release()
   _ = store.commit([:put(4, [9, 400])])
   if each(false, true) {
@@ -128,7 +128,7 @@ test "any other damage still keeps the store shut, and then nothing is removed" 
   expect whole_disk() == earlier
 }
 
-test "it creates a store, refuses other columns and shuts out an earlier store, as open does" {
+test "like open, salvage creates a store, refuses other columns and shuts out an earlier store" {
   var (store, removed) = salvage()
   expect store.last_commit() == 0 and removed.is_empty()
   expect Store.salvage(["region"]) fails :other_columns(["region", "income"])
@@ -136,7 +136,7 @@ test "it creates a store, refuses other columns and shuts out an earlier store, 
   expect store.commit([]) fails :must_reopen
 }
 
-test "a removed summary's pages are used again" {
+test "the pages of a summary that salvage has removed are used again" {
   var store = open(), ends = List<Size>()
   _ = store.commit(List.filled_by(100, id => Change.put(id, [id, id])))
   for _ in 0..6 {
@@ -157,7 +157,7 @@ test "a removed summary's pages are used again" {
   expect ends[5] == ends[1]
 }
 
-test "a lost release's commit goes with it, so it can only be defined again at a later one" {
+test "a release that salvage has removed can only be defined again at a commit that's still kept" {
   _ = with_old_release()
   expect Storage.flip_bit(:log, entry_of(2), 200)
   pages = pages_of("published")
