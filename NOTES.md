@@ -59,8 +59,6 @@ None.
   no root is `Damaged` if it holds anything but its first sector of pages. One with only the root
   that a first `open` starts by writing is `Damaged` if it has any log, or any catalog with a commit
   or a summary.
-- A disk in the format `summary1`, `summary2` or `summary3` still opens, and becomes `summary4`,
-  which older code refuses.
 - Unless it's the last, an entry in the format `summary1` is only trusted if the start of the next
   one shows where it ends. So catching up to its commit is `Damaged` if that sector was wiped or
   replaced.

@@ -1,9 +1,19 @@
 # summaries
-A store that keeps grouped totals, lows and highs current from a log of row changes. Each summary
-catches up when you ask, is saved in pages of its own, and comes back from a crash at its own
-position. Every read says which commit it reflects.
+This Stet package keeps tables of counts, totals, lows and highs up to date while the rows behind
+them are revised. It's for a program that can't afford to recompute every table after each edit,
+such as one for a statistics team that corrects survey responses all day.
 
-Add it to a project with `stet add PATH/TO/THIS/FOLDER stats/summaries`.
+You keep rows in a *store*, and change them in numbered *commits*. A *summary* is a table over those
+rows, such as income by region. It only catches up when you ask, and then it works from the changes
+and seldom has to read all the rows. Every read says which commit it reflects, and after a crash
+each summary comes back at the commit that it had reached.
+
+The package comes with a simulated disk, which lives in memory. To keep a store on a real one, you
+provide the five operations of the `Storage` port in storage.stet.
+
+## Keeping a table up to date
+Add the package to your project with `stet add PATH/TO/THIS/FOLDER stats/summaries`. Then save this
+program as src/main.stet, and run it with `stet run src/main.stet`:
 
 ```stet
 import stats/summaries { Definition, Store }
@@ -23,9 +33,9 @@ fn main() {
   disk.crash(1)
   with Storage = edit disk {
     var store = Store.open(["region", "income"])
-    print_incomes(store)  // commit 1: region 9 has 134000, from 51000 to 83000
+    print_incomes(store)
     _ = store.catch_up("incomes")
-    print_incomes(store)  // commit 2: region 9 has 83000, from 83000 to 83000
+    print_incomes(store)
   }
 }
 
@@ -39,7 +49,75 @@ fn print_incomes(store: Store) {
 }
 ```
 
-For a longer story, run `stet build demo/main.stet -o tmp/demo && tmp/demo`.
+It prints:
+
+```text
+commit 1: region 9 has 134000, from 51000 to 83000
+commit 2: region 9 has 83000, from 83000 to 83000
+```
+
+A row is an id and one whole number for each column, as in a coded survey file, where a region is
+its code and money is in cents. Commit 1 puts rows 1 and 2 in region 9, and commit 2 deletes row 2.
+The rows that have the same `group_by` cells make a *group*, and the `measure` is the column that's
+added up. The crash loses neither commit. The summary comes back at commit 1, since that's as far as
+it had been caught up.
+
+For a longer story, run `stet build demo/main.stet -o tmp/demo && tmp/demo` in this folder.
+
+## What's proved, and what's only tested
+In short, the arithmetic in memory and the order of writes are proved. That the right data comes
+back from the disk is only tested.
+
+- **It's proved** that figures which start from no rows, and are kept up to date in memory, equal a
+  full recount, provided that they're given the right changes and rows. A row leaves one group and
+  joins another together, and a group disappears with its last row.
+- **It's also proved** that a call on an open store syncs all that it wrote before it succeeds, that
+  no such call takes a summary backward, and that an `open` which reports damage has written
+  nothing.
+- **It's only tested** that a summary equals a recount *at the commit that it names*, before or
+  after a crash, and that a commit which returned is never lost. The tests compare the store with a
+  plain recount, through random runs of failures, crashes and damage.
+
+[The proofs in full](#the-proofs-in-full) and [Where the proofs stop](#where-the-proofs-stop) have
+the details.
+
+## The calls
+The store writes each commit to a *log*, which summaries catch up from. Now and then it saves all
+the rows, which is a *checkpoint*, and it discards the log that nothing needs any more.
+
+| Call | What it does |
+|-|-|
+| `Store.open(columns)` | Recovers the store on the disk, or creates one. Recounts any damaged summary. |
+| `Store.salvage(columns)` | The same, but removes any summary that can't be loaded or recounted, and names them. |
+| `commit(changes)` | Puts and deletes rows, all or none, and returns the commit's number. |
+| `define(name, definition)` | Adds a summary as of the latest commit. Repeating it does nothing. |
+| `define_at(name, definition, commit)` | The same, as of that commit. |
+| `catch_up(name)`, `catch_up(name, commit)` | Folds the log into one summary, and saves it. |
+| `read(name)`, `read_group(name, key)` | Returns the commit, and each group's figures. |
+| `status()` | Lists the summaries, with their definitions, commits and rescans. |
+| `remove_summary(name)` | Removes a summary. Until then, the log is kept from where it has got to. |
+| `row(id)`, `last_commit()` | Return a current row, and the latest commit's number. |
+| `checkpoint()` | Saves the rows, so that there's less log to replay. `commit` does this when it's due. |
+
+Each group keeps a few *runner-ups* behind its lowest and highest value, so that it can replace one
+that's deleted. If they run out, the catch-up has to read all the rows again, which is a *rescan*. A
+*recount* works out a whole summary from the rows.
+
+A call can fail in four ways:
+- A `Refusal` says what was wrong with the call, such as a column that doesn't exist.
+- `NotKept` means that `define_at` was given a commit whose log has been discarded.
+- `DiskFailure` means that the disk didn't do what it was asked.
+- `Damaged` means that what was read from the disk isn't what the store wrote there.
+
+After a `DiskFailure`, `Damaged` or the refusal `must_reopen`, every call is refused until you open
+the store again. The call that failed either happened whole or didn't happen. Any other `Refusal`
+changes nothing, and nor does `NotKept`.
+
+Make one call at a time on each disk. If the disk's commits aren't the ones that a `Store` has, any
+call that would write is refused with `must_reopen`, and leaves the disk alone.
+
+To test your own program, `SimulatedDisk` can `fail_after` some calls, `flip_bit` and `crash`. A
+crash may lose or tear whatever wasn't synced.
 
 ## Estimates for a population
 A definition can have a filter, missing codes and a weight, in any mix. This is the mean income of
@@ -96,13 +174,12 @@ fn main() {
 The total and the weights are i128s, and the weighted total is a `big.Integer`, so all are exact.
 
 A definition is refused if it names an unknown column (`no_such_column`), has a condition with no
-ranges (`no_ranges`), or has a range that starts above its end (`backward_range`). A summary can be
-grouped by up to 473 columns, or 465 if it has missing codes or a weight. Each row is tried against
-the ranges and codes one by one, so thousands of them make a summary slow.
+ranges (`no_ranges`), or has a range that starts above its end (`backward_range`).
 
 ## Adding a table to a release
-Leave a release's tables at the commit that was published. `define_at` starts another one there, so
-it agrees with them however much has been edited since:
+A *release* is a set of tables that were published together. Leave its summaries at the commit that
+was published. `define_at` starts another one there, so it agrees with them however much has been
+edited since:
 
 ```stet
 import stats/summaries { Definition, Store }
@@ -137,40 +214,68 @@ summary before the first one and never catch it up, which keeps the whole log.
 `define_at` reads all the log after its commit, and may read some before it to find the place. So it
 can fail with `Damaged`, which `define` can't.
 
-## The calls
-A row is an id and one Int for each column. It has to fit in a 4 KB page, so a store has at most 511
-columns.
+## Limits
+- All the rows and groups are held in memory, as well as on the disk.
+- A row or a group has to fit in a 4 KB page, so a store has at most 511 columns. A summary can be
+  grouped by up to 473 of them, or 465 if it has missing codes or a weight.
+- A sector that can't be read makes `open` and `salvage` fail with `DiskFailure`, even where a
+  flipped bit in that sector would be mended.
+- A disk that can't be written can't be opened, since `open` and `salvage` always write.
+- Deleting a group's values from the lowest up, with a catch-up after each, forces a rescan for
+  every eight. So does deleting them from the highest down. One catch-up rescans at most once, so
+  catch up after all such deletions if you can.
+- Each row is tried against a definition's ranges and codes one by one, so thousands of them make a
+  summary slow. Each catch-up saves the list of all the summaries, so thousands of summaries make
+  that slow.
 
-| Call | What it does |
+## Speed
+test/million_rows.stet has a million rows and three summaries, of 16, 2,400 and 45,600 groups. On
+one core, with random revisions, it took about:
+
+| Work | Time |
 |-|-|
-| `Store.open(columns)` | Recovers the store on the disk, or creates one. Recounts any damaged summary. |
-| `Store.salvage(columns)` | The same, but removes any summary that can't be loaded or recounted, and names them. |
-| `commit(changes)` | Puts and deletes rows, all or none, and returns the commit's number. |
-| `define(name, definition)` | Adds a summary as of the latest commit. Repeating it does nothing. |
-| `define_at(name, definition, commit)` | The same, as of that commit. |
-| `catch_up(name)`, `catch_up(name, commit)` | Folds the log into one summary, and saves it. |
-| `read(name)`, `read_group(name, key)` | Returns the commit, and each group's figures. |
-| `status()` | Lists the summaries, with their definitions, commits and rescans. |
-| `remove_summary(name)` | Removes a summary. Until then, the log is kept from where it has got to. |
-| `row(id)`, `last_commit()` | Return a current row, and the latest commit's number. |
-| `checkpoint()` | Saves the rows, so that there's less log to replay. `commit` does this when it's due. |
+| Committing 1 revision, and catching all three up | 0.04 ms |
+| The same with 100 revisions | 1 ms |
+| The same with 10,000 revisions | 30 ms |
+| Recounting all three instead | 600 ms |
+| Opening after a crash | 700 ms |
+| Opening, and recounting the largest a million revisions back | 900 ms |
 
-After a `DiskFailure`, `Damaged` or the refusal `must_reopen`, every call is refused until you open
-the store again. The call that failed either happened whole or didn't happen. Any other `Refusal`
-changes nothing, and nor does `NotKept`.
+Its first 1.1 million revisions forced 4 rescans. It ends with a summary of 36,000 groups that has a
+filter, missing codes and a weight, where committing 10,000 revisions and catching up took 20 ms.
+Starting that one a million revisions back took 200 ms, and salvaging the store from a lost one that
+far back took 350 ms. The run peaked at 560 MB, including the simulated disk.
 
-Make one call at a time on each disk. If the disk's commits aren't the ones that a `Store` has, any
-call that would write is refused with `must_reopen`, and leaves the disk alone. An exact copy of its
-own disk can't be told from it, so the store goes on with the copy. Nor can two disks from the
-first two formats, if all that differed between them had been overwritten or discarded before a
-later version opened them. The check is a 64-bit digest, which guards against mistakes and not
-forgery.
+A commit takes four syncs, and a checkpoint takes three. So the occasional commit that starts with a
+checkpoint takes seven.
 
-A commit takes four syncs: one for its entry in the log, and three to record it in the root. A
-checkpoint takes three, so the occasional commit that starts with one takes seven.
+## How it works
+A disk has two areas, one for the log and one for pages. Both are made of 512-byte *sectors*.
 
-`SimulatedDisk` can `fail_after` some calls, `crash`, losing or tearing what wasn't synced, and
-`flip_bit`. To use another disk, provide the `Storage` port in storage.stet.
+- **The log** has an *entry* for each commit, with each changed row's old and new cells. So a
+  summary can fold it in however far behind it is.
+- **A group** keeps its 8 lowest and 8 highest distinct answers, with a count for each, unless its
+  definition asks for fewer `runner_ups` than 7. If all of one end's are deleted, that catch-up
+  reads the rows once, as they were at its commit, and tops up every other group too. For that it
+  also reads all the log after that commit, so a summary that's far behind is quicker to catch up in
+  one call than in many.
+- **Pages** hold the saved rows and each summary's groups. They're never overwritten while they're
+  in use.
+- **The catalog** lists the summaries. It says where their pages and the rows' are, and which commit
+  each has reached.
+- **The root** is a small record that leads to the catalog, and it has two copies. A summary's
+  changed pages and its new commit take effect together, when the root is replaced. The root also
+  has the last commit's number, so that a damaged entry can't pass for one that a crash tore.
+  Recording that takes three of a commit's four syncs.
+- **The format** on disk has had four versions, from `summary1` to `summary4`. A disk in an earlier
+  one still opens, and becomes `summary4`, which older code refuses. In the first two formats, the
+  root didn't record the commits.
+
+To tell its own disk from another, a store checks a digest of all the commits, which is in the root,
+before each change. The digest has 64 bits, and guards against mistakes and not forgery. An exact
+copy of the disk can't be told from it, so the store goes on with the copy. Nor can two disks from
+the first two formats, if all that differed between them had been overwritten or discarded before a
+later version opened them.
 
 ## Damage
 - **A commit that returned** is there after `open`, or `open` fails with `Damaged`. That includes
@@ -225,38 +330,10 @@ that it removes itself.
 In every other way it's `open`. It recounts what it can and keeps every commit. For any other damage
 it fails with `Damaged`, and changes nothing.
 
-## How it works
-- **The log** has each changed row's old and new cells, so a summary can fold it at any lag.
-- **Runner-ups.** A group keeps its 8 lowest and 8 highest distinct answers, with a count for each,
-  unless its definition asks for fewer `runner_ups` than 7. If all of one end's are deleted, that
-  catch-up reads the rows once, as they were at its commit, and tops up every other group too.
-  For that it also reads all the log after that commit, so a summary that's far behind is quicker to
-  catch up in one call than in many.
-- **Pages** are never overwritten while they're in use. A summary's changed pages and its new
-  position take effect together, when a root record that has two copies is replaced.
-- **The root** also has the last commit's number, so that a damaged entry can't pass for one that a
-  crash tore, and a digest of all the commits, which a store checks before each change.
-
-The rows and groups are also held in memory. test/million_rows.stet has a million rows and three
-summaries, of 16, 2,400 and 45,600 groups. On one core, with random revisions, it took about:
-
-| Work | Time |
-|-|-|
-| Committing 1 revision, and catching all three up | 0.04 ms |
-| The same with 100 revisions | 1 ms |
-| The same with 10,000 revisions | 30 ms |
-| Recounting all three instead | 600 ms |
-| Opening after a crash | 700 ms |
-| Opening, and recounting the largest a million revisions back | 900 ms |
-
-Its first 1.1 million revisions forced 4 rescans. It ends with a summary of 36,000 groups that has a
-filter, missing codes and a weight, where committing 10,000 revisions and catching up took 20 ms.
-Starting that one a million revisions back took 200 ms, and salvaging the store from a lost one that
-far back took 350 ms. The run peaked at 560 MB, including the simulated disk.
-
-## What's proved
-The claims are in proved.stet, summaries.stet and core/. They say nothing about a call that panics
-or never ends, or about what's read back from the disk. The next section lists what's only tested.
+## The proofs in full
+The claims are in proved.stet, summaries.stet, opening.stet and core/. They say nothing about a call
+that panics or never ends, or about what's read back from the disk. The next section lists what's
+only tested.
 
 **A summary's figures, in memory.** Start with no rows, and add, revise and delete any. Provided
 that the summary is given each change, and that a rescan is given the rows as they then are:
@@ -295,8 +372,7 @@ can take it.
   in memory or on the disk.
 - After a `DiskFailure` or `Damaged`, the store refuses every call and leaves the disk alone.
 
-**The order of saving.** The *catalog* is the saved list of summaries, with the commit that each one
-and the saved rows have reached. The root leads to it.
+**The order of saving.**
 - A call writes or discards only after checking that the disk's root is the store's own, and that
   the log has no later commit. If it succeeds, it has synced all that it wrote.
 - A commit writes to the log only from its end on, and syncs. Only then does it record itself in the
@@ -342,13 +418,19 @@ tested too:
   rescans only when a group needs it.
 - That the sums other than the weighted total never stop a call by overflowing.
 
-tests/crashes.tests compares summaries, with and without filters, missing codes and weights, with a
-plain recount through random runs of disk failures, crashes and interrupted recoveries. It also
-crashes at each disk call of each kind of change, including a commit that takes a checkpoint. It
-flips a bit in each sector, copies sectors over their neighbors, and undoes single writes. It spoils
-the end of the log, and any of the summaries' pages together. tests/other_disks.tests tries a store
-on disks with other commits, tests/releases.tests adds tables to a release, and
-tests/salvaging.tests removes lost ones. That the hash spreads its keys is only tested too, and keys
-that are chosen to collide would make it slow.
+That the hash spreads its keys is only tested too, and keys that are chosen to collide would make it
+slow. Checksums are checked at run time, whenever the disk is read.
 
-Checksums are checked at run time, whenever the disk is read.
+The tests compare summaries, with and without filters, missing codes and weights, with the plain
+recount in tests/helpers/model.tests.
+
+| In tests/ | What the tests do |
+|-|-|
+| crashes.tests | They make random runs of disk failures, crashes and interrupted recoveries. They also crash at each disk call of each kind of change, including a commit that takes a checkpoint. |
+| random_damage.tests | They flip a bit in each sector, copy sectors over their neighbors, and undo single writes. |
+| damaged_log.tests, damaged_root.tests, damaged_pages.tests | They spoil the end of the log, either copy of the root, and any of the summaries' pages together. |
+| salvaging.tests | They remove lost summaries. |
+| blank_disks.tests, other_disks.tests, formats.tests, disk_failures.tests | They try disks that look new, have other commits, are in an earlier format, or can't be read or written. |
+| The others | They try the everyday calls, estimates and releases. |
+
+To check a change, run `stet prove --thorough` and then `stet test --thorough --scripts`.
