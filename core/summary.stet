@@ -113,9 +113,11 @@ fn count_current(layout: Layout, rows: Rows) -> Groups {
   var groups = Groups.new(layout)
   spec var done = 0
   rows.each((_, cells) => {
+    // The groups stay sound, and have taken in just the rows that have been visited.
     invariant groups.is_valid() and groups.layout == layout and 0 <= done <= rows.listed().size
     invariant is_permutation(groups.members, layout.members_in(rows.listed()[..done]))
 
+    // The rows are visited in the order that they're listed.
     prove done < rows.listed().size
     prove cells == rows.listed()[done]
     proof layout.members_grow(rows.listed(), done)

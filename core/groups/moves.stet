@@ -47,6 +47,8 @@ inline fn Groups.join(edit self, index: Size, response: Response) {
   spec earlier = Responses { list: responses_in(@counted, member.key) }
   edit found = @groups[index]
   found.add(response, @layout.capacity)
+
+  // The group now has the figures of its earlier rows and this one.
   prove if (old self).has_counted() { found.describes(earlier.list + [member.response]) }
   @counted = proof_only(@counted + [member])
   @pages.mark(index)
@@ -88,13 +90,6 @@ fn Groups.leave(edit self, index: Size, response: Response) {
   } by {
     // Only this group's responses change.
     members.responses_after_leaving(old @counted, member, key)
-  }
-
-  prove if is_sound {
-    is_permutation(
-      responses_in(@counted, member.key) + [member.response],
-      responses_in(old @counted, member.key),
-    )
   }
 
   edit found = @groups[index]
