@@ -3,7 +3,8 @@
 import summaries/simulated_disk { SimulatedDisk }
 import summaries/storage { Area, Storage, sector_size }
 import ../../core/catalog { Catalog, Checkpoint }
-import ../../core/pager { PageRef }
+import ../../core/disk_state
+import ../../core/pager
 import ../../core/root
 
 pub const page_size = 4096
@@ -24,7 +25,10 @@ pub data SavedPages { records: Size, directory: Size }
 
 pub fn pages_of(name: Str) -> SavedPages { pages_at(saved_catalog().summaries[name].checkpoint) }
 pub fn pages_of_rows() -> SavedPages { pages_at(saved_catalog().rows) }
-pub fn page_of_catalog() -> Size { first_sector_of(catalog_ref()) }
+
+pub fn page_of_catalog() -> Size {
+  pager.catalog_in(root.intact_copies()[0]).number * sectors_per_page
+}
 
 pub fn sectors_of(area: Area) -> List<List<u8>> {
   var bytes = List.filled(Storage.end(area) * sector_size, u8(0))
@@ -53,18 +57,17 @@ pub fn whole_disk() -> List<List<List<u8>>> { Area.all.map(area => sectors_of(ar
 // How many writes and discards the test's disk has had.
 pub fn disk_changes() -> Int { Storage.write.calls.size + Storage.discard.calls.size }
 
+// A directory starts with the number of its first page of records.
 fn pages_at(checkpoint: Checkpoint) -> SavedPages {
   directory = checkpoint.records.directory
+  listed = pager.intact_chain(directory) else panic("the directory is damaged already")
   SavedPages {
-    records: first_sector_of(PageRef.load(bytes_at(directory), 0)),
-    directory: first_sector_of(directory),
+    records: Size(listed.load_le64(0)) * sectors_per_page,
+    directory: directory.number * sectors_per_page,
   }
 }
 
-fn saved_catalog() -> Catalog { Catalog.decode(bytes_at(catalog_ref())) }
-fn catalog_ref() -> PageRef { pager.catalog_in(root.intact_copies()[0]) }
-fn first_sector_of(page: PageRef) -> Size { page.number * sectors_per_page }
-
-fn bytes_at(first: PageRef) -> List<u8> {
-  pager.intact_chain(first) else panic("a page is found before what leads to it is damaged")
+fn saved_catalog() -> Catalog {
+  :in_use(_, saved) = disk_state.examine() else panic("the disk has no store")
+  saved
 }
