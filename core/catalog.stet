@@ -7,9 +7,9 @@ import ./record_pages { SavedRecords }
 
 pub data Catalog {
   columns: List<Text>,
-  // The last commit when this was saved. The root's `History` has a later one, since a commit saves
-  // no catalog. But this is the only record in the first two formats, or if the root is out of
-  // date.
+  // The last commit when this was saved. A commit saves no catalog, so the root's `History` may
+  // have a later one. But this is the only record in the first two formats, or if the root is
+  // stale.
   last_commit: Size,
   // The log is known to have been discarded up to this sector.
   log_start: Size,
